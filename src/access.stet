@@ -1,0 +1,15 @@
+// Who may do what. A handler names the least role that may call it, by its first parameter.
+import server/verbs { HasRole }
+
+const picker_level = 1
+const manager_level = 2
+
+// Each role includes those before it. `level` is what's saved with an account.
+pub table Role | level: Int {
+  customer     | 0
+  picker       | picker_level
+  manager      | manager_level
+  admin        | 3
+}
+
+pub type Manager = HasRole<Text, manager_level>

@@ -1,0 +1,30 @@
+// These tests break each rule in `State.rules` on purpose. The routes never do, so nothing else
+// would notice if a rule were weakened or removed.
+
+fn sample_state() -> State {
+  var state = State {}
+  state.attributes.put("organic", :flag)
+  state
+}
+
+// Returns whether the rules let Ann, in this role, make an edit to the sample state.
+fn is_allowed(role: Role, make_edit: fn(edit State)) -> Bool {
+  before = sample_state()
+  var after = copy before, tx = saved_state.fake_tx("ann", Moment.epoch(), role.level)
+  make_edit(edit after)
+  saved_state.run_rules(before, after, edit tx)
+  tx.broken_rule is none
+}
+
+test "only managers change the catalog" {
+  role = each(Role.all)
+  is_manager = role is :manager | :admin
+  expect is_allowed(role, state => state.attributes.put("vegan", :flag)) == is_manager
+}
+
+test "an attribute keeps its meaning" {
+  expect not is_allowed(:admin, state => state.attributes.remove("organic"))
+  expect not is_allowed(:admin, state => {
+    state.attributes.put("organic", :number(attribute.Measure { unit: "%" }))
+  })
+}
