@@ -1,4 +1,6 @@
 // Who may do what. A handler names the least role that may call it, by its first parameter.
+import json { Json }
+import server/http
 import server/verbs { HasRole }
 
 const picker_level = 1
@@ -12,4 +14,7 @@ pub table Role | level: Int {
   admin        | 3
 }
 
+pub Role is Json
+
 pub type Manager = HasRole<Text, manager_level>
+pub type Admin = http.Staff<Text>  // main sets the staff role to an admin's level.

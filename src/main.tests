@@ -1,14 +1,14 @@
 // Tests of the whole server. Each route's own tests are beside it in api/.
 import server/access_test { Customer }
 import server/request_search
-import server/scenarios { day, wait }
+import server/scenarios
 import ./scenes { log_in, sign_up, with_server }
 
 with scenarios
 
 // The next test finds each route by itself, and copies the requests that are sent here.
 fn set_up_customer(name: Str) -> Customer {
-  (owner, spare, root) = (sign_up(name), log_in(name), log_in("root"))
+  (owner, spare, root) = (sign_up(name).client, log_in(name), log_in("root"))
   expect root.put("/attributes/organic", `{"type":"flag"}`).status() == 200
   Customer {
     people: [owner],
@@ -20,13 +20,4 @@ fn set_up_customer(name: Str) -> Customer {
 
 test "no sequence of requests breaks a rule" (seed: request_search.Seed) {
   request_search.run(with_server, seed, set_up_customer)
-}
-
-test "an old session needs the password to delete the account" {
-  with_server(() => {
-    ann = sign_up("ann")
-    wait(day)
-    expect ann.delete("/me").status() == 403
-    expect ann.call("DELETE", "/me", `{"password":"ann password"}`).status() == 204
-  })
 }

@@ -1,4 +1,5 @@
 // Helpers for the tests that run the real server on a simulated network, disk and clock.
+import json
 import server/scenarios { TestClient, anonymous, as_user }
 import ./main
 
@@ -6,8 +7,18 @@ pub fn with_server(scene: fn()) {
   scenarios.run(main.main, settings: ["ADMIN_NAME=root", "ADMIN_PASSWORD=root password"], scene)
 }
 
-pub fn sign_up(name: Str) -> TestClient {
-  as_user(name).with_login(anonymous().post("/join", "name={name}&password={name}+password", :form))
+pub data Person { client: TestClient, id: Text }
+
+pub fn sign_up(name: Str) -> Person {
+  joined = anonymous().post("/join", "name={name}&password={name}+password", :form)
+  Person { client: as_user(name).with_login(joined), id: joined.text_at("id") }
+}
+
+pub fn hire(name: Str, role: Str) -> TestClient {
+  person = sign_up(name)
+  body = json.object().put("role", role).finish()
+  expect log_in("root").put("/members/{person.id}/role", body).status() == 204
+  person.client
 }
 
 pub fn log_in(name: Str) -> TestClient {

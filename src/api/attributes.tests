@@ -19,7 +19,7 @@ test "an attribute can only gain options, even after a crash" {
 
 test "a customer or a stranger can't define an attribute" {
   with_server(() => {
-    expect sign_up("ann").put("/attributes/organic", `{"type":"flag"}`).status() == 403
+    expect sign_up("ann").client.put("/attributes/organic", `{"type":"flag"}`).status() == 403
     expect anonymous().put("/attributes/organic", `{"type":"flag"}`).status() == 401
   })
 }
@@ -35,5 +35,18 @@ test "a malformed definition is refused" {
     ] {
       expect root.put("/attributes/source", body).status() == 400
     }
+  })
+}
+
+test "a customer can page through the dictionary" {
+  with_server(() => {
+    (root, ann) = (log_in("root"), sign_up("ann").client)
+    expect root.put("/attributes/organic", `{"type":"flag"}`).status() == 200
+    expect root.put("/attributes/fat", `{"type":"number","unit":"%"}`).status() == 200
+
+    first = ann.get("/attributes?limit=1")
+    expect first.json_at("items") == `[{"type":"number","name":"fat","unit":"%"}]`
+    second = ann.get("/attributes?from={first.text_at("next")}")
+    expect second.body == `{"items":[{"type":"flag","name":"organic"}],"next":null}`
   })
 }
