@@ -12,11 +12,13 @@ import server/saved_state
 import ./access { Role }
 import ./api/accounts
 import ./api/attributes
+import ./api/categories
 import ./state { database }
 
 fn add_routes(edit router: http.Router<Text>) {
   accounts.add_routes(edit router)
   attributes.add_routes(edit router)
+  categories.add_routes(edit router)
   router.health("/healthz", () => true)
 }
 

@@ -2,6 +2,7 @@
 import server/access_test { Customer }
 import server/request_search
 import server/scenarios
+import ./samples
 import ./scenes { log_in, sign_up, with_server }
 
 with scenarios
@@ -9,11 +10,11 @@ with scenarios
 // The next test finds each route by itself, and copies the requests that are sent here.
 fn set_up_customer(name: Str) -> Customer {
   (owner, spare, root) = (sign_up(name).client, log_in(name), log_in("root"))
-  expect root.put("/attributes/organic", `{"type":"flag"}`).status() == 200
+  samples.define_milk(root)
   Customer {
     people: [owner],
     staff: [root],
-    staff_only: ["PUT /attributes/:name"],
+    staff_only: ["PUT DELETE /attributes/* /categories/* /members/*"],
     leavers: [(spare, spare.new_request("POST", "/logout", ""))],
   }
 }

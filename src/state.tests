@@ -1,6 +1,11 @@
 // These tests break each rule in `State.rules` on purpose. The routes never do, so nothing else
 // would notice if a rule were weakened or removed.
 
+fn any_category() -> Category {
+  exact = category.Tolerance { min: 100, max: 100 }
+  Category { name: "Milk", attributes: Map(), amount_percent: exact, price_percent: exact }
+}
+
 fn sample_state() -> State {
   var state = State {}
   state.attributes.put("organic", :flag)
@@ -20,6 +25,7 @@ test "only managers change the catalog" {
   role = each(Role.all)
   is_manager = role is :manager | :admin
   expect is_allowed(role, state => state.attributes.put("vegan", :flag)) == is_manager
+  expect is_allowed(role, state => state.categories.put("tea", any_category())) == is_manager
 }
 
 test "an attribute keeps its meaning" {

@@ -6,7 +6,7 @@ import server/http { Request, Response, SignedIn }
 import server/verbs { Verbs }
 import /src/access { Manager }
 import /src/attribute { Attribute, Name }
-import /src/state { database }
+import /src/state { database, State }
 import ./paging { Page, Wanted }
 
 pub fn add_routes(edit router: http.Router<Text>) {
@@ -35,4 +35,13 @@ fn define(manager: Manager, request: Request, name: Name, definition: Attribute)
     state.attributes.put(name, definition)
     http.json_of(200, definition)
   })
+}
+
+// Refuses the request's `field` unless the attribute is in the dictionary and its definition
+// `suits` that use. A definition never loses anything, so what passes once stays valid.
+pub fn check_use(state: State, name: Str, field: Str, suits: fn(Attribute) -> Bool) {
+  definition = error.check_field(field, state.attributes.get(name), "isn't a defined attribute")
+  if not suits(definition) {
+    fail error.with_field(error.bad_request("doesn't fit the attribute's type or options"), field)
+  }
 }

@@ -1,0 +1,54 @@
+// The routes for categories and their profiles.
+import error
+import format { Flat }
+import json { Json }
+import server/http { Request, Response, SignedIn }
+import server/verbs { Verbs }
+import /src/access { Manager }
+import /src/attribute { Name }
+import /src/category { Category }
+import /src/state { database }
+import ./attributes
+import ./paging { Page, Wanted }
+
+pub fn add_routes(edit router: http.Router<Text>) {
+  router.read("GET /categories", list)
+  router.read("GET /categories/:id", show)
+  router.write("DELETE /categories/:id", delete)
+
+  // allow(mass-assignment): a manager sets the whole profile
+  router.write("PUT /categories/:id", save)
+}
+
+data Entry is Json { id: Text, category: Flat<Category> }
+
+fn list(_: SignedIn<Text>, request: Request, wanted: Wanted) -> Page<Entry> {
+  database.read(request, state => {
+    paging.of(state.categories.all().page(wanted.from, wanted.limit, (id, category) => {
+      Entry { id, category: Flat(category) }
+    }))
+  })
+}
+
+fn show(_: SignedIn<Text>, id: Name) -> Category {
+  error.found(database.state().categories.get(id))
+}
+
+fn save(manager: Manager, request: Request, id: Name, category: Category) -> Response {
+  database.write(request, manager.caller, (state, _) => {
+    for name, rule in category.attributes {
+      attributes.check_use(state, name, "attributes.{name}", definition => rule.suits(definition))
+    }
+
+    state.categories.put(id, category)
+    http.json_of(200, category)
+  })
+}
+
+fn delete(manager: Manager, request: Request, id: Name) -> Response {
+  database.write(request, manager.caller, (state, _) => {
+    if not state.categories.has(id) { fail error.not_found() }
+    state.categories.remove(id)
+    http.empty(204)
+  })
+}

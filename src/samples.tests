@@ -1,0 +1,18 @@
+// A small dairy aisle, which the server's tests share.
+import server/scenarios { TestClient }
+
+pub const milk = `{"name":"Milk","attributes":{"source":"must_match",`
+  + `"organic":{"may_only_improve":"higher"},"fat":{"closeness":1}},`
+  + `"amount_percent":{"min":90,"max":125},"price_percent":{"min":0,"max":130}}`
+
+pub fn define_milk(manager: TestClient) {
+  for (path, body) in [
+    ("/attributes/source", `{"type":"choice","options":["cow","goat","oat"]}`),
+    ("/attributes/organic", `{"type":"flag"}`),
+    ("/attributes/lactose", `{"type":"flag"}`),
+    ("/attributes/fat", `{"type":"number","unit":"%"}`),
+    ("/categories/milk", milk),
+  ] {
+    expect manager.put(path, body).status() == 200
+  }
+}
