@@ -33,3 +33,20 @@ pub fn Attribute.can_become(self, next: Attribute) -> Bool {
     else => self == next
   }
 }
+
+// In JSON, a value is just `true`, `3.5` or `"oat"`.
+pub type Value = flag(Bool) | number(Number) | option(Name)
+pub Value is Json { tag = :untagged }
+
+pub type Thousandths = Decimal(3)
+pub type Number = Thousandths where 0 <= it <= 1_000_000_000
+
+pub type Values = Map<Name, Value> where it.size <= 200, "can have at most 200 values"
+
+pub fn Attribute.accepts(self, value: Value) -> Bool {
+  match value {
+    :flag(_) => self is :flag
+    :number(_) => self is :number(_)
+    :option(name) => self is :choice(choice) and choice.options.has(name)
+  }
+}

@@ -13,12 +13,14 @@ import ./access { Role }
 import ./api/accounts
 import ./api/attributes
 import ./api/categories
+import ./api/products
 import ./state { database }
 
 fn add_routes(edit router: http.Router<Text>) {
   accounts.add_routes(edit router)
   attributes.add_routes(edit router)
   categories.add_routes(edit router)
+  products.add_routes(edit router)
   router.health("/healthz", () => true)
 }
 

@@ -11,10 +11,11 @@ with scenarios
 fn set_up_customer(name: Str) -> Customer {
   (owner, spare, root) = (sign_up(name).client, log_in(name), log_in("root"))
   samples.define_milk(root)
+  expect root.put("/products/whole-1l", samples.whole_milk).status() == 200
   Customer {
     people: [owner],
     staff: [root],
-    staff_only: ["PUT DELETE /attributes/* /categories/* /members/*"],
+    staff_only: ["PUT DELETE /attributes/* /categories/* /products/* /members/*"],
     leavers: [(spare, spare.new_request("POST", "/logout", ""))],
   }
 }

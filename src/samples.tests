@@ -5,6 +5,9 @@ pub const milk = `{"name":"Milk","attributes":{"source":"must_match",`
   + `"organic":{"may_only_improve":"higher"},"fat":{"closeness":1}},`
   + `"amount_percent":{"min":90,"max":125},"price_percent":{"min":0,"max":130}}`
 
+pub const whole_milk = `{"name":"Whole milk","category":"milk","amount":1000,"unit":"ml",`
+  + `"price_cents":200,"attributes":{"source":"cow","organic":false,"lactose":true,"fat":3.5}}`
+
 pub fn define_milk(manager: TestClient) {
   for (path, body) in [
     ("/attributes/source", `{"type":"choice","options":["cow","goat","oat"]}`),

@@ -4,13 +4,24 @@ import server/store
 import ./access { Role }
 import ./attribute { Attribute }
 import ./category { Category }
+import ./product { Product }
 
 pub type State {
   pub attributes: store.Table<Text, Attribute> = store.Table(),
   pub categories: store.Table<Text, Category> = store.Table(),
+  pub products: store.Table<Text, Product, store.InMemory, ProductIndexes> = store.Table(),
 }
 
 pub State is store.Tables
+
+pub data ProductIndexes { category: store.Index<Text> }
+
+pub ProductIndexes is store.Indexes<Text, Product> {
+  fn add_keys(edit self, _sku: Text, product: Product) { @category.add(product.category) }
+}
+
+// Each ranking reads a whole category, so this keeps a picker's wait short.
+const max_category_size = 5_000
 
 pub const database = saved_state.Database<State>.new()
 
@@ -19,11 +30,12 @@ pub State is saved_state.Stored {
 
   fn rules(before: State, after: State, edit tx: Tx) {
     // A new table won't compile until it's listed here.
-    State { attributes, categories } = after
+    State { attributes, categories, products } = after
 
     is_manager = tx.role >= Role.manager.level
     by_manager = attributes.all_changes(before.attributes, (_, _, _) => is_manager)
       and categories.all_changes(before.categories, (_, _, _) => is_manager)
+      and products.all_changes(before.products, (_, _, _) => is_manager)
     tx.guard_rule("only managers change the catalog", by_manager)
 
     keeps_meaning = attributes.all_changes(before.attributes, (_, was, now) => match (was, now) {
@@ -33,5 +45,26 @@ pub State is saved_state.Stored {
     })
 
     tx.guard_rule("an attribute keeps its meaning", keeps_meaning)
+
+    has_category = products.all_new_values(
+      before.products,
+      row => row.category,
+      id => categories.has(id),
+    )
+      and categories.all_changes(before.categories, (id, _, _) => {
+        categories.has(id) or products.count_by(it => it.category, id) == 0
+      })
+
+    tx.guard_rule("a product's category exists", has_category)
+
+    has_room = products.all_new_values(
+      before.products,
+      row => row.category,
+      id => {
+        products.count_by(it => it.category, id) <= max_category_size
+      },
+    )
+
+    tx.guard_rule("a category's size is limited", has_room, message: "That category is full.")
   }
 }

@@ -6,9 +6,15 @@ fn any_category() -> Category {
   Category { name: "Milk", attributes: Map(), amount_percent: exact, price_percent: exact }
 }
 
+fn product_in(category: attribute.Name) -> Product {
+  Product { name: "Milk", category, amount: 1, unit: :ml, price_cents: 1, attributes: Map() }
+}
+
 fn sample_state() -> State {
   var state = State {}
   state.attributes.put("organic", :flag)
+  state.categories.put("milk", any_category())
+  state.products.put("whole", product_in("milk"))
   state
 }
 
@@ -26,6 +32,7 @@ test "only managers change the catalog" {
   is_manager = role is :manager | :admin
   expect is_allowed(role, state => state.attributes.put("vegan", :flag)) == is_manager
   expect is_allowed(role, state => state.categories.put("tea", any_category())) == is_manager
+  expect is_allowed(role, state => state.products.put("skim", product_in("milk"))) == is_manager
 }
 
 test "an attribute keeps its meaning" {
@@ -33,4 +40,18 @@ test "an attribute keeps its meaning" {
   expect not is_allowed(:admin, state => {
     state.attributes.put("organic", :number(attribute.Measure { unit: "%" }))
   })
+}
+
+test "a product's category exists" {
+  expect not is_allowed(:manager, state => state.products.put("green", product_in("tea")))
+  expect not is_allowed(:manager, state => state.categories.remove("milk"))
+}
+
+test "a category has at most 5,000 products" {
+  size = each(5_000, 5_001)
+  fits = is_allowed(:manager, state => {
+    for i in 1..size { state.products.put("{i}", product_in("milk")) }
+  })
+
+  expect fits == (size == 5_000)
 }

@@ -48,6 +48,10 @@ fn save(manager: Manager, request: Request, id: Name, category: Category) -> Res
 fn delete(manager: Manager, request: Request, id: Name) -> Response {
   database.write(request, manager.caller, (state, _) => {
     if not state.categories.has(id) { fail error.not_found() }
+    if state.products.count_by(it => it.category, id) > 0 {
+      fail error.conflict("the category still has products", code: "not_empty")
+    }
+
     state.categories.remove(id)
     http.empty(204)
   })

@@ -1,0 +1,60 @@
+// The routes for products.
+import error
+import format { Flat }
+import json { Json }
+import server/http { Request, Response, SignedIn }
+import server/verbs { Verbs }
+import /src/access { Manager }
+import /src/attribute { Name }
+import /src/product { Product, Sku }
+import /src/state { database }
+import ./attributes
+import ./paging { Page, Wanted }
+
+pub fn add_routes(edit router: http.Router<Text>) {
+  router.read("GET /categories/:id/products", list)
+  router.read("GET /products/:sku", show)
+  router.write("DELETE /products/:sku", delete)
+
+  // allow(mass-assignment): a manager sets the whole product
+  router.write("PUT /products/:sku", save)
+}
+
+data Entry is Json { sku: Text, product: Flat<Product> }
+
+fn list(_: SignedIn<Text>, request: Request, id: Name, wanted: Wanted) -> Page<Entry> {
+  database.read(request, state => {
+    if not state.categories.has(id) { fail error.not_found() }
+    rows = state.products.all_with_key(it => it.category, id)
+    paging.of(rows.page(wanted.from, wanted.limit, (sku, product) => {
+      Entry { sku, product: Flat(product) }
+    }))
+  })
+}
+
+fn show(_: SignedIn<Text>, sku: Sku) -> Product { error.found(database.state().products.get(sku)) }
+
+fn save(manager: Manager, request: Request, sku: Sku, product: Product) -> Response {
+  database.write(request, manager.caller, (state, _) => {
+    _ = error.check_field("category", state.categories.get(product.category), "isn't a category")
+    for name, value in product.attributes {
+      attributes.check_use(
+        state,
+        name,
+        "attributes.{name}",
+        definition => definition.accepts(value),
+      )
+    }
+
+    state.products.put(sku, product)
+    http.json_of(200, product)
+  })
+}
+
+fn delete(manager: Manager, request: Request, sku: Sku) -> Response {
+  database.write(request, manager.caller, (state, _) => {
+    if not state.products.has(sku) { fail error.not_found() }
+    state.products.remove(sku)
+    http.empty(204)
+  })
+}

@@ -1,0 +1,61 @@
+import tasks
+import server/scenarios
+import /src/samples { define_milk, whole_milk }
+import /src/scenes { hire, with_server }
+
+with scenarios
+
+test "a manager saves and deletes a product, and a picker can only read it" {
+  with_server(() => {
+    (meg, pat) = (hire("meg", "manager"), hire("pat", "picker"))
+    define_milk(meg)
+    expect pat.put("/products/whole-1l", whole_milk).status() == 403
+    expect meg.put("/products/whole-1l", whole_milk).status() == 200
+    expect pat.get("/products/whole-1l").json_at("attributes")
+      == `{"source":"cow","organic":false,"lactose":true,"fat":3.500}`
+    expect pat.get("/categories/milk/products").text_at("items.0.sku") == "whole-1l"
+    expect pat.get("/categories/tea/products").status() == 404
+
+    expect meg.delete("/categories/milk").status() == 409
+    expect pat.delete("/products/whole-1l").status() == 403
+    expect meg.delete("/products/whole-1l").status() == 204
+    expect pat.get("/products/whole-1l").status() == 404
+  })
+}
+
+test "a product with bad data is refused" {
+  with_server(() => {
+    meg = hire("meg", "manager")
+    define_milk(meg)
+    for (good, bad, field) in [
+      (`"milk"`, `"tea"`, "category"),
+      (`"fat"`, `"sugar"`, "attributes.sugar"),
+      (`"cow"`, `"yak"`, "attributes.source"),
+      ("true", `"yes"`, "attributes.lactose"),
+      ("true", "null", "attributes.lactose"),
+      ("3.5", "-1", "attributes.fat"),
+      ("3.5", "3.5001", "attributes.fat"),
+      ("1000", "0", "amount"),
+      ("200", "1.99", "price_cents"),
+    ] {
+      refused = meg.put("/products/whole-1l", whole_milk.replace(good, bad))
+      expect refused.status() == 400 and refused.text_at("field") == field
+    }
+  })
+}
+
+test "a category can't be deleted just as it gets a product" {
+  with_server(() => {
+    meg = hire("meg", "manager")
+    define_milk(meg)
+    statuses = simulate(only: [], () => tasks.map_index(2, i => {
+      if i == 0 {
+        meg.put("/products/whole-1l", whole_milk)
+      } else {
+        meg.delete("/categories/milk")
+      }
+    })).map(reply => reply.status())
+
+    expect statuses == [200, 409] or statuses == [400, 204]
+  })
+}
