@@ -16,5 +16,6 @@ pub table Role | level: Int {
 
 pub Role is Json
 
+pub type Picker = HasRole<Text, picker_level>
 pub type Manager = HasRole<Text, manager_level>
 pub type Admin = http.Staff<Text>  // main sets the staff role to an admin's level.

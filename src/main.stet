@@ -14,6 +14,7 @@ import ./api/accounts
 import ./api/attributes
 import ./api/categories
 import ./api/products
+import ./api/stock
 import ./state { database }
 
 fn add_routes(edit router: http.Router<Text>) {
@@ -21,6 +22,7 @@ fn add_routes(edit router: http.Router<Text>) {
   attributes.add_routes(edit router)
   categories.add_routes(edit router)
   products.add_routes(edit router)
+  stock.add_routes(edit router)
   router.health("/healthz", () => true)
 }
 

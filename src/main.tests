@@ -12,10 +12,11 @@ fn set_up_customer(name: Str) -> Customer {
   (owner, spare, root) = (sign_up(name).client, log_in(name), log_in("root"))
   samples.define_milk(root)
   expect root.put("/products/whole-1l", samples.whole_milk).status() == 200
+  expect root.patch("/stores/north/stock", `{"packs":{"whole-1l":2}}`).status() == 204
   Customer {
     people: [owner],
     staff: [root],
-    staff_only: ["PUT DELETE /attributes/* /categories/* /products/* /members/*"],
+    staff_only: ["PUT DELETE /attributes/* /categories/* /products/* /members/*", "/stores/*"],
     leavers: [(spare, spare.new_request("POST", "/logout", ""))],
   }
 }

@@ -20,6 +20,7 @@ pub Product is Json
 
 pub type Amount = Int where 1 <= it <= 1_000_000
 pub type Cents = Int where 1 <= it <= 100_000_000
+pub type Packs = Int where 0 <= it <= 1_000_000
 
 pub type Unit = g | ml | pieces
 pub Unit is Json

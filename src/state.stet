@@ -4,12 +4,13 @@ import server/store
 import ./access { Role }
 import ./attribute { Attribute }
 import ./category { Category }
-import ./product { Product }
+import ./product { Packs, Product }
 
 pub type State {
   pub attributes: store.Table<Text, Attribute> = store.Table(),
   pub categories: store.Table<Text, Category> = store.Table(),
   pub products: store.Table<Text, Product, store.InMemory, ProductIndexes> = store.Table(),
+  pub stock: store.Table<StoreAndSku, Packs, store.InMemory, StockIndexes> = store.Table(),
 }
 
 pub State is store.Tables
@@ -18,6 +19,13 @@ pub data ProductIndexes { category: store.Index<Text> }
 
 pub ProductIndexes is store.Indexes<Text, Product> {
   fn add_keys(edit self, _sku: Text, product: Product) { @category.add(product.category) }
+}
+
+pub type StoreAndSku = (Text, Text)
+pub data StockIndexes { sku: store.Index<Text> }
+
+pub StockIndexes is store.Indexes<StoreAndSku, Packs> {
+  fn add_keys(edit self, key: StoreAndSku, _packs: Packs) { @sku.add(key.1) }
 }
 
 // Each ranking reads a whole category, so this keeps a picker's wait short.
@@ -30,7 +38,7 @@ pub State is saved_state.Stored {
 
   fn rules(before: State, after: State, edit tx: Tx) {
     // A new table won't compile until it's listed here.
-    State { attributes, categories, products } = after
+    State { attributes, categories, products, stock } = after
 
     is_manager = tx.role >= Role.manager.level
     by_manager = attributes.all_changes(before.attributes, (_, _, _) => is_manager)
@@ -66,5 +74,18 @@ pub State is saved_state.Stored {
     )
 
     tx.guard_rule("a category's size is limited", has_room, message: "That category is full.")
+
+    by_picker = stock.all_changes(before.stock, (_, _, _) => tx.role >= Role.picker.level)
+    tx.guard_rule("only staff change the stock", by_picker)
+
+    has_product = stock.all_changes(
+      before.stock,
+      ((_, sku), _, now) => now is none or products.has(sku),
+    )
+      and products.all_changes(before.products, (sku, _, _) => {
+        products.has(sku) or stock.count_by(it => it.sku, sku) == 0
+      })
+
+    tx.guard_rule("stock is of products in the catalog", has_product)
   }
 }

@@ -15,6 +15,7 @@ fn sample_state() -> State {
   state.attributes.put("organic", :flag)
   state.categories.put("milk", any_category())
   state.products.put("whole", product_in("milk"))
+  state.stock.put(("north", "whole"), 1)
   state
 }
 
@@ -54,4 +55,14 @@ test "a category has at most 5,000 products" {
   })
 
   expect fits == (size == 5_000)
+}
+
+test "only staff change the stock" {
+  role = each(Role.all)
+  expect is_allowed(role, state => state.stock.put(("north", "whole"), 2)) == (role != :customer)
+}
+
+test "stock is of products in the catalog" {
+  expect not is_allowed(:manager, state => state.stock.put(("north", "skim"), 1))
+  expect not is_allowed(:manager, state => state.products.remove("whole"))
 }

@@ -1,0 +1,45 @@
+// The routes for each store's stock. A store exists once it has counted something.
+import error
+import json { Json }
+import server/http { Request, Response }
+import server/verbs { Verbs }
+import /src/access { Picker }
+import /src/attribute { Name }
+import /src/product { Packs, Sku }
+import /src/state { database, State }
+import ./paging { Page, Wanted }
+
+pub fn add_routes(edit router: http.Router<Text>) {
+  router.read("GET /stores/:store/stock", list)
+  router.write("PATCH /stores/:store/stock", count)
+}
+
+// A mistyped store gets 404, so that it isn't mistaken for one with empty shelves.
+pub fn check_store(state: State, store: Str) {
+  if state.stock.count_under(store) == 0 { fail error.not_found("there's no such store") }
+}
+
+data Entry is Json { sku: Text, packs: Int }
+
+fn list(_: Picker, request: Request, store: Name, wanted: Wanted) -> Page<Entry> {
+  database.read(request, state => {
+    check_store(state, store)
+    rows = state.stock.all().under(store)
+    paging.of(rows.page(wanted.from, wanted.limit, ((_, sku), packs) => Entry { sku, packs }))
+  })
+}
+
+type PacksBySku = Map<Sku, Packs> where it.size <= 10_000, "can have at most 10,000 counts"
+data Counts is Json { packs: PacksBySku }
+
+// Saves all of the counts or none, and leaves the store's other products as they were.
+fn count(picker: Picker, request: Request, store: Name, counts: Counts) -> Response {
+  database.write(request, picker.caller, (state, _) => {
+    for sku, packs in counts.packs {
+      _ = error.check_field("packs.{sku}", state.products.get(sku), "isn't a product")
+      state.stock.put((store, sku), packs)
+    }
+
+    http.empty(204)
+  })
+}
