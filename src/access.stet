@@ -1,7 +1,9 @@
 // Who may do what. A handler names the least role that may call it, by its first parameter.
 import json { Json }
 import server/http
+import server/private_rows { Private }
 import server/verbs { HasRole }
+import ./state { Customer }
 
 const picker_level = 1
 const manager_level = 2
@@ -19,3 +21,10 @@ pub Role is Json
 pub type Picker = HasRole<Text, picker_level>
 pub type Manager = HasRole<Text, manager_level>
 pub type Admin = http.Staff<Text>  // main sets the staff role to an admin's level.
+
+// Returns none if the record is someone else's.
+pub fn own_record(caller: http.SignedIn<Text>, stored: Private<Customer>) -> Customer? {
+  claim (result is not none) == (stored.owner == caller.id)
+
+  stored.read(private_rows.read_as(caller.id))
+}

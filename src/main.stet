@@ -8,6 +8,7 @@ import server/auth
 import server/config
 import server/http
 import server/members
+import server/private_rows
 import server/saved_state
 import ./access { Role }
 import ./api/accounts
@@ -15,7 +16,11 @@ import ./api/attributes
 import ./api/categories
 import ./api/products
 import ./api/stock
+import ./api/restrictions
 import ./state { database }
+
+// A customer's restrictions can be opened only by the functions that are listed here.
+claim never uses private_rows.read_as except [access.own_record]
 
 fn add_routes(edit router: http.Router<Text>) {
   accounts.add_routes(edit router)
@@ -23,6 +28,7 @@ fn add_routes(edit router: http.Router<Text>) {
   categories.add_routes(edit router)
   products.add_routes(edit router)
   stock.add_routes(edit router)
+  restrictions.add_routes(edit router)
   router.health("/healthz", () => true)
 }
 
@@ -39,7 +45,7 @@ pub fn main() {
   // Check the settings first, since opening the data may upgrade it, and that can't be undone.
   http_config.validate(host)
   with saved_state.Store = database.open() {
-    members.add_admin_from_env("ADMIN_NAME", "ADMIN_PASSWORD", database, Role.admin.level)
+    accounts.add_admin_from_env()
     cores.each(config.core_count(port), _ => {
       http.serve(
         host,

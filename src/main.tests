@@ -3,22 +3,52 @@ import server/access_test { Customer }
 import server/request_search
 import server/scenarios
 import ./samples
-import ./scenes { log_in, sign_up, with_server }
+import ./scenes { hire, log_in, sign_up, with_server }
 
 with scenarios
 
-// The next test finds each route by itself, and copies the requests that are sent here.
+const every_condition = `{"restrictions":[{"attribute":"organic","must":{"be":false}},`
+  + `{"attribute":"source","must":{"be_one_of":["cow","goat"]}},`
+  + `{"attribute":"source","must":{"avoid":["goat","oat"]}},`
+  + `{"attribute":"fat","must":{"be_at_least":1},"category":"milk"},`
+  + `{"attribute":"fat","must":{"be_at_most":4}}]}`
+
+// The next two tests find each route by themselves, and copy the requests that are sent here.
 fn set_up_customer(name: Str) -> Customer {
-  (owner, spare, root) = (sign_up(name).client, log_in(name), log_in("root"))
-  samples.define_milk(root)
-  expect root.put("/products/whole-1l", samples.whole_milk).status() == 200
-  expect root.patch("/stores/north/stock", `{"packs":{"whole-1l":2}}`).status() == 204
+  (owner, spare, admin) = (sign_up(name).client, log_in(name), hire("{name}-admin", "admin"))
+  samples.define_milk(admin)
+  for id in ["spare", "unused"] {
+    expect admin.put("/categories/{id}", samples.milk).status() == 200
+  }
+
+  expect admin.delete("/categories/unused").status() == 204
+  for sku in ["a", "b"] {
+    expect admin.put("/products/{sku}", samples.whole_milk).status() == 200
+  }
+
+  expect admin.patch("/stores/north/stock", `{"packs":{"a":0,"b":2}}`).status() == 204
+  expect owner.put("/me/restrictions", every_condition).status() == 204
   Customer {
     people: [owner],
-    staff: [root],
-    staff_only: ["PUT DELETE /attributes/* /categories/* /products/* /members/*", "/stores/*"],
+    staff: [admin],
+    staff_only: [
+      "PUT /attributes/*",
+      "PUT DELETE /categories/*",
+      "PUT DELETE /products/*",
+      "/members/*",
+      "/stores/*",
+    ],
     leavers: [(spare, spare.new_request("POST", "/logout", ""))],
   }
+}
+
+test "each route keeps customers apart" {
+  set_time_limit(5m)
+  access_test.run(with_server, set_up_customer, [
+    :shared("GET /attributes"),
+    :shared("GET /categories/*"),
+    :shared("GET /products/*"),
+  ])
 }
 
 test "no sequence of requests breaks a rule" (seed: request_search.Seed) {

@@ -8,6 +8,8 @@ pub const milk = `{"name":"Milk","attributes":{"source":"must_match",`
 pub const whole_milk = `{"name":"Whole milk","category":"milk","amount":1000,"unit":"ml",`
   + `"price_cents":200,"attributes":{"source":"cow","organic":false,"lactose":true,"fat":3.5}}`
 
+pub const no_lactose = `{"restrictions":[{"attribute":"lactose","must":{"be":false}}]}`
+
 pub fn define_milk(manager: TestClient) {
   for (path, body) in [
     ("/attributes/source", `{"type":"choice","options":["cow","goat","oat"]}`),

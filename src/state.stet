@@ -1,19 +1,24 @@
 // The stored data, and the rules that every change to it has to pass.
+import server/private_rows { Private }
 import server/saved_state { Tx }
 import server/store
 import ./access { Role }
 import ./attribute { Attribute }
 import ./category { Category }
 import ./product { Packs, Product }
+import ./restriction { Restrictions }
 
 pub type State {
   pub attributes: store.Table<Text, Attribute> = store.Table(),
   pub categories: store.Table<Text, Category> = store.Table(),
   pub products: store.Table<Text, Product, store.InMemory, ProductIndexes> = store.Table(),
   pub stock: store.Table<StoreAndSku, Packs, store.InMemory, StockIndexes> = store.Table(),
+  pub customers: store.Table<Text, Private<Customer>> = store.Table(),  // by member id
 }
 
 pub State is store.Tables
+
+pub data Customer { restrictions: Restrictions }
 
 pub data ProductIndexes { category: store.Index<Text> }
 
@@ -33,12 +38,20 @@ const max_category_size = 5_000
 
 pub const database = saved_state.Database<State>.new()
 
+// Every member has a row from the start, so a missing row never stands for "no restrictions".
+pub fn State.add_member(edit self, id: Str) {
+  @customers.insert(id, Private(id, Customer { restrictions: [] }))
+}
+
+// The library calls this as the member who has left.
+pub fn State.remove_member(edit self, edit tx: Tx, _id: Str) { @customers.remove(tx.user_id) }
+
 pub State is saved_state.Stored {
   keeps_members = true
 
   fn rules(before: State, after: State, edit tx: Tx) {
     // A new table won't compile until it's listed here.
-    State { attributes, categories, products, stock } = after
+    State { attributes, categories, products, stock, customers } = after
 
     is_manager = tx.role >= Role.manager.level
     by_manager = attributes.all_changes(before.attributes, (_, _, _) => is_manager)
@@ -87,5 +100,10 @@ pub State is saved_state.Stored {
       })
 
     tx.guard_rule("stock is of products in the catalog", has_product)
+
+    by_owner = customers.all_changes(before.customers, (id, _, _) => id == tx.user_id)
+      and customers.all_new_values(before.customers, row => row.owner, id => id == tx.user_id)
+
+    tx.guard_rule("only a customer changes their restrictions", by_owner)
   }
 }

@@ -16,6 +16,7 @@ fn sample_state() -> State {
   state.categories.put("milk", any_category())
   state.products.put("whole", product_in("milk"))
   state.stock.put(("north", "whole"), 1)
+  for id in ["ann", "bo"] { state.add_member(id) }
   state
 }
 
@@ -65,4 +66,18 @@ test "only staff change the stock" {
 test "stock is of products in the catalog" {
   expect not is_allowed(:manager, state => state.stock.put(("north", "skim"), 1))
   expect not is_allowed(:manager, state => state.products.remove("whole"))
+}
+
+test "only a customer changes their restrictions" {
+  expect is_allowed(:customer, state => state.customers.remove("ann"))
+  expect not is_allowed(:admin, state => state.customers.remove("bo"))
+  expect not is_allowed(:admin, state => {
+    state.customers.put("ann", Private("bo", Customer { restrictions: [] }))
+  })
+}
+
+test "a removed member's restrictions are deleted, and nobody else's are" {
+  var state = sample_state(), tx = saved_state.fake_tx("ann", Moment.epoch())
+  state.remove_member(edit tx, "ann")
+  expect state.customers.all().keys() == ["bo"]
 }

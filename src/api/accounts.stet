@@ -17,12 +17,33 @@ pub fn add_routes(edit router: http.Router<Text>) {
     group.write("POST /login", log_in)
     group.write("DELETE /me", leave)
   })
+
+  members.on_removed(edit router, database, State.remove_member)
+}
+
+pub fn add_admin_from_env() {
+  level = Role.admin.level
+  members.add_admin_from_env_with(
+    "ADMIN_NAME",
+    "ADMIN_PASSWORD",
+    database,
+    level,
+    (draft, admin) => { draft.state.add_member(admin.id) },
+  )
 }
 
 // server/members limits these two itself. Give any other route that lets anyone write a rate limit
 // (`stet doc http.Limit`).
 fn join(_: Anyone<NoLimit>, request: Request) -> Response {
-  members.sign_up_by_name(request, database)
+  members.sign_up_and_log_in(
+    request,
+    members.login_in(request, "name"),
+    database,
+    (draft, member) => {
+      draft.state.add_member(member.id)
+      member.to_member().to_response(201)
+    },
+  )
 }
 
 fn log_in(_: Anyone<NoLimit>, request: Request) -> Response {

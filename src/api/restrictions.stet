@@ -1,0 +1,46 @@
+// The routes for a customer's own restrictions.
+import error
+import json { Json }
+import server/http { Request, Response, SignedIn }
+import server/private_rows { Private }
+import server/verbs { Verbs }
+import /src/access
+import /src/restriction { Restrictions }
+import /src/state { Customer, database }
+import ./attributes
+
+pub fn add_routes(edit router: http.Router<Text>) {
+  router.read("GET /me/restrictions", show)
+
+  // Anyone can sign up, so this keeps what each customer stores small.
+  router.with(http.Options { max_body: 65_536 }, group => {
+    // allow(mass-assignment): a customer sets the whole of each restriction
+    group.write("PUT /me/restrictions", save)
+  })
+}
+
+data Listing is Json { restrictions: Restrictions }
+
+fn show(caller: SignedIn<Text>) -> Listing {
+  stored = error.found(database.state().customers.get(caller.id))
+  Listing { restrictions: error.found(access.own_record(caller, stored)).restrictions }
+}
+
+fn save(caller: SignedIn<Text>, request: Request, new: Listing) -> Response {
+  database.write(request, caller, (state, tx) => {
+    for i, restriction in new.restrictions {
+      field = "restrictions[{i}]"
+      attributes.check_use(state, restriction.attribute, field, it => restriction.must.suits(it))
+      if restriction.category is some(id) {
+        _ = error.check_field("{field}.category", state.categories.get(id), "isn't a category")
+      }
+    }
+
+    state.customers.put(tx.user_id, Private(tx.user_id, Customer {
+      restrictions: new.restrictions,
+    }))
+
+    // There's no body, since the store would keep a copy of it for repeats of the request.
+    http.empty(204)
+  })
+}

@@ -1,0 +1,64 @@
+import server/scenarios { anonymous, power_loss, start }
+import server/two_worlds
+import /src/samples { define_milk, no_lactose }
+import /src/scenes { log_in, Person, sign_up, with_server }
+
+with scenarios
+
+test "a customer starts with no restrictions, and saved ones outlast a power failure" {
+  with_server(() => {
+    (root, ann) = (log_in("root"), sign_up("ann").client)
+    define_milk(root)
+    for client in [root, ann] {
+      expect client.get("/me/restrictions").body == `{"restrictions":[]}`
+    }
+
+    expect ann.put("/me/restrictions", no_lactose).status() == 204
+
+    power_loss()
+    start([])
+    expect ann.get("/me/restrictions").body == no_lactose
+  })
+}
+
+test "a restriction that wouldn't work is refused, and the old ones stay" {
+  with_server(() => {
+    define_milk(log_in("root"))
+    ann = sign_up("ann").client
+    expect ann.put("/me/restrictions", no_lactose).status() == 204
+    for restriction in [
+      `{"attribute":"lactos","must":{"be":false}}`,
+      `{"attribute":"source","must":{"avoid":["cows"]}}`,
+      `{"attribute":"source","must":{"be_one_of":[]}}`,
+      `{"attribute":"source","must":{"be":false}}`,
+      `{"attribute":"lactose","must":{"be_at_most":0}}`,
+      `{"attribute":"fat","must":{"be_at_most":2},"category":"milks"}`,
+      `{"attribute":"fat","must":{"be_at_most":2,"be_at_least":1}}`,
+    ] {
+      expect ann.put("/me/restrictions", "\{\"restrictions\":[{restriction}]}").status() == 400
+    }
+
+    expect ann.put("/me/restrictions", "\{}").status() == 400
+    expect ann.get("/me/restrictions").body == no_lactose
+  })
+}
+
+// Ann saves her restriction in only one of two worlds, and the others try every route in both.
+test "no other customer can tell that Ann has a restriction" {
+  two_worlds.run(with_server, worlds => {
+    define_milk(log_in("root"))
+    Person { client: ann, id: ann_id } = sign_up("ann")
+    bo = sign_up("bo").client
+    _ = worlds.secretly(
+      owner: ann,
+      outsiders: [bo, anonymous()],
+      () => ann.put("/me/restrictions", no_lactose),
+    )
+
+    for outsider in [bo, anonymous()] {
+      _ = outsider.delete("/categories/milk")
+      _ = outsider.delete("/products/whole-1l")
+      _ = outsider.put("/members/{ann_id}/role", `{"role":"picker"}`)
+    }
+  })
+}
