@@ -1,0 +1,43 @@
+// Ranks the substitutes for a missing item.
+import ./category { Category }
+import ./closeness
+import ./packs { Basket, Candidate, Need, Quantity }
+import ./product { Packs, Product }
+import ./restriction { Restriction }
+import ./screening { Objection }
+import ./search { Limit }
+
+// `quantity` packs of the product are missing.
+pub data Missing { sku: Text, product: Product, quantity: Quantity }
+
+// One of the category's products, and how many packs of it the store has.
+pub data Shelf { sku: Text, product: Product, stock: Packs }
+
+// `ruled_out` has an entry for each product that's in stock, and whose content won't do.
+pub data Ranking { baskets: List<Basket>, ruled_out: List<Objection> }
+
+pub fn rank(
+  category: Category,
+  restrictions: [Restriction],
+  missing: Missing,
+  take shelves: List<Shelf>,
+  limit: Limit,
+) -> Ranking uses nothing {
+  var candidates = List<Frozen<Candidate>>(), ruled_out = List<Objection>()
+  for shelf in take shelves {
+    Shelf { sku, product, stock } = take shelf
+
+    // The picker has seen the missing item's shelf, so that outweighs its count.
+    if sku == missing.sku or stock == 0 { continue }
+    if screening.objection(category, restrictions, missing.product, product) is some(objection) {
+      ruled_out.push(objection)
+      continue
+    }
+
+    score = closeness.between(category, missing.product, product)
+    candidates.push(Frozen.of(Candidate { sku, product, stock, closeness: score }))
+  }
+
+  need = Need(category, missing.product, missing.quantity)
+  Ranking { baskets: search.best_baskets(need, candidates, limit), ruled_out }
+}
