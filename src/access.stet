@@ -3,6 +3,7 @@ import json { Json }
 import server/http
 import server/private_rows { Private }
 import server/verbs { HasRole }
+import ./restriction { Restrictions }
 import ./state { Customer }
 
 const picker_level = 1
@@ -27,4 +28,10 @@ pub fn own_record(caller: http.SignedIn<Text>, stored: Private<Customer>) -> Cus
   claim (result is not none) == (stored.owner == caller.id)
 
   stored.read(private_rows.read_as(caller.id))
+}
+
+// A picker's request may apply any customer's restrictions, but mustn't show them.
+pub fn restrictions_to_apply(_picker: Picker, stored: Private<Customer>) -> Restrictions {
+  customer = stored.read(private_rows.read_as(stored.owner)) else panic("an owner can read a row")
+  customer.restrictions
 }

@@ -17,10 +17,12 @@ import ./api/categories
 import ./api/products
 import ./api/stock
 import ./api/restrictions
+import ./api/substitutes
 import ./state { database }
 
-// A customer's restrictions can be opened only by the functions that are listed here.
-claim never uses private_rows.read_as except [access.own_record]
+// A customer's restrictions can be opened only for that customer, or to rank substitutes.
+claim never uses private_rows.read_as except [access.own_record, access.restrictions_to_apply]
+claim never uses access.restrictions_to_apply except [substitutes.suggest]
 
 fn add_routes(edit router: http.Router<Text>) {
   accounts.add_routes(edit router)
@@ -29,6 +31,7 @@ fn add_routes(edit router: http.Router<Text>) {
   products.add_routes(edit router)
   stock.add_routes(edit router)
   restrictions.add_routes(edit router)
+  substitutes.add_routes(edit router)
   router.health("/healthz", () => true)
 }
 

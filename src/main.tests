@@ -1,4 +1,5 @@
 // Tests of the whole server. Each route's own tests are beside it in api/.
+import json
 import server/access_test { Customer }
 import server/request_search
 import server/scenarios
@@ -15,7 +16,7 @@ const every_condition = `{"restrictions":[{"attribute":"organic","must":{"be":fa
 
 // The next two tests find each route by themselves, and copy the requests that are sent here.
 fn set_up_customer(name: Str) -> Customer {
-  (owner, spare, admin) = (sign_up(name).client, log_in(name), hire("{name}-admin", "admin"))
+  (owner, spare, admin) = (sign_up(name), log_in(name), hire("{name}-admin", "admin"))
   samples.define_milk(admin)
   for id in ["spare", "unused"] {
     expect admin.put("/categories/{id}", samples.milk).status() == 200
@@ -27,9 +28,11 @@ fn set_up_customer(name: Str) -> Customer {
   }
 
   expect admin.patch("/stores/north/stock", `{"packs":{"a":0,"b":2}}`).status() == 204
-  expect owner.put("/me/restrictions", every_condition).status() == 204
+  expect owner.client.put("/me/restrictions", every_condition).status() == 204
+  question = json.object().put("sku", "a").put("customer", owner.id).finish()
+  expect admin.post("/stores/north/substitutes", question).status() == 200
   Customer {
-    people: [owner],
+    people: [owner.client],
     staff: [admin],
     staff_only: [
       "PUT /attributes/*",

@@ -44,9 +44,11 @@ test "a restriction that wouldn't work is refused, and the old ones stay" {
 }
 
 // Ann saves her restriction in only one of two worlds, and the others try every route in both.
+// Keep the scene small: each of its words is tried in each of the substitutes route's three texts.
 test "no other customer can tell that Ann has a restriction" {
+  set_time_limit(5m)
   two_worlds.run(with_server, worlds => {
-    define_milk(log_in("root"))
+    expect log_in("root").put("/attributes/lactose", `{"type":"flag"}`).status() == 200
     Person { client: ann, id: ann_id } = sign_up("ann")
     bo = sign_up("bo").client
     _ = worlds.secretly(

@@ -1,0 +1,129 @@
+import json
+import tasks
+import server/scenarios { Reply, TestClient, kill, start, wait }
+import /src/samples { define_milk, milk, no_lactose, whole_milk }
+import /src/scenes { hire, log_in, Person, sign_up, with_server }
+
+with scenarios
+
+data Shop { root: TestClient, pat: TestClient, ann: Person }
+
+// Whole milk is missing, and the store has four of each of the others.
+fn open_shop() -> Shop {
+  (root, pat) = (log_in("root"), hire("pat", "picker"))
+  define_milk(root)
+  expect root.put("/categories/cream", milk).status() == 200
+  for (sku, product) in [
+    ("whole", whole_milk),
+    ("half", whole_milk.replace("1000", "500").replace("200", "110")),
+    ("light", whole_milk.replace("true", "false").replace("3.5", "1.75")),
+    ("unlabeled", whole_milk.replace(`"lactose":true,`, "")),
+    ("oat", whole_milk.replace("cow", "oat")),
+    ("cream", whole_milk.replace(`"milk"`, `"cream"`)),
+  ] {
+    expect root.put("/products/{sku}", product).status() == 200
+    expect pat.patch("/stores/north/stock", "\{\"packs\":\{\"{sku}\":4}}").status() == 204
+  }
+
+  Shop { root, pat, ann: sign_up("ann") }
+}
+
+fn question(customer: Str, sku: Str = "whole", quantity: Int = 1, limit: Int = 5) -> Text {
+  json.object()
+    .put("sku", sku)
+    .put("customer", customer)
+    .put("quantity", quantity)
+    .put("limit", limit)
+    .finish()
+}
+
+fn Shop.ask(self, store: Str = "north", quantity: Int = 1, limit: Int = 5) -> Reply {
+  @pat.post("/stores/{store}/substitutes", question(@ann.id, "whole", quantity, limit))
+}
+
+// Writes each suggestion as in "2 a + 1 b".
+fn offered(reply: Reply) -> List<Text> {
+  json.decode<Answer>(reply.body).suggestions.map(suggestion => {
+    suggestion.picks.map(pick => "{pick.packs} {pick.sku}").join(" + ")
+  })
+}
+
+test "a picker gets ranked substitutes with quantities" {
+  with_server(() => {
+    shop = open_shop()
+    reply = shop.ask(quantity: 2)
+    expect offered(reply) == ["2 unlabeled", "4 half", "2 light"]
+    expect reply.int_at("ordered.amount") == 2_000 and reply.int_at("ordered.price_cents") == 400
+    expect reply.int_at("suggestions.1.price_cents") == 440
+    expect reply.json_at("suggestions.2.closeness_percent") == "50.0"
+    expect reply.json_at("ruled_out") == `{"mismatch":1}`
+    expect offered(shop.ask(limit: 1)) == ["1 unlabeled"]
+  })
+}
+
+test "a product that breaks the customer's restriction, or can't be checked, isn't offered" {
+  with_server(() => {
+    shop = open_shop()
+    expect shop.ann.client.put("/me/restrictions", no_lactose).status() == 204
+    reply = shop.ask()
+    expect offered(reply) == ["1 light"]
+    expect reply.int_at("ruled_out.breaks_restriction") == 1
+    expect reply.int_at("ruled_out.unchecked_restriction") == 1
+
+    bo = Shop { ..shop, ann: sign_up("bo") }
+    expect offered(bo.ask()).size == 3
+  })
+}
+
+test "only this store's current stock is offered" {
+  with_server(() => {
+    shop = open_shop()
+    expect shop.pat.patch("/stores/south/stock", `{"packs":{"half":2}}`).status() == 204
+    expect offered(shop.ask(store: "south")) == ["2 half"]
+    expect shop.pat.patch("/stores/south/stock", `{"packs":{"half":1}}`).status() == 204
+    expect offered(shop.ask(store: "south")).is_empty()
+  })
+}
+
+test "nothing is offered without a picker, and a known store, product and customer" {
+  with_server(() => {
+    shop = open_shop()
+    path = "/stores/north/substitutes"
+    expect shop.ann.client.post(path, question(shop.ann.id)).status() == 403
+    expect shop.ask(store: "west").status() == 404
+    expect shop.ask(quantity: 0).status() == 400
+    expect shop.pat.post(path, question(shop.ann.id, "skim")).status() == 404
+    expect shop.pat.post(path, `{"sku":"whole"}`).status() == 400
+    for id in ["", "ann", "x".repeat(10_000)] {
+      expect shop.pat.post(path, question(id)).status() == 404
+    }
+
+    expect shop.ann.client.delete("/me").status() == 204
+    wait(1m)
+    expect shop.ask().status() == 404
+  })
+}
+
+test "the answer is the same after a crash, and on another day" {
+  with_server(() => {
+    shop = open_shop()
+    first = shop.ask()
+    kill()
+    start([])
+    wait(25h)
+    expect first.status() == 200 and shop.ask().body == first.body
+  })
+}
+
+test "a ranking sees all of a new count, or none of it" {
+  with_server(() => {
+    shop = open_shop()
+    replies = simulate(only: [], () => tasks.map_index(2, i => {
+      if i == 0 { return shop.ask() }
+      shop.root.patch("/stores/north/stock", `{"packs":{"half":0,"unlabeled":0}}`)
+    }))
+
+    seen = offered(replies[0])
+    expect seen == ["1 unlabeled", "2 half", "1 light"] or seen == ["1 light"]
+  })
+}
