@@ -8,7 +8,13 @@ import ./search
 
 // `ruled_out` counts the products in stock whose content won't do, by reason. It doesn't name them,
 // as that would spell out the customer's restrictions.
-pub data Answer { ordered: Order, suggestions: List<Suggestion>, ruled_out: Map<Text, Int> }
+pub data Answer {
+  ordered: Order,
+  suggestions: List<Suggestion>,
+  complete: Bool,
+  ruled_out: Map<Text, Int>,
+}
+
 pub Answer is Json
 
 // Here and in a Suggestion, `amount` and `price_cents` are totals.
@@ -34,7 +40,8 @@ pub fn of(missing: Missing, ranking: Ranking) -> Answer {
   var ruled_out = Map<Text, Int>()
   for objection in ranking.ruled_out { ruled_out.increment(objection.name) }
 
-  Answer { ordered, suggestions: ranking.baskets.map(basket => suggest(basket)), ruled_out }
+  suggestions = ranking.baskets.map(basket => suggest(basket))
+  Answer { ordered, suggestions, complete: ranking.is_complete, ruled_out }
 }
 
 fn suggest(basket: Basket) -> Suggestion {

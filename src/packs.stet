@@ -9,7 +9,7 @@ pub type Quantity = Int where 1 <= it <= 1_000
 pub data Candidate { sku: Text, product: Product, stock: Packs, closeness: Score }
 
 pub data Line { candidate: Frozen<Candidate>, packs: Int }
-pub data Basket { lines: List<Line>, amount: Int, price_cents: Int, packs: Int }
+pub data Basket { lines: List<Line> = [], amount: Int = 0, price_cents: Int = 0, packs: Int = 0 }
 
 // What a basket should hold, and its limits, which include their ends.
 pub data Need {
@@ -68,14 +68,36 @@ fn Need.best_count(self, candidate: Candidate) -> Int? {
   nearest.clamp(fewest, most)
 }
 
-// Returns the best basket of this product alone.
-pub fn best_single(need: Need, candidate: Frozen<Candidate>) -> Basket? {
-  packs = try need.best_count(candidate)
-  Product { amount, price_cents, .. } = candidate.product
-  Basket {
-    lines: [Line { candidate, packs }],
-    amount: amount * packs,
-    price_cents: price_cents * packs,
-    packs,
+// Returns the best basket that has at least one pack of each of these products, and no others. Each
+// count that it tries takes a step, and the answer means nothing once the steps have run out.
+pub fn best_basket(need: Need, set: [Frozen<Candidate>], edit steps_left: Int) -> Basket? {
+  require not set.is_empty()
+
+  steps_left -= 1
+  (others, last) = (set[..set.size - 1], set[set.size - 1])
+  if others.is_empty() { return with_line(Basket {}, last, try need.best_count(last)) }
+
+  var best: Basket? = none
+  for packs in 1..=need.room_for(last) {
+    if steps_left <= 0 { break }
+    rest = best_basket(need.after(last.product, packs), others, edit steps_left) else continue
+    basket = with_line(rest, last, packs)
+    if best is some(earlier) and cost(earlier, need) <= cost(basket, need) { continue }
+    best = basket
   }
+
+  best
+}
+
+fn with_line(take basket: Basket, candidate: Frozen<Candidate>, packs: Int) -> Basket {
+  basket.lines.push(Line { candidate, packs })
+  basket.amount += candidate.product.amount * packs
+  basket.price_cents += candidate.product.price_cents * packs
+  basket.packs += packs
+  basket
+}
+
+// Lower is better: the nearest amount, then the least to pick, and then the lowest price.
+pub fn cost(basket: Basket, need: Need) -> (Int, Int, Int, Int) {
+  (need.gap(basket.amount), basket.lines.size, basket.packs, basket.price_cents)
 }

@@ -9,7 +9,9 @@ fn count(
 ) -> Int? {
   need = Need(category_with("\{}"), product_with("\{}"), quantity)
   product = product_with("\{}", amount, price)
-  best_single(need, Frozen.of(Candidate { sku: "a", product, stock, closeness: 0 }))?.packs
+  var steps_left = 1
+  candidate = Frozen.of(Candidate { sku: "a", product, stock, closeness: 0 })
+  best_basket(need, [candidate], edit steps_left)?.packs
 }
 
 test "smaller packs add up to the nearest amount" {

@@ -14,7 +14,8 @@ pub data Missing { sku: Text, product: Product, quantity: Quantity }
 pub data Shelf { sku: Text, product: Product, stock: Packs }
 
 // `ruled_out` has an entry for each product that's in stock, and whose content won't do.
-pub data Ranking { baskets: List<Basket>, ruled_out: List<Objection> }
+// `is_complete` is false if there were too many mixes to try them all.
+pub data Ranking { baskets: List<Basket>, is_complete: Bool, ruled_out: List<Objection> }
 
 pub fn rank(
   category: Category,
@@ -39,5 +40,6 @@ pub fn rank(
   }
 
   need = Need(category, missing.product, missing.quantity)
-  Ranking { baskets: search.best_baskets(need, candidates, limit), ruled_out }
+  (baskets, is_complete) = search.best_baskets(need, candidates, category.max_products, limit)
+  Ranking { baskets, is_complete, ruled_out }
 }

@@ -57,3 +57,31 @@ test "only products that are in stock count as ruled out" {
   ranking = rank(milk(), [], liter(), shelves, 10)
   expect ranking.baskets.is_empty() and ranking.ruled_out == [:mismatch]
 }
+
+test "packs of different products are combined" {
+  expect ranked([shelf("a", 750, 150), shelf("b", 250, 50, 1)]) == ["1 a + 1 b"]
+  expect ranked([shelf("a", 500, 90, 1), shelf("b", 250, 50, 3)]) == ["1 a + 2 b"]
+}
+
+test "a mix has no more products than the category allows" {
+  shelves = [shelf("a", 500, 90, 1), shelf("b", 300, 60, 1), shelf("c", 200, 40, 1)]
+  expect ranked(shelves) == ["1 a + 1 b + 1 c"]
+  expect rank(Category { ..milk(), max_products: 2 }, [], liter(), shelves, 10).baskets.is_empty()
+}
+
+test "a mix is listed only if it comes nearer than any part of it can" {
+  expect ranked([shelf("a", 500, 90), shelf("b", 500, 95)]) == ["2 a", "2 b"]
+  expect ranked([shelf("a", 900, 90), shelf("b", 100, 10, 1)]) == ["1 a + 1 b", "1 a"]
+  expect ranked([shelf("a", 600, 9, 1), shelf("b", 400, 9, 1), shelf("c", 10, 1)]) == ["1 a + 1 b"]
+}
+
+test "a mix is only as close as its least close product" {
+  light = `{"source":"cow","fat":2}`
+  shelves = [shelf("a", 900, 90), shelf("b", 100, 10, 1, light)]
+  expect ranked(shelves) == ["1 a", "1 a + 1 b"]
+}
+
+test "a mix's total price is limited, and a ruled-out product is never part of one" {
+  expect ranked([shelf("a", 750, 200), shelf("b", 250, 61, 1)]).is_empty()
+  expect ranked([shelf("a", 750, 150), shelf("b", 250, 50, 1, `{"source":"oat"}`)]).is_empty()
+}

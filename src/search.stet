@@ -1,45 +1,116 @@
 // Finds the best baskets that can be made from the products that passed screening.
+//
+// It tries each product alone, then each pair, and so on, with the closest products first. Each set
+// of products gives at most one basket.
+import ./category { MixLimit }
 import ./closeness { Score }
 import ./packs { Basket, Candidate, Need }
 
 pub type Limit = Int where 1 <= it <= 50
 
-pub fn best_baskets(need: Need, candidates: [Frozen<Candidate>], limit: Limit) -> List<Basket> {
-  var best = List<Basket>()
-  for candidate in candidates {
-    if packs.best_single(need, candidate) is some(basket) { keep(edit best, basket, need, limit) }
+// There can be too many mixes to try while a picker waits. The search is limited by its steps and
+// not by the clock, so that it stops at the same place every time.
+const usual_steps = 2_000_000
+
+// `best` is in order of rank.
+type Search { need: Need, limit: Limit, steps_left: Int, best: List<Basket> = [] }
+
+// Returns the best baskets in order, and false if the steps ran out first.
+pub fn best_baskets(
+  need: Need,
+  candidates: [Frozen<Candidate>],
+  max_products: MixLimit,
+  limit: Limit,
+  steps: Int = usual_steps,
+) -> (List<Basket>, Bool) {
+  var search = Search { need, limit, steps_left: steps }
+  var mixable = List<Frozen<Candidate>>()
+  for candidate in candidates.sorted_by(it => (-it.closeness, it.sku[..])) {
+    // No mix can come nearer than a product that makes the exact amount alone.
+    if search.try_alone(candidate) != 0 { mixable.push(candidate) }
   }
 
-  best
+  for size in 2..=max_products {
+    for at, least_close in mixable {
+      if not search.could_place(least_close.closeness, size) { break }
+      search.try_mixes([least_close], mixable[..at], size, need.after(least_close.product, 1))
+    }
+  }
+
+  (search.best, search.steps_left > 0)
 }
 
-fn keep(edit best: List<Basket>, take basket: Basket, need: Need, limit: Limit) {
-  place = best.find_where(other => outranks(basket, other, need)) else best.size
-  best.insert(place, basket)
-  best.truncate(limit)
+// Returns how far this product alone is from the amount, or none if it can't make a basket. It's
+// tried however few steps are left.
+fn Search.try_alone(edit self, candidate: Frozen<Candidate>) -> Int? {
+  basket = try packs.best_basket(@need, [candidate], edit @steps_left)
+  gap = @need.gap(basket.amount)
+  @keep(basket)
+  gap
 }
 
-// No two baskets have the same SKUs, so there are no ties.
+// Returns whether a basket of `size` products could still make the list, if its amount were exact.
+fn Search.could_place(self, closeness: Score, size: Int) -> Bool {
+  last = @best.get(@limit - 1) else return true
+  (-closeness, 0, size) <= (-closeness_of(last), @need.gap(last.amount), last.lines.size)
+}
+
+// Tries each way of filling `chosen` up to `size` products from `others`. `room` is what one pack
+// of each chosen product leaves.
+fn Search.try_mixes(
+  edit self,
+  chosen: [Frozen<Candidate>],
+  others: [Frozen<Candidate>],
+  size: Int,
+  room: Need,
+) {
+  if chosen.size == size { return @try_mix(chosen) }
+  for at, next in others {
+    if @steps_left <= 0 { return }
+    @steps_left -= 1
+    if room.room_for(next) < 1 { continue }
+    @try_mixes([next] + chosen, others[..at], size, room.after(next.product, 1))
+  }
+}
+
+fn Search.try_mix(edit self, set: [Frozen<Candidate>]) {
+  basket = packs.best_basket(@need, set, edit @steps_left) else return
+  if @best.get(@limit - 1) is some(last) and not outranks(basket, last, @need) { return }
+  if has_part_as_near(@need, set, @need.gap(basket.amount), edit @steps_left) { return }
+  if @steps_left > 0 { @keep(basket) }
+}
+
+// Returns whether only some of these products can come within `gap` of the amount. Mixing in the
+// rest would then be extra work for nothing, and would crowd real alternatives off the list.
+fn has_part_as_near(need: Need, set: [Frozen<Candidate>], gap: Int, edit steps_left: Int) -> Bool {
+  if set.size == 1 { return false }
+  for left_out in 0..set.size {
+    part = set[..left_out] + set[left_out + 1..]
+    basket = packs.best_basket(need, part, edit steps_left)
+    if basket is some(found) and need.gap(found.amount) <= gap { return true }
+    if has_part_as_near(need, part, gap, edit steps_left) { return true }
+  }
+
+  false
+}
+
+fn Search.keep(edit self, take basket: Basket) {
+  place = @best.find_where(other => outranks(basket, other, @need)) else @best.size
+  @best.insert(place, basket)
+  @best.truncate(@limit)
+}
+
+// Content comes first. No two baskets have the same SKUs, so there are no ties.
 fn outranks(a: Basket, b: Basket, need: Need) -> Bool {
-  (first, second) = (standing(a, need), standing(b, need))
+  first = (-closeness_of(a), packs.cost(a, need))
+  second = (-closeness_of(b), packs.cost(b, need))
   if first == second { skus(a) < skus(b) } else { first < second }
-}
-
-// Lower is better: the closest content, the nearest amount, the least to pick, and the lowest
-// price.
-fn standing(basket: Basket, need: Need) -> (Int, Int, Int, Int, Int) {
-  (
-    -closeness_of(basket),
-    need.gap(basket.amount),
-    basket.lines.size,
-    basket.packs,
-    basket.price_cents,
-  )
 }
 
 // A basket is only as close as its least close product.
 pub fn closeness_of(basket: Basket) -> Score {
-  basket.lines.map(line => line.candidate.closeness).min() else panic("a basket is never empty")
+  line = basket.lines.min_by(line => line.candidate.closeness) else panic("a basket is never empty")
+  line.candidate.closeness
 }
 
 fn skus(basket: Basket) -> List<Text> { basket.lines.map(line => line.candidate.sku).sorted() }
