@@ -1,8 +1,12 @@
 // What a picker is told. These types are apart from the stored ones, so that a new stored field
 // isn't sent by accident.
 import json { Json }
+import server/store
+import ./attribute { Attribute }
+import ./category { Category }
+import ./explain { Difference }
 import ./packs { Basket, Line }
-import ./product { Unit }
+import ./product { Product, Unit }
 import ./ranking { Missing, Ranking }
 import ./search
 
@@ -20,13 +24,34 @@ pub Answer is Json
 // Here and in a Suggestion, `amount` and `price_cents` are totals.
 pub data Order { sku: Text, name: Text, packs: Int, amount: Int, unit: Unit, price_cents: Int }
 
-pub data Suggestion { picks: List<Pick>, closeness_percent: Tenths, amount: Int, price_cents: Int }
+pub data Suggestion {
+  picks: List<Pick>,
+  closeness_percent: Tenths,
+  amount: Int,
+  amount_difference: Int,
+  price_cents: Int,
+  price_difference_cents: Int,
+  explanation: List<Text>,
+}
 
-pub data Pick { sku: Text, name: Text, packs: Int, pack_amount: Int, pack_price_cents: Int }
+pub data Pick {
+  sku: Text,
+  name: Text,
+  packs: Int,
+  pack_amount: Int,
+  pack_price_cents: Int,
+  differences: List<Difference>,
+}
 
+pub type Dictionary = store.Table<Text, Attribute>
 pub type Tenths = Decimal(1)
 
-pub fn of(missing: Missing, ranking: Ranking) -> Answer {
+pub fn of(
+  dictionary: Dictionary,
+  category: Category,
+  missing: Missing,
+  ranking: Ranking,
+) -> Answer {
   Missing { sku, product, quantity } = missing
   ordered = Order {
     sku,
@@ -40,20 +65,42 @@ pub fn of(missing: Missing, ranking: Ranking) -> Answer {
   var ruled_out = Map<Text, Int>()
   for objection in ranking.ruled_out { ruled_out.increment(objection.name) }
 
-  suggestions = ranking.baskets.map(basket => suggest(basket))
+  suggestions = ranking.baskets.map(basket => {
+    picks = basket.lines.map(line => pick(line, category, product))
+    suggest(basket, picks, ordered, dictionary)
+  })
+
   Answer { ordered, suggestions, complete: ranking.is_complete, ruled_out }
 }
 
-fn suggest(basket: Basket) -> Suggestion {
+fn suggest(
+  basket: Basket,
+  take picks: List<Pick>,
+  ordered: Order,
+  dictionary: Dictionary,
+) -> Suggestion {
+  var explanation = List<Text>()
+  for each_pick in picks {
+    for difference in each_pick.differences {
+      definition = dictionary.get(difference.attribute) else panic("an attribute is never removed")
+      explanation.push(explain.content(each_pick.name, difference, definition))
+    }
+  }
+
+  explanation.push(explain.amount(ordered.amount, basket.amount, ordered.unit))
+  explanation.push(explain.price(ordered.price_cents, basket.price_cents))
   Suggestion {
-    picks: basket.lines.map(line => pick(line)),
+    picks,
     closeness_percent: Tenths.units(search.closeness_of(basket)),
     amount: basket.amount,
+    amount_difference: basket.amount - ordered.amount,
     price_cents: basket.price_cents,
+    price_difference_cents: basket.price_cents - ordered.price_cents,
+    explanation,
   }
 }
 
-fn pick(line: Line) -> Pick {
+fn pick(line: Line, category: Category, ordered: Product) -> Pick {
   product = line.candidate.product
   Pick {
     sku: line.candidate.sku,
@@ -61,5 +108,6 @@ fn pick(line: Line) -> Pick {
     packs: line.packs,
     pack_amount: product.amount,
     pack_price_cents: product.price_cents,
+    differences: explain.differences(category, ordered, product),
   }
 }

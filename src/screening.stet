@@ -46,7 +46,7 @@ fn profile_objection(category: Category, ordered: Product, offered: Product) -> 
   none
 }
 
-fn is_improvement(better: Better, was: Value, now: Value) -> Bool {
+pub fn is_improvement(better: Better, was: Value, now: Value) -> Bool {
   claim result == promises.improves(better, was, now)
 
   match better {

@@ -32,7 +32,8 @@ fn suggest(picker: Picker, request: Request, store: Name, question: Question) ->
     restrictions = access.restrictions_to_apply(picker, customer)
     missing = Missing { sku: question.sku, product, quantity: question.quantity }
     shelves = stocked_shelves(state, store, product.category)
-    answer.of(missing, ranking.rank(category, restrictions, missing, shelves, question.limit))
+    ranked = ranking.rank(category, restrictions, missing, shelves, question.limit)
+    answer.of(state.attributes, category, missing, ranked)
   })
 }
 

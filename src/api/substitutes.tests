@@ -61,6 +61,28 @@ test "a picker gets ranked substitutes with quantities" {
   })
 }
 
+test "a mix explains each product's content, and its total amount and price" {
+  with_server(() => {
+    shop = open_shop()
+    small = whole_milk.replace("Whole", "Farm").replace("1000", "450").replace("false", "true")
+    expect shop.root.put("/products/farm", small.replace("200", "130")).status() == 200
+    expect shop.pat.patch("/stores/south/stock", `{"packs":{"half":1,"farm":1}}`).status() == 204
+
+    reply = shop.ask(store: "south")
+    expect offered(reply) == ["1 farm + 1 half"] and reply.json_at("complete") == "true"
+    expect reply.int_at("suggestions.0.amount_difference") == -50
+    expect reply.int_at("suggestions.0.price_difference_cents") == 40
+    expect reply.json_at("suggestions.0.picks.0.differences")
+      == `[{"attribute":"organic","ordered":false,"offered":true,"is_better":true}]`
+
+    expect json.decode<Answer>(reply.body).suggestions[0].explanation == [
+      "Farm milk: organic is yes instead of no, which is better.",
+      "The amount is 50 ml less, 950 ml instead of 1000 ml.",
+      "The price is 0.40 more, 2.40 instead of 2.00.",
+    ]
+  })
+}
+
 test "a product that breaks the customer's restriction, or can't be checked, isn't offered" {
   with_server(() => {
     shop = open_shop()
