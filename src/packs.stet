@@ -77,8 +77,12 @@ pub fn best_basket(need: Need, set: [Frozen<Candidate>], edit steps_left: Int) -
   (others, last) = (set[..set.size - 1], set[set.size - 1])
   if others.is_empty() { return with_line(Basket {}, last, try need.best_count(last)) }
 
+  // Fewer than this can't reach the amount, even with all that the others can give.
+  supply = others.sum(other => max(need.room_for(other), 0) * other.product.amount)
+  fewest = max(1, (need.min_amount - supply).ceil_div(last.product.amount))
+
   var best: Basket? = none
-  for packs in 1..=need.room_for(last) {
+  for packs in fewest..=need.room_for(last) {
     if steps_left <= 0 { break }
     rest = best_basket(need.after(last.product, packs), others, edit steps_left) else continue
     basket = with_line(rest, last, packs)

@@ -85,3 +85,10 @@ test "a mix's total price is limited, and a ruled-out product is never part of o
   expect ranked([shelf("a", 750, 200), shelf("b", 250, 61, 1)]).is_empty()
   expect ranked([shelf("a", 750, 150), shelf("b", 250, 50, 1, `{"source":"oat"}`)]).is_empty()
 }
+
+test "a large order isn't lost among mixes that are too small for it" {
+  small = List.filled_by(40, i => shelf("a{i}", 500, 90, 20))
+  large = List.filled_by(3, i => shelf("z{i}", 1_500, 300, 20))
+  ranking = rank(milk(), [], Missing { ..liter(), quantity: 100 }, small + large, 5)
+  expect ranking.is_complete and written(ranking) == ["20 z0 + 20 z1 + 20 z2"]
+}
