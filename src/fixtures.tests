@@ -17,6 +17,6 @@ pub fn category_with(rules: Str) -> Category {
 
 // `values` is a JSON object.
 pub fn product_with(values: Str, amount: Amount = 1_000, price_cents: Cents = 200) -> Product {
-  attributes = json.decode<Values>(values)
+  attributes = Frozen.of(json.decode<Values>(values))
   Product { name: "Milk", category: "milk", amount, unit: :ml, price_cents, attributes }
 }

@@ -72,6 +72,7 @@ fn Need.best_count(self, candidate: Candidate) -> Int? {
 // count that it tries takes a step, and the answer means nothing once the steps have run out.
 pub fn best_basket(need: Need, set: [Frozen<Candidate>], edit steps_left: Int) -> Basket? {
   require not set.is_empty()
+  claim terminates
 
   steps_left -= 1
   (others, last) = (set[..set.size - 1], set[set.size - 1])
@@ -84,6 +85,8 @@ pub fn best_basket(need: Need, set: [Frozen<Candidate>], edit steps_left: Int) -
   var best: Basket? = none
   for packs in fewest..=need.room_for(last) {
     if steps_left <= 0 { break }
+
+    // allow(deep-input): a mix has at most five products
     rest = best_basket(need.after(last.product, packs), others, edit steps_left) else continue
     basket = with_line(rest, last, packs)
     if best is some(earlier) and cost(earlier, need) <= cost(basket, need) { continue }

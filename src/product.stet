@@ -13,7 +13,7 @@ pub data Product {
   amount: Amount,
   unit: Unit,
   price_cents: Cents,
-  attributes: Values,
+  attributes: Frozen<Values>,  // frozen, so that a ranking doesn't copy a whole category's values
 }
 
 pub Product is Json

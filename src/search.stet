@@ -64,11 +64,15 @@ fn Search.try_mixes(
   size: Int,
   room: Need,
 ) {
+  claim terminates
+
   if chosen.size == size { return @try_mix(chosen) }
   for at, next in others {
     if @steps_left <= 0 { return }
     @steps_left -= 1
     if room.room_for(next) < 1 { continue }
+
+    // allow(deep-input): a mix has at most five products
     @try_mixes([next] + chosen, others[..at], size, room.after(next.product, 1))
   }
 }
@@ -83,11 +87,15 @@ fn Search.try_mix(edit self, set: [Frozen<Candidate>]) {
 // Returns whether only some of these products can come within `gap` of the amount. Mixing in the
 // rest would then be extra work for nothing, and would crowd real alternatives off the list.
 fn has_part_as_near(need: Need, set: [Frozen<Candidate>], gap: Int, edit steps_left: Int) -> Bool {
+  claim terminates
+
   if set.size == 1 { return false }
   for left_out in 0..set.size {
     part = set[..left_out] + set[left_out + 1..]
     basket = packs.best_basket(need, part, edit steps_left)
     if basket is some(found) and need.gap(found.amount) <= gap { return true }
+
+    // allow(deep-input): a mix has at most five products
     if has_part_as_near(need, part, gap, edit steps_left) { return true }
   }
 

@@ -7,7 +7,14 @@ fn any_category() -> Category {
 }
 
 fn product_in(category: attribute.Name) -> Product {
-  Product { name: "Milk", category, amount: 1, unit: :ml, price_cents: 1, attributes: Map() }
+  Product {
+    name: "Milk",
+    category,
+    amount: 1,
+    unit: :ml,
+    price_cents: 1,
+    attributes: Frozen.of(attribute.Values(Map())),
+  }
 }
 
 fn sample_state() -> State {
