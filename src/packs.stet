@@ -2,6 +2,7 @@
 import ./category { Category }
 import ./closeness { Score }
 import ./product { Packs, Product }
+import ./promises
 
 pub type Quantity = Int where 1 <= it <= 1_000
 
@@ -47,6 +48,18 @@ pub fn Need.after(self, product: Product, packs: Int) -> Need {
   }
 }
 
+pub spec fn Need.allows(self, amount: Int, price_cents: Int, packs: Int) -> Bool {
+  @min_amount <= amount <= @max_amount
+    and @min_price <= price_cents <= @max_price
+    and packs <= @max_packs
+}
+
+pub spec fn Basket.fits(self, need: Need) -> Bool {
+  promises.adds_up(self)
+    and need.allows(@amount, @price_cents, @packs)
+    and every line in @lines { 1 <= line.packs <= line.candidate.stock }
+}
+
 pub fn Need.gap(self, amount: Int) -> Int { (amount - @amount).abs() }
 
 // The most packs of this product that are in stock and pass no upper limit.
@@ -56,9 +69,24 @@ pub fn Need.room_for(self, candidate: Candidate) -> Int {
   min(min(by_amount, by_price), min(@max_packs, candidate.stock))
 }
 
+spec fn Need.allows_count(self, candidate: Candidate, packs: Int) -> Bool {
+  1 <= packs <= candidate.stock
+    and @allows(packs * candidate.product.amount, packs * candidate.product.price_cents, packs)
+}
+
 // Returns the allowed number of packs that comes nearest to the amount, or the lower of two that
 // are equally near.
 fn Need.best_count(self, candidate: Candidate) -> Int? {
+  // A count is found whenever there is one, and no other is nearer.
+  claim if result is some(packs) { @allows_count(candidate, packs) }
+  claim every other: Int {
+    if @allows_count(candidate, other) {
+      result is some(packs)
+        and (packs * candidate.product.amount - @amount).abs()
+          <= (other * candidate.product.amount - @amount).abs()
+    }
+  }
+
   Product { amount, price_cents, .. } = candidate.product
   fewest = max(1, max(@min_amount.ceil_div(amount), @min_price.ceil_div(price_cents)))
   most = @room_for(candidate)
@@ -73,6 +101,11 @@ fn Need.best_count(self, candidate: Candidate) -> Int? {
 pub fn best_basket(need: Need, set: [Frozen<Candidate>], edit steps_left: Int) -> Basket? {
   require not set.is_empty()
   claim terminates
+  claim if result is some(basket) {
+    basket.fits(need)
+      and basket.lines.size == set.size
+      and every i, line in basket.lines { identical(line.candidate, set[i]) }
+  }
 
   steps_left -= 1
   (others, last) = (set[..set.size - 1], set[set.size - 1])
@@ -84,6 +117,12 @@ pub fn best_basket(need: Need, set: [Frozen<Candidate>], edit steps_left: Int) -
 
   var best: Basket? = none
   for packs in fewest..=need.room_for(last) {
+    invariant if best is some(found) {
+      found.fits(need)
+        and found.lines.size == set.size
+        and every i, line in found.lines { identical(line.candidate, set[i]) }
+    }
+
     if steps_left <= 0 { break }
 
     // allow(deep-input): a mix has at most five products

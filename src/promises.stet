@@ -1,8 +1,10 @@
 // The rules of NOTES.md, in the form that claims use. Nothing here runs, and none of it calls the
 // code that it judges, so that one slip can't change both.
 import ./attribute { Value }
-import ./category { Better, Category }
+import ./category { Better, Category, Tolerance }
+import ./packs { Basket, Line }
 import ./product { Product }
+import ./ranking { Missing, Shelf }
 import ./restriction { Condition, Restriction }
 
 // The product has the data for each restriction that applies to it, and meets them all.
@@ -46,4 +48,35 @@ pub spec fn improves(better: Better, was: Value, now: Value) -> Bool {
       order.find(from) is some(i) and order.find(to) is some(j) and j > i
     else => false
   }
+}
+
+// The line takes at least one pack from one of the shelves, and no more than it holds.
+pub spec fn is_in_stock(line: Line, shelves: [Shelf]) -> Bool {
+  any shelf in shelves {
+    shelf.sku == line.candidate.sku
+      and identical(shelf.product, line.candidate.product)
+      and 1 <= line.packs <= shelf.stock
+  }
+}
+
+// The basket's totals are those of its packs.
+pub spec fn adds_up(basket: Basket) -> Bool {
+  basket.amount == basket.lines.sum(line => line.packs * line.candidate.product.amount)
+    and basket.price_cents
+      == basket.lines.sum(line => line.packs * line.candidate.product.price_cents)
+    and basket.packs == basket.lines.sum(line => line.packs)
+}
+
+pub spec fn is_in_range(basket: Basket, category: Category, missing: Missing) -> Bool {
+  is_within(basket.amount, category.amount_percent, missing.product.amount * missing.quantity)
+    and is_within(
+      basket.price_cents,
+      category.price_percent,
+      missing.product.price_cents * missing.quantity,
+    )
+    and basket.packs <= category.max_packs_per_item * missing.quantity
+}
+
+spec fn is_within(offered: Int, percent: Tolerance, ordered: Int) -> Bool {
+  percent.min * ordered <= 100 * offered <= percent.max * ordered
 }

@@ -3,6 +3,7 @@ import ./category { Category }
 import ./closeness
 import ./packs { Basket, Candidate, Need, Quantity }
 import ./product { Packs, Product }
+import ./promises
 import ./restriction { Restriction }
 import ./screening { Objection }
 import ./search { Limit }
@@ -21,12 +22,36 @@ pub fn rank(
   category: Category,
   restrictions: [Restriction],
   missing: Missing,
-  take shelves: List<Shelf>,
+  shelves: [Shelf],
   limit: Limit,
 ) -> Ranking uses nothing {
+  claim every basket in result.baskets {
+    promises.adds_up(basket) and promises.is_in_range(basket, category, missing)
+  }
+
+  claim every basket in result.baskets {
+    every line in basket.lines {
+      promises.respects(restrictions, line.candidate.product)
+        and promises.is_fair(category, missing.product, line.candidate.product)
+        and promises.is_in_stock(line, shelves)
+        and line.candidate.sku != missing.sku
+    }
+  }
+
   var candidates = List<Frozen<Candidate>>(), ruled_out = List<Objection>()
-  for shelf in take shelves {
-    Shelf { sku, product, stock } = take shelf
+  for shelf in shelves {
+    invariant every candidate in candidates {
+      promises.respects(restrictions, candidate.product)
+        and promises.is_fair(category, missing.product, candidate.product)
+        and shelves.any(
+          it => it.sku == candidate.sku
+            and identical(it.product, candidate.product)
+            and it.stock == candidate.stock
+        )
+        and candidate.sku != missing.sku
+    }
+
+    Shelf { sku, product, stock } = shelf
 
     // The picker has seen the missing item's shelf, so that outweighs its count.
     if sku == missing.sku or stock == 0 { continue }

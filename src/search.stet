@@ -13,7 +13,22 @@ pub type Limit = Int where 1 <= it <= 50
 const usual_steps = 2_000_000
 
 // `best` is in order of rank.
-type Search { need: Need, limit: Limit, steps_left: Int, best: List<Basket> = [] }
+type Search {
+  need: Need,
+  candidates: [Frozen<Candidate>],
+  limit: Limit,
+  steps_left: Int,
+  best: List<Basket> = [],
+}
+  claim every basket in @best { is_sound(basket, @need, @candidates) }
+
+pub spec fn is_sound(basket: Basket, need: Need, candidates: [Frozen<Candidate>]) -> Bool {
+  basket.fits(need) and every line in basket.lines { is_among(line.candidate, candidates) }
+}
+
+pub spec fn is_among(candidate: Frozen<Candidate>, candidates: [Frozen<Candidate>]) -> Bool {
+  any other in candidates { identical(other, candidate) }
+}
 
 // Returns the best baskets in order, and false if the steps ran out first.
 pub fn best_baskets(
@@ -23,7 +38,9 @@ pub fn best_baskets(
   limit: Limit,
   steps: Int = usual_steps,
 ) -> (List<Basket>, Bool) {
-  var search = Search { need, limit, steps_left: steps }
+  claim every basket in result.0 { is_sound(basket, need, candidates) }
+
+  var search = Search { need, candidates, limit, steps_left: steps }
   var mixable = List<Frozen<Candidate>>()
   for candidate in candidates.sorted_by(it => (-it.closeness, it.sku[..])) {
     // No mix can come nearer than a product that makes the exact amount alone.
@@ -43,6 +60,8 @@ pub fn best_baskets(
 // Returns how far this product alone is from the amount, or none if it can't make a basket. It's
 // tried however few steps are left.
 fn Search.try_alone(edit self, candidate: Frozen<Candidate>) -> Int? {
+  proved require is_among(candidate, @candidates)
+
   basket = try packs.best_basket(@need, [candidate], edit @steps_left)
   gap = @need.gap(basket.amount)
   @keep(basket)
@@ -64,6 +83,8 @@ fn Search.try_mixes(
   size: Int,
   room: Need,
 ) {
+  proved require every candidate in chosen { is_among(candidate, @candidates) }
+  proved require every candidate in others { is_among(candidate, @candidates) }
   claim terminates
 
   if chosen.size == size { return @try_mix(chosen) }
@@ -78,6 +99,8 @@ fn Search.try_mixes(
 }
 
 fn Search.try_mix(edit self, set: [Frozen<Candidate>]) {
+  proved require every candidate in set { is_among(candidate, @candidates) }
+
   basket = packs.best_basket(@need, set, edit @steps_left) else return
   if @best.get(@limit - 1) is some(last) and not outranks(basket, last, @need) { return }
   if has_part_as_near(@need, set, @need.gap(basket.amount), edit @steps_left) { return }
@@ -103,6 +126,8 @@ fn has_part_as_near(need: Need, set: [Frozen<Candidate>], gap: Int, edit steps_l
 }
 
 fn Search.keep(edit self, take basket: Basket) {
+  proved require is_sound(basket, @need, @candidates)
+
   place = @best.find_where(other => outranks(basket, other, @need)) else @best.size
   @best.insert(place, basket)
   @best.truncate(@limit)
