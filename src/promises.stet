@@ -80,3 +80,20 @@ pub spec fn is_in_range(basket: Basket, category: Category, missing: Missing) ->
 spec fn is_within(offered: Int, percent: Tolerance, ordered: Int) -> Bool {
   percent.min * ordered <= 100 * offered <= percent.max * ordered
 }
+
+// Two lines of one product could each be in stock, and take too many packs between them.
+pub spec fn has_no_repeats(basket: Basket) -> Bool {
+  every i, a in basket.lines {
+    every j, b in basket.lines {
+      if i != j { a.candidate.sku != b.candidate.sku }
+    }
+  }
+}
+
+pub spec fn lists_each_once(shelves: [Shelf]) -> Bool {
+  every i, a in shelves {
+    every j, b in shelves {
+      if i != j { a.sku != b.sku }
+    }
+  }
+}

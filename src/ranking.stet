@@ -38,12 +38,17 @@ pub fn rank(
     }
   }
 
+  claim if promises.lists_each_once(shelves) {
+    every basket in result.baskets { promises.has_no_repeats(basket) }
+  }
+
   var candidates = List<Frozen<Candidate>>(), ruled_out = List<Objection>()
-  for shelf in shelves {
+  for at, shelf in shelves {
+    invariant if promises.lists_each_once(shelves) { search.are_distinct(candidates) }
     invariant every candidate in candidates {
       promises.respects(restrictions, candidate.product)
         and promises.is_fair(category, missing.product, candidate.product)
-        and shelves.any(
+        and shelves[..at].any(
           it => it.sku == candidate.sku
             and identical(it.product, candidate.product)
             and it.stock == candidate.stock

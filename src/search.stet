@@ -5,6 +5,7 @@
 import ./category { MixLimit }
 import ./closeness { Score }
 import ./packs { Basket, Candidate, Need }
+import ./promises
 
 pub type Limit = Int where 1 <= it <= 50
 
@@ -23,7 +24,17 @@ type Search {
   claim every basket in @best { is_sound(basket, @need, @candidates) }
 
 pub spec fn is_sound(basket: Basket, need: Need, candidates: [Frozen<Candidate>]) -> Bool {
-  basket.fits(need) and every line in basket.lines { is_among(line.candidate, candidates) }
+  basket.fits(need)
+    and every line in basket.lines { is_among(line.candidate, candidates) }
+    and if are_distinct(candidates) { promises.has_no_repeats(basket) }
+}
+
+pub spec fn are_distinct(candidates: [Frozen<Candidate>]) -> Bool {
+  every i, a in candidates {
+    every j, b in candidates {
+      if i != j { a.sku != b.sku }
+    }
+  }
 }
 
 pub spec fn is_among(candidate: Frozen<Candidate>, candidates: [Frozen<Candidate>]) -> Bool {
@@ -42,7 +53,12 @@ pub fn best_baskets(
 
   var search = Search { need, candidates, limit, steps_left: steps }
   var mixable = List<Frozen<Candidate>>()
-  for candidate in candidates.sorted_by(it => (-it.closeness, it.sku[..])) {
+  closest_first = candidates.sorted_by(it => (-it.closeness, it.sku[..]))
+  prove if are_distinct(candidates) { are_distinct(closest_first) }
+  for at, candidate in closest_first {
+    invariant every earlier in mixable { is_among(earlier, closest_first[..at]) }
+    invariant if are_distinct(candidates) { are_distinct(mixable) }
+
     // No mix can come nearer than a product that makes the exact amount alone.
     if search.try_alone(candidate) != 0 { mixable.push(candidate) }
   }
@@ -85,6 +101,12 @@ fn Search.try_mixes(
 ) {
   proved require every candidate in chosen { is_among(candidate, @candidates) }
   proved require every candidate in others { is_among(candidate, @candidates) }
+  proved require if are_distinct(@candidates) {
+    are_distinct(chosen) and are_distinct(others) and every a in chosen {
+      every b in others { a.sku != b.sku }
+    }
+  }
+
   claim terminates
 
   if chosen.size == size { return @try_mix(chosen) }
@@ -100,6 +122,7 @@ fn Search.try_mixes(
 
 fn Search.try_mix(edit self, set: [Frozen<Candidate>]) {
   proved require every candidate in set { is_among(candidate, @candidates) }
+  proved require if are_distinct(@candidates) { are_distinct(set) }
 
   basket = packs.best_basket(@need, set, edit @steps_left) else return
   if @best.get(@limit - 1) is some(last) and not outranks(basket, last, @need) { return }
