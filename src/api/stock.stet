@@ -11,7 +11,11 @@ import ./paging { Page, Wanted }
 
 pub fn add_routes(edit router: http.Router<Text>) {
   router.read("GET /stores/:store/stock", list)
-  router.write("PATCH /stores/:store/stock", count)
+
+  // This is room for 10,000 counts of the longest SKUs.
+  router.with(http.Options { max_body: 1 << 20 }, group => {
+    group.write("PATCH /stores/:store/stock", count)
+  })
 }
 
 // A mistyped store gets 404, so that it isn't mistaken for one with empty shelves.

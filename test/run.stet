@@ -1,0 +1,89 @@
+// Runs the built server on the largest category, with the hardest search, and kills it between two
+// rankings. It's given the program's path in PROGRAM, and its address in URL.
+import exec
+import json { Json }
+import settings
+import tasks
+import web
+
+data Session is Json { id: Text, token: Text }
+data Suggestion is Json { amount: Int }
+data Answer is Json { suggestions: List<Suggestion>, complete: Bool }
+
+const category_size = 5_000
+const password = "a long password"
+
+const category = `{"name":"Nuts","attributes":{},"max_products":5,"max_packs_per_item":100,`
+  + `"amount_percent":{"min":90,"max":110},"price_percent":{"min":0,"max":1000}}`
+
+// Starts the server, and waits until it says that it's ready.
+fn start() -> exec.Child {
+  program = settings.program("PROGRAM") else panic("PROGRAM isn't set")
+  options = exec.Start {
+    output: :pipe,
+    env: [
+      exec.Variable { name: "ADMIN_NAME", value: "root" },
+      exec.Variable { name: "ADMIN_PASSWORD", value: password },
+    ],
+    overrides: exec.any_environment(),
+  }
+
+  :started(server) = exec.start(program, options) else panic("the server didn't start")
+  if Exec.stream(server, :output)?.next() is none { panic("the server didn't start") }
+  server
+}
+
+fn sku(number: Int) -> Text { number.zero_pad(64) }
+
+// Only product 0 has an odd amount, so no mix is ever exact and the search can't end early.
+fn product(number: Int) -> Text {
+  json.object()
+    .put("name", "Nuts")
+    .put("category", "nuts")
+    .put("amount", if number == 0 { 1_001 } else { 20 + 2 * (number % 200) })
+    .put("unit", "g")
+    .put("price_cents", if number == 0 { 1_000 } else { 1 + number % 97 })
+    .object("attributes", json.object())
+    .finish()
+}
+
+fn send(api: web.Client, method: Str, path: Url, body: Str) -> web.Response {
+  api.request(path, web.Request { method, body: :bytes("application/json", body) })
+}
+
+fn fill_store(api: web.Client) {
+  _ = send(api, "PUT", "/categories/nuts", category)
+  _ = tasks.map_index(category_size, 16, number => {
+    send(api, "PUT", "/products/{sku(number)}", product(number)).status
+  })
+
+  counts = Map.of_pairs(List.filled_by(category_size, number => (sku(number), 1_000_000)))
+  _ = send(api, "PATCH", "/stores/north/stock", json.object().put("packs", counts).finish())
+}
+
+fn main() {
+  url = settings.url("URL") else panic("URL isn't set")
+  var api = web.Client { site: web.site(url) }, server = start()
+  login = json.object().put("name", "root").put("password", password).finish()
+  root = send(api, "POST", "/login", login).parse_json<Session>()
+  api.auth = web.bearer_from_secret(copy root.token, url)
+  fill_store(api)
+
+  question = json.object()
+    .put("sku", sku(0))
+    .put("customer", root.id)
+    .put("quantity", 999)
+    .put("limit", 50)
+    .finish()
+  began = Clock.monotonic()
+  first = send(api, "POST", "/stores/north/substitutes", question)
+  if Clock.monotonic() - began > 5s { panic("the picker waited too long") }
+  answer = first.parse_json<Answer>()
+  if answer.complete or answer.suggestions.size != 50 { panic("expected a full list, cut short") }
+
+  _ = exec.stop(server, :kill, 0s)
+  server = start()
+  replies = tasks.map_index(4, _ => send(api, "POST", "/stores/north/substitutes", question).body)
+  if replies.any(body => body != first.body) { panic("the ranking changed") }
+  if exec.stop(server, :term, 10s) is not :exited(0) { panic("the server didn't stop cleanly") }
+}
