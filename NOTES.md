@@ -6,6 +6,8 @@ SPEC.md is a short brief. These are the places where it's silent and the choice 
 - **Who sets the allowed amount and price?** The category's manager, as percentages of the whole missing order line. A customer can't narrow them. A product has one price in all stores.
 - **What if data is missing for an attribute that must match or may only improve?** The product isn't offered, whichever of the two products lacks it. So a missing item with such a gap has no substitutes until a manager fills it in.
 - **May pickers see a customer's restrictions?** No, since they can reveal health or religion. But the service knows nothing of orders, so any picker who has a customer's id can ask for that customer, and could guess a restriction from what's left out.
+- **Should a restriction that names a category follow a product that's moved?** It doesn't. It covers what's in that category now, so an allergy should name none.
+- **Is a search that may stop early acceptable?** Finding the best mix is a knapsack problem, and a picker has seconds. So it stops after a fixed number of steps and says so. With a very large order in a large category, it can then miss a mix that exists.
 
 ## Rules that must always hold
 1. I'm never offered a product that breaks one of my restrictions, or that lacks the data to check one.
@@ -15,3 +17,21 @@ SPEC.md is a short brief. These are the places where it's silent and the choice 
 5. The same catalog and stock always give the same ranking.
 6. Every difference in content, amount and price is explained.
 7. Only I can read or change my restrictions, and only managers can change the catalog.
+
+## Other rules
+- An attribute can't be deleted, and can't change its type or unit. A choice can gain options but not lose them.
+- A profile, a product or a restriction is refused if it names an attribute, an option or a category that isn't defined.
+- A restriction with no category rules out every product that lacks its attribute, even where the attribute makes little sense.
+- An improvement neither raises nor lowers closeness. An option that `worst_to_best` leaves out can only replace itself.
+- Grams and milliliters are never converted.
+- The missing item is never offered, even if its count is above 0, and asking doesn't change that count.
+- A store exists while it has a count, even of 0. A product that it hasn't counted is out of stock. Any picker can count any store.
+- A stock update saves all of its counts or none. Deleting a product deletes its counts.
+- An unknown store, product or customer gets 404. It's never treated as empty shelves or as having no restrictions.
+- Of two saves of the same thing, the later wins.
+- An admin can't change their own role or another admin's.
+- Names and ids are 1 to 64 of a-z, 0-9, _ and -. A SKU may have capitals too, and its case matters.
+- Prices are in cents of one currency, from 1 to 100,000,000. A pack's amount is a whole number from 1 to 1,000,000, and a count is at most 1,000,000. An attribute's number is from 0 to 1,000,000,000, with up to three decimal places.
+- A category has at most 5,000 products and 100 rules, a product 200 values, a choice 1,000 options, a customer 100 restrictions and a stock update 10,000 counts.
+- `quantity` is at most 1,000, `limit` 50, `max_products` 5, `max_packs_per_item` 100 and a percentage 1,000.
+- A request's body is at most 256 KiB, or 64 KiB for restrictions and 1 MiB for stock.
