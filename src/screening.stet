@@ -1,5 +1,4 @@
 // Decides whether a product's content lets it stand in for the one that was ordered.
-import json { Json }
 import ./attribute { Value }
 import ./category { Better, Category }
 import ./product { Product }
@@ -13,8 +12,6 @@ pub type Objection =
   | missing_data  // for one of those two kinds, on either product
   | breaks_restriction
   | unchecked_restriction  // The product lacks the data for it.
-
-pub Objection is Json
 
 // Returns the first reason not to offer the product. The profile goes first, so that the answer
 // says as little as it can about the customer.

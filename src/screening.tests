@@ -1,3 +1,4 @@
+import json
 import ./fixtures { category_with, product_with }
 
 // Compares two products whose attribute x has these JSON values, where "" leaves it out.
