@@ -97,3 +97,30 @@ pub spec fn lists_each_once(shelves: [Shelf]) -> Bool {
     }
   }
 }
+
+// Where a suggestion stands in README.md's order, in which lower is better: its closeness, negated,
+// its distance from the amount, its numbers of products and of packs, its price, and its SKUs.
+pub type Standing = (Int, Int, Int, Int, Int, [Text])
+
+pub spec fn standing(basket: Basket, wanted: Int) -> Standing {
+  opaque
+  (
+    -(basket.lines.map(line => line.candidate.closeness).min() else 0),
+    (basket.amount - wanted).abs(),
+    basket.lines.size,
+    basket.packs,
+    basket.price_cents,
+    basket.lines.map(line => line.candidate.sku).sorted(),
+  )
+}
+
+pub spec fn is_ahead(a: Basket, b: Basket, wanted: Int) -> Bool {
+  opaque
+  standing(a, wanted) < standing(b, wanted)
+}
+
+pub spec fn is_in_order(baskets: [Basket], wanted: Int) -> Bool {
+  every j in 0..baskets.size {
+    every i in 0..j { not is_ahead(baskets[j], baskets[i], wanted) }
+  }
+}

@@ -42,6 +42,10 @@ pub fn rank(
     every basket in result.baskets { promises.has_no_repeats(basket) }
   }
 
+  claim every basket in result.baskets { 1 <= basket.lines.size <= category.max_products }
+  claim result.baskets.size <= limit
+  claim promises.is_in_order(result.baskets, missing.product.amount * missing.quantity)
+
   var candidates = List<Frozen<Candidate>>(), ruled_out = List<Objection>()
   for at, shelf in shelves {
     invariant if promises.lists_each_once(shelves) { search.are_distinct(candidates) }

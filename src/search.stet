@@ -5,7 +5,7 @@
 import ./category { MixLimit }
 import ./closeness { Score }
 import ./packs { Basket, Candidate, Need }
-import ./promises
+import ./promises { is_ahead }
 
 pub type Limit = Int where 1 <= it <= 50
 
@@ -13,15 +13,17 @@ pub type Limit = Int where 1 <= it <= 50
 // not by the clock, so that it stops at the same place every time.
 const usual_steps = 2_000_000
 
-// `best` is in order of rank.
 type Search {
   need: Need,
   candidates: [Frozen<Candidate>],
+  max_products: MixLimit,
   limit: Limit,
   steps_left: Int,
   best: List<Basket> = [],
 }
   claim every basket in @best { is_sound(basket, @need, @candidates) }
+  claim every basket in @best { 1 <= basket.lines.size <= @max_products }
+  claim @best.size <= @limit and promises.is_in_order(@best, @need.amount)
 
 pub spec fn is_sound(basket: Basket, need: Need, candidates: [Frozen<Candidate>]) -> Bool {
   basket.fits(need)
@@ -50,8 +52,10 @@ pub fn best_baskets(
   steps: Int = usual_steps,
 ) -> (List<Basket>, Bool) {
   claim every basket in result.0 { is_sound(basket, need, candidates) }
+  claim every basket in result.0 { 1 <= basket.lines.size <= max_products }
+  claim result.0.size <= limit and promises.is_in_order(result.0, need.amount)
 
-  var search = Search { need, candidates, limit, steps_left: steps }
+  var search = Search { need, candidates, max_products, limit, steps_left: steps }
   var mixable = List<Frozen<Candidate>>()
   closest_first = candidates.sorted_by(it => (-it.closeness, it.sku[..]))
   prove if are_distinct(candidates) { are_distinct(closest_first) }
@@ -99,6 +103,7 @@ fn Search.try_mixes(
   size: Int,
   room: Need,
 ) {
+  proved require 1 <= chosen.size <= size <= @max_products
   proved require every candidate in chosen { is_among(candidate, @candidates) }
   proved require every candidate in others { is_among(candidate, @candidates) }
   proved require if are_distinct(@candidates) {
@@ -121,6 +126,7 @@ fn Search.try_mixes(
 }
 
 fn Search.try_mix(edit self, set: [Frozen<Candidate>]) {
+  proved require 1 <= set.size <= @max_products
   proved require every candidate in set { is_among(candidate, @candidates) }
   proved require if are_distinct(@candidates) { are_distinct(set) }
 
@@ -149,15 +155,22 @@ fn has_part_as_near(need: Need, set: [Frozen<Candidate>], gap: Int, edit steps_l
 }
 
 fn Search.keep(edit self, take basket: Basket) {
-  proved require is_sound(basket, @need, @candidates)
+  proved require is_sound(basket, @need, @candidates) and 1 <= basket.lines.size <= @max_products
 
   place = @best.find_where(other => outranks(basket, other, @need)) else @best.size
+  prove every i in place..@best.size { not is_ahead(@best[i], basket, @need.amount) } by {
+    order_is_total(basket, @best[place], @best[i], @need.amount)
+  }
+
   @best.insert(place, basket)
+  prove promises.is_in_order(@best, @need.amount)
   @best.truncate(@limit)
 }
 
 // Content comes first. No two baskets have the same SKUs, so there are no ties.
 fn outranks(a: Basket, b: Basket, need: Need) -> Bool {
+  claim result == is_ahead(a, b, need.amount)
+
   first = (-closeness_of(a), packs.cost(a, need))
   second = (-closeness_of(b), packs.cost(b, need))
   if first == second { skus(a) < skus(b) } else { first < second }
@@ -170,3 +183,8 @@ pub fn closeness_of(basket: Basket) -> Score {
 }
 
 fn skus(basket: Basket) -> List<Text> { basket.lines.map(line => line.candidate.sku).sorted() }
+
+proof fn order_is_total(a: Basket, b: Basket, c: Basket, wanted: Int) {
+  claim not (is_ahead(a, c, wanted) and is_ahead(c, a, wanted))
+  claim if is_ahead(a, b, wanted) { is_ahead(a, c, wanted) or is_ahead(c, b, wanted) }
+}
