@@ -1,7 +1,7 @@
 // The rules of NOTES.md, in the form that claims use. Nothing here runs, and none of it calls the
 // code that it judges, so that one slip can't change both.
-import ./attribute { Value }
-import ./category { Better, Category, Tolerance }
+import ./attribute { Name, Value }
+import ./category { Better, Category, Rule, Tolerance }
 import ./packs { Basket, Line }
 import ./product { Product }
 import ./ranking { Missing, Shelf }
@@ -48,6 +48,35 @@ pub spec fn improves(better: Better, was: Value, now: Value) -> Bool {
       order.find(from) is some(i) and order.find(to) is some(j) and j > i
     else => false
   }
+}
+
+// The weighted average of the scores of the attributes that count, in tenths of a percent.
+pub spec fn closeness(category: Category, ordered: Product, offered: Product) -> Int {
+  opaque
+  rules = category.attributes.entry_list()
+  if weight(rules) == 0 { 1_000 } else { points(rules, ordered, offered) / weight(rules) }
+}
+
+pub spec fn weight(rules: [MapEntry<Name, Rule>]) -> Int {
+  rules.sum(rule => weight_of(rule.value))
+}
+
+pub spec fn points(rules: [MapEntry<Name, Rule>], ordered: Product, offered: Product) -> Int {
+  rules.sum(rule => {
+    weight_of(rule.value)
+      * score(ordered.attributes.get(rule.key), offered.attributes.get(rule.key))
+  })
+}
+
+spec fn weight_of(rule: Rule) -> Int {
+  if rule is :closeness(given) { given } else { 0 }
+}
+
+// Equal values score 100%, two numbers the smaller over the larger, and anything else nothing.
+pub spec fn score(was: Value?, now: Value?) -> Int {
+  if was is not none and was == now { return 1_000 }
+  (some(:number(a)), some(:number(b))) = (was, now) else return 0
+  if a < b { 1_000 * a.units / b.units } else { 1_000 * b.units / a.units }
 }
 
 // The line takes at least one pack from one of the shelves, and no more than it holds.

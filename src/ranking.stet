@@ -35,6 +35,8 @@ pub fn rank(
         and promises.is_fair(category, missing.product, line.candidate.product)
         and promises.is_in_stock(line, shelves)
         and line.candidate.sku != missing.sku
+        and line.candidate.closeness
+          == promises.closeness(category, missing.product, line.candidate.product)
     }
   }
 
@@ -58,6 +60,7 @@ pub fn rank(
             and it.stock == candidate.stock
         )
         and candidate.sku != missing.sku
+        and candidate.closeness == promises.closeness(category, missing.product, candidate.product)
     }
 
     Shelf { sku, product, stock } = shelf
