@@ -69,21 +69,24 @@ pub fn Need.room_for(self, candidate: Candidate) -> Int {
   min(min(by_amount, by_price), min(@max_packs, candidate.stock))
 }
 
-spec fn Need.allows_count(self, candidate: Candidate, packs: Int) -> Bool {
+pub spec fn Need.allows_count(self, candidate: Candidate, packs: Int) -> Bool {
   1 <= packs <= candidate.stock
     and @allows(packs * candidate.product.amount, packs * candidate.product.price_cents, packs)
+}
+
+pub spec fn Need.is_as_good(self, candidate: Candidate, packs: Int, other: Int) -> Bool {
+  amount = candidate.product.amount
+  ((packs * amount - @amount).abs(), packs) <= ((other * amount - @amount).abs(), other)
 }
 
 // Returns the allowed number of packs that comes nearest to the amount, or the lower of two that
 // are equally near.
 fn Need.best_count(self, candidate: Candidate) -> Int? {
-  // A count is found whenever there is one, and no other is nearer.
+  // A count is found whenever there is one, and no other is better.
   claim if result is some(packs) { @allows_count(candidate, packs) }
   claim every other: Int {
     if @allows_count(candidate, other) {
-      result is some(packs)
-        and (packs * candidate.product.amount - @amount).abs()
-          <= (other * candidate.product.amount - @amount).abs()
+      result is some(packs) and @is_as_good(candidate, packs, other)
     }
   }
 
@@ -105,6 +108,13 @@ pub fn best_basket(need: Need, set: [Frozen<Candidate>], edit steps_left: Int) -
     basket.fits(need)
       and basket.lines.size == set.size
       and every i, line in basket.lines { identical(line.candidate, set[i]) }
+  }
+
+  // One product alone gets its best count, however few steps are left.
+  claim every other: Int {
+    if set.size == 1 and need.allows_count(set[0], other) {
+      result is some(basket) and need.is_as_good(set[0], basket.packs, other)
+    }
   }
 
   steps_left -= 1

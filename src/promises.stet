@@ -96,15 +96,23 @@ pub spec fn adds_up(basket: Basket) -> Bool {
     and basket.packs == basket.lines.sum(line => line.packs)
 }
 
-pub spec fn is_in_range(basket: Basket, category: Category, missing: Missing) -> Bool {
-  is_within(basket.amount, category.amount_percent, missing.product.amount * missing.quantity)
+pub spec fn is_in_range(
+  amount: Int,
+  price_cents: Int,
+  packs: Int,
+  category: Category,
+  missing: Missing,
+) -> Bool {
+  is_within(amount, category.amount_percent, amount_of(missing))
     and is_within(
-      basket.price_cents,
+      price_cents,
       category.price_percent,
       missing.product.price_cents * missing.quantity,
     )
-    and basket.packs <= category.max_packs_per_item * missing.quantity
+    and packs <= category.max_packs_per_item * missing.quantity
 }
+
+pub spec fn amount_of(missing: Missing) -> Int { missing.product.amount * missing.quantity }
 
 spec fn is_within(offered: Int, percent: Tolerance, ordered: Int) -> Bool {
   percent.min * ordered <= 100 * offered <= percent.max * ordered
@@ -152,4 +160,50 @@ pub spec fn is_in_order(baskets: [Basket], wanted: Int) -> Bool {
   every j in 0..baskets.size {
     every i in 0..j { not is_ahead(baskets[j], baskets[i], wanted) }
   }
+}
+
+// The shelf has something other than the missing item, whose content will do.
+pub spec fn is_suitable(
+  shelf: Shelf,
+  category: Category,
+  restrictions: [Restriction],
+  missing: Missing,
+) -> Bool {
+  shelf.sku != missing.sku
+    and shelf.stock > 0
+    and respects(restrictions, shelf.product)
+    and is_fair(category, missing.product, shelf.product)
+}
+
+// The shelf has this many packs, and they'd be within the allowed ranges by themselves.
+pub spec fn is_enough(shelf: Shelf, packs: Int, category: Category, missing: Missing) -> Bool {
+  Product { amount, price_cents, .. } = shelf.product
+  1 <= packs <= shelf.stock
+    and is_in_range(packs * amount, packs * price_cents, packs, category, missing)
+}
+
+// Where a suggestion of just these packs would stand.
+pub spec fn standing_alone(
+  sku: Text,
+  product: Product,
+  closeness: Int,
+  packs: Int,
+  wanted: Int,
+) -> Standing {
+  (
+    -closeness,
+    (packs * product.amount - wanted).abs(),
+    1,
+    packs,
+    packs * product.price_cents,
+    [sku],
+  )
+}
+
+// The list has the same products in quantities that are at least as good, or else it's full, and
+// nothing on it is worse.
+pub spec fn accounts_for(baskets: [Basket], limit: Int, other: Standing, wanted: Int) -> Bool {
+  any basket in baskets {
+    standing(basket, wanted).5 == other.5 and standing(basket, wanted) <= other
+  } or (baskets.size == limit and every basket in baskets { standing(basket, wanted) <= other })
 }

@@ -26,7 +26,8 @@ pub fn rank(
   limit: Limit,
 ) -> Ranking uses nothing {
   claim every basket in result.baskets {
-    promises.adds_up(basket) and promises.is_in_range(basket, category, missing)
+    promises.adds_up(basket)
+      and promises.is_in_range(basket.amount, basket.price_cents, basket.packs, category, missing)
   }
 
   claim every basket in result.baskets {
@@ -46,21 +47,36 @@ pub fn rank(
 
   claim every basket in result.baskets { 1 <= basket.lines.size <= category.max_products }
   claim result.baskets.size <= limit
-  claim promises.is_in_order(result.baskets, missing.product.amount * missing.quantity)
+  claim promises.is_in_order(result.baskets, promises.amount_of(missing))
+
+  // A product that would do alone is only left out for better ones, even if the steps run out.
+  claim every shelf in shelves {
+    every count: Int {
+      if promises.is_suitable(shelf, category, restrictions, missing)
+          and promises.is_enough(shelf, count, category, missing) {
+        wanted = promises.amount_of(missing)
+        score = promises.closeness(category, missing.product, shelf.product)
+        alone = promises.standing_alone(shelf.sku, shelf.product, score, count, wanted)
+        promises.accounts_for(result.baskets, limit, alone, wanted)
+      }
+    }
+  }
 
   var candidates = List<Frozen<Candidate>>(), ruled_out = List<Objection>()
   for at, shelf in shelves {
     invariant if promises.lists_each_once(shelves) { search.are_distinct(candidates) }
     invariant every candidate in candidates {
-      promises.respects(restrictions, candidate.product)
-        and promises.is_fair(category, missing.product, candidate.product)
-        and shelves[..at].any(
-          it => it.sku == candidate.sku
-            and identical(it.product, candidate.product)
-            and it.stock == candidate.stock
-        )
-        and candidate.sku != missing.sku
-        and candidate.closeness == promises.closeness(category, missing.product, candidate.product)
+      candidate.closeness == promises.closeness(category, missing.product, candidate.product)
+        and any earlier in shelves[..at] {
+          is_from(candidate, earlier)
+            and promises.is_suitable(earlier, category, restrictions, missing)
+        }
+    }
+
+    invariant every earlier in shelves[..at] {
+      if promises.is_suitable(earlier, category, restrictions, missing) {
+        any candidate in candidates { is_from(candidate, earlier) }
+      }
     }
 
     Shelf { sku, product, stock } = shelf
@@ -79,4 +95,10 @@ pub fn rank(
   need = Need(category, missing.product, missing.quantity)
   (baskets, is_complete) = search.best_baskets(need, candidates, category.max_products, limit)
   Ranking { baskets, is_complete, ruled_out }
+}
+
+spec fn is_from(candidate: Candidate, shelf: Shelf) -> Bool {
+  candidate.sku == shelf.sku
+    and identical(candidate.product, shelf.product)
+    and candidate.stock == shelf.stock
 }

@@ -2,10 +2,12 @@
 //
 // It tries each product alone, then each pair, and so on, with the closest products first. Each set
 // of products gives at most one basket.
+part proofs/search
+
 import ./category { MixLimit }
 import ./closeness { Score }
 import ./packs { Basket, Candidate, Need }
-import ./promises { is_ahead }
+import ./promises { accounts_for, is_ahead, is_in_order, Standing, standing }
 
 pub type Limit = Int where 1 <= it <= 50
 
@@ -20,10 +22,24 @@ type Search {
   limit: Limit,
   steps_left: Int,
   best: List<Basket> = [],
+  tried_alone: ProofOnly<List<Frozen<Candidate>>> = proof_only([]),
 }
   claim every basket in @best { is_sound(basket, @need, @candidates) }
   claim every basket in @best { 1 <= basket.lines.size <= @max_products }
-  claim @best.size <= @limit and promises.is_in_order(@best, @need.amount)
+  claim @best.size <= @limit and is_in_order(@best, @need.amount)
+  claim every candidate in @tried_alone { is_ranked_alone(candidate, @best, @need, @limit) }
+
+pub spec fn is_ranked_alone(candidate: Candidate, best: [Basket], need: Need, limit: Int) -> Bool {
+  every count: Int {
+    if need.allows_count(candidate, count) {
+      accounts_for(best, limit, alone(candidate, count, need), need.amount)
+    }
+  }
+}
+
+spec fn alone(candidate: Candidate, count: Int, need: Need) -> Standing {
+  promises.standing_alone(candidate.sku, candidate.product, candidate.closeness, count, need.amount)
+}
 
 pub spec fn is_sound(basket: Basket, need: Need, candidates: [Frozen<Candidate>]) -> Bool {
   basket.fits(need)
@@ -53,7 +69,8 @@ pub fn best_baskets(
 ) -> (List<Basket>, Bool) {
   claim every basket in result.0 { is_sound(basket, need, candidates) }
   claim every basket in result.0 { 1 <= basket.lines.size <= max_products }
-  claim result.0.size <= limit and promises.is_in_order(result.0, need.amount)
+  claim result.0.size <= limit and is_in_order(result.0, need.amount)
+  claim every candidate in candidates { is_ranked_alone(candidate, result.0, need, limit) }
 
   var search = Search { need, candidates, max_products, limit, steps_left: steps }
   var mixable = List<Frozen<Candidate>>()
@@ -62,6 +79,7 @@ pub fn best_baskets(
   for at, candidate in closest_first {
     invariant every earlier in mixable { is_among(earlier, closest_first[..at]) }
     invariant if are_distinct(candidates) { are_distinct(mixable) }
+    invariant identical(search.tried_alone[..], closest_first[..at])
 
     // No mix can come nearer than a product that makes the exact amount alone.
     if search.try_alone(candidate) != 0 { mixable.push(candidate) }
@@ -81,10 +99,17 @@ pub fn best_baskets(
 // tried however few steps are left.
 fn Search.try_alone(edit self, candidate: Frozen<Candidate>) -> Int? {
   proved require is_among(candidate, @candidates)
+  claim identical(@tried_alone[..], old @tried_alone + [candidate])
 
-  basket = try packs.best_basket(@need, [candidate], edit @steps_left)
-  gap = @need.gap(basket.amount)
-  @keep(basket)
+  var gap: Int? = none
+  if packs.best_basket(@need, [candidate], edit @steps_left) is some(basket) {
+    spec kept = basket
+    gap = @need.gap(basket.amount)
+    @keep(basket)
+    proof best_count_stands_for_all(candidate, kept, @best, @need, @limit)
+  }
+
+  @tried_alone = proof_only(@tried_alone + [candidate])
   gap
 }
 
@@ -156,15 +181,24 @@ fn has_part_as_near(need: Need, set: [Frozen<Candidate>], gap: Int, edit steps_l
 
 fn Search.keep(edit self, take basket: Basket) {
   proved require is_sound(basket, @need, @candidates) and 1 <= basket.lines.size <= @max_products
+  claim accounts_for(@best, @limit, standing(basket, @need.amount), @need.amount)
 
+  spec before = @best
+  spec new = basket
   place = @best.find_where(other => outranks(basket, other, @need)) else @best.size
   prove every i in place..@best.size { not is_ahead(@best[i], basket, @need.amount) } by {
     order_is_total(basket, @best[place], @best[i], @need.amount)
   }
 
   @best.insert(place, basket)
-  prove promises.is_in_order(@best, @need.amount)
+  prove is_in_order(@best, @need.amount)
   @best.truncate(@limit)
+  proof keeping_loses_nothing(
+    @tried_alone,
+    Insertion { before, after: @best, new, place },
+    @need,
+    @limit,
+  )
 }
 
 // Content comes first. No two baskets have the same SKUs, so there are no ties.
@@ -183,8 +217,3 @@ pub fn closeness_of(basket: Basket) -> Score {
 }
 
 fn skus(basket: Basket) -> List<Text> { basket.lines.map(line => line.candidate.sku).sorted() }
-
-proof fn order_is_total(a: Basket, b: Basket, c: Basket, wanted: Int) {
-  claim not (is_ahead(a, c, wanted) and is_ahead(c, a, wanted))
-  claim if is_ahead(a, b, wanted) { is_ahead(a, c, wanted) or is_ahead(c, b, wanted) }
-}
