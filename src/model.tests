@@ -5,7 +5,7 @@ import ./category { Category, MixLimit, PackLimit, Percent, Tolerance }
 import ./fixtures { category_with, product_with }
 import ./packs { Quantity }
 import ./product { Amount, Cents, Packs, Product }
-import ./ranking { Missing, Shelf }
+import ./ranking { Missing, Ranking, Shelf }
 import ./restriction { Restriction }
 import ./search { Limit }
 
@@ -69,7 +69,8 @@ fn World.allows(self, choice: Choice) -> Bool {
     and whole * @price_percent.0 <= 100 * price(choice) <= whole * @price_percent.1
 }
 
-fn World.expected(self) -> List<Text> {
+// The whole ranking, before it's cut to the limit.
+fn World.unlimited(self) -> List<Text> {
   var choices: List<Choice> = [[]]
   for item in @items.filter(it => it.nuts == false).sorted_by(it => (-score(it), it.sku[..])) {
     for earlier in copy choices {
@@ -95,11 +96,14 @@ fn World.expected(self) -> List<Text> {
     }
   }
 
-  listed.truncate(@limit)
   listed
 }
 
-fn World.actual(self) -> List<Text> {
+fn World.expected(self) -> List<Text> { copy @unlimited().first_items(@limit) }
+
+data Question { category: Category, missing: Missing, shelves: List<Shelf>, limit: Limit }
+
+fn World.question(self) -> Question {
   category = Category {
     ..category_with(`{"fat":{"closeness":1}}`),
     amount_percent: Tolerance { min: Percent(@amount_percent.0), max: Percent(@amount_percent.1) },
@@ -116,10 +120,18 @@ fn World.actual(self) -> List<Text> {
 
   ordered = product_with(`{"fat":4}`, 12, 12)
   missing = Missing { sku: "missing", product: ordered, quantity: Quantity(@quantity) }
+  Question { category, missing, shelves, limit: Limit(@limit) }
+}
+
+// Returns the suggestions, each written as in "2 a + 1 b", and whether the search finished.
+fn Question.ask(self, steps: Int = search.usual_steps) -> (List<Text>, Bool) {
   no_nuts = Restriction { attribute: "nuts", must: :be(false), category: none }
-  found = ranking.rank(category, [no_nuts], missing, shelves, Limit(@limit))
-  expect found.is_complete
-  found.baskets.map(it => it.lines.map(line => "{line.packs} {line.candidate.sku}").join(" + "))
+  found = ranking.rank(@category, [no_nuts], @missing, @shelves, @limit, steps)
+  listed = found.baskets.map(basket => {
+    basket.lines.map(line => "{line.packs} {line.candidate.sku}").join(" + ")
+  })
+
+  (listed, found.is_complete)
 }
 
 test "the ranking agrees with the model, in whatever order the products come" {
@@ -128,11 +140,41 @@ test "the ranking agrees with the model, in whatever order the products come" {
     var world = make_world(edit rng)
     expected = world.expected()
     rng.shuffle(edit world.items)
-    expect (world, world.actual()) == (world, expected)
+    expect (world, world.question().ask()) == (world, (expected, true))
     if expected.any(it => it.count("+") == 1) { with_mixes += 1 }
     if expected.any(it => it.count("+") > 1) { with_large_mixes += 1 }
   }
 
   // The worlds really do reach the mixes.
   expect with_mixes > 1_000 and with_large_mixes > 200
+}
+
+// The search is stopped after each number of steps in turn, so also in the middle of every mix.
+test "a search that's cut short lists only what the model does, in any order of products" {
+  var rng = random.new(2), with_some_mixes = 0
+  for _ in 0..2_000 {
+    world = make_world(edit rng)
+    (whole, expected, question) = (world.unlimited(), world.expected(), world.question())
+    var shuffled = copy question, found = whole.filter(it => not it.contains("+"))
+    for steps in 0..=search.usual_steps {
+      (listed, is_complete) = question.ask(steps)
+      rng.shuffle(edit shuffled.shelves)
+      expect (world, steps, shuffled.ask(steps)) == (world, steps, (listed, is_complete))
+
+      // It lists the best of the single products and the mixes found so far. So no mix has counts
+      // that a finished search would change, and a further step never loses one.
+      found = whole.filter(it => found.has(it) or listed.has(it))
+      expect (world, steps, listed[..]) == (world, steps, found.first_items(world.limit))
+
+      if is_complete {
+        expect (world, listed) == (world, expected)
+        break
+      }
+
+      if listed != expected and listed.any(it => it.contains("+")) { with_some_mixes += 1 }
+    }
+  }
+
+  // Many searches really are stopped between one mix and another.
+  expect with_some_mixes > 1_000
 }

@@ -24,6 +24,7 @@ pub fn rank(
   missing: Missing,
   shelves: [Shelf],
   limit: Limit,
+  steps: Int = search.usual_steps,
 ) -> Ranking uses nothing {
   claim every basket in result.baskets {
     promises.adds_up(basket)
@@ -93,7 +94,8 @@ pub fn rank(
   }
 
   need = Need(category, missing.product, missing.quantity)
-  (baskets, is_complete) = search.best_baskets(need, candidates, category.max_products, limit)
+  (baskets, is_complete) =
+    search.best_baskets(need, candidates, category.max_products, limit, steps)
   Ranking { baskets, is_complete, ruled_out }
 }
 

@@ -13,7 +13,7 @@ pub type Limit = Int where 1 <= it <= 50
 
 // There can be too many mixes to try while a picker waits. The search is limited by its steps and
 // not by the clock, so that it stops at the same place every time.
-const usual_steps = 2_000_000
+pub const usual_steps = 2_000_000
 
 type Search {
   need: Need,
