@@ -46,6 +46,23 @@ pub fn State.add_member(edit self, id: Str) {
 // The library calls this as the member who has left.
 pub fn State.remove_member(edit self, edit tx: Tx, _id: Str) { @customers.remove(tx.user_id) }
 
+// Removes a product's counts from every store.
+pub fn State.remove_counts(edit self, sku: Str) {
+  claim @stock.rows_with(it => it.sku, sku).size() == 0
+  claim every key: StoreAndSku {
+    @stock.row(key) == if key.1 == sku { none } else { (old @stock).row(key) }
+  }
+
+  keys = @stock.all_with_key(it => it.sku, sku).keys()
+  for done, key in keys {
+    invariant every other: StoreAndSku {
+      @stock.row(other) == if keys[..done].has(other) { none } else { (old @stock).row(other) }
+    }
+
+    @stock.remove(key)
+  }
+}
+
 pub State is saved_state.Stored {
   keeps_members = true
 
@@ -65,7 +82,8 @@ pub State is saved_state.Stored {
       (none, _) => true
     })
 
-    tx.guard_rule("an attribute keeps its meaning", keeps_meaning)
+    kept_meaning = tx.keeps_rule("an attribute keeps its meaning", keeps_meaning)
+    proved require kept_meaning
 
     has_category = products.all_new_values(
       before.products,
@@ -76,7 +94,8 @@ pub State is saved_state.Stored {
         categories.has(id) or products.count_by(it => it.category, id) == 0
       })
 
-    tx.guard_rule("a product's category exists", has_category)
+    kept_has_category = tx.keeps_rule("a product's category exists", has_category)
+    proved require kept_has_category
 
     has_room = products.all_new_values(
       before.products,
@@ -99,11 +118,13 @@ pub State is saved_state.Stored {
         products.has(sku) or stock.count_by(it => it.sku, sku) == 0
       })
 
-    tx.guard_rule("stock is of products in the catalog", has_product)
+    kept_has_product = tx.keeps_rule("stock is of products in the catalog", has_product)
+    proved require kept_has_product
 
     by_owner = customers.all_changes(before.customers, (id, _, _) => id == tx.user_id)
       and customers.all_new_values(before.customers, row => row.owner, id => id == tx.user_id)
 
-    tx.guard_rule("only a customer changes their restrictions", by_owner)
+    kept_by_owner = tx.keeps_rule("only a customer changes their restrictions", by_owner)
+    proved require kept_by_owner
   }
 }

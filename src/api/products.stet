@@ -55,7 +55,7 @@ fn delete(manager: Manager, request: Request, sku: Sku) -> Response {
   database.write(request, manager.caller, (state, _) => {
     if not state.products.has(sku) { fail error.not_found() }
     state.products.remove(sku)
-    for key in state.stock.all_with_key(it => it.sku, sku).keys() { state.stock.remove(key) }
+    state.remove_counts(sku)
     http.empty(204)
   })
 }
