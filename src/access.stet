@@ -2,6 +2,7 @@
 import json { Json }
 import server/http
 import server/private_rows { Private }
+import server/saved_state { Tx }
 import server/verbs { HasRole }
 import ./restriction { Restrictions }
 import ./state { Customer }
@@ -28,6 +29,13 @@ pub fn own_record(caller: http.SignedIn<Text>, stored: Private<Customer>) -> Cus
   claim (result is not none) == (stored.owner == caller.id)
 
   stored.read(private_rows.read_as(caller.id))
+}
+
+// The store's rules check what a customer saves. Returns none if the record is someone else's.
+pub fn record_being_saved(tx: Tx, stored: Private<Customer>) -> Customer? {
+  claim (result is not none) == (stored.owner == tx.user_id)
+
+  stored.read(private_rows.read_as(tx.user_id))
 }
 
 // A picker's request may apply any customer's restrictions, but mustn't show them.

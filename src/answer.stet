@@ -1,9 +1,8 @@
 // What a picker is told. These types are apart from the stored ones, so that a new stored field
 // isn't sent by accident.
 import json { Json }
-import server/store
-import ./attribute { Attribute }
 import ./category { Category }
+import ./dictionary { Dictionary }
 import ./explain { Difference }
 import ./packs { Basket, Line }
 import ./product { Product, Unit }
@@ -43,7 +42,6 @@ pub data Pick {
   differences: List<Difference>,
 }
 
-pub type Dictionary = store.Table<Text, Attribute>
 pub type Tenths = Decimal(1)
 
 pub fn of(

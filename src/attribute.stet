@@ -25,11 +25,19 @@ pub Measure is Json
 pub data Choice { options: Options }
 pub Choice is Json
 
+// Both lists can be long, and other writers wait while a change checks them.
+pub fn Choice.has_all(self, names: Options) -> Bool {
+  claim result == every name in names { @options.has(name) }
+
+  defined = Set.of(@options)
+  names.all(name => defined.has(name))
+}
+
 // A definition can gain options, but nothing else about it can change. Otherwise the values that
 // products and restrictions already hold could change their meaning.
 pub fn Attribute.can_become(self, next: Attribute) -> Bool {
   match (self, next) {
-    (:choice(before), :choice(after)) => before.options.all(option => after.options.has(option))
+    (:choice(before), :choice(after)) => after.has_all(before.options)
     else => self == next
   }
 }

@@ -38,6 +38,6 @@ pub fn Rule.suits(self, definition: Attribute) -> Bool {
     :must_match | :closeness(_) => true
     :may_only_improve(:higher | :lower) => definition is :flag | :number(_)
     :may_only_improve(:worst_to_best(order)) =>
-      definition is :choice(choice) and order.all(option => choice.options.has(option))
+      definition is :choice(choice) and choice.has_all(order)
   }
 }

@@ -20,8 +20,15 @@ import ./api/restrictions
 import ./api/substitutes
 import ./state { database }
 
-// A customer's restrictions can be opened only for that customer, or to rank substitutes.
-claim never uses private_rows.read_as except [access.own_record, access.restrictions_to_apply]
+// A customer's restrictions can be opened only for that customer, to check them as they're saved,
+// or to rank substitutes.
+claim never uses private_rows.read_as except [
+  access.own_record,
+  access.record_being_saved,
+  access.restrictions_to_apply,
+]
+
+claim never uses access.record_being_saved except [state.State.rules]
 claim never uses access.restrictions_to_apply except [substitutes.suggest]
 
 fn add_routes(edit router: http.Router<Text>) {

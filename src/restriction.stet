@@ -22,7 +22,8 @@ pub type Restrictions = List<Restriction> where it.size <= 100, "can have at mos
 pub fn Condition.suits(self, definition: Attribute) -> Bool {
   match self {
     :be(_) => definition is :flag
-    :be_one_of(options) | :avoid(options) => options.all(name => definition.accepts(:option(name)))
+    :be_one_of(options) | :avoid(options) =>
+      definition is :choice(choice) and choice.has_all(options)
     :be_at_least(_) | :be_at_most(_) => definition is :number(_)
   }
 }

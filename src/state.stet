@@ -5,6 +5,7 @@ import server/store
 import ./access { Role }
 import ./attribute { Attribute }
 import ./category { Category }
+import ./dictionary
 import ./product { Packs, Product }
 import ./restriction { Restrictions }
 
@@ -84,6 +85,33 @@ pub State is saved_state.Stored {
 
     kept_meaning = tx.keeps_rule("an attribute keeps its meaning", keeps_meaning)
     proved require kept_meaning
+
+    // With the rule above, a row that fits when it's saved fits for good.
+    values_fit = products.all_changes(before.products, (_, _, now) => {
+      now is not some(product) or dictionary.allows_product(attributes, product)
+    })
+
+    kept_values_fit = tx.keeps_rule("a product's values fit the dictionary", values_fit)
+    proved require kept_values_fit
+
+    profiles_fit = categories.all_changes(before.categories, (_, _, now) => {
+      now is not some(category) or dictionary.allows_profile(attributes, category)
+    })
+
+    kept_profiles_fit = tx.keeps_rule("a profile's rules fit the dictionary", profiles_fit)
+    proved require kept_profiles_fit
+
+    restrictions_fit = customers.all_changes(before.customers, (_, _, now) => {
+      stored = now else return true
+      Customer { restrictions } = access.record_being_saved(tx, stored) else return false
+      restrictions.all(it => {
+        dictionary.allows_restriction(attributes, it)
+          and (it.category is not some(id) or categories.has(id))
+      })
+    })
+
+    kept_restrictions_fit = tx.keeps_rule("restrictions fit the catalog", restrictions_fit)
+    proved require kept_restrictions_fit
 
     has_category = products.all_new_values(
       before.products,

@@ -1,5 +1,6 @@
 // These tests break each rule in `State.rules` on purpose. The routes never do, so nothing else
 // would notice if a rule were weakened or removed.
+import json
 
 fn any_category() -> Category {
   exact = category.Tolerance { min: 100, max: 100 }
@@ -20,6 +21,7 @@ fn product_in(category: attribute.Name) -> Product {
 fn sample_state() -> State {
   var state = State {}
   state.attributes.put("organic", :flag)
+  state.attributes.put("source", :choice(attribute.Choice { options: ["cow", "oat"] }))
   state.categories.put("milk", any_category())
   state.products.put("whole", product_in("milk"))
   state.stock.put(("north", "whole"), 1)
@@ -49,6 +51,48 @@ test "an attribute keeps its meaning" {
   expect not is_allowed(:admin, state => {
     state.attributes.put("organic", :number(attribute.Measure { unit: "%" }))
   })
+}
+
+test "a product's values fit the dictionary" {
+  (values, fits) = each(
+    (`{"organic":true,"source":"oat"}`, true),
+    (`{"organic":true,"vegan":true}`, false),
+    (`{"organic":3.5}`, false),
+    (`{"source":"yak"}`, false),
+  )
+
+  sku = each("whole", "new")
+  attributes = Frozen.of(json.decode<attribute.Values>(values))
+  product = Product { ..product_in("milk"), attributes }
+  expect is_allowed(:manager, state => state.products.put(sku, product)) == fits
+}
+
+test "a profile's rules fit the dictionary" {
+  (rules, fits) = each(
+    (`{"organic":"must_match","source":{"may_only_improve":{"worst_to_best":["oat"]}}}`, true),
+    (`{"organic":"must_match","vegan":{"closeness":1}}`, false),
+    (`{"source":{"may_only_improve":"higher"}}`, false),
+    (`{"source":{"may_only_improve":{"worst_to_best":["oat","yak"]}}}`, false),
+  )
+
+  id = each("milk", "new")
+  profile = Category { ..any_category(), attributes: json.decode<category.Rules>(rules) }
+  expect is_allowed(:manager, state => state.categories.put(id, profile)) == fits
+}
+
+test "restrictions fit the catalog" {
+  (second, fits) = each(
+    (`{"attribute":"source","must":{"avoid":["cow"]},"category":"milk"}`, true),
+    (`{"attribute":"source","must":{"avoid":["cow"]},"category":"tea"}`, false),
+    (`{"attribute":"source","must":{"avoid":["cow","yak"]}}`, false),
+    (`{"attribute":"organic","must":{"be_at_most":0}}`, false),
+    (`{"attribute":"vegan","must":{"be":true}}`, false),
+  )
+
+  first = `{"attribute":"organic","must":{"be":true}}`
+  record =
+    Private("ann", Customer { restrictions: json.decode<Restrictions>("[{first},{second}]") })
+  expect is_allowed(:customer, state => state.customers.put("ann", record)) == fits
 }
 
 test "a product's category exists" {

@@ -7,7 +7,8 @@ import server/verbs { Verbs }
 import /src/access { Manager }
 import /src/attribute { Name }
 import /src/category { Category }
-import /src/state { database }
+import /src/dictionary
+import /src/state { database, State }
 import ./attributes
 import ./paging { Page, Wanted }
 
@@ -36,13 +37,18 @@ fn show(_: SignedIn<Text>, id: Name) -> Category {
 
 fn save(manager: Manager, request: Request, id: Name, category: Category) -> Response {
   database.write(request, manager.caller, (state, _) => {
-    for name, rule in category.attributes {
-      attributes.check_use(state, name, "attributes.{name}", definition => rule.suits(definition))
-    }
-
+    check_rules(state, category)
     state.categories.put(id, category)
     http.json_of(200, category)
   })
+}
+
+fn check_rules(state: State, category: Category) {
+  claim succeeds == dictionary.fits_profile(state.attributes, category)
+
+  for name, rule in category.attributes {
+    attributes.check_use(state, name, "attributes.{name}", definition => rule.suits(definition))
+  }
 }
 
 fn delete(manager: Manager, request: Request, id: Name) -> Response {

@@ -6,8 +6,9 @@ import server/http { Request, Response, SignedIn }
 import server/verbs { Verbs }
 import /src/access { Manager }
 import /src/attribute { Name }
+import /src/dictionary
 import /src/product { Product, Sku }
-import /src/state { database }
+import /src/state { database, State }
 import ./attributes
 import ./paging { Page, Wanted }
 
@@ -37,18 +38,18 @@ fn show(_: SignedIn<Text>, sku: Sku) -> Product { error.found(database.state().p
 fn save(manager: Manager, request: Request, sku: Sku, product: Product) -> Response {
   database.write(request, manager.caller, (state, _) => {
     _ = error.check_field("category", state.categories.get(product.category), "isn't a category")
-    for name, value in product.attributes {
-      attributes.check_use(
-        state,
-        name,
-        "attributes.{name}",
-        definition => definition.accepts(value),
-      )
-    }
-
+    check_values(state, product)
     state.products.put(sku, product)
     http.json_of(200, product)
   })
+}
+
+fn check_values(state: State, product: Product) {
+  claim succeeds == dictionary.fits_product(state.attributes, product)
+
+  for name, value in product.attributes {
+    attributes.check_use(state, name, "attributes.{name}", definition => definition.accepts(value))
+  }
 }
 
 fn delete(manager: Manager, request: Request, sku: Sku) -> Response {

@@ -5,8 +5,9 @@ import server/http { Request, Response, SignedIn }
 import server/private_rows { Private }
 import server/verbs { Verbs }
 import /src/access
+import /src/dictionary
 import /src/restriction { Restrictions }
-import /src/state { Customer, database }
+import /src/state { Customer, database, State }
 import ./attributes
 
 pub fn add_routes(edit router: http.Router<Text>) {
@@ -28,14 +29,7 @@ fn show(caller: SignedIn<Text>) -> Listing {
 
 fn save(caller: SignedIn<Text>, request: Request, new: Listing) -> Response {
   database.write(request, caller, (state, tx) => {
-    for i, restriction in new.restrictions {
-      field = "restrictions[{i}]"
-      attributes.check_use(state, restriction.attribute, field, it => restriction.must.suits(it))
-      if restriction.category is some(id) {
-        _ = error.check_field("{field}.category", state.categories.get(id), "isn't a category")
-      }
-    }
-
+    check_restrictions(state, new.restrictions)
     state.customers.put(tx.user_id, Private(tx.user_id, Customer {
       restrictions: new.restrictions,
     }))
@@ -43,4 +37,19 @@ fn save(caller: SignedIn<Text>, request: Request, new: Listing) -> Response {
     // There's no body, since the store would keep a copy of it for repeats of the request.
     http.empty(204)
   })
+}
+
+fn check_restrictions(state: State, restrictions: Restrictions) {
+  claim succeeds == every restriction in restrictions {
+    dictionary.fits_restriction(state.attributes, restriction)
+      and if restriction.category is some(id) { state.categories.row(id) is not none }
+  }
+
+  for i, restriction in restrictions {
+    field = "restrictions[{i}]"
+    attributes.check_use(state, restriction.attribute, field, it => restriction.must.suits(it))
+    if restriction.category is some(id) {
+      _ = error.check_field("{field}.category", state.categories.get(id), "isn't a category")
+    }
+  }
 }
