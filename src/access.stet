@@ -4,7 +4,7 @@ import server/http
 import server/private_rows { Private }
 import server/saved_state { Tx }
 import server/verbs { HasRole }
-import ./restriction { Restrictions }
+import ./restriction { Restriction, Restrictions }
 import ./state { Customer }
 
 const picker_level = 1
@@ -42,4 +42,13 @@ pub fn record_being_saved(tx: Tx, stored: Private<Customer>) -> Customer? {
 pub fn restrictions_to_apply(_picker: Picker, stored: Private<Customer>) -> Restrictions {
   customer = stored.read(private_rows.read_as(stored.owner)) else panic("an owner can read a row")
   customer.restrictions
+}
+
+// What a row holds, for claims about it.
+pub spec fn restrictions_in(stored: Private<Customer>) -> [Restriction] {
+  if stored.read(private_rows.read_as(stored.owner)) is some(customer) {
+    customer.restrictions
+  } else {
+    []
+  }
 }

@@ -64,6 +64,28 @@ pub fn State.remove_counts(edit self, sku: Str) {
   }
 }
 
+// What the rules add up to, for the rows that a change doesn't touch as well as those it does.
+pub spec fn State.is_valid(self) -> Bool {
+  every sku: Text {
+    if @products.row(sku) is some(product) {
+      dictionary.fits_product(@attributes, product)
+        and @categories.row(product.category) is not none
+    }
+  }
+    and every id: Text {
+      if @categories.row(id) is some(category) { dictionary.fits_profile(@attributes, category) }
+    }
+    and every id: Text {
+      if @customers.row(id) is some(stored) {
+        every restriction in access.restrictions_in(stored) {
+          dictionary.fits_restriction(@attributes, restriction)
+        }
+      }
+    }
+}
+
+pub proof fn new_state_is_valid() { claim State {}.is_valid() }
+
 pub State is saved_state.Stored {
   keeps_members = true
 
@@ -154,5 +176,9 @@ pub State is saved_state.Stored {
 
     kept_by_owner = tx.keeps_rule("only a customer changes their restrictions", by_owner)
     proved require kept_by_owner
+
+    if not tx.skips_proof {
+      proved require if before.is_valid() { after.is_valid() }
+    }
   }
 }
