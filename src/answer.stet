@@ -6,6 +6,7 @@ import ./dictionary { Dictionary }
 import ./explain { Difference }
 import ./packs { Basket, Line }
 import ./product { Product, Unit }
+import ./promises
 import ./ranking { Missing, Ranking }
 import ./search
 
@@ -50,6 +51,21 @@ pub fn of(
   missing: Missing,
   ranking: Ranking,
 ) -> Answer {
+  claim result.ordered == Order {
+    sku: missing.sku,
+    name: missing.product.name,
+    packs: missing.quantity,
+    amount: missing.product.amount * missing.quantity,
+    unit: missing.product.unit,
+    price_cents: missing.product.price_cents * missing.quantity,
+  }
+
+  claim result.complete == ranking.is_complete and result.suggestions.size == ranking.baskets.size
+  claim every i, suggestion in result.suggestions {
+    reports(suggestion, ranking.baskets[i], category, missing.product)
+      and promises.is_explained(suggestion, result.ordered, dictionary)
+  }
+
   Missing { sku, product, quantity } = missing
   ordered = Order {
     sku,
@@ -63,23 +79,41 @@ pub fn of(
   var ruled_out = Map<Text, Int>()
   for objection in ranking.ruled_out { ruled_out.increment(objection.name) }
 
-  suggestions = ranking.baskets.map(basket => {
-    picks = basket.lines.map(line => pick(line, category, product))
-    suggest(basket, picks, ordered, dictionary)
-  })
-
+  suggestions = ranking.baskets.map(it => suggest(it, category, product, ordered, dictionary))
   Answer { ordered, suggestions, complete: ranking.is_complete, ruled_out }
 }
 
 fn suggest(
   basket: Basket,
-  take picks: List<Pick>,
+  category: Category,
+  product: Product,
   ordered: Order,
   dictionary: Dictionary,
 ) -> Suggestion {
+  claim reports(result, basket, category, product)
+  claim promises.is_explained(result, ordered, dictionary)
+
+  picks = basket.lines.map(line => pick(line, category, product))
   var explanation = List<Text>()
-  for each_pick in picks {
-    for difference in each_pick.differences {
+  for i, each_pick in picks {
+    invariant explanation.size == picks[..i].sum(it => it.differences.size)
+    invariant every it in picks[..i] {
+      promises.has_sentences(explanation, it, it.differences, dictionary)
+    }
+
+    for j, difference in each_pick.differences {
+      invariant explanation.size == picks[..i].sum(it => it.differences.size) + j
+      invariant every it in picks[..i] {
+        promises.has_sentences(explanation, it, it.differences, dictionary)
+      }
+
+      invariant promises.has_sentences(
+        explanation,
+        each_pick,
+        each_pick.differences[..j],
+        dictionary,
+      )
+
       definition = dictionary.get(difference.attribute) else panic("an attribute is never removed")
       explanation.push(explain.content(each_pick.name, difference, definition))
     }
@@ -108,4 +142,24 @@ fn pick(line: Line, category: Category, ordered: Product) -> Pick {
     pack_price_cents: product.price_cents,
     differences: explain.differences(category, ordered, product),
   }
+}
+
+// The suggestion has the basket's packs, totals and closeness, and lists each product's
+// differences.
+pub spec fn reports(
+  suggestion: Suggestion,
+  basket: Basket,
+  category: Category,
+  ordered: Product,
+) -> Bool {
+  suggestion.amount == basket.amount
+    and suggestion.price_cents == basket.price_cents
+    and suggestion.closeness_percent.units == basket.lines.map(it => it.candidate.closeness).min()
+    and suggestion.picks.size == basket.lines.size
+    and every i, pick in suggestion.picks {
+      Line { candidate, packs } = basket.lines[i]
+      pick.sku == candidate.sku
+        and pick.packs == packs
+        and promises.describes(pick, category, ordered, candidate.product)
+    }
 }

@@ -3,6 +3,7 @@ import json { Json }
 import ./attribute { Attribute, Value }
 import ./category { Category }
 import ./product { Product, Unit }
+import ./promises
 import ./screening
 
 // A value that's null is unknown.
@@ -12,12 +13,32 @@ pub Difference is Json { writes_null = true }
 // Lists each attribute whose values differ, by name, even if the profile doesn't mention it. One
 // that the profile does mention is also listed if neither product has it, as that lowers the score.
 pub fn differences(category: Category, ordered: Product, offered: Product) -> List<Difference> {
+  claim promises.lists_differences(result, category, ordered, offered)
+
   var names = category.attributes.keys() + ordered.attributes.keys() + offered.attributes.keys()
   names.sort()
   names.dedup()
 
   var found = List<Difference>()
-  for name in names {
+  prove every name in names {
+    category.attributes.has(name) or ordered.attributes.has(name) or offered.attributes.has(name)
+  }
+
+  prove every name: attribute.Name {
+    if promises.differs(name, category, ordered, offered) { names.has(name) }
+  }
+
+  for at, name in names {
+    invariant every it in found { promises.is_true_of(it, category, ordered, offered) }
+    invariant every done in names[..at] {
+      if promises.differs(done, category, ordered, offered) {
+        any it in found { it.attribute == done }
+      }
+    }
+
+    invariant every j in 1..found.size { found[j - 1].attribute < found[j].attribute }
+    invariant if found.last() is some(last) { at > 0 and last.attribute <= names[at - 1] }
+
     (was, now) = (ordered.attributes.get(name), offered.attributes.get(name))
     if was is not none and was == now { continue }
     is_better = category.attributes.get(name) is some(:may_only_improve(better))

@@ -39,3 +39,29 @@ test "a price is compared to the cent" {
   expect price(200, 205) == "The price is 0.05 more, 2.05 instead of 2.00."
   expect price(200, 99) == "The price is 1.01 less, 0.99 instead of 2.00."
 }
+
+// The largest order's price at 1,000%.
+type Total = Int where 1 <= it <= 1_000_000_000_000
+
+fn in_money(cents: Int) -> Text { "{cents / 100}.{(cents % 100).zero_pad(2)}" }
+
+test "a sentence gives both totals, and which way and how far they differ" (
+  low: Total,
+  gap: Total,
+) {
+  high = low + gap
+  expect amount(low, high, :g) == "The amount is {gap} g more, {high} g instead of {low} g."
+  expect amount(high, low, :g) == "The amount is {gap} g less, {low} g instead of {high} g."
+
+  (cheap, dear, change) = (in_money(low), in_money(high), in_money(gap))
+  expect price(low, high) == "The price is {change} more, {dear} instead of {cheap}."
+  expect price(high, low) == "The price is {change} less, {cheap} instead of {dear}."
+}
+
+test "a number is written in full, with only the zeros that it needs" {
+  number = each("0", "0.001", "0.01", "100", "100.1", "999999999.999", "1000000000")
+  (ordered, offered) = (product_with(`{"salt":7}`), product_with("\{\"salt\":{number}}"))
+  milligrams = Attribute.number(attribute.Measure { unit: "mg" })
+  expect differences(category_with("\{}"), ordered, offered).map(it => content("A", it, milligrams))
+    == ["A: salt is {number} mg instead of 7 mg."]
+}

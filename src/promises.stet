@@ -1,7 +1,11 @@
 // The rules of NOTES.md, in the form that claims use. Nothing here runs, and none of it calls the
-// code that it judges, so that one slip can't change both.
+// code that it judges, so that one slip can't change both. Only the wording of a sentence is
+// shared.
+import ./answer { Order, Pick, Suggestion }
 import ./attribute { Name, Value }
 import ./category { Better, Category, Rule, Tolerance }
+import ./dictionary { Dictionary }
+import ./explain { Difference }
 import ./packs { Basket, Line }
 import ./product { Product }
 import ./ranking { Missing, Shelf }
@@ -206,4 +210,81 @@ pub spec fn accounts_for(baskets: [Basket], limit: Int, other: Standing, wanted:
   any basket in baskets {
     standing(basket, wanted).5 == other.5 and standing(basket, wanted) <= other
   } or (baskets.size == limit and every basket in baskets { standing(basket, wanted) <= other })
+}
+
+// The list has each attribute whose values differ, and each one in the profile that neither product
+// has. It has them once each, by name, with both true values, and has nothing else.
+pub spec fn lists_differences(
+  listed: [Difference],
+  category: Category,
+  ordered: Product,
+  offered: Product,
+) -> Bool {
+  opaque
+  every name: Name {
+    if differs(name, category, ordered, offered) {
+      any it in listed { it.attribute == name }
+    }
+  }
+    and every it in listed { is_true_of(it, category, ordered, offered) }
+    and every j in 1..listed.size { listed[j - 1].attribute < listed[j].attribute }
+}
+
+pub spec fn differs(name: Text, category: Category, ordered: Product, offered: Product) -> Bool {
+  (was, now) = (ordered.attributes.get(name), offered.attributes.get(name))
+  was != now or (was is none and category.attributes.has(name))
+}
+
+pub spec fn is_true_of(
+  difference: Difference,
+  category: Category,
+  ordered: Product,
+  offered: Product,
+) -> Bool {
+  name = difference.attribute
+  is_better = category.attributes.get(name) is some(:may_only_improve(better))
+    and difference.ordered is some(was)
+    and difference.offered is some(now)
+    and improves(better, was, now)
+
+  differs(name, category, ordered, offered)
+    and difference.ordered == ordered.attributes.get(name)
+    and difference.offered == offered.attributes.get(name)
+    and difference.is_better == is_better
+}
+
+// It has a sentence for each difference in each product's content, then one for its amount and one
+// for its price, and no others. How they're worded is left to explain.stet's tests.
+pub spec fn is_explained(suggestion: Suggestion, order: Order, dictionary: Dictionary) -> Bool {
+  opaque
+  Suggestion { picks, explanation, amount, price_cents, .. } = suggestion
+  count = picks.sum(pick => pick.differences.size)
+  suggestion.amount_difference == amount - order.amount
+    and suggestion.price_difference_cents == price_cents - order.price_cents
+    and explanation.size == count + 2
+    and every pick in picks {
+      has_sentences(explanation, pick, pick.differences, dictionary)
+    }
+    and explanation.get(count) == explain.amount(order.amount, amount, order.unit)
+    and explanation.get(count + 1) == explain.price(order.price_cents, price_cents)
+}
+
+pub spec fn has_sentences(
+  explanation: [Text],
+  pick: Pick,
+  differences: [Difference],
+  dictionary: Dictionary,
+) -> Bool {
+  every difference in differences {
+    dictionary.row(difference.attribute) is some(definition)
+      and explanation.has(explain.content(pick.name, difference, definition))
+  }
+}
+
+// The pick tells the truth about the offered product, and about how it differs.
+pub spec fn describes(pick: Pick, category: Category, ordered: Product, offered: Product) -> Bool {
+  pick.name == offered.name
+    and pick.pack_amount == offered.amount
+    and pick.pack_price_cents == offered.price_cents
+    and lists_differences(pick.differences, category, ordered, offered)
 }
