@@ -40,6 +40,8 @@ pub fn record_being_saved(tx: Tx, stored: Private<Customer>) -> Customer? {
 
 // A picker's request may apply any customer's restrictions, but mustn't show them.
 pub fn restrictions_to_apply(_picker: Picker, stored: Private<Customer>) -> Restrictions {
+  claim identical(result[..], restrictions_in(stored))
+
   customer = stored.read(private_rows.read_as(stored.owner)) else panic("an owner can read a row")
   customer.restrictions
 }

@@ -51,15 +51,7 @@ pub fn of(
   missing: Missing,
   ranking: Ranking,
 ) -> Answer {
-  claim result.ordered == Order {
-    sku: missing.sku,
-    name: missing.product.name,
-    packs: missing.quantity,
-    amount: missing.product.amount * missing.quantity,
-    unit: missing.product.unit,
-    price_cents: missing.product.price_cents * missing.quantity,
-  }
-
+  claim promises.is_order_for(result.ordered, missing)
   claim result.complete == ranking.is_complete and result.suggestions.size == ranking.baskets.size
   claim every i, suggestion in result.suggestions {
     reports(suggestion, ranking.baskets[i], category, missing.product)
@@ -162,4 +154,14 @@ pub spec fn reports(
         and pick.packs == packs
         and promises.describes(pick, category, ordered, candidate.product)
     }
+}
+
+pub proof fn totals_carry_over(
+  suggestion: Suggestion,
+  basket: Basket,
+  category: Category,
+  ordered: Product,
+) {
+  require reports(suggestion, basket, category, ordered) and promises.adds_up(basket)
+  claim promises.picks_add_up(suggestion, basket.packs)
 }

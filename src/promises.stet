@@ -288,3 +288,18 @@ pub spec fn describes(pick: Pick, category: Category, ordered: Product, offered:
     and pick.pack_price_cents == offered.price_cents
     and lists_differences(pick.differences, category, ordered, offered)
 }
+
+// The suggestion's totals are those of its picks, which have this many packs between them.
+pub spec fn picks_add_up(suggestion: Suggestion, packs: Int) -> Bool {
+  suggestion.amount == suggestion.picks.sum(pick => pick.packs * pick.pack_amount)
+    and suggestion.price_cents == suggestion.picks.sum(pick => pick.packs * pick.pack_price_cents)
+    and packs == suggestion.picks.sum(pick => pick.packs)
+}
+
+// The order is the missing item's, with its totals.
+pub spec fn is_order_for(order: Order, missing: Missing) -> Bool {
+  Missing { sku, product, quantity } = missing
+  (order.sku, order.name, order.unit, order.packs) == (sku, product.name, product.unit, quantity)
+    and order.amount == product.amount * quantity
+    and order.price_cents == product.price_cents * quantity
+}

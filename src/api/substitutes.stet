@@ -8,9 +8,11 @@ import /src/answer { Answer }
 import /src/attribute { Name }
 import /src/packs { Quantity }
 import /src/product { Sku }
+import /src/promises
 import /src/ranking { Missing, Shelf }
 import /src/search { Limit }
 import /src/state { database, State }
+import ./reply_promises { Case }
 import ./stock
 
 pub fn add_routes(edit router: http.Router<Text>) {
@@ -22,23 +24,69 @@ pub fn add_routes(edit router: http.Router<Text>) {
 data Question is Json { sku: Sku, customer: Text, quantity: Quantity = 1, limit: Limit = 5 }
 
 fn suggest(picker: Picker, request: Request, store: Name, question: Question) -> Answer {
-  database.read(request, state => {
-    stock.check_store(state, store)
-    product = state.products.get(question.sku) else fail error.not_found("there's no such product")
-    customer =
-      state.customers.get(question.customer) else fail error.not_found("there's no such customer")
-    category = state.categories.get(product.category) else panic("a product's category exists")
+  database.read(request, state => answer_from(state, picker, store, question))
+}
 
-    restrictions = access.restrictions_to_apply(picker, customer)
-    missing = Missing { sku: question.sku, product, quantity: question.quantity }
-    shelves = stocked_shelves(state, store, product.category)
-    ranked = ranking.rank(category, restrictions, missing, shelves, question.limit)
-    answer.of(state.attributes, category, missing, ranked)
-  })
+fn answer_from(state: State, picker: Picker, store: Name, question: Question) -> Answer {
+  spec asked =
+    reply_promises.case_of(state, store, question.sku, question.customer, question.quantity)
+  claim if succeeds {
+    asked is some(case) and every suggestion in result.suggestions {
+      every pick in suggestion.picks { case.allows_pick(pick) }
+    }
+  }
+
+  claim if succeeds {
+    asked is some(case)
+      and every suggestion in result.suggestions { case.allows_totals(suggestion) }
+  }
+
+  claim if succeeds {
+    asked is some(case)
+      and promises.is_order_for(result.ordered, case.missing)
+      and every suggestion in result.suggestions {
+        promises.is_explained(suggestion, result.ordered, state.attributes)
+      }
+  }
+
+  stock.check_store(state, store)
+  product = state.products.get(question.sku) else fail error.not_found("there's no such product")
+  customer =
+    state.customers.get(question.customer) else fail error.not_found("there's no such customer")
+  category = state.categories.get(product.category) else panic("a product's category exists")
+
+  restrictions = access.restrictions_to_apply(picker, customer)
+  missing = Missing { sku: question.sku, product, quantity: question.quantity }
+  shelves = stocked_shelves(state, store, product.category)
+  ranked = ranking.rank(category, restrictions, missing, shelves, question.limit)
+  reply = answer.of(state.attributes, category, missing, ranked)
+  prove every i, suggestion in reply.suggestions {
+    promises.picks_add_up(suggestion, ranked.baskets[i].packs)
+  } by {
+    answer.totals_carry_over(suggestion, ranked.baskets[i], category, product)
+  }
+
+  reply
 }
 
 // A product that the store has never counted isn't in stock.
 fn stocked_shelves(state: State, store: Str, category: Str) -> List<Shelf> {
+  claim promises.lists_each_once(result)
+  claim every shelf in result {
+    identical(state.products.row(shelf.sku), some(shelf.product))
+      and shelf.product.category == category
+      and state.stock.row((store, shelf.sku)) == shelf.stock
+  }
+
+  claim every sku: Text {
+    if state.products.row(sku) is some(product)
+        and product.category == category
+        and state.stock.row((store, sku)) is some(packs)
+        and packs > 0 {
+      any shelf in result { shelf.sku == sku }
+    }
+  }
+
   var shelves = List<Shelf>()
   for row in state.products.all_with_key(it => it.category, category) {
     sku = row.key()
