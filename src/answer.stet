@@ -155,13 +155,3 @@ pub spec fn reports(
         and promises.describes(pick, category, ordered, candidate.product)
     }
 }
-
-pub proof fn totals_carry_over(
-  suggestion: Suggestion,
-  basket: Basket,
-  category: Category,
-  ordered: Product,
-) {
-  require reports(suggestion, basket, category, ordered) and promises.adds_up(basket)
-  claim promises.picks_add_up(suggestion, basket.packs)
-}

@@ -155,6 +155,19 @@ pub spec fn standing(basket: Basket, wanted: Int) -> Standing {
   )
 }
 
+// The same, from what the picker is shown.
+pub spec fn shown_standing(suggestion: Suggestion, wanted: Int) -> Standing {
+  opaque
+  (
+    -suggestion.closeness_percent.units,
+    (suggestion.amount - wanted).abs(),
+    suggestion.picks.size,
+    suggestion.picks.sum(pick => pick.packs),
+    suggestion.price_cents,
+    suggestion.picks.map(pick => pick.sku).sorted(),
+  )
+}
+
 pub spec fn is_ahead(a: Basket, b: Basket, wanted: Int) -> Bool {
   opaque
   standing(a, wanted) < standing(b, wanted)
@@ -210,6 +223,26 @@ pub spec fn accounts_for(baskets: [Basket], limit: Int, other: Standing, wanted:
   any basket in baskets {
     standing(basket, wanted).5 == other.5 and standing(basket, wanted) <= other
   } or (baskets.size == limit and every basket in baskets { standing(basket, wanted) <= other })
+}
+
+pub spec fn has_every_single(
+  baskets: [Basket],
+  limit: Int,
+  shelves: [Shelf],
+  category: Category,
+  restrictions: [Restriction],
+  missing: Missing,
+) -> Bool {
+  every shelf in shelves {
+    every packs: Int {
+      if is_suitable(shelf, category, restrictions, missing)
+          and is_enough(shelf, packs, category, missing) {
+        its_closeness = closeness(category, missing.product, shelf.product)
+        alone = standing_alone(shelf.sku, shelf.product, its_closeness, packs, amount_of(missing))
+        accounts_for(baskets, limit, alone, amount_of(missing))
+      }
+    }
+  }
 }
 
 // The list has each attribute whose values differ, and each one in the profile that neither product

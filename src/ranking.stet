@@ -51,17 +51,7 @@ pub fn rank(
   claim promises.is_in_order(result.baskets, promises.amount_of(missing))
 
   // A product that would do alone is only left out for better ones, even if the steps run out.
-  claim every shelf in shelves {
-    every count: Int {
-      if promises.is_suitable(shelf, category, restrictions, missing)
-          and promises.is_enough(shelf, count, category, missing) {
-        wanted = promises.amount_of(missing)
-        score = promises.closeness(category, missing.product, shelf.product)
-        alone = promises.standing_alone(shelf.sku, shelf.product, score, count, wanted)
-        promises.accounts_for(result.baskets, limit, alone, wanted)
-      }
-    }
-  }
+  claim promises.has_every_single(result.baskets, limit, shelves, category, restrictions, missing)
 
   var candidates = List<Frozen<Candidate>>(), ruled_out = List<Objection>()
   for at, shelf in shelves {

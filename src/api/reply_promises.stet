@@ -2,6 +2,7 @@
 // each row by its key, without the route's code.
 import /src/access
 import /src/answer { Pick, Suggestion }
+import /src/attribute { Name }
 import /src/category { Category }
 import /src/packs { Quantity }
 import /src/promises { Standing }
@@ -12,7 +13,7 @@ import /src/state { State }
 // One question, and the rows that it names.
 pub spec data Case {
   state: State,
-  store: Text,
+  store: Name,
   missing: Missing,
   category: Category,
   restrictions: [Restriction],
@@ -20,7 +21,7 @@ pub spec data Case {
 
 pub spec fn case_of(
   state: State,
-  store: Text,
+  store: Name,
   sku: Text,
   customer: Text,
   quantity: Quantity,
@@ -64,4 +65,46 @@ pub spec fn Case.allows_totals(self, suggestion: Suggestion) -> Bool {
     }
     and promises.picks_add_up(suggestion, packs)
     and promises.is_in_range(amount, price_cents, packs, @category, @missing)
+}
+
+pub spec fn Case.closeness(self, sku: Text) -> Int {
+  product = @state.products.row(sku) else return 0
+  promises.closeness(@category, @missing.product, product)
+}
+
+pub spec fn Case.standing(self, suggestion: Suggestion) -> Standing {
+  promises.shown_standing(suggestion, promises.amount_of(@missing))
+}
+
+// It shows the closeness of its least close product.
+pub spec fn Case.shows_closeness(self, suggestion: Suggestion) -> Bool {
+  opaque
+  shown = suggestion.closeness_percent.units
+  every pick in suggestion.picks { shown <= @closeness(pick.sku) }
+    and any pick in suggestion.picks { shown == @closeness(pick.sku) }
+}
+
+pub spec fn Case.is_ranking(self, listed: [Suggestion], limit: Int) -> Bool {
+  listed.size <= limit
+    and every it in listed { @shows_closeness(it) }
+    and every j in 0..listed.size {
+      every i in 0..j { @standing(listed[i]) <= @standing(listed[j]) }
+    }
+}
+
+// If some packs of one product would do, that product is listed alone with a count that's at least
+// as good, or else the list is full and nothing on it is worse.
+pub spec fn Case.has_every_single(self, listed: [Suggestion], limit: Int) -> Bool {
+  opaque
+  every sku: Text {
+    every packs: Int {
+      if @suitable_shelf(sku) is some(shelf)
+          and promises.is_enough(shelf, packs, @category, @missing) {
+        wanted = promises.amount_of(@missing)
+        alone = promises.standing_alone(sku, shelf.product, @closeness(sku), packs, wanted)
+        any it in listed { @standing(it).5 == [sku] and @standing(it) <= alone }
+          or (listed.size == limit and every it in listed { @standing(it) <= alone })
+      }
+    }
+  }
 }

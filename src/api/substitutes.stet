@@ -1,12 +1,14 @@
 // The route that a picker calls at an empty shelf.
+part proofs/substitutes
+
 import error
 import json { Json }
 import server/http { Request }
 import server/verbs { Verbs }
 import /src/access { Picker }
-import /src/answer { Answer }
+import /src/answer { Answer, Suggestion }
 import /src/attribute { Name }
-import /src/packs { Quantity }
+import /src/packs { Basket, Quantity }
 import /src/product { Sku }
 import /src/promises
 import /src/ranking { Missing, Shelf }
@@ -49,6 +51,17 @@ fn answer_from(state: State, picker: Picker, store: Name, question: Question) ->
       }
   }
 
+  claim if succeeds {
+    asked is some(case) and case.is_ranking(result.suggestions, question.limit)
+  }
+
+  claim if succeeds {
+    asked is some(case) and case.has_every_single(result.suggestions, question.limit)
+  }
+
+  // It's only refused for a store, a product or a customer that doesn't exist.
+  claim succeeds == (asked is not none and state.stock.count_in(:under(store)) > 0)
+
   stock.check_store(state, store)
   product = state.products.get(question.sku) else fail error.not_found("there's no such product")
   customer =
@@ -60,11 +73,17 @@ fn answer_from(state: State, picker: Picker, store: Name, question: Question) ->
   shelves = stocked_shelves(state, store, product.category)
   ranked = ranking.rank(category, restrictions, missing, shelves, question.limit)
   reply = answer.of(state.attributes, category, missing, ranked)
+  spec case = Case { state, store, missing, category, restrictions }
   prove every i, suggestion in reply.suggestions {
     promises.picks_add_up(suggestion, ranked.baskets[i].packs)
+      and case.standing(suggestion)
+        == promises.standing(ranked.baskets[i], promises.amount_of(missing))
+      and case.shows_closeness(suggestion)
   } by {
-    answer.totals_carry_over(suggestion, ranked.baskets[i], category, product)
+    basket_carries_over(case, suggestion, ranked.baskets[i])
   }
+
+  proof singles_carry_over(case, reply.suggestions, ranked.baskets, shelves, question.limit)
 
   reply
 }
