@@ -26,6 +26,13 @@ pub fn add_routes(edit router: http.Router<Text>) {
 data Question is Json { sku: Sku, customer: Text, quantity: Quantity = 1, limit: Limit = 5 }
 
 fn suggest(picker: Picker, request: Request, store: Name, question: Question) -> Answer {
+  // The reply is the proved answer, to this question about this store.
+  claim if succeeds {
+    any answer_from(_, _, its_store, its_question) returned reply {
+      its_store == store and its_question == question and identical(reply, result)
+    }
+  }
+
   database.read(request, state => answer_from(state, picker, store, question))
 }
 
