@@ -2,7 +2,7 @@
 // isn't sent by accident.
 import json { Json }
 import ./category { Category }
-import ./dictionary { Dictionary }
+import ./dictionary { Dictionary, fits_product, fits_profile }
 import ./explain { Difference }
 import ./packs { Basket, Line }
 import ./product { Product, Unit }
@@ -106,8 +106,7 @@ fn suggest(
         dictionary,
       )
 
-      definition = dictionary.get(difference.attribute) else panic("an attribute is never removed")
-      explanation.push(explain.content(each_pick.name, difference, definition))
+      explanation.push(sentence_for(each_pick, difference, dictionary))
     }
   }
 
@@ -122,6 +121,11 @@ fn suggest(
     price_difference_cents: basket.price_cents - ordered.price_cents,
     explanation,
   }
+}
+
+fn sentence_for(pick: Pick, difference: Difference, dictionary: Dictionary) -> Text {
+  definition = dictionary.get(difference.attribute) else panic("an attribute is never removed")
+  explain.content(pick.name, difference, definition)
 }
 
 fn pick(line: Line, category: Category, ordered: Product) -> Pick {
@@ -154,4 +158,21 @@ pub spec fn reports(
         and pick.packs == packs
         and promises.describes(pick, category, ordered, candidate.product)
     }
+}
+
+// Nothing calls this. It proves that any two products that fit the dictionary, as all saved ones
+// do, can be compared and explained without a panic.
+pub fn explains_without_panic(
+  dictionary: Dictionary,
+  category: Category,
+  ordered: Product,
+  line: Line,
+) {
+  proved require fits_profile(dictionary, category)
+  proved require fits_product(dictionary, ordered)
+    and fits_product(dictionary, line.candidate.product)
+  claim never panics
+
+  offered = pick(line, category, ordered)
+  for difference in offered.differences { _ = sentence_for(offered, difference, dictionary) }
 }
