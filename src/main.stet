@@ -28,6 +28,7 @@ claim never uses private_rows.read_as except [
   access.restrictions_to_apply,
 ]
 
+claim never uses private_rows.Private.read_for_index
 claim never uses access.record_being_saved except [state.State.rules]
 claim never uses access.restrictions_to_apply except [substitutes.suggest]
 

@@ -64,3 +64,26 @@ test "no other customer can tell that Ann has a restriction" {
     }
   })
 }
+
+// The scene ends with no products, so the substitutes route, which is meant to apply a restriction,
+// has nothing to tell. One word names everything, to keep the scene small.
+test "not even an admin can tell that Ann has a restriction, by changing what it names" {
+  set_time_limit(5m)
+  two_worlds.run(with_server, worlds => {
+    (root, ann) = (log_in("root"), sign_up("ann").client)
+    range = `{"min":0,"max":9}`
+    milk =
+      "\{\"name\":\"milk\",\"attributes\":\{},\"amount_percent\":{range},\"price_percent\":{range}}"
+    expect root.put("/attributes/lactose", `{"type":"flag"}`).status() == 200
+    expect root.put("/categories/milk", milk).status() == 200
+    in_milk = no_lactose.replace(`"must"`, `"category":"milk","must"`)
+    _ = worlds.secretly(owner: ann, outsiders: [root], () => ann.put("/me/restrictions", in_milk))
+
+    product = `{"name":"milk","category":"milk","amount":1,"unit":"g","price_cents":1,`
+      + `"attributes":{"lactose":true}}`
+    expect root.put("/products/milk", product).status() == 200
+    expect root.patch("/stores/milk/stock", `{"packs":{"milk":1}}`).status() == 204
+    expect root.delete("/products/milk").status() == 204
+    expect root.delete("/categories/milk").status() == 204
+  })
+}

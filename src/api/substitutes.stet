@@ -4,6 +4,7 @@ part proofs/substitutes
 import error
 import json { Json }
 import server/http { Request }
+import server/private_rows { Private }
 import server/verbs { Verbs }
 import /src/access { Picker }
 import /src/answer { Answer, Suggestion }
@@ -13,7 +14,7 @@ import /src/product { Sku }
 import /src/promises
 import /src/ranking { Missing, Shelf }
 import /src/search { Limit }
-import /src/state { database, State }
+import /src/state { Customer, database, State }
 import ./reply_promises { Case }
 import ./stock
 
@@ -23,7 +24,8 @@ pub fn add_routes(edit router: http.Router<Text>) {
 }
 
 // `customer` has no default, so that leaving it out can't skip someone's restrictions.
-data Question is Json { sku: Sku, customer: Text, quantity: Quantity = 1, limit: Limit = 5 }
+pub data Question { sku: Sku, customer: Text, quantity: Quantity = 1, limit: Limit = 5 }
+Question is Json
 
 fn suggest(picker: Picker, request: Request, store: Name, question: Question) -> Answer {
   // The reply is the proved answer, to this question about this store.

@@ -1,4 +1,5 @@
-// The lemmas that carry the ranking's claims over to the reply. Nothing here runs.
+// The lemmas that carry the ranking's claims over to the reply, and the proof that it keeps other
+// customers' restrictions private. Nothing here runs.
 part of substitutes
 
 proof fn basket_carries_over(case: Case, suggestion: Suggestion, basket: Basket) {
@@ -38,4 +39,34 @@ proof fn singles_carry_over(
     baskets, limit, shelves, case.category, case.restrictions, case.missing,
   )
   claim case.has_every_single(listed, limit)
+}
+
+type Outcome = replied(Answer) | refused(error.Error)
+
+fn outcome_of(state: State, picker: Picker, store: Name, question: Question) -> Outcome {
+  :replied(answer_from(state, picker, store, question) catch refusal { return :refused(refusal) })
+}
+
+// Saving, changing or deleting one customer's restrictions makes no difference to the reply about
+// another customer, or to a refusal.
+pub fn keeps_customers_apart(
+  edit state: State,
+  picker: Picker,
+  store: Name,
+  question: Question,
+  other_id: Str,
+  their_record: Private<Customer>?,
+) -> ProofOnly<Bool> fails nothing {
+  claim result
+
+  if other_id == question.customer { return proof_only(true) }
+  before = outcome_of(state, picker, store, question)
+  if their_record is some(record) {
+    state.customers.put(other_id, record)
+  } else {
+    state.customers.remove(other_id)
+  }
+
+  after = outcome_of(state, picker, store, question)
+  proof_only(identical(before, after))
 }
