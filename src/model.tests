@@ -10,9 +10,9 @@ import ./restriction { Restriction }
 import ./search { Limit }
 
 // The missing item has 12 ml, costs 12 cents and has 4% fat. The customer avoids nuts.
-data Item { sku: Text, amount: Int, price: Int, stock: Int, fat: Int, nuts: Bool? }
+pub data Item { sku: Text, amount: Int, price: Int, stock: Int, fat: Int, nuts: Bool? }
 
-data World {
+pub data World {
   items: List<Item>,
   quantity: Int,
   amount_percent: (Int, Int),
@@ -23,7 +23,7 @@ data World {
 }
 
 // There are few values, so that ties and exact fits are common.
-fn make_world(edit rng: random.Rng) -> World {
+pub fn make_world(edit rng: random.Rng) -> World {
   var items = List<Item>()
   for i in 0..1 + rng.below(6) {
     items.push(Item {
@@ -99,7 +99,7 @@ fn World.unlimited(self) -> List<Text> {
   listed
 }
 
-fn World.expected(self) -> List<Text> { copy @unlimited().first_items(@limit) }
+pub fn World.expected(self) -> List<Text> { copy @unlimited().first_items(@limit) }
 
 data Question { category: Category, missing: Missing, shelves: List<Shelf>, limit: Limit }
 

@@ -1,0 +1,191 @@
+// Compares the whole server with the model, while managers, pickers and customers change things. It
+// covers what the proofs leave out: that what's sent is what's saved, the reply's JSON, the wording
+// for a mix, and `ruled_out`.
+import json
+import random
+import server/scenarios { TestClient, kill, start }
+import /src/answer { Answer, Suggestion }
+import /src/model { Item, make_world, World }
+import /src/scenes { hire, Person, sign_up, with_server }
+
+with scenarios
+
+const stores: List<Text> = ["north", "northeast"]
+
+// `world` has the profile, and the products that are in the missing item's category.
+type Shop {
+  manager: TestClient,
+  picker: TestClient,
+  customers: List<Person>,
+  world: World,
+  counts: Map<(Text, Text), Int> = Map(),  // by store and SKU
+  avoid_nuts: Set<Text> = Set(),           // customers' ids
+}
+
+fn range(ends: (Int, Int)) -> json.Writer { json.object().put("min", ends.0).put("max", ends.1) }
+
+fn Shop.save_profile(edit self, take next: World) {
+  profile = json.object()
+    .put("name", "Milk")
+    .object("attributes", json.object().object("fat", json.object().put("closeness", 1)))
+    .object("amount_percent", range(next.amount_percent))
+    .object("price_percent", range(next.price_percent))
+    .put("max_packs_per_item", next.packs_per_item)
+    .put("max_products", next.max_products)
+    .finish()
+  for id in ["milk", "cream"] {
+    expect @manager.put("/categories/{id}", profile).status() == 200
+  }
+
+  @world = World { ..next, items: @world.items }
+}
+
+fn Shop.save_product(edit self, item: Item, category: Str) {
+  nuts = if item.nuts is some(has_nuts) { ",\"nuts\":{has_nuts}" } else { "" }
+  product = "\{\"name\":\"Milk {item.sku}\",\"category\":\"{category}\",\"amount\":{item.amount},"
+    + "\"unit\":\"ml\",\"price_cents\":{item.price},\"attributes\":\{\"fat\":{item.fat}{nuts}}}"
+  expect @manager.put("/products/{item.sku}", product).status() == 200
+  @world.items.retain(it => it.sku != item.sku)
+  if category == "milk" and item.sku != "missing" { @world.items.push(item) }
+}
+
+fn Shop.count(edit self, store: Str, sku: Str, packs: Int) {
+  body = json.object().object("packs", json.object().put(sku, packs)).finish()
+  expect @picker.patch("/stores/{store}/stock", body).status() == 204
+  @counts[(store, sku)] = packs
+}
+
+fn Shop.change_something(edit self, edit rng: random.Rng) {
+  drawn = make_world(edit rng)
+  (item, store) = (drawn.items[rng.below(drawn.items.size)], stores[rng.below(2)])
+  match rng.below(20) {
+    0..=7 => {
+      @save_product(item, if rng.below(6) == 0 { "cream" } else { "milk" })
+      @count(store, item.sku, item.stock)
+    }
+    8..=11 => if rng.choice(@world.items) is some(known) { @count(store, known.sku, item.stock) }
+    12..=14 => @save_profile(drawn)
+    15..=17 => {
+      Person { client, id } = @customers[rng.below(2)]
+      avoids = rng.below(2) == 0
+      listed = if avoids { `{"attribute":"nuts","must":{"be":false}}` } else { "" }
+      expect client.put("/me/restrictions", "\{\"restrictions\":[{listed}]}").status() == 204
+      if avoids { @avoid_nuts.add(id) } else { @avoid_nuts.swap_remove(id) }
+    }
+    18 => if rng.choice(@world.items) is some(known) {
+      expect @manager.delete("/products/{known.sku}").status() == 204
+      @counts.retain(((_, sku), _) => sku != known.sku)
+      @world.items.retain(it => it.sku != known.sku)
+    }
+    else => {
+      kill()
+      start([])
+    }
+  }
+}
+
+fn Shop.check_answer(self, store: Str, customer: Str) -> Answer {
+  question = json.object()
+    .put("sku", "missing")
+    .put("customer", customer)
+    .put("quantity", @world.quantity)
+    .put("limit", @world.limit)
+    .finish()
+  reply = json.decode<Answer>(@picker.post("/stores/{store}/substitutes", question).body)
+
+  // The model's customer always avoids nuts, so for one who doesn't, no product has any.
+  here = World {
+    ..@world,
+    items: @world.items.map(item => Item {
+      ..item,
+      stock: @counts.get((store, item.sku)) else 0,
+      nuts: if @avoid_nuts.has(customer) { item.nuts } else { false },
+    }),
+  }
+
+  listed = reply.suggestions.map(it => it.picks.map(pick => "{pick.packs} {pick.sku}").join(" + "))
+  expect (here, listed, reply.complete) == (here, here.expected(), true)
+
+  var ruled_out = Map<Text, Int>()
+  for item in here.items.filter(it => it.stock > 0 and it.nuts != false) {
+    ruled_out.increment(
+      if item.nuts is none { "unchecked_restriction" } else { "breaks_restriction" }
+    )
+  }
+
+  expect reply.ruled_out == ruled_out
+  for suggestion in reply.suggestions { expect suggestion.explanation == @sentences(suggestion) }
+  reply
+}
+
+fn Shop.sentences(self, suggestion: Suggestion) -> List<Text> {
+  var sentences = List<Text>(), amount = 0, price = 0
+  for pick in suggestion.picks {
+    item = @world.items.first_where(it => it.sku == pick.sku) else panic("the model listed it")
+    (amount, price) = (amount + item.amount * pick.packs, price + item.price * pick.packs)
+    if item.fat != 4 {
+      sentences.push("Milk {item.sku}: fat is {item.fat} % instead of 4 %.")
+    }
+
+    if item.nuts != false {
+      value = if item.nuts is none { "unknown" } else { "yes" }
+      sentences.push("Milk {item.sku}: nuts is {value} instead of no.")
+    }
+  }
+
+  ordered = 12 * @world.quantity
+  sentences.push(compared("amount", ordered, amount, ml => "{ml} ml"))
+  sentences.push(
+    compared("price", ordered, price, cents => "{cents / 100}.{(cents % 100).zero_pad(2)}")
+  )
+  sentences
+}
+
+fn compared(what: Str, ordered: Int, offered: Int, shown: fn(Int) -> Text) -> Text {
+  if offered == ordered { return "The {what} is the same, {shown(offered)}." }
+  change = if offered > ordered {
+    "{shown(offered - ordered)} more"
+  } else {
+    "{shown(ordered - offered)} less"
+  }
+
+  "The {what} is {change}, {shown(offered)} instead of {shown(ordered)}."
+}
+
+test "each store's answer for each customer agrees with the model, after every change" {
+  set_time_limit(120s)
+  with_server(() => {
+    var rng = random.new(3), explained_mixes = 0, with_ruled_out = 0
+    var shop = Shop {
+      manager: hire("meg", "manager"),
+      picker: hire("pat", "picker"),
+      customers: [sign_up("ann"), sign_up("bo")],
+      world: World { ..make_world(edit rng), items: [] },
+    }
+
+    expect shop.manager.put("/attributes/fat", `{"type":"number","unit":"%"}`).status() == 200
+    expect shop.manager.put("/attributes/nuts", `{"type":"flag"}`).status() == 200
+    shop.save_profile(make_world(edit rng))
+    shop.save_product(
+      Item { sku: "missing", amount: 12, price: 12, stock: 9, fat: 4, nuts: false },
+      "milk",
+    )
+    for store in stores { shop.count(store, "missing", 9) }
+
+    for _ in 0..600 {
+      shop.change_something(edit rng)
+      for store in stores {
+        for customer in shop.customers {
+          reply = shop.check_answer(store, customer.id)
+          if not reply.ruled_out.is_empty() { with_ruled_out += 1 }
+          explained_mixes += reply.suggestions.count(
+            it => it.picks.count(pick => not pick.differences.is_empty()) > 1
+          )
+        }
+      }
+    }
+
+    // The changes really do reach the restrictions, and mixes in which several products differ.
+    expect with_ruled_out > 100 and explained_mixes > 100
+  })
+}
