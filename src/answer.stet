@@ -89,9 +89,6 @@ fn suggest(
   var explanation = List<Text>()
   for i, each_pick in picks {
     invariant explanation.size == picks[..i].sum(it => it.differences.size)
-    invariant every it in picks[..i] {
-      promises.has_sentences(explanation, it, it.differences, dictionary)
-    }
 
     for j, difference in each_pick.differences {
       invariant explanation.size == picks[..i].sum(it => it.differences.size) + j

@@ -29,6 +29,7 @@ pub fn differences(category: Category, ordered: Product, offered: Product) -> Li
   }
 
   for at, name in names {
+    // What's listed so far is true, and no difference has been passed over.
     invariant every it in found { promises.is_true_of(it, category, ordered, offered) }
     invariant every done in names[..at] {
       if promises.differs(done, category, ordered, offered) {

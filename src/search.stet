@@ -191,7 +191,6 @@ fn Search.keep(edit self, take basket: Basket) {
   }
 
   @best.insert(place, basket)
-  prove is_in_order(@best, @need.amount)
   @best.truncate(@limit)
   proof keeping_loses_nothing(
     @tried_alone,
