@@ -17,10 +17,13 @@ SPEC.md is a short brief. These are the places where it's silent and the choice 
 5. The same catalog and stock always give the same ranking.
 6. Every difference in content, amount and price is explained.
 7. Only I can read or change my restrictions, and only managers can change the catalog.
+8. The list is in order and keeps to its limits, and a product that would do alone is only left out for better suggestions.
+9. Every saved value, rule and restriction fits the dictionary of attributes.
 
 ## Other rules
 - An attribute can't be deleted, and can't change its type or unit. A choice can gain options but not lose them.
 - A profile, a product or a restriction is refused if it names an attribute, an option or a category that isn't defined.
+- Deleting a category leaves the restrictions that name it, since a refusal would reveal them. They apply again if it comes back. Until then, a customer's next save has to leave them out.
 - A restriction with no category rules out every product that lacks its attribute, even where the attribute makes little sense.
 - An improvement neither raises nor lowers closeness. An option that `worst_to_best` leaves out can only replace itself.
 - Grams and milliliters are never converted.
