@@ -92,3 +92,10 @@ test "a large order isn't lost among mixes that are too small for it" {
   ranking = rank(milk(), [], Missing { ..liter(), quantity: 100 }, small + large, 5)
   expect ranking.is_complete and written(ranking) == ["20 z0 + 20 z1 + 20 z2"]
 }
+
+test "a mix isn't lost among closer products that are too dear" {
+  dear = List.filled_by(150, i => shelf("a{i}", 500, 300, 24))
+  cheap = List.filled_by(3, i => shelf("z{i}", 1_000, 200, 2, `{"source":"cow","fat":3}`))
+  ranking = rank(milk(), [], Missing { ..liter(), quantity: 6 }, dear + cheap, 5)
+  expect (written(ranking), ranking.is_complete) == (["2 z0 + 2 z1 + 2 z2"], true)
+}
