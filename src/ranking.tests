@@ -1,3 +1,4 @@
+import random
 import ./fixtures { category_with, product_with }
 
 const cow = `{"source":"cow","fat":4}`
@@ -98,4 +99,41 @@ test "a mix isn't lost among closer products that are too dear" {
   cheap = List.filled_by(3, i => shelf("z{i}", 1_000, 200, 2, `{"source":"cow","fat":3}`))
   ranking = rank(milk(), [], Missing { ..liter(), quantity: 6 }, dear + cheap, 5)
   expect (written(ranking), ranking.is_complete) == (["2 z0 + 2 z1 + 2 z2"], true)
+}
+
+// Makes a shelf that's no use in any mix for an order of this many liters, in one of three ways.
+fn useless_shelf(edit rng: random.Rng, sku: Str, liters: Int, way: Int) -> Shelf {
+  (amount, cents_per_liter, stock) = match way {
+    0 => (250 * (1 + rng.below(4)), 600 + rng.below(300), 100)  // too dear
+    1 => (50 * (1 + rng.below(2)), 200, 1 + rng.below(liters))  // too few
+    else => (10 * (1 + rng.below(3)), 200, 1_000)               // too many packs to pick
+  }
+
+  price = amount * cents_per_liter / 1_000
+  shelf(sku, product.Amount(amount), product.Cents(price), Packs(stock))
+}
+
+// The model can only check small shops, so here the mix is planted.
+test "a mix is found among hundreds of products that are no use, wherever it ranks" {
+  var rng = random.new(4)
+  for ways in [[0, 0], [1, 1], [2, 2], [0, 1], [0, 2], [1, 2]] {
+    for _ in 0..20 {
+      (size, each_stock) = (2 + rng.below(2), 1 + rng.below(16))
+      liters = size * each_stock
+      planted = List.filled_by(size, i => {
+        values = "\{\"source\":\"cow\",\"fat\":{3 + rng.below(2)}}"
+        shelf("{rng.below(400)}-{i}", 1_000, 200, Packs(each_stock), values)
+      })
+
+      others = List.filled_by(100 + rng.below(300), i => {
+        useless_shelf(edit rng, "{i}", liters, ways[i % 2])
+      })
+
+      missing = Missing { ..liter(), quantity: Quantity(liters) }
+      ranking = rank(milk(), [], missing, others + planted, 5)
+      listed = ranking.baskets.map(it => it.lines.map(line => line.candidate.sku).sorted())
+      expect (ways, liters, others.size, listed, ranking.is_complete)
+        == (ways, liters, others.size, [planted.map(it => it.sku).sorted()], true)
+    }
+  }
 }
