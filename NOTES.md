@@ -7,7 +7,7 @@ SPEC.md is a short brief. These are the places where it's silent and the choice 
 - **What if data is missing for an attribute that must match or may only improve?** The product isn't offered, whichever of the two products lacks it. So a missing item with such a gap has no substitutes until a manager fills it in.
 - **May pickers see a customer's restrictions?** No, since they can reveal health or religion. But the service knows nothing of orders, so any picker who has a customer's id can ask for that customer, and could guess a restriction from what's left out.
 - **Should a restriction that names a category follow a product that's moved?** It doesn't. It covers what's in that category now, so an allergy should name none.
-- **Is a search that may stop early acceptable?** Finding the best mix is a knapsack problem, and a picker has seconds. So it stops after a fixed number of steps and says so. With a very large order in a large category, it can then miss a mix that exists.
+- **Is a search that may stop early acceptable?** Finding the best mix is a knapsack problem, and a picker has seconds. So it stops after a fixed number of steps and says so. It can then miss the best mix, or the only one. That takes a store with a few hundred suitable products, many of which nearly fit, or an order of hundreds of packs.
 
 ## Rules that must always hold
 1. I'm never offered a product that breaks one of my restrictions, or that lacks the data to check one.

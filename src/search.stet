@@ -1,13 +1,14 @@
 // Finds the best baskets that can be made from the products that passed screening.
 //
 // It tries each product alone, then each pair, and so on, with the closest products first. Each set
-// of products gives at most one basket.
+// of products gives at most one basket, and sets that plainly can't make one are passed over.
 part proofs/search
 
 import ./category { MixLimit }
 import ./closeness { Score }
 import ./packs { Basket, Candidate, Need }
 import ./promises { accounts_for, is_ahead, is_in_order, Standing, standing }
+import ./reach { Points, Reach }
 
 pub type Limit = Int where 1 <= it <= 50
 
@@ -85,10 +86,13 @@ pub fn best_baskets(
     if search.try_alone(candidate) != 0 { mixable.push(candidate) }
   }
 
+  reach = Reach(need, mixable)
   for size in 2..=max_products {
     for at, least_close in mixable {
       if not search.could_place(least_close.closeness, size) { break }
-      search.try_mixes([least_close], mixable[..at], size, need.after(least_close.product, 1))
+      needed = reach.needed_after(reach.needed, at, size - 1) else continue
+      room = need.after(least_close.product, 1)
+      search.try_mixes([least_close], mixable[..at], size, room, reach, needed)
     }
   }
 
@@ -120,13 +124,16 @@ fn Search.could_place(self, closeness: Score, size: Int) -> Bool {
 }
 
 // Tries each way of filling `chosen` up to `size` products from `others`. `room` is what one pack
-// of each chosen product leaves.
+// of each chosen product leaves, and `needed` is the points that the rest have to add. `others` are
+// the first of `reach`'s candidates.
 fn Search.try_mixes(
   edit self,
   chosen: [Frozen<Candidate>],
   others: [Frozen<Candidate>],
   size: Int,
   room: Need,
+  reach: Reach,
+  needed: Points,
 ) {
   proved require 1 <= chosen.size <= size <= @max_products
   proved require every candidate in chosen { is_among(candidate, @candidates) }
@@ -144,9 +151,17 @@ fn Search.try_mixes(
     if @steps_left <= 0 { return }
     @steps_left -= 1
     if room.room_for(next) < 1 { continue }
+    still_needed = reach.needed_after(needed, at, size - chosen.size - 1) else continue
 
     // allow(deep-input): a mix has at most five products
-    @try_mixes([next] + chosen, others[..at], size, room.after(next.product, 1))
+    @try_mixes(
+      [next] + chosen,
+      others[..at],
+      size,
+      room.after(next.product, 1),
+      reach,
+      still_needed,
+    )
   }
 }
 
