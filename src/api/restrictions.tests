@@ -5,6 +5,8 @@ import /src/scenes { log_in, Person, sign_up, with_server }
 
 with scenarios
 
+fn listing(restrictions: [Str]) -> Text { "\{\"restrictions\":[{restrictions.join(",")}]}" }
+
 test "a customer starts with no restrictions, and saved ones outlast a power failure" {
   with_server(() => {
     (root, ann) = (log_in("root"), sign_up("ann").client)
@@ -35,7 +37,7 @@ test "a restriction that wouldn't work is refused, and the old ones stay" {
       `{"attribute":"fat","must":{"be_at_most":2},"category":"milks"}`,
       `{"attribute":"fat","must":{"be_at_most":2,"be_at_least":1}}`,
     ] {
-      expect ann.put("/me/restrictions", "\{\"restrictions\":[{restriction}]}").status() == 400
+      expect ann.put("/me/restrictions", listing([restriction])).status() == 400
     }
 
     expect ann.put("/me/restrictions", "\{}").status() == 400
@@ -85,5 +87,24 @@ test "not even an admin can tell that Ann has a restriction, by changing what it
     expect root.patch("/stores/milk/stock", `{"packs":{"milk":1}}`).status() == 204
     expect root.delete("/products/milk").status() == 204
     expect root.delete("/categories/milk").status() == 204
+  })
+}
+
+test "a customer can add a restriction after a category that they named is deleted" {
+  with_server(() => {
+    (root, ann) = (log_in("root"), sign_up("ann").client)
+    define_milk(root)
+    with_fat = `{"attribute":"fat","must":{"be_at_least":1},"category":"milk"}`
+    expect ann.put("/me/restrictions", listing([with_fat])).status() == 204
+    expect root.delete("/categories/milk").status() == 204
+
+    both = listing([with_fat, `{"attribute":"lactose","must":{"be":false}}`])
+    expect ann.put("/me/restrictions", both).status() == 204
+    expect ann.get("/me/restrictions").int_at("restrictions.size") == 2
+
+    // A new one that names it would protect nobody, whoever saves it.
+    changed = listing([with_fat, with_fat.replace("least", "most")])
+    expect ann.put("/me/restrictions", changed).status() == 400
+    expect sign_up("bo").client.put("/me/restrictions", both).status() == 400
   })
 }
