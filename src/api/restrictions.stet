@@ -3,10 +3,11 @@ import error
 import json { Json }
 import server/http { Request, Response, SignedIn }
 import server/private_rows { Private }
+import server/saved_state { Tx }
 import server/verbs { Verbs }
 import /src/access
 import /src/dictionary
-import /src/restriction { Restrictions }
+import /src/restriction { Restriction, Restrictions }
 import /src/state { Customer, database, State }
 import ./attributes
 
@@ -29,7 +30,7 @@ fn show(caller: SignedIn<Text>) -> Listing {
 
 fn save(caller: SignedIn<Text>, request: Request, new: Listing) -> Response {
   database.write(request, caller, (state, tx) => {
-    check_restrictions(state, new.restrictions)
+    check_restrictions(state, tx, new.restrictions)
     state.customers.put(tx.user_id, Private(tx.user_id, Customer {
       restrictions: new.restrictions,
     }))
@@ -39,7 +40,18 @@ fn save(caller: SignedIn<Text>, request: Request, new: Listing) -> Response {
   })
 }
 
-fn check_restrictions(state: State, restrictions: Restrictions) {
+// What the customer whom the change is for has saved, for claims about it.
+spec fn saved_by(state: State, tx: Tx) -> [Restriction] {
+  stored = state.customers.row(tx.user_id) else return []
+  if stored.owner == tx.user_id { access.restrictions_in(stored) } else { [] }
+}
+
+fn check_restrictions(state: State, tx: Tx, restrictions: Restrictions) {
+  // Whatever managers have done since, a customer can keep what they've saved.
+  claim if state.is_valid() and every it in restrictions { saved_by(state, tx).has(it) } {
+    succeeds
+  }
+
   claim succeeds == every restriction in restrictions {
     dictionary.fits_restriction(state.attributes, restriction)
       and if restriction.category is some(id) { state.categories.row(id) is not none }
