@@ -23,7 +23,7 @@ SPEC.md is a short brief. These are the places where it's silent and the choice 
 ## Other rules
 - An attribute can't be deleted, and can't change its type or unit. A choice can gain options but not lose them.
 - A profile, a product or a restriction is refused if it names an attribute, an option or a category that isn't defined.
-- Deleting a category leaves the restrictions that name it, since a refusal would reveal them. They apply again if it comes back. Until then, a customer's next save has to leave them out.
+- Deleting a category leaves the restrictions that name it, since a refusal would reveal them. They apply again if it comes back. Until then, their customer can keep them as they are, but can't save a new one that names it.
 - A restriction with no category rules out every product that lacks its attribute, even where the attribute makes little sense.
 - An improvement neither raises nor lowers closeness. An option that `worst_to_best` leaves out can only replace itself.
 - Grams and milliliters are never converted.

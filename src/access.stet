@@ -31,7 +31,8 @@ pub fn own_record(caller: http.SignedIn<Text>, stored: Private<Customer>) -> Cus
   stored.read(private_rows.read_as(caller.id))
 }
 
-// The store's rules check what a customer saves. Returns none if the record is someone else's.
+// What a customer saves is checked against the catalog, and against the record that it replaces.
+// Returns none if the record is someone else's.
 pub fn record_being_saved(tx: Tx, stored: Private<Customer>) -> Customer? {
   claim (result is not none) == (stored.owner == tx.user_id)
 

@@ -29,7 +29,12 @@ claim never uses private_rows.read_as except [
 ]
 
 claim never uses private_rows.Private.read_for_index
-claim never uses access.record_being_saved except [state.State.rules]
+
+claim never uses access.record_being_saved except [
+  state.State.rules,
+  restrictions.check_restrictions,
+]
+
 claim never uses access.restrictions_to_apply except [substitutes.suggest]
 
 fn add_routes(edit router: http.Router<Text>) {

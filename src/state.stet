@@ -47,6 +47,12 @@ pub fn State.add_member(edit self, id: Str) {
 // The library calls this as the member who has left.
 pub fn State.remove_member(edit self, edit tx: Tx, _id: Str) { @customers.remove(tx.user_id) }
 
+// Returns the restrictions of the member whom the change is for. A new member has none yet.
+pub fn State.saved_restrictions(self, tx: Tx) -> Restrictions {
+  stored = @customers.get(tx.user_id) else return []
+  access.record_being_saved(tx, stored)?.restrictions else []
+}
+
 // Removes a product's counts from every store.
 pub fn State.remove_counts(edit self, sku: Str) {
   claim @stock.rows_with(it => it.sku, sku).size() == 0
@@ -126,9 +132,10 @@ pub State is saved_state.Stored {
     restrictions_fit = customers.all_changes(before.customers, (_, _, now) => {
       stored = now else return true
       Customer { restrictions } = access.record_being_saved(tx, stored) else return false
+      saved = before.saved_restrictions(tx)
       restrictions.all(it => {
         dictionary.allows_restriction(attributes, it)
-          and (it.category is not some(id) or categories.has(id))
+          and (it.category is not some(id) or categories.has(id) or saved.has(it))
       })
     })
 

@@ -95,6 +95,22 @@ test "restrictions fit the catalog" {
   expect is_allowed(:customer, state => state.customers.put("ann", record)) == fits
 }
 
+test "a restriction whose category is gone can be kept, but only by the customer who saved it" {
+  in_tea =
+    json.decode<Restrictions>(`[{"attribute":"organic","must":{"be":true},"category":"tea"}]`)
+  more = Restrictions(
+    in_tea + json.decode<Restrictions>(`[{"attribute":"organic","must":{"be":false}}]`)
+  )
+  var before = sample_state()
+  before.customers.put("ann", Private("ann", Customer { restrictions: in_tea }))
+
+  id = each("ann", "bo")
+  var after = copy before, tx = saved_state.fake_tx(id, Moment.epoch())
+  after.customers.put(id, Private(id, Customer { restrictions: more }))
+  saved_state.run_rules(before, after, edit tx)
+  expect (tx.broken_rule is none) == (id == "ann")
+}
+
 test "a product's category exists" {
   expect not is_allowed(:manager, state => state.products.put("green", product_in("tea")))
   expect not is_allowed(:manager, state => state.categories.remove("milk"))

@@ -54,13 +54,18 @@ fn check_restrictions(state: State, tx: Tx, restrictions: Restrictions) {
 
   claim succeeds == every restriction in restrictions {
     dictionary.fits_restriction(state.attributes, restriction)
-      and if restriction.category is some(id) { state.categories.row(id) is not none }
+      and if restriction.category is some(id) {
+        state.categories.row(id) is not none or saved_by(state, tx).has(restriction)
+      }
   }
 
+  saved = state.saved_restrictions(tx)
   for i, restriction in restrictions {
     field = "restrictions[{i}]"
     attributes.check_use(state, restriction.attribute, field, it => restriction.must.suits(it))
-    if restriction.category is some(id) {
+
+    // One that's already saved may name a category that has since been deleted.
+    if restriction.category is some(id) and not saved.has(restriction) {
       _ = error.check_field("{field}.category", state.categories.get(id), "isn't a category")
     }
   }
