@@ -1,5 +1,6 @@
 // Runs the built server on the largest category, with the hardest search, and kills it between two
-// rankings. It's given the program's path in PROGRAM, and its address in URL.
+// rankings. Then it times small requests that name the largest rows. It's given the program's path
+// in PROGRAM, and its address in URL.
 import exec
 import json { Json }
 import settings
@@ -61,6 +62,61 @@ fn fill_store(api: web.Client) {
   _ = send(api, "PATCH", "/stores/north/stock", json.object().put("packs", counts).finish())
 }
 
+// Defines a category, and the 100 attributes that its profile names, each with this many short
+// options and as many long ones. It has 51 products in stock, and product 0 differs from the others
+// in every attribute.
+fn add_aisle(api: web.Client, id: Str, option_count: Int) {
+  short = List.filled_by(option_count, number => "{number}")
+  options = json.encode(short + List.filled_by(option_count, sku))
+  names = List.filled_by(100, number => "{id}{number}")
+  for name in names {
+    _ = send(api, "PUT", "/attributes/{name}", "\{\"type\":\"choice\",\"options\":{options}}")
+  }
+
+  rule = "\{\"may_only_improve\":\{\"worst_to_best\":{json.encode(short)}}}"
+  rules = names.map(name => "\"{name}\":{rule}").join(",")
+  _ = send(api, "PUT", "/categories/{id}", category.replace("\{}", "\{{rules}}"))
+  for number in 0..=50 {
+    values = names.map(name => "\"{name}\":\"{min(number, 1)}\"").join(",")
+    body = product(0).replace("nuts", id).replace("\{}", "\{{values}}")
+    _ = send(api, "PUT", "/products/{id}{number}", body)
+    _ = send(api, "PATCH", "/stores/north/stock", "\{\"packs\":\{\"{id}{number}\":1}}")
+  }
+}
+
+// Sends the same request for the small aisle and the large one in turn. Their best times are
+// compared, so that a slow or a busy machine doesn't matter.
+fn check_cost<E>(what: Str, send_for: fn(Str) -> web.Response fails E) {
+  var small = 1h, large = 1h
+  for _ in 0..20 {
+    began = Clock.monotonic()
+    _ = send_for("small")
+    between = Clock.monotonic()
+    _ = send_for("large")
+    (small, large) = (min(small, between - began), min(large, Clock.monotonic() - between))
+  }
+
+  if large > small * 4 + 2ms {
+    Log.line("{what} took {large} with large rows, and {small} with small ones")
+    panic("a request was slowed by rows that it only names")
+  }
+}
+
+fn check_large_rows(api: web.Client, customer: Str) {
+  add_aisle(api, "small", 2)
+  add_aisle(api, "large", 400)  // This is about the most that fits in a profile's body.
+  check_cost("a ranking", id => {
+    question = json.object().put("sku", "{id}0").put("customer", customer).put("limit", 50)
+    send(api, "POST", "/stores/north/substitutes", question.finish())
+  })
+
+  check_cost("saving restrictions", id => {
+    one = "\{\"attribute\":\"small0\",\"must\":\{\"avoid\":[\"0\"]},\"category\":\"{id}\"}"
+    all = List.filled(100, one).join(",")
+    send(api, "PUT", "/me/restrictions", "\{\"restrictions\":[{all}]}")
+  })
+}
+
 fn main() {
   url = settings.url("URL") else panic("URL isn't set")
   var api = web.Client { site: web.site(url) }, server = start()
@@ -85,5 +141,7 @@ fn main() {
   server = start()
   replies = tasks.map_index(4, _ => send(api, "POST", "/stores/north/substitutes", question).body)
   if replies.any(body => body != first.body) { panic("the ranking changed") }
+
+  check_large_rows(api, root.id)
   if exec.stop(server, :term, 10s) is not :exited(0) { panic("the server didn't stop cleanly") }
 }
