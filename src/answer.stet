@@ -121,8 +121,8 @@ fn suggest(
 }
 
 fn sentence_for(pick: Pick, difference: Difference, dictionary: Dictionary) -> Text {
-  definition = dictionary.get(difference.attribute) else panic("an attribute is never removed")
-  explain.content(pick.name, difference, definition)
+  dictionary.read(difference.attribute, it => explain.content(pick.name, difference, it))
+    else panic("an attribute is never removed")
 }
 
 fn pick(line: Line, category: Category, ordered: Product) -> Pick {

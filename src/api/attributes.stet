@@ -40,8 +40,8 @@ fn define(manager: Manager, request: Request, name: Name, definition: Attribute)
 // Refuses the request's `field` unless the attribute is in the dictionary and its definition
 // `suits` that use. A definition never loses anything, so what passes once stays valid.
 pub fn check_use(state: State, name: Str, field: Str, suits: fn(Attribute) -> Bool) {
-  definition = error.check_field(field, state.attributes.get(name), "isn't a defined attribute")
-  if not suits(definition) {
+  fits = error.check_field(field, state.attributes.read(name, suits), "isn't a defined attribute")
+  if not fits {
     fail error.with_field(error.bad_request("doesn't fit the attribute's type or options"), field)
   }
 }

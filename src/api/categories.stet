@@ -51,6 +51,13 @@ fn check_rules(state: State, category: Category) {
   }
 }
 
+// Refuses the request's `field` unless the category exists.
+pub fn check_exists(state: State, id: Str, field: Str) {
+  if not state.categories.has(id) {
+    fail error.with_field(error.bad_request("isn't a category"), field)
+  }
+}
+
 fn delete(manager: Manager, request: Request, id: Name) -> Response {
   database.write(request, manager.caller, (state, _) => {
     if not state.categories.has(id) { fail error.not_found() }

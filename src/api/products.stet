@@ -10,6 +10,7 @@ import /src/dictionary
 import /src/product { Product, Sku }
 import /src/state { database, State }
 import ./attributes
+import ./categories
 import ./paging { Page, Wanted }
 
 pub fn add_routes(edit router: http.Router<Text>) {
@@ -37,7 +38,7 @@ fn show(_: SignedIn<Text>, sku: Sku) -> Product { error.found(database.state().p
 
 fn save(manager: Manager, request: Request, sku: Sku, product: Product) -> Response {
   database.write(request, manager.caller, (state, _) => {
-    _ = error.check_field("category", state.categories.get(product.category), "isn't a category")
+    categories.check_exists(state, product.category, "category")
     check_values(state, product)
     state.products.put(sku, product)
     http.json_of(200, product)

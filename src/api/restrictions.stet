@@ -10,6 +10,7 @@ import /src/dictionary
 import /src/restriction { Restriction, Restrictions }
 import /src/state { Customer, database, State }
 import ./attributes
+import ./categories
 
 pub fn add_routes(edit router: http.Router<Text>) {
   router.read("GET /me/restrictions", show)
@@ -66,7 +67,7 @@ fn check_restrictions(state: State, tx: Tx, restrictions: Restrictions) {
 
     // One that's already saved may name a category that has since been deleted.
     if restriction.category is some(id) and not saved.has(restriction) {
-      _ = error.check_field("{field}.category", state.categories.get(id), "isn't a category")
+      categories.check_exists(state, id, "{field}.category")
     }
   }
 }

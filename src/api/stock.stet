@@ -40,7 +40,10 @@ data Counts is Json { packs: PacksBySku }
 fn count(picker: Picker, request: Request, store: Name, counts: Counts) -> Response {
   database.write(request, picker.caller, (state, _) => {
     for sku, packs in counts.packs {
-      _ = error.check_field("packs.{sku}", state.products.get(sku), "isn't a product")
+      if not state.products.has(sku) {
+        fail error.with_field(error.bad_request("isn't a product"), "packs.{sku}")
+      }
+
       state.stock.put((store, sku), packs)
     }
 
