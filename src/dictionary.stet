@@ -46,6 +46,18 @@ pub spec fn fits_restriction(dictionary: Dictionary, restriction: Restriction) -
     and fits_condition(definition, restriction.must)
 }
 
+// Each attribute is still there, with its type, its unit and all of its options.
+pub spec fn keeps_meanings(before: Dictionary, after: Dictionary) -> Bool {
+  every name: Text {
+    match (before.row(name), after.row(name)) {
+      (none, _) | (some(:flag), some(:flag)) => true
+      (some(:number(was)), some(:number(now))) => was.unit == now.unit
+      (some(:choice(was)), some(:choice(now))) => every it in was.options { now.options.has(it) }
+      else => false
+    }
+  }
+}
+
 pub spec fn fits_value(definition: Attribute, value: Value) -> Bool {
   match (definition, value) {
     (:flag, :flag(_)) | (:number(_), :number(_)) => true

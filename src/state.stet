@@ -185,6 +185,7 @@ pub State is saved_state.Stored {
     proved require kept_by_owner
 
     if not tx.skips_proof {
+      proved require dictionary.keeps_meanings(before.attributes, attributes)
       proved require if before.is_valid() { after.is_valid() }
     }
   }
