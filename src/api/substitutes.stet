@@ -5,6 +5,7 @@ import error
 import json { Json }
 import server/http { Request }
 import server/private_rows { Private }
+import server/saved_state
 import server/verbs { Verbs }
 import /src/access { Picker }
 import /src/answer { Answer, Suggestion }
@@ -35,7 +36,19 @@ fn suggest(picker: Picker, request: Request, store: Name, question: Question) ->
     }
   }
 
-  database.read(request, state => answer_from(state, picker, store, question))
+  // It's worked out from the saved rows.
+  claim before answer_from(rows, _, _, _) {
+    any saved_state.Store<State>.state returned saved { identical(saved.value, rows) }
+  }
+
+  // Only the proved answer can refuse, or the store if it's too busy.
+  claim if fails { saved_state.Database.read failed }
+
+  database.read(request, state => {
+    claim if fails { answer_from failed }
+
+    answer_from(state, picker, store, question)
+  })
 }
 
 fn answer_from(state: State, picker: Picker, store: Name, question: Question) -> Answer {
