@@ -92,12 +92,19 @@ fn suggest(
 
     for j, difference in each_pick.differences {
       invariant explanation.size == picks[..i].sum(it => it.differences.size) + j
-      invariant every it in picks[..i] {
-        promises.has_sentences(explanation, it, it.differences, dictionary)
+      invariant every k, it in picks[..i] {
+        promises.has_sentences(
+          explanation,
+          picks[..k].sum(earlier => earlier.differences.size),
+          it,
+          it.differences,
+          dictionary,
+        )
       }
 
       invariant promises.has_sentences(
         explanation,
+        explanation.size - j,
         each_pick,
         each_pick.differences[..j],
         dictionary,

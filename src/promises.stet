@@ -295,22 +295,25 @@ pub spec fn is_explained(suggestion: Suggestion, order: Order, dictionary: Dicti
   suggestion.amount_difference == amount - order.amount
     and suggestion.price_difference_cents == price_cents - order.price_cents
     and explanation.size == count + 2
-    and every pick in picks {
-      has_sentences(explanation, pick, pick.differences, dictionary)
+    and every i, pick in picks {
+      start = picks[..i].sum(earlier => earlier.differences.size)
+      has_sentences(explanation, start, pick, pick.differences, dictionary)
     }
     and explanation.get(count) == explain.amount(order.amount, amount, order.unit)
     and explanation.get(count + 1) == explain.price(order.price_cents, price_cents)
 }
 
+// Each sentence has a place of its own, since two products with one name can have the same one.
 pub spec fn has_sentences(
   explanation: [Text],
+  start: Int,
   pick: Pick,
   differences: [Difference],
   dictionary: Dictionary,
 ) -> Bool {
-  every difference in differences {
+  every j, difference in differences {
     dictionary.row(difference.attribute) is some(definition)
-      and explanation.has(explain.content(pick.name, difference, definition))
+      and explanation.get(start + j) == explain.content(pick.name, difference, definition)
   }
 }
 
