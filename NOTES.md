@@ -2,12 +2,15 @@
 
 ## Open questions
 SPEC.md is a short brief. These are the places where it's silent and the choice matters.
+- **Should a restriction that names a category follow a product that's moved?** It doesn't, and nobody is told. If a manager moves the nut bars from `bars` to `snacks`, a customer who avoids nuts in `bars` is offered them. So an allergy should name no category. The alternatives are to drop restrictions by category, or to have a product remember its earlier categories.
 - **Is stock sent with each question, or stored?** It's stored, for each store. A suggestion reserves nothing, so two pickers can be shown the same last pack.
 - **Who sets the allowed amount and price?** The category's manager, as percentages of the whole missing order line. A customer can't narrow them. A product has one price in all stores.
 - **What if data is missing for an attribute that must match or may only improve?** The product isn't offered, whichever of the two products lacks it. So a missing item with such a gap has no substitutes until a manager fills it in.
-- **May pickers see a customer's restrictions?** No, since they can reveal health or religion. But the service knows nothing of orders, so any picker who has a customer's id can ask for that customer, and could guess a restriction from what's left out.
-- **Should a restriction that names a category follow a product that's moved?** It doesn't. It covers what's in that category now, so an allergy should name none.
+- **May pickers see a customer's restrictions?** No, since they can reveal health or religion. But the service knows nothing of orders, so any picker who has a customer's id can ask for that customer. By counting one product in a made-up store, they learn for certain whether it breaks a restriction. Stopping that would take orders that are assigned to pickers.
 - **Is a search that may stop early acceptable?** Finding the best mix is a knapsack problem, and a picker has seconds. So it stops after a fixed number of steps and says so. It can then miss the best mix, or the only one. That takes a store with a few hundred suitable products, many of which nearly fit, or an order of hundreds of packs.
+- **How is an admin's access ended?** Only by that admin deleting their own account. Nobody can demote one, and nobody can change a password. If the last admin leaves, starting with a new `ADMIN_NAME` adds another. The alternative is to let admins demote each other.
+- **Should stores be set up by a manager?** They aren't. A picker's count creates one, even under a mistyped name, and none can be deleted. Nothing limits their number, so a picker could fill the server's memory.
+- **Should a sentence tell apart two products that have the same name?** It gives only the name, so in a mix of two sizes of "Muesli", only `picks` says which one differs. The alternative is to add the SKU or the pack's size.
 
 ## Rules that must always hold
 1. I'm never offered a product that breaks one of my restrictions, or that lacks the data to check one.
@@ -24,6 +27,7 @@ SPEC.md is a short brief. These are the places where it's silent and the choice 
 - An attribute can't be deleted, and can't change its type or unit. A choice can gain options but not lose them.
 - A profile, a product or a restriction is refused if it names an attribute, an option or a category that isn't defined.
 - Deleting a category leaves the restrictions that name it, since a refusal would reveal them. They apply again if it comes back. Until then, their customer can keep them as they are, but can't save a new one that names it.
+- A product has one value for each attribute. So each allergen needs a flag of its own, and can't be an option of one choice.
 - A restriction with no category rules out every product that lacks its attribute, even where the attribute makes little sense.
 - An improvement neither raises nor lowers closeness. An option that `worst_to_best` leaves out can only replace itself.
 - Grams and milliliters are never converted.
