@@ -7,7 +7,7 @@ SPEC.md is a short brief. These are the places where it's silent and the choice 
 - **Who sets the allowed amount and price?** The category's manager, as percentages of the whole missing order line. A customer can't narrow them. A product has one price in all stores.
 - **What if data is missing for an attribute that must match or may only improve?** The product isn't offered, whichever of the two products lacks it. So a missing item with such a gap has no substitutes until a manager fills it in.
 - **May pickers see a customer's restrictions?** No, since they can reveal health or religion. But the service knows nothing of orders, so any picker who has a customer's id can ask for that customer. By counting one product in a made-up store, they learn for certain whether it breaks a restriction. Stopping that would take orders that are assigned to pickers.
-- **Is a search that may stop early acceptable?** Finding the best mix is a knapsack problem, and a picker has seconds. So it stops after a fixed number of steps and says so. It can then miss the best mix, or the only one. That takes a store with a few hundred suitable products, many of which nearly fit, or an order of hundreds of packs.
+- **Is a search that may stop early acceptable?** Finding the best mix is a knapsack problem, and a picker has seconds. So it stops after a fixed number of steps and says so. It can then miss the best mix, or the only one. That's likeliest with hundreds of products that nearly fit, a large order, or a `max_products` over 3.
 - **How is an admin's access ended?** Only by that admin deleting their own account. Nobody can demote one, and nobody can change a password. If the last admin leaves, starting with a new `ADMIN_NAME` adds another. The alternative is to let admins demote each other.
 - **Should stores be set up by a manager?** They aren't. A picker's count creates one, even under a mistyped name, and none can be deleted. Nothing limits their number, so a picker could fill the server's memory.
 - **Should a sentence tell apart two products that have the same name?** It gives only the name, so in a mix of two sizes of "Muesli", only `picks` says which one differs. The alternative is to add the SKU or the pack's size.
