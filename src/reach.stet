@@ -4,7 +4,6 @@
 // number. Whatever its weights are, a basket that keeps to the limits scores at least as much as
 // the least amount would, at the highest price and in the most packs. So if products fall short of
 // that even at their best, no counts of them will do.
-import arrays
 import ./packs { Candidate, Need }
 
 type Weight = i128 where it >= 0
@@ -52,6 +51,12 @@ fn price_yardstick(need: Need, percent: Int) -> Yardstick {
 // A number of points by each yardstick.
 pub type Points = [i128; yardstick_count]
 
+fn measure(yardsticks: [Yardstick; yardstick_count], score: fn(Yardstick) -> i128) -> Points {
+  var points: Points = [0; yardstick_count]
+  for i, yardstick in yardsticks { points[i] = score(yardstick) }
+  points
+}
+
 // What each of a list of candidates can add to a basket.
 pub type Reach {
   pub readonly needed: Points,  // by any basket
@@ -61,8 +66,7 @@ pub type Reach {
 
 pub fn Reach.new(need: Need, candidates: [Frozen<Candidate>]) -> Reach {
   yardsticks = yardsticks_for(need)
-  most_from =
-    candidates.map(candidate => arrays.map(yardsticks, it => it.most_from(need, candidate)))
+  most_from = candidates.map(candidate => measure(yardsticks, it => it.most_from(need, candidate)))
   var most_through = copy most_from
   for at in 1..most_through.size {
     for i in 0..yardstick_count {
@@ -70,7 +74,7 @@ pub fn Reach.new(need: Need, candidates: [Frozen<Candidate>]) -> Reach {
     }
   }
 
-  Reach { needed: arrays.map(yardsticks, it => it.least_for_basket(need)), most_from, most_through }
+  Reach { needed: measure(yardsticks, it => it.least_for_basket(need)), most_from, most_through }
 }
 
 // Returns the points that are still needed once the candidate `at` is in a mix, or none if `more`
