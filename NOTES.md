@@ -3,12 +3,6 @@
 ## Open questions
 SPEC.md is a short brief. These are the places where it's silent and the choice matters.
 - **Should a restriction that names a category follow a product that's moved?** It doesn't, and nobody is told. If a manager moves the nut bars from `bars` to `snacks`, a customer who avoids nuts in `bars` is offered them. So an allergy should name no category. The alternatives are to drop restrictions by category, or to have a product remember its earlier categories.
-- **Is stock sent with each question, or stored?** It's stored, for each store. A suggestion reserves nothing, so two pickers can be shown the same last pack.
-- **Who sets the allowed amount and price?** The category's manager, as percentages of the whole missing order line. A customer can't narrow them. A product has one price in all stores.
-- **What if data is missing for an attribute that must match or may only improve?** The product isn't offered, whichever of the two products lacks it. So a missing item with such a gap has no substitutes until a manager fills it in.
-- **May pickers see a customer's restrictions?** No, since they can reveal health or religion. But the service knows nothing of orders, so any picker who has a customer's id can ask for that customer. By counting one product in a made-up store, they learn for certain whether it breaks a restriction. Stopping that would take orders that are assigned to pickers.
-- **Is a search that may stop early acceptable?** Finding the best mix is a knapsack problem, and a picker has seconds. So it stops after a fixed number of steps and says so. It can then miss the best mix, or the only one. That's likeliest with hundreds of products that nearly fit, a large order, or a `max_products` over 3.
-- **How is an admin's access ended?** Only by that admin deleting their own account. Nobody can demote one, and nobody can change a password. If the last admin leaves, starting with a new `ADMIN_NAME` adds another. The alternative is to let admins demote each other.
 - **Should stores be set up by a manager?** They aren't. A picker's count creates one, even under a mistyped name, and none can be deleted. Nothing limits their number, so a picker could fill the server's memory.
 - **Should a sentence tell apart two products that have the same name?** It gives only the name, so in a mix of two sizes of "Muesli", only `picks` says which one differs. The alternative is to add the SKU or the pack's size.
 
@@ -24,6 +18,15 @@ SPEC.md is a short brief. These are the places where it's silent and the choice 
 9. Every saved value, rule and restriction fits the dictionary of attributes.
 
 ## Other rules
+The owner has settled these:
+- Stock is stored for each store, and isn't reserved, so two pickers can be shown the same last pack.
+- A category's manager sets the allowed amount and price, as percentages of the whole missing order line. A customer can't narrow them. A product has one price in all stores.
+- Missing data for an attribute that must match or may only improve rules a product out, whichever of the two products lacks it. So a missing item with such a gap has no substitutes until a manager fills it in.
+- The search for mixes may stop early, and says so. It can then miss the best mix, or the only one. That's likeliest with hundreds of products that nearly fit, a large order, or a `max_products` over 3.
+- No admin can demote another, or change their own role. An admin's access ends only when they delete their account. If the last one leaves, starting with a new `ADMIN_NAME` adds another.
+- Pickers aren't shown a customer's restrictions. README.md says what one could still infer.
+
+The rest:
 - An attribute can't be deleted, and can't change its type or unit. A choice can gain options but not lose them.
 - A profile, a product or a restriction is refused if it names an attribute, an option or a category that isn't defined.
 - Deleting a category leaves the restrictions that name it, since a refusal would reveal them. They apply again if it comes back. Until then, their customer can keep them as they are, but can't save a new one that names it.
@@ -36,7 +39,6 @@ SPEC.md is a short brief. These are the places where it's silent and the choice 
 - A stock update saves all of its counts or none. Deleting a product deletes its counts.
 - An unknown store, product or customer gets 404. It's never treated as empty shelves or as having no restrictions.
 - Of two saves of the same thing, the later wins.
-- An admin can't change their own role or another admin's.
 - Names and ids are 1 to 64 of a-z, 0-9, _ and -. A SKU may have capitals too, and its case matters.
 - Prices are in cents of one currency, from 1 to 100,000,000. A pack's amount is a whole number from 1 to 1,000,000, and a count is at most 1,000,000. An attribute's number is from 0 to 1,000,000,000, with up to three decimal places.
 - A category has at most 5,000 products and 100 rules, a product 200 values, a choice 1,000 options, a customer 100 restrictions and a stock update 10,000 counts.
