@@ -11,10 +11,14 @@ import ./product { Product }
 import ./ranking { Missing, Shelf }
 import ./restriction { Condition, Restriction }
 
-// The product has the data for each restriction that applies to it, and meets them all.
+pub spec fn covers(restriction: Restriction, product: Product) -> Bool {
+  restriction.category is none or restriction.category == product.category
+}
+
+// The product has the data for each restriction that covers it, and meets them all.
 pub spec fn respects(restrictions: [Restriction], product: Product) -> Bool {
   every restriction in restrictions {
-    if restriction.category is none or restriction.category == product.category {
+    if covers(restriction, product) {
       product.attributes.get(restriction.attribute) is some(value)
         and meets(value, restriction.must)
     }

@@ -7,7 +7,8 @@ import ./attribute { Attribute }
 import ./category { Category }
 import ./dictionary
 import ./product { Packs, Product }
-import ./restriction { Restrictions }
+import ./promises
+import ./restriction { Restriction, Restrictions }
 
 pub type State {
   pub attributes: store.Table<Text, Attribute> = store.Table(),
@@ -91,6 +92,17 @@ pub spec fn State.is_valid(self) -> Bool {
 }
 
 pub proof fn new_state_is_valid() { claim State {}.is_valid() }
+
+// Any restriction that covered a product still does, unless the product has been deleted.
+spec fn keeps_cover(before: State, after: State) -> Bool {
+  every sku: Text {
+    every restriction: Restriction {
+      if before.products.row(sku) is some(was) and after.products.row(sku) is some(now) {
+        if promises.covers(restriction, was) { promises.covers(restriction, now) }
+      }
+    }
+  }
+}
 
 pub State is saved_state.Stored {
   keeps_members = true
@@ -186,6 +198,7 @@ pub State is saved_state.Stored {
 
     if not tx.skips_proof {
       proved require dictionary.keeps_meanings(before.attributes, attributes)
+      proved require keeps_cover(before, after)
       proved require if before.is_valid() { after.is_valid() }
     }
   }
