@@ -2,7 +2,7 @@
 
 ## Open questions
 SPEC.md is a short brief. These are the places where it's silent and the choice matters.
-- **Should a restriction that names a category follow a product that's moved?** It doesn't, and nobody is told. If a manager moves the nut bars from `bars` to `snacks`, a customer who avoids nuts in `bars` is offered them. So an allergy should name no category. The alternatives are to drop restrictions by category, or to have a product remember its earlier categories.
+- **May a new restriction name a category that has been deleted?** It's refused, as a mistyped category is, though it would cover any products that have been in that one. The alternative is to accept each name that some product's `earlier_categories` has.
 - **Should stores be set up by a manager?** They aren't. A picker's count creates one, even under a mistyped name, and none can be deleted. Nothing limits their number, so a picker could fill the server's memory.
 - **Should a sentence tell apart two products that have the same name?** It gives only the name, so in a mix of two sizes of "Muesli", only `picks` says which one differs. The alternative is to add the SKU or the pack's size.
 
@@ -16,6 +16,7 @@ SPEC.md is a short brief. These are the places where it's silent and the choice 
 7. Only I can read or change my restrictions, and only managers can change the catalog.
 8. The list is in order and keeps to its limits, and a product that would do alone is only left out for better suggestions.
 9. Every saved value, rule and restriction fits the dictionary of attributes.
+10. Once a restriction of mine covers a product, no move of that product and no change to a category ends that.
 
 ## Other rules
 The owner has settled these:
@@ -29,7 +30,8 @@ The owner has settled these:
 The rest:
 - An attribute can't be deleted, and can't change its type or unit. A choice can gain options but not lose them.
 - A profile, a product or a restriction is refused if it names an attribute, an option or a category that isn't defined.
-- Deleting a category leaves the restrictions that name it, since a refusal would reveal them. They apply again if it comes back. Until then, their customer can keep them as they are, but can't save a new one that names it.
+- Deleting a category leaves the restrictions that name it, since a refusal would reveal them. They go on covering the products that have been in it. Until it comes back, their customer can keep them as they are, but can't save a new one that names it.
+- The limit of 100 earlier categories is on the list that a save would leave. A name that's repeated, or is the product's present category, doesn't count. A product with a full list can only move to a category that's on it.
 - A product has one value for each attribute. So each allergen needs a flag of its own, and can't be an option of one choice.
 - A restriction with no category rules out every product that lacks its attribute, even where the attribute makes little sense.
 - An improvement neither raises nor lowers closeness. An option that `worst_to_best` leaves out can only replace itself.

@@ -14,9 +14,42 @@ pub data Product {
   unit: Unit,
   price_cents: Cents,
   attributes: Frozen<Values>,  // frozen, so that a ranking doesn't copy a whole category's values
+  earlier_categories: Frozen<List<Name>>? = none,  // frozen too, and none if there aren't any
 }
 
 pub Product is Json
+
+pub const max_earlier_categories = 100
+
+pub fn Product.earlier(self) -> [Name] {
+  if @earlier_categories is some(names) { names } else { [] }
+}
+
+pub fn Product.has_been_in(self, category: Name) -> Bool {
+  @category == category or @earlier().has(category)
+}
+
+// Returns what to save when a manager sends this product, in the place of any `previous` one.
+pub fn Product.replacing(self, previous: Product?) -> Product {
+  claim identical(result, Product { ..self, earlier_categories: result.earlier_categories })
+  claim every name: Name {
+    is_added = @earlier().has(name) or (previous is some(was) and was.has_been_in(name))
+    result.earlier().has(name) == (is_added and name != @category)
+  }
+
+  claim every i in 1..result.earlier().size { result.earlier()[i - 1] < result.earlier()[i] }
+
+  var names = copy @earlier()
+  if previous is some(was) {
+    names.extend(was.earlier())
+    names.push(was.category)
+  }
+
+  names.retain(name => name != @category)
+  names.sort()
+  names.dedup()
+  Product { ..self, earlier_categories: if names.is_empty() { none } else { Frozen.of(names) } }
+}
 
 pub type Amount = Int where 1 <= it <= 1_000_000
 pub type Cents = Int where 1 <= it <= 100_000_000

@@ -12,7 +12,8 @@ import ./ranking { Missing, Shelf }
 import ./restriction { Condition, Restriction }
 
 pub spec fn covers(restriction: Restriction, product: Product) -> Bool {
-  restriction.category is none or restriction.category == product.category
+  id = restriction.category else return true
+  id == product.category or (product.earlier_categories is some(earlier) and earlier.has(id))
 }
 
 // The product has the data for each restriction that covers it, and meets them all.

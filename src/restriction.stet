@@ -2,7 +2,7 @@
 import json { Json }
 import ./attribute { Attribute, Name, Number, Options }
 
-// With no `category`, it applies to every product.
+// It applies to each product that's in `category` or has been, or with none, to every product.
 pub data Restriction { attribute: Name, must: Condition, category: Name? }
 pub Restriction is Json
 

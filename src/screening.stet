@@ -68,7 +68,7 @@ fn customer_objection(restrictions: [Restriction], offered: Product) -> Objectio
   claim (result is none) == promises.respects(restrictions, offered)
 
   for restriction in restrictions {
-    if restriction.category is some(only) and only != offered.category { continue }
+    if restriction.category is some(only) and not offered.has_been_in(only) { continue }
     value = offered.attributes.get(restriction.attribute) else return :unchecked_restriction
     if not allows(restriction.must, value) { return :breaks_restriction }
   }

@@ -166,6 +166,14 @@ pub State is saved_state.Stored {
     kept_has_category = tx.keeps_rule("a product's category exists", has_category)
     proved require kept_has_category
 
+    remembers = products.all_changes(before.products, (_, was, now) => {
+      (some(previous), some(next)) = (was, now) else return true
+      next.has_been_in(previous.category) and previous.earlier().all(id => next.has_been_in(id))
+    })
+
+    kept_remembers = tx.keeps_rule("a product remembers its categories", remembers)
+    proved require kept_remembers
+
     has_room = products.all_new_values(
       before.products,
       row => row.category,

@@ -18,6 +18,10 @@ fn product_in(category: attribute.Name) -> Product {
   }
 }
 
+fn moved_to(category: attribute.Name, earlier: List<attribute.Name>) -> Product {
+  Product { ..product_in(category), earlier_categories: Frozen.of(earlier) }
+}
+
 fn sample_state() -> State {
   var state = State {}
   state.attributes.put("organic", :flag)
@@ -114,6 +118,23 @@ test "a restriction whose category is gone can be kept, but only by the customer
 test "a product's category exists" {
   expect not is_allowed(:manager, state => state.products.put("green", product_in("tea")))
   expect not is_allowed(:manager, state => state.categories.remove("milk"))
+}
+
+test "a product remembers its categories" {
+  var before = sample_state()
+  before.categories.put("tea", any_category())
+  before.products.put("whole", moved_to("milk", ["cream"]))
+  (product, is_fine) = each(
+    (moved_to("tea", ["cream", "milk"]), true),
+    (moved_to("tea", ["cream"]), false),
+    (moved_to("tea", ["milk"]), false),
+    (moved_to("milk", []), false),
+  )
+
+  var after = copy before, tx = saved_state.fake_tx("ann", Moment.epoch(), Role.admin.level)
+  after.products.put("whole", product)
+  saved_state.run_rules(before, after, edit tx)
+  expect (tx.broken_rule is none) == is_fine
 }
 
 test "a category has at most 5,000 products" {

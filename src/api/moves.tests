@@ -1,5 +1,6 @@
 // A restriction that names a category follows the products that have been in it.
 import json
+import tasks
 import server/scenarios { Reply, TestClient, kill, start }
 import /src/scenes { hire, Person, sign_up, with_server }
 
@@ -26,20 +27,25 @@ fn open_shop() -> Shop {
   shop
 }
 
-fn Shop.save(self, sku: Str, category: Str) -> Reply {
+fn Shop.save(self, sku: Str, category: Str, earlier: List<Text>? = none) -> Reply {
   values = if sku == "plain" { json.object() } else { json.object().put("nuts", sku != "oat") }
-  product = json.object()
+  var product = json.object()
     .put("name", sku)
     .put("category", category)
     .put("amount", 50)
     .put("unit", "g")
     .put("price_cents", 100)
     .object("attributes", values)
+  if earlier is some(names) { product = product.put("earlier_categories", names) }
   @mo.put("/products/{sku}", product.finish())
 }
 
-fn Shop.save_all(self, category: Str) {
-  for sku in ["oat", "nut", "plain"] { expect @save(sku, category).status() == 200 }
+fn Shop.save_all(self, category: Str, earlier: List<Text>? = none) {
+  for sku in ["oat", "nut", "plain"] { expect @save(sku, category, earlier).status() == 200 }
+}
+
+fn Shop.earlier(self, sku: Str) -> Text {
+  @pat.get("/products/{sku}").json_at("earlier_categories")
 }
 
 fn Shop.ask_for_oat(self) -> Reply {
@@ -69,5 +75,102 @@ test "a restriction outlasts a move, its category and a restart" {
     kill()
     start([])
     shop.check_protected()
+    expect shop.earlier("nut") == `["bars"]`
+  })
+}
+
+test "a restriction covers a product that had already left its category" {
+  with_server(() => {
+    shop = open_shop()
+    shop.save_all("snacks")
+    expect shop.ann.client.put("/me/restrictions", no_nuts_in_bars).status() == 204
+    shop.check_protected()
+  })
+}
+
+// The three products have moved to `snacks`, and `bars` is gone.
+fn moved_shop() -> Shop {
+  shop = open_shop()
+  expect shop.ann.client.put("/me/restrictions", no_nuts_in_bars).status() == 204
+  shop.save_all("snacks")
+  expect shop.mo.delete("/categories/bars").status() == 204
+  shop
+}
+
+test "the catalog shows a product's earlier categories, and no save removes one" {
+  with_server(() => {
+    shop = moved_shop()
+    shop.save_all("treats", [])
+    expect shop.earlier("nut") == `["bars","snacks"]`
+    shop.save_all("snacks")
+    expect shop.earlier("nut") == `["bars","treats"]`
+    listed = shop.pat.get("/categories/snacks/products")
+    expect listed.json_at("items.0.earlier_categories") == `["bars","treats"]`
+    expect shop.pat.get("/categories/treats/products").json_at("items") == "[]"
+
+    shown = shop.mo.get("/products/nut").body
+    sent_back = shop.mo.put("/products/nut", shown)
+    expect sent_back.status() == 200 and sent_back.body == shown
+    expect shop.mo.get("/products/nut").body == shown
+    shop.check_protected()
+  })
+}
+
+fn numbered(count: Int) -> List<Text> { List.filled_by(count, i => "c{i + 1}") }
+
+test "a manager can mark a new product" {
+  with_server(() => {
+    shop = moved_shop()
+    added = shop.save("pecan", "snacks")
+    expect shop.pat.patch("/stores/north/stock", `{"packs":{"pecan":5}}`).status() == 204
+    expect added.status() == 200 and not added.contains("earlier")
+    expect not shop.pat.get("/products/pecan").contains("earlier")
+    expect shop.pat.get("/categories/snacks/products").body.count("earlier") == 3
+    reply = shop.ask_for_oat()
+    expect reply.int_at("suggestions.size") == 1
+    expect reply.text_at("suggestions.0.picks.0.sku") == "pecan"
+
+    expect shop.save("pecan", "snacks", ["bars"]).json_at("earlier_categories") == `["bars"]`
+    shop.check_protected(with_nuts: 2)
+    expect shop.save("pecan", "snacks", numbered(100)).status() == 400
+    expect shop.save("pecan", "snacks", ["Bars"]).status() == 400
+    expect shop.earlier("pecan") == `["bars"]`
+  })
+}
+
+test "the limit is on the list that a save would leave" {
+  with_server(() => {
+    shop = open_shop()
+    padded = numbered(99).reversed() + ["treats", "bars", "c1"]
+    expect shop.save("nut", "bars", padded).status() == 200
+    expect shop.earlier("nut") == json.encode(numbered(99).sorted() + ["treats"])
+
+    refused = shop.save("nut", "snacks")
+    expect refused.status() == 400 and refused.text_at("field") == "earlier_categories"
+    expect shop.pat.get("/products/nut").text_at("category") == "bars"
+    expect shop.save("nut", "treats").text_at("earlier_categories.0") == "bars"
+  })
+}
+
+test "deleting a product forgets its earlier categories" {
+  with_server(() => {
+    shop = moved_shop()
+    expect shop.mo.delete("/products/nut").status() == 204
+    again = shop.save("nut", "treats")
+    expect again.status() == 200 and not again.contains("earlier")
+  })
+}
+
+test "two moves at the same time forget nothing" {
+  with_server(() => {
+    shop = open_shop()
+    replies = simulate(only: [], () => tasks.map_index(2, i => {
+      shop.save("nut", if i == 0 { "snacks" } else { "treats" })
+    }))
+
+    expect replies.all(reply => reply.status() == 200)
+    is_in_snacks = shop.pat.get("/products/nut").text_at("category") == "snacks"
+    expect shop.earlier("nut")
+      == if is_in_snacks { `["bars","treats"]` } else { `["bars","snacks"]` }
   })
 }

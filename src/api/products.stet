@@ -7,7 +7,7 @@ import server/verbs { Verbs }
 import /src/access { Manager }
 import /src/attribute { Name }
 import /src/dictionary
-import /src/product { Product, Sku }
+import /src/product { max_earlier_categories, Product, Sku }
 import /src/state { database, State }
 import ./attributes
 import ./categories
@@ -36,10 +36,15 @@ fn list(_: SignedIn<Text>, request: Request, id: Name, wanted: Wanted) -> Page<E
 
 fn show(_: SignedIn<Text>, sku: Sku) -> Product { error.found(database.state().products.get(sku)) }
 
-fn save(manager: Manager, request: Request, sku: Sku, product: Product) -> Response {
+fn save(manager: Manager, request: Request, sku: Sku, sent: Product) -> Response {
   database.write(request, manager.caller, (state, _) => {
+    product = sent.replacing(state.products.get(sku))
     categories.check_exists(state, product.category, "category")
     check_values(state, product)
+    if product.earlier().size > max_earlier_categories {
+      fail error.with_field(error.bad_request("can have at most 100 names"), "earlier_categories")
+    }
+
     state.products.put(sku, product)
     http.json_of(200, product)
   })

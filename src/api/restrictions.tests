@@ -102,7 +102,7 @@ test "a customer can add a restriction after a category that they named is delet
     expect ann.put("/me/restrictions", both).status() == 204
     expect ann.get("/me/restrictions").int_at("restrictions.size") == 2
 
-    // A new one that names it would protect nobody, whoever saves it.
+    // A new one can't name it, whoever saves it.
     changed = listing([with_fat, with_fat.replace("least", "most")])
     expect ann.put("/me/restrictions", changed).status() == 400
     expect sign_up("bo").client.put("/me/restrictions", both).status() == 400

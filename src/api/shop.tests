@@ -12,6 +12,8 @@ with scenarios
 
 const stores: List<Text> = ["north", "northeast"]
 
+type Scope = nowhere | everywhere | in_cream
+
 // `world` has the profile, and the products that are in the missing item's category.
 type Shop {
   manager: TestClient,
@@ -19,7 +21,8 @@ type Shop {
   customers: List<Person>,
   world: World,
   counts: Map<(Text, Text), Int> = Map(),  // by store and SKU
-  avoid_nuts: Set<Text> = Set(),           // customers' ids
+  been_in_cream: Set<Text> = Set(),        // SKUs
+  avoid_nuts: Map<Text, Scope> = Map(),    // by customer's id
 }
 
 fn range(ends: (Int, Int)) -> json.Writer { json.object().put("min", ends.0).put("max", ends.1) }
@@ -45,6 +48,7 @@ fn Shop.save_product(edit self, item: Item, category: Str) {
   product = "\{\"name\":\"Milk {item.sku}\",\"category\":\"{category}\",\"amount\":{item.amount},"
     + "\"unit\":\"ml\",\"price_cents\":{item.price},\"attributes\":\{\"fat\":{item.fat}{nuts}}}"
   expect @manager.put("/products/{item.sku}", product).status() == 200
+  if category == "cream" { @been_in_cream.add(item.sku) }
   @world.items.retain(it => it.sku != item.sku)
   if category == "milk" and item.sku != "missing" { @world.items.push(item) }
 }
@@ -67,13 +71,19 @@ fn Shop.change_something(edit self, edit rng: random.Rng) {
     12..=14 => @save_profile(drawn)
     15..=17 => {
       Person { client, id } = @customers[rng.below(2)]
-      avoids = rng.below(2) == 0
-      listed = if avoids { `{"attribute":"nuts","must":{"be":false}}` } else { "" }
+      scope = Scope.all[rng.below(3)]
+      listed = match scope {
+        :nowhere => ""
+        :everywhere => `{"attribute":"nuts","must":{"be":false}}`
+        :in_cream => `{"attribute":"nuts","must":{"be":false},"category":"cream"}`
+      }
+
       expect client.put("/me/restrictions", "\{\"restrictions\":[{listed}]}").status() == 204
-      if avoids { @avoid_nuts.add(id) } else { @avoid_nuts.swap_remove(id) }
+      @avoid_nuts[id] = scope
     }
     18 => if rng.choice(@world.items) is some(known) {
       expect @manager.delete("/products/{known.sku}").status() == 204
+      @been_in_cream.swap_remove(known.sku)
       @counts.retain(((_, sku), _) => sku != known.sku)
       @world.items.retain(it => it.sku != known.sku)
     }
@@ -81,6 +91,14 @@ fn Shop.change_something(edit self, edit rng: random.Rng) {
       kill()
       start([])
     }
+  }
+}
+
+fn Shop.is_restricted(self, customer: Str, sku: Str) -> Bool {
+  match @avoid_nuts.get(customer) else Scope.nowhere {
+    :nowhere => false
+    :everywhere => true
+    :in_cream => @been_in_cream.has(sku)
   }
 }
 
@@ -93,13 +111,13 @@ fn Shop.check_answer(self, store: Str, customer: Str) -> Answer {
     .finish()
   reply = json.decode<Answer>(@picker.post("/stores/{store}/substitutes", question).body)
 
-  // The model's customer always avoids nuts, so for one who doesn't, no product has any.
+  // The model's customer always avoids nuts, so a product that isn't restricted has none.
   here = World {
     ..@world,
     items: @world.items.map(item => Item {
       ..item,
       stock: @counts.get((store, item.sku)) else 0,
-      nuts: if @avoid_nuts.has(customer) { item.nuts } else { false },
+      nuts: if @is_restricted(customer, item.sku) { item.nuts } else { false },
     }),
   }
 
@@ -155,7 +173,7 @@ fn compared(what: Str, ordered: Int, offered: Int, shown: fn(Int) -> Text) -> Te
 test "each store's answer for each customer agrees with the model, after every change" {
   set_time_limit(120s)
   with_server(() => {
-    var rng = random.new(3), explained_mixes = 0, with_ruled_out = 0
+    var rng = random.new(3), explained_mixes = 0, with_ruled_out = 0, after_moves = 0
     var shop = Shop {
       manager: hire("meg", "manager"),
       picker: hire("pat", "picker"),
@@ -177,7 +195,11 @@ test "each store's answer for each customer agrees with the model, after every c
       for store in stores {
         for customer in shop.customers {
           reply = shop.check_answer(store, customer.id)
-          if not reply.ruled_out.is_empty() { with_ruled_out += 1 }
+          if not reply.ruled_out.is_empty() {
+            with_ruled_out += 1
+            if shop.avoid_nuts.get(customer.id) == :in_cream { after_moves += 1 }
+          }
+
           explained_mixes += reply.suggestions.count(
             it => it.picks.count(pick => not pick.differences.is_empty()) > 1
           )
@@ -185,7 +207,8 @@ test "each store's answer for each customer agrees with the model, after every c
       }
     }
 
-    // The changes really do reach the restrictions, and mixes in which several products differ.
-    expect with_ruled_out > 100 and explained_mixes > 100
+    // The changes really do reach the restrictions, moved products, and mixes in which several
+    // products differ.
+    expect with_ruled_out > 100 and after_moves > 20 and explained_mixes > 100
   })
 }
