@@ -32,6 +32,17 @@ test "a count changes only the products and the store that it names" {
   })
 }
 
+test "a count at a mistyped store is refused, and doesn't make a store of it" {
+  with_server(() => {
+    pat = set_up()
+    for body in [`{"packs":{"a":0}}`, `{"packs":{}}`] {
+      expect pat.patch("/stores/nroth/stock", body).status() == 404
+    }
+
+    expect pat.get("/stores/nroth/stock").status() == 404
+  })
+}
+
 test "one bad count refuses them all" {
   with_server(() => {
     pat = set_up()
