@@ -104,6 +104,16 @@ spec fn keeps_cover(before: State, after: State) -> Bool {
   }
 }
 
+pub spec fn State.is_open(self, store: Text) -> Bool { @stock.count_in(:under(store)) > 0 }
+
+// Each count is as it was, or is gone, or is at a store that was already open.
+spec fn counts_at_open_stores(before: State, after: State) -> Bool {
+  every key: StoreAndSku {
+    count = after.stock.row(key)
+    count == before.stock.row(key) or count is none or before.is_open(key.0)
+  }
+}
+
 pub State is saved_state.Stored {
   keeps_members = true
 
@@ -207,6 +217,7 @@ pub State is saved_state.Stored {
     if not tx.skips_proof {
       proved require dictionary.keeps_meanings(before.attributes, attributes)
       proved require keeps_cover(before, after)
+      proved require counts_at_open_stores(before, after)
       proved require if before.is_valid() { after.is_valid() }
     }
   }

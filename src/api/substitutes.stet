@@ -82,7 +82,7 @@ fn answer_from(state: State, picker: Picker, store: Name, question: Question) ->
   }
 
   // It's only refused for a store, a product or a customer that doesn't exist.
-  claim succeeds == (asked is not none and state.stock.count_in(:under(store)) > 0)
+  claim succeeds == (asked is not none and state.is_open(store))
 
   stock.check_store(state, store)
   product = state.products.get(question.sku) else fail error.not_found("there's no such product")
