@@ -3,7 +3,6 @@
 ## Open questions
 SPEC.md is a short brief. These are the places where it's silent and the choice matters.
 - **May a new restriction name a category that has been deleted?** It's refused, as a mistyped category is, though it would cover any products that have been in that one. The alternative is to accept each name that some product's `earlier_categories` has.
-- **Should stores be set up by a manager?** They aren't. A picker's count creates one, even under a mistyped name, and none can be deleted. Nothing limits their number, so a picker could fill the server's memory.
 - **Should a sentence tell apart two products that have the same name?** It gives only the name, so in a mix of two sizes of "Muesli", only `picks` says which one differs. The alternative is to add the SKU or the pack's size.
 
 ## Rules that must always hold
@@ -17,6 +16,7 @@ SPEC.md is a short brief. These are the places where it's silent and the choice 
 8. The list is in order and keeps to its limits, and a product that would do alone is only left out for better suggestions.
 9. Every saved value, rule and restriction fits the dictionary of attributes.
 10. Once a restriction of mine covers a product, no move of that product and no change to a category ends that.
+11. Stock is counted only at open stores, and only managers open or close them.
 
 ## Other rules
 The owner has settled these:
@@ -37,9 +37,10 @@ The rest:
 - An improvement neither raises nor lowers closeness. An option that `worst_to_best` leaves out can only replace itself.
 - Grams and milliliters are never converted.
 - The missing item is never offered, even if its count is above 0, and asking doesn't change that count.
-- A store exists while it has a count, even of 0. A product that it hasn't counted is out of stock. Any picker can count any store.
+- A product that a store hasn't counted is out of stock there. Any picker can count any open store.
+- Closing a store deletes all of its counts or none, and other saves wait meanwhile: about 3 s for 200,000 counts. With 400,000 counts of the longest SKUs it needs more memory than a request has, and gets 413.
 - A stock update saves all of its counts or none. Deleting a product deletes its counts.
-- An unknown store, product or customer gets 404. It's never treated as empty shelves or as having no restrictions.
+- A store that isn't open, or an unknown product or customer, gets 404. It's never treated as empty shelves or as having no restrictions.
 - Of two saves of the same thing, the later wins.
 - Names and ids are 1 to 64 of a-z, 0-9, _ and -. A SKU may have capitals too, and its case matters.
 - Prices are in cents of one currency, from 1 to 100,000,000. A pack's amount is a whole number from 1 to 1,000,000, and a count is at most 1,000,000. An attribute's number is from 0 to 1,000,000,000, with up to three decimal places.

@@ -15,6 +15,7 @@ import ./api/accounts
 import ./api/attributes
 import ./api/categories
 import ./api/products
+import ./api/stores
 import ./api/stock
 import ./api/restrictions
 import ./api/substitutes
@@ -42,6 +43,7 @@ fn add_routes(edit router: http.Router<Text>) {
   attributes.add_routes(edit router)
   categories.add_routes(edit router)
   products.add_routes(edit router)
+  stores.add_routes(edit router)
   stock.add_routes(edit router)
   restrictions.add_routes(edit router)
   substitutes.add_routes(edit router)
@@ -62,6 +64,7 @@ pub fn main() {
   http_config.validate(host)
   with saved_state.Store = database.open() {
     accounts.add_admin_from_env()
+    stores.open_those_with_counts()
     cores.each(config.core_count(port), _ => {
       http.serve(
         host,

@@ -29,6 +29,8 @@ fn set_up_customer(name: Str) -> Customer {
 
   moved = samples.whole_milk.replace(`"category"`, `"earlier_categories":["spare"],"category"`)
   expect admin.put("/products/b", moved).status() == 200
+  for id in ["north", "unused"] { expect admin.put("/stores/{id}", "").status() == 204 }
+  expect admin.delete("/stores/unused").status() == 204
   expect admin.patch("/stores/north/stock", `{"packs":{"a":0,"b":2}}`).status() == 204
   expect owner.client.put("/me/restrictions", every_condition).status() == 204
   question = json.object().put("sku", "a").put("customer", owner.id).finish()

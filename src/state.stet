@@ -15,6 +15,7 @@ pub type State {
   pub categories: store.Table<Text, Category> = store.Table(),
   pub products: store.Table<Text, Product, store.InMemory, ProductIndexes> = store.Table(),
   pub stock: store.Table<StoreAndSku, Packs, store.InMemory, StockIndexes> = store.Table(),
+  pub stores: store.Table<Text, ()> = store.Table(),                    // those that are open
   pub customers: store.Table<Text, Private<Customer>> = store.Table(),  // by member id
 }
 
@@ -104,7 +105,7 @@ spec fn keeps_cover(before: State, after: State) -> Bool {
   }
 }
 
-pub spec fn State.is_open(self, store: Text) -> Bool { @stock.count_in(:under(store)) > 0 }
+pub spec fn State.is_open(self, store: Text) -> Bool { @stores.row(store) is not none }
 
 // Each count is as it was, or is gone, or is at a store that was already open.
 spec fn counts_at_open_stores(before: State, after: State) -> Bool {
@@ -119,7 +120,7 @@ pub State is saved_state.Stored {
 
   fn rules(before: State, after: State, edit tx: Tx) {
     // A new table won't compile until it's listed here.
-    State { attributes, categories, products, stock, customers } = after
+    State { attributes, categories, products, stock, stores, customers } = after
 
     is_manager = tx.role >= Role.manager.level
     by_manager = attributes.all_changes(before.attributes, (_, _, _) => is_manager)
@@ -207,6 +208,22 @@ pub State is saved_state.Stored {
 
     kept_has_product = tx.keeps_rule("stock is of products in the catalog", has_product)
     proved require kept_has_product
+
+    // A store that already has counts is from older data, and main lists it for no caller.
+    by_store_manager = stores.all_changes(before.stores, (id, _, now) => {
+      is_manager or (now is not none and before.stock.count_under(id) > 0)
+    })
+
+    tx.guard_rule("only managers open or close a store", by_store_manager)
+
+    has_store = stock.all_changes(before.stock, ((id, _), _, now) => now is none or stores.has(id))
+      and stores.all_changes(
+        before.stores,
+        (id, _, _) => stores.has(id) or stock.count_under(id) == 0,
+      )
+
+    kept_has_store = tx.keeps_rule("stock is at open stores", has_store)
+    proved require kept_has_store
 
     by_owner = customers.all_changes(before.customers, (id, _, _) => id == tx.user_id)
       and customers.all_new_values(before.customers, row => row.owner, id => id == tx.user_id)

@@ -28,6 +28,7 @@ fn sample_state() -> State {
   state.attributes.put("source", :choice(attribute.Choice { options: ["cow", "oat"] }))
   state.categories.put("milk", any_category())
   state.products.put("whole", product_in("milk"))
+  for id in ["north", "south"] { state.stores.put(id, ()) }
   state.stock.put(("north", "whole"), 1)
   for id in ["ann", "bo"] { state.add_member(id) }
   state
@@ -154,6 +155,27 @@ test "only staff change the stock" {
 test "stock is of products in the catalog" {
   expect not is_allowed(:manager, state => state.stock.put(("north", "skim"), 1))
   expect not is_allowed(:manager, state => state.products.remove("whole"))
+}
+
+test "only managers open or close a store" {
+  role = each(Role.all)
+  is_manager = role is :manager | :admin
+  expect is_allowed(role, state => state.stores.put("west", ())) == is_manager
+  expect is_allowed(role, state => state.stores.remove("south")) == is_manager
+  expect is_manager == is_allowed(role, state => {
+    state.stores.remove("north")
+    state.stock.remove(("north", "whole"))
+  })
+
+  expect is_manager == is_allowed(role, state => {
+    state.stores.put("west", ())
+    state.stock.put(("west", "whole"), 1)
+  })
+}
+
+test "stock is at open stores" {
+  expect not is_allowed(:manager, state => state.stock.put(("west", "whole"), 0))
+  expect not is_allowed(:manager, state => state.stores.remove("north"))
 }
 
 test "only a customer changes their restrictions" {

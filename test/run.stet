@@ -53,6 +53,7 @@ fn send(api: web.Client, method: Str, path: Url, body: Str) -> web.Response {
 }
 
 fn fill_store(api: web.Client) {
+  _ = send(api, "PUT", "/stores/north", "")
   _ = send(api, "PUT", "/categories/nuts", category)
   _ = tasks.map_index(category_size, 16, number => {
     send(api, "PUT", "/products/{sku(number)}", product(number)).status

@@ -23,6 +23,7 @@ fn open_shop() -> Shop {
   }
 
   shop.save_all("bars")
+  expect shop.mo.put("/stores/north", "").status() == 204
   expect shop.pat.patch("/stores/north/stock", `{"packs":{"nut":5,"plain":5}}`).status() == 204
   shop
 }

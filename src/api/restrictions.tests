@@ -84,6 +84,7 @@ test "not even an admin can tell that Ann has a restriction, by changing what it
     product = `{"name":"milk","category":"milk","amount":1,"unit":"g","price_cents":1,`
       + `"attributes":{"lactose":true}}`
     expect root.put("/products/milk", product).status() == 200
+    expect root.put("/stores/milk", "").status() == 204
     expect root.patch("/stores/milk/stock", `{"packs":{"milk":1}}`).status() == 204
     expect root.delete("/products/milk").status() == 204
     expect root.delete("/categories/milk").status() == 204

@@ -62,7 +62,7 @@ fn Shop.count(edit self, store: Str, sku: Str, packs: Int) {
 fn Shop.change_something(edit self, edit rng: random.Rng) {
   drawn = make_world(edit rng)
   (item, store) = (drawn.items[rng.below(drawn.items.size)], stores[rng.below(2)])
-  match rng.below(20) {
+  match rng.below(21) {
     0..=7 => {
       @save_product(item, if rng.below(6) == 0 { "cream" } else { "milk" })
       @count(store, item.sku, item.stock)
@@ -86,6 +86,14 @@ fn Shop.change_something(edit self, edit rng: random.Rng) {
       @been_in_cream.swap_remove(known.sku)
       @counts.retain(((_, sku), _) => sku != known.sku)
       @world.items.retain(it => it.sku != known.sku)
+    }
+    19 => {
+      if rng.below(2) == 0 {
+        expect @manager.delete("/stores/{store}").status() == 204
+        @counts.retain(((its_store, _), _) => its_store != store)
+      }
+
+      expect @manager.put("/stores/{store}", "").status() == 204
     }
     else => {
       kill()
@@ -188,7 +196,10 @@ test "each store's answer for each customer agrees with the model, after every c
       Item { sku: "missing", amount: 12, price: 12, stock: 9, fat: 4, nuts: false },
       "milk",
     )
-    for store in stores { shop.count(store, "missing", 9) }
+    for store in stores {
+      expect shop.manager.put("/stores/{store}", "").status() == 204
+      shop.count(store, "missing", 9)
+    }
 
     for _ in 0..600 {
       shop.change_something(edit rng)

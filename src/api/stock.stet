@@ -1,4 +1,4 @@
-// The routes for each store's stock. A store exists once it has counted something.
+// The routes for each store's stock.
 import error
 import json { Json }
 import server/http { Request, Response }
@@ -6,8 +6,9 @@ import server/verbs { Verbs }
 import /src/access { Picker }
 import /src/attribute { Name }
 import /src/product { Packs, Sku }
-import /src/state { database, State }
+import /src/state { database }
 import ./paging { Page, Wanted }
+import ./stores
 
 pub fn add_routes(edit router: http.Router<Text>) {
   router.read("GET /stores/:store/stock", list)
@@ -18,16 +19,11 @@ pub fn add_routes(edit router: http.Router<Text>) {
   })
 }
 
-// A mistyped store gets 404, so that it isn't mistaken for one with empty shelves.
-pub fn check_store(state: State, store: Str) {
-  if state.stock.count_under(store) == 0 { fail error.not_found("there's no such store") }
-}
-
 data Entry is Json { sku: Text, packs: Int }
 
 fn list(_: Picker, request: Request, store: Name, wanted: Wanted) -> Page<Entry> {
   database.read(request, state => {
-    check_store(state, store)
+    stores.check_open(state, store)
     rows = state.stock.all().under(store)
     paging.of(rows.page(wanted.from, wanted.limit, ((_, sku), packs) => Entry { sku, packs }))
   })
@@ -39,6 +35,7 @@ data Counts is Json { packs: PacksBySku }
 // Saves all of the counts or none, and leaves the store's other products as they were.
 fn count(picker: Picker, request: Request, store: Name, counts: Counts) -> Response {
   database.write(request, picker.caller, (state, _) => {
+    stores.check_open(state, store)
     for sku, packs in counts.packs {
       if not state.products.has(sku) {
         fail error.with_field(error.bad_request("isn't a product"), "packs.{sku}")

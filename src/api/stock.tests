@@ -7,7 +7,7 @@ with scenarios
 
 const north = "/stores/north/stock"
 
-// Adds the products a and b, and returns a picker.
+// Adds the products a and b, opens two stores, and returns a picker.
 fn set_up() -> TestClient {
   root = log_in("root")
   define_milk(root)
@@ -15,13 +15,14 @@ fn set_up() -> TestClient {
     expect root.put("/products/{sku}", whole_milk).status() == 200
   }
 
+  for id in ["north", "northeast"] { expect root.put("/stores/{id}", "").status() == 204 }
   hire("pat", "picker")
 }
 
 test "a count changes only the products and the store that it names" {
   with_server(() => {
     pat = set_up()
-    expect pat.get(north).status() == 404
+    expect pat.get(north).json_at("items") == "[]"
     expect pat.patch(north, `{"packs":{"b":2,"a":5}}`).status() == 204
     expect pat.patch(north, `{"packs":{"a":0}}`).status() == 204
     expect pat.patch("/stores/northeast/stock", `{"packs":{"b":9}}`).status() == 204
@@ -40,6 +41,7 @@ test "a count at a mistyped store is refused, and doesn't make a store of it" {
     }
 
     expect pat.get("/stores/nroth/stock").status() == 404
+    expect pat.get("/stores").json_at("items") == `[{"id":"north"},{"id":"northeast"}]`
   })
 }
 
@@ -50,7 +52,7 @@ test "one bad count refuses them all" {
       expect pat.patch(north, body).status() == 400
     }
 
-    expect pat.get(north).status() == 404
+    expect pat.get(north).json_at("items") == "[]"
   })
 }
 

@@ -17,7 +17,7 @@ import /src/ranking { Missing, Shelf }
 import /src/search { Limit }
 import /src/state { Customer, database, State }
 import ./reply_promises { Case }
-import ./stock
+import ./stores
 
 pub fn add_routes(edit router: http.Router<Text>) {
   // It saves nothing, but it's a POST, which keeps the customer's id out of URLs and their logs.
@@ -81,10 +81,10 @@ fn answer_from(state: State, picker: Picker, store: Name, question: Question) ->
     asked is some(case) and case.has_every_single(result.suggestions, question.limit)
   }
 
-  // It's only refused for a store, a product or a customer that doesn't exist.
+  // It's only refused for a store that isn't open, or a product or a customer that doesn't exist.
   claim succeeds == (asked is not none and state.is_open(store))
 
-  stock.check_store(state, store)
+  stores.check_open(state, store)
   product = state.products.get(question.sku) else fail error.not_found("there's no such product")
   customer =
     state.customers.get(question.customer) else fail error.not_found("there's no such customer")

@@ -13,6 +13,7 @@ fn open_shop() -> Shop {
   (root, pat) = (log_in("root"), hire("pat", "picker"))
   define_milk(root)
   expect root.put("/categories/cream", milk).status() == 200
+  for id in ["north", "south"] { expect root.put("/stores/{id}", "").status() == 204 }
   for (sku, product) in [
     ("whole", whole_milk),
     ("half", whole_milk.replace("1000", "500").replace("200", "110")),
