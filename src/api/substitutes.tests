@@ -84,6 +84,49 @@ test "a mix explains each product's content, and its total amount and price" {
   })
 }
 
+fn muesli(grams: Int, cents: Int, sugar: Int) -> Text {
+  json.object()
+    .put("name", "Muesli")
+    .put("category", "muesli")
+    .put("amount", grams)
+    .put("unit", "g")
+    .put("price_cents", cents)
+    .object("attributes", json.object().put("sugar", sugar))
+    .finish()
+}
+
+test "a sentence says which pack it means, if two picks have one name" {
+  with_server(() => {
+    Shop { root, pat, ann } = open_shop()
+    profile = `{"name":"Muesli","attributes":{},`
+      + `"amount_percent":{"min":100,"max":100},"price_percent":{"min":0,"max":200}}`
+    for (path, body) in [
+      ("/attributes/sugar", Text(`{"type":"number","unit":"g"}`)),
+      ("/categories/muesli", profile),
+      ("/products/m750", muesli(750, 300, 10)),
+      ("/products/m500", muesli(500, 200, 12)),
+      ("/products/m250", muesli(250, 110, 15)),
+    ] {
+      expect root.put(path, body).status() == 200
+    }
+
+    expect pat.patch("/stores/north/stock", `{"packs":{"m500":1,"m250":1}}`).status() == 204
+    mixed = pat.post("/stores/north/substitutes", question(ann.id, "m750"))
+    expect offered(mixed) == ["1 m250 + 1 m500"]
+    expect json.decode<Answer>(mixed.body).suggestions[0].explanation == [
+      "Muesli (250 g, m250): sugar is 15 g instead of 10 g.",
+      "Muesli (500 g, m500): sugar is 12 g instead of 10 g.",
+      "The amount is the same, 750 g.",
+      "The price is 0.10 more, 3.10 instead of 3.00.",
+    ]
+
+    expect pat.patch("/stores/north/stock", `{"packs":{"m250":3}}`).status() == 204
+    alone = pat.post("/stores/north/substitutes", question(ann.id, "m750"))
+    expect offered(alone) == ["3 m250"]
+    expect alone.text_at("suggestions.0.explanation.0") == "Muesli: sugar is 15 g instead of 10 g."
+  })
+}
+
 test "a product that breaks the customer's restriction, or can't be checked, isn't offered" {
   with_server(() => {
     shop = open_shop()
