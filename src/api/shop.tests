@@ -4,7 +4,7 @@
 import json
 import random
 import server/scenarios { TestClient, kill, start }
-import /src/answer { Answer, Suggestion }
+import /src/answer { Answer, Pick, Suggestion }
 import /src/model { Item, make_world, World }
 import /src/scenes { hire, Person, sign_up, with_server }
 
@@ -43,10 +43,20 @@ fn Shop.save_profile(edit self, take next: World) {
   @world = World { ..next, items: @world.items }
 }
 
+// Products often share a name, or have names that differ only in case.
+fn name_of(item: Item) -> Text {
+  match item.price % 4 {
+    0 | 1 => "Milk"
+    2 => "milk"
+    else => "Milk {item.sku}"
+  }
+}
+
 fn Shop.save_product(edit self, item: Item, category: Str) {
   nuts = if item.nuts is some(has_nuts) { ",\"nuts\":{has_nuts}" } else { "" }
-  product = "\{\"name\":\"Milk {item.sku}\",\"category\":\"{category}\",\"amount\":{item.amount},"
-    + "\"unit\":\"ml\",\"price_cents\":{item.price},\"attributes\":\{\"fat\":{item.fat}{nuts}}}"
+  product = "\{\"name\":\"{name_of(item)}\",\"category\":\"{category}\","
+    + "\"amount\":{item.amount},\"unit\":\"ml\","
+    + "\"price_cents\":{item.price},\"attributes\":\{\"fat\":{item.fat}{nuts}}}"
   expect @manager.put("/products/{item.sku}", product).status() == 200
   if category == "cream" { @been_in_cream.add(item.sku) }
   @world.items.retain(it => it.sku != item.sku)
@@ -140,8 +150,26 @@ fn Shop.check_answer(self, store: Str, customer: Str) -> Answer {
   }
 
   expect reply.ruled_out == ruled_out
-  for suggestion in reply.suggestions { expect suggestion.explanation == @sentences(suggestion) }
+  for suggestion in reply.suggestions {
+    check_subjects(suggestion)
+    expect suggestion.explanation == @sentences(suggestion)
+  }
+
   reply
+}
+
+// However it's worded, each sentence about content points to its own pick and to no other.
+fn check_subjects(suggestion: Suggestion) {
+  owners = suggestion.picks.flat_map(pick => pick.differences.map(_ => pick.sku))
+  for at, owner in owners {
+    (subject, _) = suggestion.explanation[at].cut(':')
+    meant = suggestion.picks.filter(it => it.name == subject or subject.contains(it.sku))
+    expect (subject, meant.map(it => it.sku).join(" or ")) == (subject, owner)
+  }
+}
+
+fn shares_name(suggestion: Suggestion, pick: Pick) -> Bool {
+  suggestion.picks.any(other => other.sku != pick.sku and other.name == pick.name)
 }
 
 fn Shop.sentences(self, suggestion: Suggestion) -> List<Text> {
@@ -149,13 +177,15 @@ fn Shop.sentences(self, suggestion: Suggestion) -> List<Text> {
   for pick in suggestion.picks {
     item = @world.items.first_where(it => it.sku == pick.sku) else panic("the model listed it")
     (amount, price) = (amount + item.amount * pick.packs, price + item.price * pick.packs)
+    pack = if shares_name(suggestion, pick) { " ({item.amount} ml, {item.sku})" } else { "" }
+    subject = "{name_of(item)}{pack}"
     if item.fat != 4 {
-      sentences.push("Milk {item.sku}: fat is {item.fat} % instead of 4 %.")
+      sentences.push("{subject}: fat is {item.fat} % instead of 4 %.")
     }
 
     if item.nuts != false {
       value = if item.nuts is none { "unknown" } else { "yes" }
-      sentences.push("Milk {item.sku}: nuts is {value} instead of no.")
+      sentences.push("{subject}: nuts is {value} instead of no.")
     }
   }
 
@@ -182,6 +212,7 @@ test "each store's answer for each customer agrees with the model, after every c
   set_time_limit(120s)
   with_server(() => {
     var rng = random.new(3), explained_mixes = 0, with_ruled_out = 0, after_moves = 0
+    var partly_shared = 0
     var shop = Shop {
       manager: hire("meg", "manager"),
       picker: hire("pat", "picker"),
@@ -211,6 +242,10 @@ test "each store's answer for each customer agrees with the model, after every c
             if shop.avoid_nuts.get(customer.id) == :in_cream { after_moves += 1 }
           }
 
+          partly_shared += reply.suggestions.count(it => {
+            0 < it.picks.count(pick => shares_name(it, pick)) < it.picks.size
+          })
+
           explained_mixes += reply.suggestions.count(
             it => it.picks.count(pick => not pick.differences.is_empty()) > 1
           )
@@ -221,5 +256,8 @@ test "each store's answer for each customer agrees with the model, after every c
     // The changes really do reach the restrictions, moved products, and mixes in which several
     // products differ.
     expect with_ruled_out > 100 and after_moves > 20 and explained_mixes > 100
+
+    // They also reach mixes in which only some of the products share a name.
+    expect partly_shared > 20
   })
 }
