@@ -3,7 +3,6 @@
 ## Open questions
 SPEC.md is a short brief. These are the places where it's silent and the choice matters.
 - **May a new restriction name a category that has been deleted?** It's refused, as a mistyped category is, though it would cover any products that have been in that one. The alternative is to accept each name that some product's `earlier_categories` has.
-- **Should a sentence tell apart two products that have the same name?** It gives only the name, so in a mix of two sizes of "Muesli", only `picks` says which one differs. The alternative is to add the SKU or the pack's size.
 
 ## Rules that must always hold
 1. I'm never offered a product that breaks one of my restrictions, or that lacks the data to check one.

@@ -90,13 +90,14 @@ fn suggest(
   for i, each_pick in picks {
     invariant explanation.size == picks[..i].sum(it => it.differences.size)
 
+    name = name_among(picks, each_pick, ordered.unit)
     for j, difference in each_pick.differences {
       invariant explanation.size == picks[..i].sum(it => it.differences.size) + j
       invariant every k, it in picks[..i] {
         promises.has_sentences(
           explanation,
           picks[..k].sum(earlier => earlier.differences.size),
-          it,
+          promises.name_among(picks, it, ordered.unit),
           it.differences,
           dictionary,
         )
@@ -105,12 +106,12 @@ fn suggest(
       invariant promises.has_sentences(
         explanation,
         explanation.size - j,
-        each_pick,
+        name,
         each_pick.differences[..j],
         dictionary,
       )
 
-      explanation.push(sentence_for(each_pick, difference, dictionary))
+      explanation.push(sentence_for(name, difference, dictionary))
     }
   }
 
@@ -127,8 +128,14 @@ fn suggest(
   }
 }
 
-fn sentence_for(pick: Pick, difference: Difference, dictionary: Dictionary) -> Text {
-  dictionary.read(difference.attribute, it => explain.content(pick.name, difference, it))
+// Returns what the pick's sentences call it.
+fn name_among(picks: [Pick], pick: Pick, unit: Unit) -> Text {
+  is_shared = picks.any(other => other.sku != pick.sku and other.name == pick.name)
+  if is_shared { explain.pack(pick.name, pick.pack_amount, unit, pick.sku) } else { pick.name }
+}
+
+fn sentence_for(name: Str, difference: Difference, dictionary: Dictionary) -> Text {
+  dictionary.read(difference.attribute, it => explain.content(name, difference, it))
     else panic("an attribute is never removed")
 }
 
@@ -171,6 +178,7 @@ pub fn explains_without_panic(
   category: Category,
   ordered: Product,
   line: Line,
+  picks: [Pick],
 ) {
   proved require fits_profile(dictionary, category)
   proved require fits_product(dictionary, ordered)
@@ -178,5 +186,6 @@ pub fn explains_without_panic(
   claim never panics
 
   offered = pick(line, category, ordered)
-  for difference in offered.differences { _ = sentence_for(offered, difference, dictionary) }
+  name = name_among(picks, offered, ordered.unit)
+  for difference in offered.differences { _ = sentence_for(name, difference, dictionary) }
 }

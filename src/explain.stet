@@ -53,6 +53,11 @@ pub fn differences(category: Category, ordered: Product, offered: Product) -> Li
   found
 }
 
+// Names a product in a way that tells it from others with the same name.
+pub fn pack(name: Str, size: Int, unit: Unit, sku: Str) -> Text {
+  "{name} ({measured(size, unit)}, {sku})"
+}
+
 pub fn content(product_name: Str, difference: Difference, definition: Attribute) -> Text {
   Difference { attribute, ordered, offered, is_better } = difference
   subject = "{product_name}: {attribute}"

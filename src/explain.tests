@@ -34,6 +34,12 @@ test "an amount is compared in its unit" {
   expect amount(11, 12, :pieces) == "The amount is 1 piece more, 12 pieces instead of 11 pieces."
 }
 
+test "a pack's amount is written as in the sentence about amounts" {
+  expect pack("Milk", 1_000, :ml, "M-1") == "Milk (1000 ml, M-1)"
+  expect pack("Eggs", 1, :pieces, "e1") == "Eggs (1 piece, e1)"
+  expect pack("Eggs", 6, :pieces, "e6") == "Eggs (6 pieces, e6)"
+}
+
 test "a price is compared to the cent" {
   expect price(200, 200) == "The price is the same, 2.00."
   expect price(200, 205) == "The price is 0.05 more, 2.05 instead of 2.00."

@@ -7,7 +7,7 @@ import ./category { Better, Category, Rule, Tolerance }
 import ./dictionary { Dictionary }
 import ./explain { Difference }
 import ./packs { Basket, Line }
-import ./product { Product }
+import ./product { Product, Unit }
 import ./ranking { Missing, Shelf }
 import ./restriction { Condition, Restriction }
 
@@ -302,23 +302,30 @@ pub spec fn is_explained(suggestion: Suggestion, order: Order, dictionary: Dicti
     and explanation.size == count + 2
     and every i, pick in picks {
       start = picks[..i].sum(earlier => earlier.differences.size)
-      has_sentences(explanation, start, pick, pick.differences, dictionary)
+      name = name_among(picks, pick, order.unit)
+      has_sentences(explanation, start, name, pick.differences, dictionary)
     }
     and explanation.get(count) == explain.amount(order.amount, amount, order.unit)
     and explanation.get(count + 1) == explain.price(order.price_cents, price_cents)
 }
 
-// Each sentence has a place of its own, since two products with one name can have the same one.
+// A pick goes by its name alone, unless another in the suggestion has exactly that name.
+pub spec fn name_among(picks: [Pick], pick: Pick, unit: Unit) -> Text {
+  if every other in picks { other.sku == pick.sku or other.name != pick.name } { return pick.name }
+  explain.pack(pick.name, pick.pack_amount, unit, pick.sku)
+}
+
+// Each sentence has a place of its own, so that one can't stand in for another.
 pub spec fn has_sentences(
   explanation: [Text],
   start: Int,
-  pick: Pick,
+  name: Str,
   differences: [Difference],
   dictionary: Dictionary,
 ) -> Bool {
   every j, difference in differences {
     dictionary.row(difference.attribute) is some(definition)
-      and explanation.get(start + j) == explain.content(pick.name, difference, definition)
+      and explanation.get(start + j) == explain.content(name, difference, definition)
   }
 }
 
