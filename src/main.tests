@@ -16,7 +16,11 @@ const every_condition = `{"restrictions":[{"attribute":"organic","must":{"be":fa
 
 // The next two tests find each route by themselves, and copy the requests that are sent here.
 fn set_up_customer(name: Str) -> Customer {
-  (owner, spare, admin) = (sign_up(name), log_in(name), hire("{name}-admin", "admin"))
+  joined = sign_up(name)
+  passwords = "password={name}+password&new_password={name}+password"
+  expect joined.client.put("/me/password", passwords, :form).status() == 200
+  owner = scenes.Person { ..joined, client: log_in(name) }
+  (spare, admin) = (log_in(name), hire("{name}-admin", "admin"))
   samples.define_milk(admin)
   for id in ["spare", "unused"] {
     expect admin.put("/categories/{id}", samples.milk).status() == 200

@@ -1,4 +1,4 @@
-// Signing up, logging in, leaving and giving out roles.
+// Signing up, logging in, changing a password, leaving and giving out roles.
 import json { Json }
 import server/account
 import server/http { Anyone, NoLimit, Request, Response, SignedIn }
@@ -15,6 +15,7 @@ pub fn add_routes(edit router: http.Router<Text>) {
   router.with(members.slow, group => {
     group.write("POST /join", join)
     group.write("POST /login", log_in)
+    group.write("PUT /me/password", set_password)
     group.write("DELETE /me", leave)
   })
 
@@ -52,6 +53,12 @@ fn log_in(_: Anyone<NoLimit>, request: Request) -> Response {
 
 fn log_out(caller: SignedIn<Text>, request: Request) -> Response {
   members.log_out(request, caller, database)
+}
+
+// Ends all of the member's sessions, and begins a new one.
+fn set_password(caller: SignedIn<Text>, request: Request) -> Response {
+  (current, new) = (account.password_in(request), account.password_in(request, "new_password"))
+  members.new_password(request, caller, current, new, database, (_, member) => member.to_response())
 }
 
 // Ten minutes after logging in, a member has to send their password to do this.
