@@ -40,7 +40,7 @@ The rest:
 - Closing a store deletes all of its counts or none, and other saves wait meanwhile: about 3 s for 200,000 counts. With 400,000 counts of the longest SKUs it needs more memory than a request has, and gets 413.
 - A stock update saves all of its counts or none. Deleting a product deletes its counts.
 - A store that isn't open, or an unknown product or customer, gets 404. It's never treated as empty shelves or as having no restrictions.
-- After five wrong passwords, `PUT /me/password` allows one try every 30 s. One that comes sooner waits, or gets 429.
+- After five wrong passwords, further tries at `PUT /me/password` are slowed, and can get 429.
 - Of two saves of the same thing, the later wins.
 - Names and ids are 1 to 64 of a-z, 0-9, _ and -. A SKU may have capitals too, and its case matters.
 - Prices are in cents of one currency, from 1 to 100,000,000. A pack's amount is a whole number from 1 to 1,000,000, and a count is at most 1,000,000. An attribute's number is from 0 to 1,000,000,000, with up to three decimal places.

@@ -1,6 +1,6 @@
 // Runs the built server on the largest category, with the hardest search, and kills it between two
-// rankings. Then it times small requests that name the largest rows. It's given the program's path
-// in PROGRAM, and its address in URL.
+// rankings. Then it times small requests that name the largest rows, and closes a very large store.
+// It's given the program's path in PROGRAM, and its address in URL.
 import exec
 import json { Json }
 import settings
@@ -37,7 +37,7 @@ fn start() -> exec.Child {
 fn sku(number: Int) -> Text { number.zero_pad(64) }
 
 // Only product 0 has an odd amount, so no mix is ever exact and the search can't end early.
-fn product(number: Int) -> Text {
+fn product(number: Int, earlier_count: Int = 0) -> Text {
   json.object()
     .put("name", "Nuts")
     .put("category", "nuts")
@@ -45,6 +45,7 @@ fn product(number: Int) -> Text {
     .put("unit", "g")
     .put("price_cents", if number == 0 { 1_000 } else { 1 + number % 97 })
     .object("attributes", json.object())
+    .put("earlier_categories", List.filled_by(earlier_count, sku))
     .finish()
 }
 
@@ -56,11 +57,24 @@ fn fill_store(api: web.Client) {
   _ = send(api, "PUT", "/stores/north", "")
   _ = send(api, "PUT", "/categories/nuts", category)
   _ = tasks.map_index(category_size, 16, number => {
-    send(api, "PUT", "/products/{sku(number)}", product(number)).status
+    send(api, "PUT", "/products/{sku(number)}", product(number, earlier_count: 100)).status
   })
 
   counts = Map.of_pairs(List.filled_by(category_size, number => (sku(number), 1_000_000)))
   _ = send(api, "PATCH", "/stores/north/stock", json.object().put("packs", counts).finish())
+}
+
+// None of these covers a product, so each is compared with all of every product's categories.
+fn save_restrictions(api: web.Client) {
+  _ = send(api, "PUT", "/attributes/salted", `{"type":"flag"}`)
+  _ = send(api, "PUT", "/categories/{sku(100)}", category)
+  one = "\{\"attribute\":\"salted\",\"must\":\{\"be\":false},\"category\":\"{sku(100)}\"}"
+  _ = send(
+    api,
+    "PUT",
+    "/me/restrictions",
+    "\{\"restrictions\":[{List.filled(100, one).join(",")}]}",
+  )
 }
 
 // Defines a category, and the 100 attributes that its profile names, each with this many short
@@ -118,6 +132,26 @@ fn check_large_rows(api: web.Client, customer: Str) {
   })
 }
 
+// A request's usual limit on CPU time wouldn't be enough for these 125,000 counts.
+fn close_large_store(api: web.Client) {
+  path: Url = "/stores/{sku(0)}"
+  _ = send(api, "PUT", path, "")
+  for aisle in 1..=25 {
+    _ = send(api, "PUT", "/categories/aisle{aisle}", category)
+    body = product(0).replace("nuts", "aisle{aisle}")
+    skus = List.filled_by(category_size, number => sku(aisle * category_size + number))
+    _ = tasks.map_index(
+      category_size,
+      64,
+      i => send(api, "PUT", "/products/{skus[i]}", body).status,
+    )
+    counts = json.object().put("packs", Map.of(skus, it => (it, 1))).finish()
+    _ = send(api, "PATCH", "/stores/{sku(0)}/stock", counts)
+  }
+
+  _ = send(api, "DELETE", path, "")
+}
+
 fn main() {
   url = settings.url("URL") else panic("URL isn't set")
   var api = web.Client { site: web.site(url) }, server = start()
@@ -125,6 +159,7 @@ fn main() {
   root = send(api, "POST", "/login", login).parse_json<Session>()
   api.auth = web.bearer_from_secret(copy root.token, url)
   fill_store(api)
+  save_restrictions(api)
 
   question = json.object()
     .put("sku", sku(0))
@@ -144,5 +179,6 @@ fn main() {
   if replies.any(body => body != first.body) { panic("the ranking changed") }
 
   check_large_rows(api, root.id)
+  close_large_store(api)
   if exec.stop(server, :term, 10s) is not :exited(0) { panic("the server didn't stop cleanly") }
 }
