@@ -28,7 +28,7 @@ The owner has settled these:
 
 The rest:
 - An attribute can't be deleted, and can't change its type or unit. A choice can gain options but not lose them.
-- A profile, a product or a restriction is refused if it names an attribute, an option or a category that isn't defined.
+- A profile, a product or a restriction is refused if it names an attribute, an option or a category that isn't defined, except in `earlier_categories`.
 - Deleting a category leaves the restrictions that name it, since a refusal would reveal them. They go on covering the products that have been in it. Until it comes back, their customer can keep them as they are, but can't save a new one that names it.
 - The limit of 100 earlier categories is on the list that a save would leave. A name that's repeated, or is the product's present category, doesn't count. A product with a full list can only move to a category that's on it.
 - A product has one value for each attribute. So each allergen needs a flag of its own, and can't be an option of one choice.
