@@ -2,7 +2,8 @@
 
 ## Open questions
 SPEC.md is a short brief. These are the places where it's silent and the choice matters.
-- **May a new restriction name a category that has been deleted?** It's refused, as a mistyped category is, though it would cover any products that have been in that one. The alternative is to accept each name that some product's `earlier_categories` has.
+- **Does an order's id or a 404 come first, when an order is placed again?** The id does. An exact repeat returns the order, even if it's finished and its store has since closed, and anything different gets 409, even if it names something unknown.
+- **Should packs go back on a shelf that has been recounted?** They do. Cancelling, or recording a line again, adds the earlier packs to the count as it is then. So a picker who counts a shelf should leave out the packs that are in bags.
 
 ## Rules that must always hold
 1. I'm never offered a product that breaks one of my restrictions, or that lacks the data to check one.
@@ -16,15 +17,19 @@ SPEC.md is a short brief. These are the places where it's silent and the choice 
 9. Every saved value, rule and restriction fits the dictionary of attributes.
 10. Once a restriction of mine covers a product, no move of that product and no change to a category ends that.
 11. Stock is counted only at open stores, and only managers open or close them.
+12. No pack is picked twice or lost: an order changes counts by exactly the packs that it records or puts back, even with pickers at the same moment, or a crash.
+13. A substitute is recorded only if it keeps every rule of a suggestion, and no order is finished with one that my restrictions then rule out.
+14. Only staff and I can see my orders, and a finished one never changes.
 
 ## Other rules
 The owner has settled these:
-- Stock is stored for each store, and isn't reserved, so two pickers can be shown the same last pack.
+- Stock is stored for each store, and isn't reserved, so two pickers can be shown the same last pack. Only the first to record it gets it.
 - A category's manager sets the allowed amount and price, as percentages of the whole missing order line. A customer can't narrow them. A product has one price in all stores.
 - Missing data for an attribute that must match or may only improve rules a product out, whichever of the two products lacks it. So a missing item with such a gap has no substitutes until a manager fills it in.
 - The search for mixes may stop early, and says so. It can then miss the best mix, or the only one. That's likeliest with hundreds of products that nearly fit, a large order, or a `max_products` over 3.
 - No admin can demote another, or change their own role. An admin's access ends only when they delete their account. If the last one leaves, starting with a new `ADMIN_NAME` adds another.
 - Pickers aren't shown a customer's restrictions. README.md says what one could still infer.
+- A new restriction can't name a deleted category, though it would cover the products that have been in it.
 
 The rest:
 - An attribute can't be deleted, and can't change its type or unit. A choice can gain options but not lose them.
@@ -40,10 +45,15 @@ The rest:
 - Closing a store deletes all of its counts or none, and other saves wait meanwhile: about 3 s for 200,000 counts. With 400,000 counts of the longest SKUs it needs more memory than a request has, and gets 413.
 - A stock update saves all of its counts or none. Deleting a product deletes its counts.
 - A store that isn't open, or an unknown product or customer, gets 404. It's never treated as empty shelves or as having no restrictions.
+- A finished order outlasts its store and its products. It can still be read and finished again, and asking, recording or cancelling gets 409, not 404.
+- A record is refused for the first of these: an unknown order or line (404), a finished order (409), a `found` or `picks` that doesn't suit the quantity (400), an unknown pick (404), `not_allowed`, `not_in_stock`, and a count over its limit. Empty `picks` are no picks.
+- The limit on a count applies to what a request would leave. So recording the same packs again works at a full count, and so does asking.
+- A line is judged and priced by the catalog as it is when it's recorded, even if it's sent again unchanged. Finishing checks the picked products, as the catalog then has them, against the restrictions alone. Packs of the ordered product are never checked against restrictions.
+- SKU order is by bytes, so capitals come first. A cancelled order's id can be used again.
 - After five wrong passwords, further tries at `PUT /me/password` are slowed, and can get 429.
 - Of two saves of the same thing, the later wins.
 - Names and ids are 1 to 64 of a-z, 0-9, _ and -. A SKU may have capitals too, and its case matters.
 - Prices are in cents of one currency, from 1 to 100,000,000. A pack's amount is a whole number from 1 to 1,000,000, and a count is at most 1,000,000. An attribute's number is from 0 to 1,000,000,000, with up to three decimal places.
 - A category has at most 5,000 products and 100 rules, a product 200 values, a choice 1,000 options, a customer 100 restrictions and a stock update 10,000 counts.
-- `quantity` is at most 1,000, `limit` 50, `max_products` 5, `max_packs_per_item` 100 and a percentage 1,000.
+- `quantity`, in a question or an order's line, is from 1 to 1,000. `limit` is at most 50, `max_products` 5, `max_packs_per_item` 100 and a percentage 1,000.
 - A request's body is at most 256 KiB, or 64 KiB for restrictions and 1 MiB for stock.
