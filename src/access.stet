@@ -4,6 +4,7 @@ import server/http
 import server/private_rows { Private }
 import server/saved_state { Tx }
 import server/verbs { HasRole }
+import ./order { Order }
 import ./restriction { Restriction, Restrictions }
 import ./state { Customer }
 
@@ -23,6 +24,10 @@ pub Role is Json
 pub type Picker = HasRole<Text, picker_level>
 pub type Manager = HasRole<Text, manager_level>
 pub type Admin = http.Staff<Text>  // main sets the staff role to an admin's level.
+
+pub fn may_see_order(caller: http.SignedIn<Text>, order: Order) -> Bool {
+  caller.role >= picker_level or caller.id == order.customer
+}
 
 // Returns none if the record is someone else's.
 pub fn own_record(caller: http.SignedIn<Text>, stored: Private<Customer>) -> Customer? {

@@ -19,6 +19,7 @@ import ./api/stores
 import ./api/stock
 import ./api/restrictions
 import ./api/substitutes
+import ./api/orders
 import ./state { database }
 
 // A customer's restrictions can be opened only for that customer, to check them as they're saved,
@@ -47,6 +48,7 @@ fn add_routes(edit router: http.Router<Text>) {
   stock.add_routes(edit router)
   restrictions.add_routes(edit router)
   substitutes.add_routes(edit router)
+  orders.add_routes(edit router)
   router.health("/healthz", () => true)
 }
 

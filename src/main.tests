@@ -3,6 +3,7 @@ import json
 import server/access_test { Customer }
 import server/request_search
 import server/scenarios
+import ./dairy { placement }
 import ./samples
 import ./scenes { hire, log_in, sign_up, with_server }
 
@@ -39,6 +40,7 @@ fn set_up_customer(name: Str) -> Customer {
   expect owner.client.put("/me/restrictions", every_condition).status() == 204
   question = json.object().put("sku", "a").put("customer", owner.id).finish()
   expect admin.post("/stores/north/substitutes", question).status() == 200
+  expect admin.put("/orders/{name}-1", placement(owner.id, `{"a":2}`)).status() == 200
   Customer {
     people: [owner.client],
     staff: [admin],
@@ -46,6 +48,7 @@ fn set_up_customer(name: Str) -> Customer {
       "PUT /attributes/*",
       "PUT DELETE /categories/*",
       "PUT DELETE /products/*",
+      "PUT /orders/*",
       "/members/*",
       "/stores/*",
     ],

@@ -6,6 +6,7 @@ import ./access { Role }
 import ./attribute { Attribute }
 import ./category { Category }
 import ./dictionary
+import ./order { Order }
 import ./product { Packs, Product }
 import ./promises
 import ./restriction { Restriction, Restrictions }
@@ -17,6 +18,7 @@ pub type State {
   pub stock: store.Table<StoreAndSku, Packs, store.InMemory, StockIndexes> = store.Table(),
   pub stores: store.Table<Text, ()> = store.Table(),                    // those that are open
   pub customers: store.Table<Text, Private<Customer>> = store.Table(),  // by member id
+  pub orders: store.Table<Text, Order, store.InMemory, OrderIndexes> = store.Table(),
 }
 
 pub State is store.Tables
@@ -34,6 +36,15 @@ pub data StockIndexes { sku: store.Index<Text> }
 
 pub StockIndexes is store.Indexes<StoreAndSku, Packs> {
   fn add_keys(edit self, key: StoreAndSku, _packs: Packs) { @sku.add(key.1) }
+}
+
+pub data OrderIndexes { customer: store.Index<Text>, open_at: store.Index<Text> }
+
+pub OrderIndexes is store.Indexes<Text, Order> {
+  fn add_keys(edit self, _id: Text, order: Order) {
+    @customer.add(order.customer)
+    if order.status is :open { @open_at.add(order.store) }
+  }
 }
 
 // Each ranking reads a whole category, so this keeps a picker's wait short.
@@ -120,7 +131,7 @@ pub State is saved_state.Stored {
 
   fn rules(before: State, after: State, edit tx: Tx) {
     // A new table won't compile until it's listed here.
-    State { attributes, categories, products, stock, stores, customers } = after
+    State { attributes, categories, products, stock, stores, customers, orders } = after
 
     is_manager = tx.role >= Role.manager.level
     by_manager = attributes.all_changes(before.attributes, (_, _, _) => is_manager)
@@ -230,6 +241,9 @@ pub State is saved_state.Stored {
 
     kept_by_owner = tx.keeps_rule("only a customer changes their restrictions", by_owner)
     proved require kept_by_owner
+
+    by_staff = orders.all_changes(before.orders, (_, _, _) => is_manager)
+    tx.guard_rule("only managers place orders", by_staff)
 
     if not tx.skips_proof {
       proved require dictionary.keeps_meanings(before.attributes, attributes)

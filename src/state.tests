@@ -191,3 +191,15 @@ test "a removed member's restrictions are deleted, and nobody else's are" {
   state.remove_member(edit tx, "ann")
   expect state.customers.all().keys() == ["bo"]
 }
+
+// Bo's order of two `whole`.
+fn sample_order() -> Order {
+  lines: List<order.Line> = [order.Line { sku: "whole", name: "Milk", quantity: 2 }]
+  Order { store: "north", customer: "bo", lines }
+}
+
+test "only managers place orders" {
+  role = each(Role.all)
+  is_manager = role is :manager | :admin
+  expect is_allowed(role, state => state.orders.put("a", sample_order())) == is_manager
+}

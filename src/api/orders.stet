@@ -1,0 +1,109 @@
+// The routes that place and read orders.
+import error
+import json { Json }
+import server/http { Request, Response, SignedIn }
+import server/verbs { Verbs }
+import /src/access { Manager, Picker }
+import /src/attribute { Name }
+import /src/order { Line, Order, Status }
+import /src/packs { Quantity }
+import /src/product { Sku }
+import /src/state { database, State }
+import ./paging { Page, Wanted }
+import ./stores
+
+pub fn add_routes(edit router: http.Router<Text>) {
+  router.read("GET /orders/:id", show)
+  router.read("GET /me/orders", list_own)
+  router.read("GET /stores/:store/orders", list_open)
+  router.write("PUT /orders/:id", place)
+}
+
+// These are apart from the stored types, so that a new stored field isn't sent by accident.
+data Entry is Json {
+  id: Text,
+  store: Text,
+  customer: Text,
+  status: Status,
+  total_cents: Int,
+  lines: List<LineEntry>,
+}
+
+data LineEntry { sku: Text, name: Text, quantity: Int }
+
+fn entry(id: Str, order: Order) -> Entry {
+  Order { store, customer, status, .. } = order
+  lines = order.lines.map(it => LineEntry { sku: it.sku, name: it.name, quantity: it.quantity })
+  Entry { id, store, customer, status, total_cents: 0, lines }
+}
+
+fn reply(id: Str, order: Order) -> Response { http.json_of(200, entry(id, order)) }
+
+fn show(caller: SignedIn<Text>, request: Request, id: Name) -> Entry {
+  database.read(request, state => entry_for(state, caller, id))
+}
+
+// Someone else's order gets the same 404 as one that doesn't exist.
+fn entry_for(state: State, caller: SignedIn<Text>, id: Name) -> Entry {
+  order = error.found(state.orders.get(id))
+  if not access.may_see_order(caller, order) { fail error.not_found() }
+  entry(id, order)
+}
+
+fn list_own(caller: SignedIn<Text>, request: Request, wanted: Wanted) -> Page<Entry> {
+  database.read(request, state => own_page(state, caller, wanted))
+}
+
+fn own_page(state: State, caller: SignedIn<Text>, wanted: Wanted) -> Page<Entry> {
+  rows = state.orders.all_with_key(it => it.customer, caller.id)
+  paging.of(rows.page(wanted.from, wanted.limit, (id, order) => entry(id, order)))
+}
+
+fn list_open(_: Picker, request: Request, store: Name, wanted: Wanted) -> Page<Entry> {
+  database.read(request, state => {
+    stores.check_open(state, store)
+    rows = state.orders.all_with_key(it => it.open_at, store)
+    paging.of(rows.page(wanted.from, wanted.limit, (id, order) => entry(id, order)))
+  })
+}
+
+type Quantities = Map<Sku, Quantity> where 1 <= it.size <= 200, "must have 1 to 200 lines"
+data Placement is Json { store: Name, customer: Text, lines: Quantities }
+
+fn place(manager: Manager, request: Request, id: Name, sent: Placement) -> Response {
+  database.write(request, manager.caller, (state, _) => {
+    if state.orders.get(id) is some(placed) {
+      if not sent.is_repeat_of(placed) {
+        fail error.conflict("a different order has that id", code: "id_taken")
+      }
+
+      return reply(id, placed)
+    }
+
+    order = new_order(state, sent)
+    state.orders.insert(id, order)
+    reply(id, order)
+  })
+}
+
+fn Placement.is_repeat_of(self, order: Order) -> Bool {
+  @store == order.store
+    and @customer == order.customer
+    and @lines.size == order.lines.size
+    and order.lines.all(line => @lines.get(line.sku) == line.quantity)
+}
+
+fn new_order(state: State, sent: Placement) -> Order {
+  stores.check_open(state, sent.store)
+  if not state.customers.has(sent.customer) { fail error.not_found("there's no such customer") }
+
+  var lines = List<Line>()
+  for sku, quantity in sent.lines {
+    product = state.products.get(sku)
+      else fail error.with_field(error.not_found("there's no such product"), "lines.{sku}")
+    lines.push(Line { sku, name: product.name, quantity })
+  }
+
+  lines.sort_by(line => line.sku[..])
+  Order { store: sent.store, customer: sent.customer, lines }
+}

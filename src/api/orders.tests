@@ -1,0 +1,101 @@
+import server/scenarios { anonymous, kill, start }
+import /src/dairy { carton, first_counts, ids, open_dairy, placement }
+import /src/scenes { with_server }
+
+with scenarios
+
+test "a manager places an order, which reserves nothing" {
+  with_server(() => {
+    shop = open_dairy()
+    placed = shop.place("b", shop.bob, `{"whole":1,"gold":1}`)
+    expect placed.status() == 200 and shop.counts() == first_counts
+    expect placed.body
+      == "\{\"id\":\"b\",\"store\":\"north\",\"customer\":\"{shop.bob.id}\","
+        + `"status":"open","total_cents":0,"lines":[{"sku":"gold","name":"Gold","quantity":1},`
+        + `{"sku":"whole","name":"Whole","quantity":1}]}`
+
+    expect shop.pat.put("/orders/c", placement(shop.ann.id, `{"whole":1}`)).status() == 403
+    kill()
+    start([])
+    expect shop.pat.get("/orders/b").body == placed.body
+  })
+}
+
+test "placing an order again changes nothing, and anything different gets 409" {
+  with_server(() => {
+    shop = open_dairy()
+    placed = shop.place("b", shop.bob, `{"whole":1,"gold":1}`)
+    shop.save("gold", carton("Golden", 1_000, 300, "3.5"))
+    expect shop.mo.put("/stores/south", "").status() == 204
+    for other in [
+      placement(shop.bob.id, `{"whole":2,"gold":1}`),
+      placement(shop.bob.id, `{"whole":1}`),
+      placement(shop.bob.id, `{"whole":1,"farm":1}`),
+      placement(shop.bob.id, `{"whole":1,"gold":1,"unknown":1}`),
+      placement(shop.ann.id, `{"whole":1,"gold":1}`),
+      placement(shop.bob.id, `{"whole":1,"gold":1}`, "south"),
+    ] {
+      expect shop.mo.put("/orders/b", other).status() == 409
+    }
+
+    expect shop.place("b", shop.bob, `{"gold":1,"whole":1}`).body == placed.body
+  })
+}
+
+test "an order needs an open store, a customer, and 1 to 200 lines of known products" {
+  with_server(() => {
+    shop = open_dairy()
+    too_many = List.filled_by(201, i => "\"p{i}\":1").join(",")
+    for (body, status) in [
+      (placement(shop.ann.id, `{"whole":1}`, "south"), 404),
+      (placement("nobody", `{"whole":1}`), 404),
+      (placement(shop.ann.id, `{"whole":1,"Whole":1}`), 404),
+      (placement(shop.ann.id, `{}`), 400),
+      (placement(shop.ann.id, `{"whole":0}`), 400),
+      (placement(shop.ann.id, `{"whole":1001}`), 400),
+      (placement(shop.ann.id, "\{{too_many}}"), 400),
+    ] {
+      expect shop.mo.put("/orders/a", body).status() == status
+    }
+
+    expect shop.mo.get("/orders/a").status() == 404
+  })
+}
+
+test "only staff and its customer can see an order" {
+  with_server(() => {
+    shop = open_dairy()
+    unknown = shop.bob.client.get("/orders/a")
+    placed = shop.place("a", shop.ann, `{"whole":3}`)
+    for client in [shop.mo, shop.pat, shop.ann.client] {
+      expect client.get("/orders/a").body == placed.body
+    }
+
+    hidden = shop.bob.client.get("/orders/a")
+    expect hidden.status() == 404 and hidden.body == unknown.body
+    expect anonymous().get("/orders/a").status() == 401
+    expect shop.ann.client.get("/stores/north/orders").status() == 403
+    expect ids(shop.bob.client.get("/me/orders")) == "" and ids(shop.mo.get("/me/orders")) == ""
+  })
+}
+
+test "a store's orders and a customer's are paged in order of id" {
+  with_server(() => {
+    shop = open_dairy()
+    expect shop.mo.put("/stores/northeast", "").status() == 204
+    expect shop.place("c", shop.ann, `{"farm":1}`).status() == 200
+    shop.place_a_and_b()
+    elsewhere = shop.mo.put("/orders/aa", placement(shop.ann.id, `{"farm":1}`, "northeast"))
+    expect shop.pat.get("/stores/northeast/orders").json_at("items") == "[{elsewhere.body}]"
+    expect shop.pat.get("/stores/south/orders").status() == 404
+
+    for (client, path, first_ids) in [
+      (shop.pat, "/stores/north/orders", "a b"),
+      (shop.ann.client, "/me/orders", "a aa"),
+    ] {
+      first = client.get("{path}?limit=2")
+      second = client.get("{path}?from={first.text_at("next")}")
+      expect ids(first) == first_ids and ids(second) == "c" and second.json_at("next") == "null"
+    }
+  })
+}

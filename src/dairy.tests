@@ -1,0 +1,82 @@
+// The shop that the tests of orders share. Ann avoids nuts, and every order is at `north`.
+import json { Json }
+import server/scenarios { Reply, TestClient }
+import ./scenes { hire, Person, sign_up }
+
+pub data Dairy { mo: TestClient, pat: TestClient, kim: TestClient, ann: Person, bob: Person }
+
+pub const milk = `{"name":"Milk","attributes":{"fat":{"closeness":1}},`
+  + `"amount_percent":{"min":90,"max":125},"price_percent":{"min":0,"max":130}}`
+
+pub const no_nuts = `{"attribute":"nuts","must":{"be":false}}`
+
+pub const first_counts = "5 almond, 1 farm, 5 gold, 2 small, 2 whole"
+
+pub fn carton(name: Str, ml: Int, cents: Int, fat: Str, nuts: Bool = false) -> Text {
+  "\{\"name\":\"{name}\",\"category\":\"milk\",\"amount\":{ml},\"unit\":\"ml\","
+    + "\"price_cents\":{cents},\"attributes\":\{\"fat\":{fat},\"nuts\":{nuts}}}"
+}
+
+pub fn open_dairy() -> Dairy {
+  shop = Dairy {
+    mo: hire("mo", "manager"),
+    pat: hire("pat", "picker"),
+    kim: hire("kim", "picker"),
+    ann: sign_up("ann"),
+    bob: sign_up("bob"),
+  }
+
+  expect shop.mo.put("/attributes/nuts", `{"type":"flag"}`).status() == 200
+  expect shop.mo.put("/attributes/fat", `{"type":"number","unit":"%"}`).status() == 200
+  expect shop.mo.put("/categories/milk", milk).status() == 200
+  expect shop.mo.put("/stores/north", "").status() == 204
+  shop.save("almond", carton("Almond", 1_000, 200, "1.4", nuts: true))
+  shop.save("farm", carton("Farm", 1_000, 240, "4"))
+  shop.save("gold", carton("Gold", 1_000, 300, "3.5"))
+  shop.save("small", carton("Small", 500, 110, "3.5"))
+  shop.save("whole", carton("Whole", 1_000, 200, "3.5"))
+  shop.count(`{"almond":5,"farm":1,"gold":5,"small":2,"whole":2}`)
+  shop.restrict_ann([no_nuts])
+  shop
+}
+
+pub fn Dairy.save(self, sku: Str, product: Str) {
+  expect @mo.put("/products/{sku}", product).status() == 200
+}
+
+pub fn Dairy.count(self, packs: Str) {
+  expect @pat.patch("/stores/north/stock", "\{\"packs\":{packs}}").status() == 204
+}
+
+pub fn Dairy.restrict_ann(self, restrictions: [Str]) {
+  body = "\{\"restrictions\":[{restrictions.join(",")}]}"
+  expect @ann.client.put("/me/restrictions", body).status() == 204
+}
+
+data Count is Json { sku: Text, packs: Int }
+
+// Written as `first_counts` is.
+pub fn Dairy.counts(self, store: Str = "north") -> Text {
+  counts = json.decode<List<Count>>(@pat.get("/stores/{store}/stock").json_at("items"))
+  counts.map(it => "{it.packs} {it.sku}").join(", ")
+}
+
+pub fn placement(customer: Str, lines: Str, store: Str = "north") -> Text {
+  "\{\"store\":\"{store}\",\"customer\":\"{customer}\",\"lines\":{lines}}"
+}
+
+pub fn Dairy.place(self, id: Str, customer: Person, lines: Str) -> Reply {
+  @mo.put("/orders/{id}", placement(customer.id, lines))
+}
+
+pub fn Dairy.place_a_and_b(self) {
+  expect @place("a", @ann, `{"whole":3}`).status() == 200
+  expect @place("b", @bob, `{"whole":1,"gold":1}`).status() == 200
+}
+
+data Listed is Json { id: Text }
+
+// Returns the ids on a page of orders, as in "a b".
+pub fn ids(page: Reply) -> Text {
+  json.decode<List<Listed>>(page.json_at("items")).map(it => it.id).join(" ")
+}
