@@ -28,10 +28,11 @@ fn set_up_customer(name: Str) -> Customer {
   }
 
   expect admin.delete("/categories/unused").status() == 204
-  for sku in ["a", "b"] {
+  for sku in ["a", "b", "unused"] {
     expect admin.put("/products/{sku}", samples.whole_milk).status() == 200
   }
 
+  expect admin.delete("/products/unused").status() == 204
   moved = samples.whole_milk.replace(`"category"`, `"earlier_categories":["spare"],"category"`)
   expect admin.put("/products/b", moved).status() == 200
   for id in ["north", "unused"] { expect admin.put("/stores/{id}", "").status() == 204 }
@@ -40,7 +41,7 @@ fn set_up_customer(name: Str) -> Customer {
   expect owner.client.put("/me/restrictions", every_condition).status() == 204
   question = json.object().put("sku", "a").put("customer", owner.id).finish()
   expect admin.post("/stores/north/substitutes", question).status() == 200
-  expect admin.put("/orders/{name}-1", placement(owner.id, `{"a":2}`)).status() == 200
+  expect admin.put("/orders/{name}-1", placement(owner.id, `{"a":2,"b":1}`)).status() == 200
   Customer {
     people: [owner.client],
     staff: [admin],
@@ -66,5 +67,6 @@ test "each route keeps customers apart" {
 }
 
 test "no sequence of requests breaks a rule" (seed: request_search.Seed) {
+  set_time_limit(2m)
   request_search.run(with_server, seed, set_up_customer)
 }

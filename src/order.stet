@@ -11,3 +11,6 @@ pub Status is Json
 
 // `name` is the product's when the order was placed.
 pub data Line { sku: Text, name: Text, quantity: Quantity }
+
+// Returns the products that the order names, some perhaps more than once.
+pub fn Order.skus(self) -> List<Text> { @lines.map(line => line.sku) }

@@ -38,12 +38,19 @@ pub StockIndexes is store.Indexes<StoreAndSku, Packs> {
   fn add_keys(edit self, key: StoreAndSku, _packs: Packs) { @sku.add(key.1) }
 }
 
-pub data OrderIndexes { customer: store.Index<Text>, open_at: store.Index<Text> }
+pub data OrderIndexes {
+  customer: store.Index<Text>,
+  open_at: store.Index<Text>,    // an open order's store
+  open_with: store.Index<Text>,  // each of an open order's products
+}
 
 pub OrderIndexes is store.Indexes<Text, Order> {
   fn add_keys(edit self, _id: Text, order: Order) {
     @customer.add(order.customer)
-    if order.status is :open { @open_at.add(order.store) }
+    if order.status is :open {
+      @open_at.add(order.store)
+      for sku in order.skus() { @open_with.add(sku) }
+    }
   }
 }
 
@@ -57,8 +64,11 @@ pub fn State.add_member(edit self, id: Str) {
   @customers.insert(id, Private(id, Customer { restrictions: [] }))
 }
 
-// The library calls this as the member who has left.
-pub fn State.remove_member(edit self, edit tx: Tx, _id: Str) { @customers.remove(tx.user_id) }
+// The change is for the member who has left. Any packs that their orders hold stay off the counts.
+pub fn State.remove_member(edit self, edit tx: Tx, _id: Str) {
+  @customers.remove(tx.user_id)
+  for id in @orders.all_with_key(it => it.customer, tx.user_id).keys() { @orders.remove(id) }
+}
 
 // Returns the restrictions of the member whom the change is for. A new member has none yet.
 pub fn State.saved_restrictions(self, tx: Tx) -> Restrictions {
@@ -242,8 +252,37 @@ pub State is saved_state.Stored {
     kept_by_owner = tx.keeps_rule("only a customer changes their restrictions", by_owner)
     proved require kept_by_owner
 
-    by_staff = orders.all_changes(before.orders, (_, _, _) => is_manager)
+    by_staff = orders.all_changes(before.orders, (_, was, now) => match (was, now) {
+      (some(removed), none) => is_manager or not customers.has(removed.customer)
+      else => is_manager
+    })
+
     tx.guard_rule("only managers place orders", by_staff)
+
+    has_customer = orders.all_new_values(
+      before.orders,
+      row => row.customer,
+      id => customers.has(id),
+    )
+      and customers.all_changes(before.customers, (id, _, _) => {
+        customers.has(id) or orders.count_by(it => it.customer, id) == 0
+      })
+
+    tx.guard_rule("an order's customer exists", has_customer)
+
+    can_be_picked = orders.all_changes(before.orders, (_, _, now) => {
+      order = now else return true
+      order.status is :finished
+        or (stores.has(order.store) and order.skus().all(sku => products.has(sku)))
+    })
+      and stores.all_changes(before.stores, (id, _, _) => {
+        stores.has(id) or orders.count_by(it => it.open_at, id) == 0
+      })
+      and products.all_changes(before.products, (sku, _, _) => {
+        products.has(sku) or orders.count_by(it => it.open_with, sku) == 0
+      })
+
+    tx.guard_rule("an open order keeps its store and its products", can_be_picked)
 
     if not tx.skips_proof {
       proved require dictionary.keeps_meanings(before.attributes, attributes)

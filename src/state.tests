@@ -36,7 +36,10 @@ fn sample_state() -> State {
 
 // Returns whether the rules let Ann, in this role, make an edit to the sample state.
 fn is_allowed(role: Role, make_edit: fn(edit State)) -> Bool {
-  before = sample_state()
+  is_allowed_from(sample_state(), role, make_edit)
+}
+
+fn is_allowed_from(before: State, role: Role, make_edit: fn(edit State)) -> Bool {
   var after = copy before, tx = saved_state.fake_tx("ann", Moment.epoch(), role.level)
   make_edit(edit after)
   saved_state.run_rules(before, after, edit tx)
@@ -192,14 +195,50 @@ test "a removed member's restrictions are deleted, and nobody else's are" {
   expect state.customers.all().keys() == ["bo"]
 }
 
-// Bo's order of two `whole`.
+// Ann's order of two `whole`.
 fn sample_order() -> Order {
   lines: List<order.Line> = [order.Line { sku: "whole", name: "Milk", quantity: 2 }]
-  Order { store: "north", customer: "bo", lines }
+  Order { store: "north", customer: "ann", lines }
+}
+
+fn state_with(order: Order) -> State {
+  var state = sample_state()
+  state.orders.put("a", order)
+  state
 }
 
 test "only managers place orders" {
   role = each(Role.all)
   is_manager = role is :manager | :admin
   expect is_allowed(role, state => state.orders.put("a", sample_order())) == is_manager
+}
+
+test "an order's customer exists" {
+  stranger = Order { ..sample_order(), customer: "cy" }
+  expect not is_allowed(:manager, state => state.orders.put("a", stranger))
+
+  before = state_with(sample_order())
+  expect not is_allowed_from(before, :customer, state => state.customers.remove("ann"))
+  expect is_allowed_from(before, :customer, state => {
+    state.customers.remove("ann")
+    state.orders.remove("a")
+  })
+}
+
+test "an open order keeps its store and its products" {
+  elsewhere = Order { ..sample_order(), store: "west" }
+  expect not is_allowed(:manager, state => state.orders.put("a", elsewhere))
+
+  var of_skim = sample_order()
+  of_skim.lines[0].sku = "skim"
+  expect not is_allowed(:manager, state => state.orders.put("a", of_skim))
+
+  status = each(order.Status.all)
+  before = state_with(Order { ..sample_order(), store: "south", status })
+  is_finished = status is :finished
+  expect is_allowed_from(before, :manager, state => state.stores.remove("south")) == is_finished
+  expect is_finished == is_allowed_from(before, :manager, state => {
+    state.products.remove("whole")
+    state.remove_counts("whole")
+  })
 }

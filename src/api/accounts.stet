@@ -19,6 +19,7 @@ pub fn add_routes(edit router: http.Router<Text>) {
     group.write("DELETE /me", leave)
   })
 
+  // This finishes any removal that an earlier release had begun.
   members.on_removed(edit router, database, State.remove_member)
 }
 
@@ -64,7 +65,14 @@ fn set_password(caller: SignedIn<Text>, request: Request) -> Response {
 // Ten minutes after logging in, a member has to send their password to do this.
 fn leave(caller: SignedIn<Text>, request: Request) -> Response {
   password = account.password_if_sent(request)
-  members.delete_account(request, caller, password, database, password_grace: 600s)
+  members.confirm_caller(request, caller, password, database, grace: 600s)
+
+  // Their rows go in the same change, so that their orders are gone by the time of the reply.
+  database.write(request, caller, (state, tx) => {
+    state.remove_member(edit tx, caller.id)
+    members.remove_account(edit tx, caller.id, members.as_self(), database)
+    http.empty(204)
+  })
 }
 
 data NewRole is Json { role: Role }

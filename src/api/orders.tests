@@ -1,3 +1,4 @@
+import tasks
 import server/scenarios { anonymous, kill, start }
 import /src/dairy { carton, first_counts, ids, open_dairy, placement }
 import /src/scenes { with_server }
@@ -97,5 +98,46 @@ test "a store's orders and a customer's are paged in order of id" {
       second = client.get("{path}?from={first.text_at("next")}")
       expect ids(first) == first_ids and ids(second) == "c" and second.json_at("next") == "null"
     }
+  })
+}
+
+test "an open order keeps its store open, and its products in the catalog" {
+  with_server(() => {
+    shop = open_dairy()
+    shop.place_a_and_b()
+    for path in ["/stores/north", "/products/gold", "/products/whole"] {
+      expect shop.mo.delete(path).status() == 409
+    }
+
+    expect shop.counts() == first_counts
+    expect shop.mo.put("/stores/south", "").status() == 204
+    for path in ["/stores/south", "/products/farm"] { expect shop.mo.delete(path).status() == 204 }
+  })
+}
+
+test "deleting an account removes its orders at once, and nobody else's" {
+  with_server(() => {
+    shop = open_dairy()
+    shop.place_a_and_b()
+    expect shop.bob.client.delete("/me").status() == 204
+    expect shop.pat.get("/orders/b").status() == 404
+      and shop.bob.client.get("/me/orders").status() == 401
+    expect ids(shop.pat.get("/stores/north/orders")) == "a"
+    expect shop.place("c", shop.bob, `{"whole":1}`).status() == 404
+    expect shop.mo.delete("/products/gold").status() == 204
+  })
+}
+
+test "an order that's placed as its store, product or customer goes isn't left without it" {
+  with_server(() => {
+    shop = open_dairy()
+    (client, path) =
+      each((shop.mo, "/stores/north"), (shop.mo, "/products/whole"), (shop.ann.client, "/me"))
+    statuses = simulate(only: [], () => tasks.map_index(2, i => {
+      if i == 0 { shop.place("a", shop.ann, `{"whole":1}`) } else { client.delete(path) }
+    })).map(reply => reply.status())
+
+    expect statuses == [404, 204] or statuses == [200, if path == "/me" { 204 } else { 409 }]
+    expect (shop.pat.get("/orders/a").status() == 200) == (statuses[1] == 409)
   })
 }

@@ -61,6 +61,10 @@ fn check_values(state: State, product: Product) {
 fn delete(manager: Manager, request: Request, sku: Sku) -> Response {
   database.write(request, manager.caller, (state, _) => {
     if not state.products.has(sku) { fail error.not_found() }
+    if state.orders.count_by(it => it.open_with, sku) > 0 {
+      fail error.conflict("an open order has the product", code: "in_use")
+    }
+
     state.products.remove(sku)
     state.remove_counts(sku)
     http.empty(204)

@@ -40,6 +40,10 @@ fn open(manager: Manager, request: Request, store: Name) -> Response {
 fn close(manager: Manager, request: Request, store: Name) -> Response {
   database.write(request, manager.caller, (state, _) => {
     check_open(state, store)
+    if state.orders.count_by(it => it.open_at, store) > 0 {
+      fail error.conflict("the store has an open order", code: "in_use")
+    }
+
     state.stores.remove(store)
     _ = state.stock.remove_range(:under(store))
     http.empty(204)
