@@ -74,6 +74,13 @@ pub fn Dairy.place_a_and_b(self) {
   expect @place("b", @bob, `{"whole":1,"gold":1}`).status() == 200
 }
 
+pub fn Dairy.record(self, id: Str, sku: Str, found: Int) -> Reply {
+  @pat.put("/orders/{id}/lines/{sku}", json.object().put("found", found).finish())
+}
+
+// As in "409 not_in_stock".
+pub fn refusal(reply: Reply) -> Text { "{reply.status()} {reply.text_at("error")}" }
+
 data Listed is Json { id: Text }
 
 // Returns the ids on a page of orders, as in "a b".

@@ -20,6 +20,7 @@ import ./api/stock
 import ./api/restrictions
 import ./api/substitutes
 import ./api/orders
+import ./api/picking
 import ./state { database }
 
 // A customer's restrictions can be opened only for that customer, to check them as they're saved,
@@ -49,6 +50,7 @@ fn add_routes(edit router: http.Router<Text>) {
   restrictions.add_routes(edit router)
   substitutes.add_routes(edit router)
   orders.add_routes(edit router)
+  picking.add_routes(edit router)
   router.health("/healthz", () => true)
 }
 

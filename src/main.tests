@@ -41,7 +41,12 @@ fn set_up_customer(name: Str) -> Customer {
   expect owner.client.put("/me/restrictions", every_condition).status() == 204
   question = json.object().put("sku", "a").put("customer", owner.id).finish()
   expect admin.post("/stores/north/substitutes", question).status() == 200
-  expect admin.put("/orders/{name}-1", placement(owner.id, `{"a":2,"b":1}`)).status() == 200
+  for id in ["{name}-1", "unused"] {
+    expect admin.put("/orders/{id}", placement(owner.id, `{"a":2,"b":1}`)).status() == 200
+  }
+
+  expect admin.put("/orders/unused/lines/b", `{"found":1}`).status() == 200
+  expect admin.delete("/orders/unused").status() == 204
   Customer {
     people: [owner.client],
     staff: [admin],
@@ -49,7 +54,7 @@ fn set_up_customer(name: Str) -> Customer {
       "PUT /attributes/*",
       "PUT DELETE /categories/*",
       "PUT DELETE /products/*",
-      "PUT /orders/*",
+      "PUT DELETE /orders/*",
       "/members/*",
       "/stores/*",
     ],

@@ -2,6 +2,7 @@
 import json { Json }
 import ./attribute { Name }
 import ./packs { Quantity }
+import ./product { Packs }
 
 // `customer` is a member's id, and `lines` are in SKU order.
 pub data Order { store: Name, customer: Text, lines: List<Line>, status: Status = :open }
@@ -10,7 +11,26 @@ pub type Status = open | finished
 pub Status is Json
 
 // `name` is the product's when the order was placed.
-pub data Line { sku: Text, name: Text, quantity: Quantity }
+pub data Line { sku: Text, name: Text, quantity: Quantity, record: Record? = none }
+
+// What's in the bag for one line. It's priced as it's recorded, so the catalog can't alter it.
+pub data Record { found: Packs, price_cents: Int }
 
 // Returns the products that the order names, some perhaps more than once.
-pub fn Order.skus(self) -> List<Text> { @lines.map(line => line.sku) }
+pub fn Order.skus(self) -> List<Text> { @lines.flat_map(line => line.skus()) }
+
+pub fn Line.skus(self) -> List<Text> { [@sku] }
+
+// Returns how many packs of a product this line has taken off the shelf.
+pub fn Line.packs_of(self, sku: Str) -> Int {
+  record = @record else return 0
+  if sku == @sku { record.found } else { 0 }
+}
+
+pub fn Order.total_cents(self) -> Int { @lines.sum(line => line.record?.price_cents else 0) }
+
+// Returns the order without what has happened to it since it was placed.
+pub fn Order.as_placed(self) -> Order {
+  lines = @lines.map(it => Line { sku: it.sku, name: it.name, quantity: it.quantity })
+  Order { store: @store, customer: @customer, lines }
+}

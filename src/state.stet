@@ -253,11 +253,19 @@ pub State is saved_state.Stored {
     proved require kept_by_owner
 
     by_staff = orders.all_changes(before.orders, (_, was, now) => match (was, now) {
+      (none, _) => is_manager
+      (some(_), some(_)) => tx.role >= Role.picker.level
       (some(removed), none) => is_manager or not customers.has(removed.customer)
-      else => is_manager
     })
 
-    tx.guard_rule("only managers place orders", by_staff)
+    tx.guard_rule("only managers place or cancel orders, and only staff pick them", by_staff)
+
+    as_placed = orders.all_changes(before.orders, (_, was, now) => {
+      (some(previous), some(next)) = (was, now) else return true
+      previous.as_placed() == next.as_placed()
+    })
+
+    tx.guard_rule("what was ordered never changes", as_placed)
 
     has_customer = orders.all_new_values(
       before.orders,

@@ -201,16 +201,41 @@ fn sample_order() -> Order {
   Order { store: "north", customer: "ann", lines }
 }
 
+// The same, with none found.
+fn picked_order() -> Order {
+  var picked = sample_order()
+  picked.lines[0].record = order.Record { found: 0, price_cents: 0 }
+  picked
+}
+
 fn state_with(order: Order) -> State {
   var state = sample_state()
   state.orders.put("a", order)
   state
 }
 
-test "only managers place orders" {
+test "only managers place or cancel orders, and only staff pick them" {
   role = each(Role.all)
   is_manager = role is :manager | :admin
   expect is_allowed(role, state => state.orders.put("a", sample_order())) == is_manager
+
+  before = state_with(sample_order())
+  expect is_allowed_from(before, role, state => state.orders.remove("a")) == is_manager
+  is_staff = role != :customer
+  expect is_allowed_from(before, role, state => state.orders.put("a", picked_order())) == is_staff
+}
+
+test "what was ordered never changes" {
+  var changed = picked_order()
+  match each(0..4) {
+    0 => changed.store = "south"
+    1 => changed.customer = "bo"
+    2 => changed.lines[0].quantity = 1
+    else => changed.lines.clear()
+  }
+
+  before = state_with(sample_order())
+  expect not is_allowed_from(before, :admin, state => state.orders.put("a", changed))
 }
 
 test "an order's customer exists" {

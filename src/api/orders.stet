@@ -1,4 +1,4 @@
-// The routes that place and read orders.
+// The routes that place, read and cancel orders.
 import error
 import json { Json }
 import server/http { Request, Response, SignedIn }
@@ -10,6 +10,7 @@ import /src/packs { Quantity }
 import /src/product { Sku }
 import /src/state { database, State }
 import ./paging { Page, Wanted }
+import ./stock
 import ./stores
 
 pub fn add_routes(edit router: http.Router<Text>) {
@@ -17,6 +18,13 @@ pub fn add_routes(edit router: http.Router<Text>) {
   router.read("GET /me/orders", list_own)
   router.read("GET /stores/:store/orders", list_open)
   router.write("PUT /orders/:id", place)
+  router.write("DELETE /orders/:id", cancel)
+}
+
+pub fn check_open(order: Order) {
+  if order.status is :finished {
+    fail error.conflict("the order is finished", code: "finished")
+  }
 }
 
 // These are apart from the stored types, so that a new stored field isn't sent by accident.
@@ -29,15 +37,19 @@ data Entry is Json {
   lines: List<LineEntry>,
 }
 
-data LineEntry { sku: Text, name: Text, quantity: Int }
+data LineEntry { sku: Text, name: Text, quantity: Int, found: Int?, price_cents: Int? }
 
 fn entry(id: Str, order: Order) -> Entry {
   Order { store, customer, status, .. } = order
-  lines = order.lines.map(it => LineEntry { sku: it.sku, name: it.name, quantity: it.quantity })
-  Entry { id, store, customer, status, total_cents: 0, lines }
+  lines = order.lines.map(line => {
+    Line { sku, name, quantity, record } = line
+    LineEntry { sku, name, quantity, found: record?.found, price_cents: record?.price_cents }
+  })
+
+  Entry { id, store, customer, status, total_cents: order.total_cents(), lines }
 }
 
-fn reply(id: Str, order: Order) -> Response { http.json_of(200, entry(id, order)) }
+pub fn reply(id: Str, order: Order) -> Response { http.json_of(200, entry(id, order)) }
 
 fn show(caller: SignedIn<Text>, request: Request, id: Name) -> Entry {
   database.read(request, state => entry_for(state, caller, id))
@@ -106,4 +118,21 @@ fn new_order(state: State, sent: Placement) -> Order {
 
   lines.sort_by(line => line.sku[..])
   Order { store: sent.store, customer: sent.customer, lines }
+}
+
+fn cancel(manager: Manager, request: Request, id: Name) -> Response {
+  database.write(request, manager.caller, (state, _) => {
+    cancel_order(edit state, id)
+    http.empty(204)
+  })
+}
+
+fn cancel_order(edit state: State, id: Name) {
+  order = error.found(state.orders.get(id))
+  check_open(order)
+  for line in order.lines {
+    stock.exchange(edit state, order.store, line, Line { ..line, record: none })
+  }
+
+  state.orders.remove(id)
 }

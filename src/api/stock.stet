@@ -5,8 +5,9 @@ import server/http { Request, Response }
 import server/verbs { Verbs }
 import /src/access { Picker }
 import /src/attribute { Name }
+import /src/order { Line }
 import /src/product { Packs, Sku }
-import /src/state { database }
+import /src/state { database, State }
 import ./paging { Page, Wanted }
 import ./stores
 
@@ -46,4 +47,27 @@ fn count(picker: Picker, request: Request, store: Name, counts: Counts) -> Respo
 
     http.empty(204)
   })
+}
+
+// Puts back the packs that a line `was` holding, and takes those that it holds `now`.
+pub fn exchange(edit state: State, store: Str, was: Line, now: Line) {
+  if not state.stores.has(store) { panic("an open order keeps its store") }
+
+  skus = Set.of(was.skus() + now.skus())
+  if skus.any(sku => count_after(state, store, sku, was, now) < 0) {
+    fail error.conflict("the store hasn't that many packs", code: "not_in_stock")
+  }
+
+  for sku in skus {
+    if was.packs_of(sku) == now.packs_of(sku) { continue }
+    if not state.products.has(sku) { panic("an open order keeps its products") }
+
+    packs = Packs.of(count_after(state, store, sku, was, now))
+      else fail error.conflict("a count would be over its limit", code: "count_too_high")
+    state.stock.put((store, sku), packs)
+  }
+}
+
+fn count_after(state: State, store: Str, sku: Str, was: Line, now: Line) -> Int {
+  was.packs_of(sku) - now.packs_of(sku) + (state.stock.get((store, sku)) else 0)
 }
