@@ -1,5 +1,5 @@
-// What a picker is told. These types are apart from the stored ones, so that a new stored field
-// isn't sent by accident.
+// What a picker is told. These types are apart from the catalog's, so that a new stored field isn't
+// sent by accident. An order saves a Suggestion just as it's shown.
 import json { Json }
 import ./category { Category }
 import ./dictionary { Dictionary, fits_product, fits_profile }
@@ -58,16 +58,7 @@ pub fn of(
       and promises.is_explained(suggestion, result.ordered, dictionary)
   }
 
-  Missing { sku, product, quantity } = missing
-  ordered = Order {
-    sku,
-    name: product.name,
-    packs: quantity,
-    amount: product.amount * quantity,
-    unit: product.unit,
-    price_cents: product.price_cents * quantity,
-  }
-
+  (product, ordered) = (missing.product, order_for(missing))
   var ruled_out = Map<Text, Int>()
   for objection in ranking.ruled_out { ruled_out.increment(objection.name) }
 
@@ -75,7 +66,19 @@ pub fn of(
   Answer { ordered, suggestions, complete: ranking.is_complete, ruled_out }
 }
 
-fn suggest(
+pub fn order_for(missing: Missing) -> Order {
+  Missing { sku, product, quantity } = missing
+  Order {
+    sku,
+    name: product.name,
+    packs: quantity,
+    amount: product.amount * quantity,
+    unit: product.unit,
+    price_cents: product.price_cents * quantity,
+  }
+}
+
+pub fn suggest(
   basket: Basket,
   category: Category,
   product: Product,

@@ -74,8 +74,12 @@ pub fn Dairy.place_a_and_b(self) {
   expect @place("b", @bob, `{"whole":1,"gold":1}`).status() == 200
 }
 
-pub fn Dairy.record(self, id: Str, sku: Str, found: Int) -> Reply {
-  @pat.put("/orders/{id}/lines/{sku}", json.object().put("found", found).finish())
+pub fn Dairy.record(self, id: Str, sku: Str, found: Int, picks: Str = "") -> Reply {
+  @pat.put("/orders/{id}/lines/{sku}", bag(found, picks))
+}
+
+pub fn bag(found: Int, picks: Str = "") -> Text {
+  if picks.is_empty() { "\{\"found\":{found}}" } else { "\{\"found\":{found},\"picks\":{picks}}" }
 }
 
 // As in "409 not_in_stock".

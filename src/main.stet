@@ -24,7 +24,7 @@ import ./api/picking
 import ./state { database }
 
 // A customer's restrictions can be opened only for that customer, to check them as they're saved,
-// or to rank substitutes.
+// or to rank or judge substitutes.
 claim never uses private_rows.read_as except [
   access.own_record,
   access.record_being_saved,
@@ -38,7 +38,7 @@ claim never uses access.record_being_saved except [
   restrictions.check_restrictions,
 ]
 
-claim never uses access.restrictions_to_apply except [substitutes.suggest]
+claim never uses access.restrictions_to_apply except [substitutes.suggest, picking.substitute_for]
 
 fn add_routes(edit router: http.Router<Text>) {
   accounts.add_routes(edit router)

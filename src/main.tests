@@ -42,10 +42,11 @@ fn set_up_customer(name: Str) -> Customer {
   question = json.object().put("sku", "a").put("customer", owner.id).finish()
   expect admin.post("/stores/north/substitutes", question).status() == 200
   for id in ["{name}-1", "unused"] {
-    expect admin.put("/orders/{id}", placement(owner.id, `{"a":2,"b":1}`)).status() == 200
+    expect admin.put("/orders/{id}", placement(owner.id, `{"a":1,"b":1}`)).status() == 200
   }
 
   expect admin.put("/orders/unused/lines/b", `{"found":1}`).status() == 200
+  expect admin.put("/orders/unused/lines/a", `{"found":0,"picks":{"b":1}}`).status() == 200
   expect admin.delete("/orders/unused").status() == 204
   Customer {
     people: [owner.client],

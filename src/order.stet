@@ -1,5 +1,6 @@
 // A customer's order at one store.
 import json { Json }
+import ./answer { Pick, Suggestion }
 import ./attribute { Name }
 import ./packs { Quantity }
 import ./product { Packs }
@@ -13,18 +14,32 @@ pub Status is Json
 // `name` is the product's when the order was placed.
 pub data Line { sku: Text, name: Text, quantity: Quantity, record: Record? = none }
 
-// What's in the bag for one line. It's priced as it's recorded, so the catalog can't alter it.
-pub data Record { found: Packs, price_cents: Int }
+// What's in the bag for one line. It's priced and explained as it's recorded, so the catalog can't
+// alter it. A substitute can be large, so it's frozen, and copies of the order share it.
+pub data Record { found: Packs, price_cents: Int, substitute: Frozen<Suggestion>? = none }
 
 // Returns the products that the order names, some perhaps more than once.
 pub fn Order.skus(self) -> List<Text> { @lines.flat_map(line => line.skus()) }
 
-pub fn Line.skus(self) -> List<Text> { [@sku] }
+pub fn Line.skus(self) -> List<Text> { [@sku] + @picks().map(pick => pick.sku) }
+
+pub fn Line.picks(self) -> [Pick] {
+  if @record is some(record) and record.substitute is some(substitute) {
+    substitute.picks
+  } else {
+    []
+  }
+}
 
 // Returns how many packs of a product this line has taken off the shelf.
 pub fn Line.packs_of(self, sku: Str) -> Int {
   record = @record else return 0
-  if sku == @sku { record.found } else { 0 }
+  found = if sku == @sku { record.found } else { 0 }
+  packs_among(@picks(), sku) + found
+}
+
+pub fn packs_among(picks: [Pick], sku: Str) -> Int {
+  picks.sum(pick => if pick.sku == sku { pick.packs } else { 0 })
 }
 
 pub fn Order.total_cents(self) -> Int { @lines.sum(line => line.record?.price_cents else 0) }

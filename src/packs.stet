@@ -145,7 +145,7 @@ pub fn best_basket(need: Need, set: [Frozen<Candidate>], edit steps_left: Int) -
   best
 }
 
-fn with_line(take basket: Basket, candidate: Frozen<Candidate>, packs: Int) -> Basket {
+pub fn with_line(take basket: Basket, candidate: Frozen<Candidate>, packs: Int) -> Basket {
   basket.lines.push(Line { candidate, packs })
   basket.amount += candidate.product.amount * packs
   basket.price_cents += candidate.product.price_cents * packs

@@ -4,6 +4,7 @@ import json { Json }
 import server/http { Request, Response, SignedIn }
 import server/verbs { Verbs }
 import /src/access { Manager, Picker }
+import /src/answer { Suggestion }
 import /src/attribute { Name }
 import /src/order { Line, Order, Status }
 import /src/packs { Quantity }
@@ -37,13 +38,27 @@ data Entry is Json {
   lines: List<LineEntry>,
 }
 
-data LineEntry { sku: Text, name: Text, quantity: Int, found: Int?, price_cents: Int? }
+data LineEntry {
+  sku: Text,
+  name: Text,
+  quantity: Int,
+  found: Int?,
+  price_cents: Int?,
+  substitute: Frozen<Suggestion>?,
+}
 
 fn entry(id: Str, order: Order) -> Entry {
   Order { store, customer, status, .. } = order
   lines = order.lines.map(line => {
     Line { sku, name, quantity, record } = line
-    LineEntry { sku, name, quantity, found: record?.found, price_cents: record?.price_cents }
+    LineEntry {
+      sku,
+      name,
+      quantity,
+      found: record?.found,
+      price_cents: record?.price_cents,
+      substitute: record?.substitute,
+    }
   })
 
   Entry { id, store, customer, status, total_cents: order.total_cents(), lines }

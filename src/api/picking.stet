@@ -4,9 +4,13 @@ import json { Json }
 import server/http { Request, Response }
 import server/verbs { Verbs }
 import /src/access { Picker }
+import /src/answer { Suggestion }
 import /src/attribute { Name }
+import /src/choice { Chosen, Positive }
 import /src/order { Line, Order, Record }
+import /src/packs { Quantity }
 import /src/product { Packs, Sku }
+import /src/ranking { Missing }
 import /src/state { database, State }
 import ./orders
 import ./stock
@@ -22,29 +26,70 @@ fn find_line(order: Order, sku: Str) -> Int {
   at
 }
 
-data Bag is Json { found: Packs }
+pub type Picks = Map<Sku, Positive>
+data Bag is Json { found: Packs, picks: Picks = Map() }
 
 fn record(picker: Picker, request: Request, id: Name, sku: Sku, bag: Bag) -> Response {
   database.write(request, picker.caller, (state, _) => {
-    orders.reply(id, record_line(edit state, id, sku, bag))
+    orders.reply(id, record_line(edit state, picker, id, sku, bag))
   })
 }
 
-fn record_line(edit state: State, id: Name, sku: Sku, bag: Bag) -> Order {
+fn record_line(edit state: State, picker: Picker, id: Name, sku: Sku, bag: Bag) -> Order {
   var order = error.found(state.orders.get(id))
   at = find_line(order, sku)
-  line = Line { ..order.lines[at], record: record_of(state, order.lines[at], bag) }
+  line = Line {
+    ..order.lines[at],
+    record: record_of(state, picker, order.customer, order.lines[at], bag),
+  }
+
   stock.exchange(edit state, order.store, order.lines[at], line)
   order.lines[at] = line
   state.orders.put(id, order)
   order
 }
 
-fn record_of(state: State, line: Line, bag: Bag) -> Record {
+fn record_of(state: State, picker: Picker, customer: Str, line: Line, bag: Bag) -> Record {
   if bag.found > line.quantity {
     fail error.with_field(error.bad_request("can't be over the quantity"), "found")
   }
 
   product = state.products.get(line.sku) else panic("an open order keeps its products")
-  Record { found: bag.found, price_cents: bag.found * product.price_cents }
+  found_cents = bag.found * product.price_cents
+  if bag.picks.is_empty() { return Record { found: bag.found, price_cents: found_cents } }
+
+  shortfall = Quantity.of(line.quantity - bag.found)
+    else fail error.with_field(error.bad_request("need a shortfall"), "picks")
+  missing = Missing { sku: line.sku, product, quantity: shortfall }
+  substitute = substitute_for(state, picker, customer, missing, bag.picks)
+  Record {
+    found: bag.found,
+    price_cents: found_cents + substitute.price_cents,
+    substitute: Frozen.of(substitute),
+  }
+}
+
+pub fn substitute_for(
+  state: State,
+  picker: Picker,
+  customer: Str,
+  missing: Missing,
+  picks: Picks,
+) -> Suggestion {
+  var chosen = List<Chosen>()
+  for sku, packs in picks {
+    product = state.products.get(sku)
+      else fail error.with_field(error.not_found("there's no such product"), "picks.{sku}")
+    chosen.push(Chosen { sku, product, packs })
+  }
+
+  category =
+    state.categories.get(missing.product.category) else panic("a product's category exists")
+  stored = state.customers.get(customer) else panic("an order's customer exists")
+  restrictions = access.restrictions_to_apply(picker, stored)
+
+  // Every rule has the same refusal, so that it doesn't show a restriction.
+  basket = choice.basket_of(category, restrictions, missing, chosen)
+    else fail error.conflict("those picks can't stand in for what's missing", code: "not_allowed")
+  answer.suggest(basket, category, missing.product, answer.order_for(missing), state.attributes)
 }

@@ -1,5 +1,6 @@
+import tasks
 import server/scenarios { kill, start }
-import /src/dairy { carton, first_counts, open_dairy, refusal }
+import /src/dairy { bag, carton, first_counts, milk, open_dairy, refusal }
 import /src/scenes { with_server }
 
 with scenarios
@@ -87,5 +88,106 @@ test "packs aren't put back if that would leave a count over its limit" {
     shop.count(`{"whole":999999}`)
     expect shop.mo.delete("/orders/b").status() == 204
     expect shop.counts() == "5 almond, 1 farm, 5 gold, 2 small, 1000000 whole"
+  })
+}
+
+test "picks that break a rule all get the same refusal, ahead of any about stock" {
+  with_server(() => {
+    shop = open_dairy()
+    shop.place_a_and_b()
+    before = shop.pat.get("/orders/a").body
+    expect shop.mo.put("/categories/cream", milk).status() == 200
+    plain = carton("Other", 1_000, 200, "3.5")
+    shop.save("cream", plain.replace(`"milk"`, `"cream"`))
+    shop.save("powder", plain.replace(`"ml"`, `"g"`))
+    shop.save("unlabeled", plain.replace(`,"nuts":false`, ""))
+    shop.save("sip", carton("Sip", 125, 20, "3.5"))
+    for sku in ["q1", "q2", "q3", "q4"] { shop.save(sku, carton("Quarter", 250, 50, "3.5")) }
+
+    with_nuts = shop.record("a", "whole", 2, `{"almond":1}`)
+    expect refusal(with_nuts) == "409 not_allowed" and not with_nuts.contains("nuts")
+    for picks in [
+      `{"gold":1}`,
+      `{"small":1}`,
+      `{"small":3}`,
+      `{"whole":1}`,
+      `{"cream":1}`,
+      `{"powder":1}`,
+      `{"unlabeled":1}`,
+      `{"sip":8}`,
+      `{"q1":1,"q2":1,"q3":1,"q4":1}`,
+      `{"farm":9223372036854775807}`,
+    ] {
+      expect shop.record("a", "whole", 2, picks).body == with_nuts.body
+    }
+
+    expect refusal(shop.record("a", "whole", 2, `{"q1":1,"q2":1,"sip":4}`)) == "409 not_in_stock"
+    expect refusal(shop.record("a", "whole", 1, `{"farm":2}`)) == "409 not_in_stock"
+    expect shop.record("a", "whole", 3, `{"farm":1}`).status() == 400
+    expect shop.record("a", "whole", 2, `{"farm":1,"small":0}`).status() == 400
+    expect shop.record("a", "whole", 2, `{"almond":1,"unknown":1}`).status() == 404
+    expect shop.pat.get("/orders/a").body == before and shop.counts() == first_counts
+
+    // Empty picks are no picks, so they need no shortfall.
+    expect shop.record("b", "whole", 1, `{}`).int_at("total_cents") == 200
+  })
+}
+
+test "a substitute is explained, comes off the counts and outlasts changes to the catalog" {
+  with_server(() => {
+    shop = open_dairy()
+    shop.place_a_and_b()
+    first = shop.record("a", "whole", 2, `{"small":2}`)
+    expect first.int_at("lines.0.price_cents") == 620 and first.int_at("total_cents") == 620
+    expect first.json_at("lines.0.substitute.explanation")
+      == `["The amount is the same, 1000 ml.","The price is 0.20 more, 2.20 instead of 2.00."]`
+    for _ in 0..2 {
+      expect shop.ann.client.get("/orders/a").body == first.body
+      expect shop.record("a", "whole", 2, `{"small":2}`).body == first.body
+      expect shop.counts() == "5 almond, 1 farm, 5 gold, 0 small, 0 whole"
+      expect refusal(shop.kim.put("/orders/b/lines/whole", bag(0, `{"small":2}`)))
+        == "409 not_in_stock"
+      kill()
+      start([])
+    }
+
+    second = shop.record("a", "whole", 2, `{"farm":1}`)
+    expect second.int_at("total_cents") == 640
+    expect shop.counts() == "5 almond, 0 farm, 5 gold, 2 small, 0 whole"
+    shop.save("farm", carton("Farm", 1_000, 250, "4"))
+    expect shop.pat.get("/orders/a").body == second.body
+    for path in ["/products/farm", "/products/gold", "/stores/north"] {
+      expect shop.mo.delete(path).status() == 409
+    }
+
+    expect shop.mo.delete("/products/small").status() == 204
+  })
+}
+
+test "a mix that wasn't suggested is allowed, and lists its closest product first" {
+  with_server(() => {
+    shop = open_dairy()
+    expect shop.place("b", shop.bob, `{"whole":3}`).status() == 200
+    mixed = shop.record("b", "whole", 0, `{"almond":1,"farm":1,"small":2}`)
+    picked = List.filled_by(3, i => mixed.text_at("lines.0.substitute.picks.{i}.sku"))
+    expect picked == ["small", "farm", "almond"] and mixed.int_at("total_cents") == 660
+    expect mixed.json_at("lines.0.substitute.closeness_percent") == "40.0"
+  })
+}
+
+test "of twenty pickers who record the last pack at the same moment, one gets it" {
+  with_server(() => {
+    shop = open_dairy()
+    for i in 0..20 {
+      expect shop.place("o{i}", shop.bob, `{"whole":1}`).status() == 200
+    }
+
+    replies = simulate(only: [], () => {
+      tasks.map_index(20, 20, i => shop.record("o{i}", "whole", 0, `{"farm":1}`))
+    })
+
+    expect replies.count(it => it.status() == 200) == 1
+    expect replies.count(it => it.status() != 200 and refusal(it) == "409 not_in_stock") == 19
+    expect shop.counts() == "5 almond, 0 farm, 5 gold, 2 small, 2 whole"
   })
 }
