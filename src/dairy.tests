@@ -74,6 +74,10 @@ pub fn Dairy.place_a_and_b(self) {
   expect @place("b", @bob, `{"whole":1,"gold":1}`).status() == 200
 }
 
+pub fn Dairy.ask(self, id: Str, sku: Str, body: Str = `{}`) -> Reply {
+  @pat.post("/orders/{id}/lines/{sku}/substitutes", body)
+}
+
 pub fn Dairy.record(self, id: Str, sku: Str, found: Int, picks: Str = "") -> Reply {
   @pat.put("/orders/{id}/lines/{sku}", bag(found, picks))
 }

@@ -38,7 +38,11 @@ claim never uses access.record_being_saved except [
   restrictions.check_restrictions,
 ]
 
-claim never uses access.restrictions_to_apply except [substitutes.suggest, picking.substitute_for]
+claim never uses access.restrictions_to_apply except [
+  substitutes.suggest,
+  picking.answer_for_line,
+  picking.substitute_for,
+]
 
 fn add_routes(edit router: http.Router<Text>) {
   accounts.add_routes(edit router)

@@ -47,6 +47,7 @@ fn set_up_customer(name: Str) -> Customer {
 
   expect admin.put("/orders/unused/lines/b", `{"found":1}`).status() == 200
   expect admin.put("/orders/unused/lines/a", `{"found":0,"picks":{"b":1}}`).status() == 200
+  expect admin.post("/orders/unused/lines/a/substitutes", `{"found":0}`).status() == 200
   expect admin.delete("/orders/unused").status() == 204
   Customer {
     people: [owner.client],
@@ -55,7 +56,7 @@ fn set_up_customer(name: Str) -> Customer {
       "PUT /attributes/*",
       "PUT DELETE /categories/*",
       "PUT DELETE /products/*",
-      "PUT DELETE /orders/*",
+      "POST PUT DELETE /orders/*",
       "/members/*",
       "/stores/*",
     ],

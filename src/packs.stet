@@ -1,13 +1,13 @@
 // Works out how many packs of some given products come nearest to what was ordered.
 import ./category { Category }
 import ./closeness { Score }
-import ./product { Packs, Product }
+import ./product { Product }
 import ./promises
 
 pub type Quantity = Int where 1 <= it <= 1_000
 
 // A product that may be offered. It's frozen because many baskets share it.
-pub data Candidate { sku: Text, product: Product, stock: Packs, closeness: Score }
+pub data Candidate { sku: Text, product: Product, stock: Size, closeness: Score }
 
 pub data Line { candidate: Frozen<Candidate>, packs: Int }
 pub data Basket { lines: List<Line> = [], amount: Int = 0, price_cents: Int = 0, packs: Int = 0 }

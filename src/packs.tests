@@ -4,7 +4,7 @@ import ./fixtures { category_with, product_with }
 fn count(
   amount: product.Amount,
   price: product.Cents,
-  stock: Packs = 99,
+  stock: Size = 99,
   quantity: Quantity = 1,
 ) -> Int? {
   need = Need(category_with("\{}"), product_with("\{}"), quantity)

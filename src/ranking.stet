@@ -2,7 +2,7 @@
 import ./category { Category }
 import ./closeness
 import ./packs { Basket, Candidate, Need, Quantity }
-import ./product { Packs, Product }
+import ./product { Product }
 import ./promises
 import ./restriction { Restriction }
 import ./screening { Objection }
@@ -12,7 +12,7 @@ import ./search { Limit }
 pub data Missing { sku: Text, product: Product, quantity: Quantity }
 
 // One of the category's products, and how many packs of it the store has.
-pub data Shelf { sku: Text, product: Product, stock: Packs }
+pub data Shelf { sku: Text, product: Product, stock: Size }
 
 // `ruled_out` has an entry for each product that's in stock, and whose content won't do.
 // `is_complete` is false if there were too many mixes to try them all.

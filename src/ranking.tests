@@ -7,7 +7,7 @@ fn shelf(
   sku: Str,
   amount: product.Amount,
   price: product.Cents,
-  stock: Packs = 9,
+  stock: Size = 9,
   values: Str = cow,
 ) -> Shelf {
   Shelf { sku, product: product_with(values, amount, price), stock }
@@ -110,7 +110,7 @@ fn useless_shelf(edit rng: random.Rng, sku: Str, liters: Int, way: Int) -> Shelf
   }
 
   price = amount * cents_per_liter / 1_000
-  shelf(sku, product.Amount(amount), product.Cents(price), Packs(stock))
+  shelf(sku, product.Amount(amount), product.Cents(price), Size(stock))
 }
 
 // The model can only check small shops, so here the mix is planted.
@@ -122,7 +122,7 @@ test "a mix is found among hundreds of products that are no use, wherever it ran
       liters = size * each_stock
       planted = List.filled_by(size, i => {
         values = "\{\"source\":\"cow\",\"fat\":{3 + rng.below(2)}}"
-        shelf("{rng.below(400)}-{i}", 1_000, 200, Packs(each_stock), values)
+        shelf("{rng.below(400)}-{i}", 1_000, 200, Size(each_stock), values)
       })
 
       others = List.filled_by(100 + rng.below(300), i => {

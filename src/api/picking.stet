@@ -4,18 +4,21 @@ import json { Json }
 import server/http { Request, Response }
 import server/verbs { Verbs }
 import /src/access { Picker }
-import /src/answer { Suggestion }
+import /src/answer { Answer, Suggestion }
 import /src/attribute { Name }
 import /src/choice { Chosen, Positive }
 import /src/order { Line, Order, Record }
 import /src/packs { Quantity }
 import /src/product { Packs, Sku }
 import /src/ranking { Missing }
+import /src/search { Limit }
 import /src/state { database, State }
 import ./orders
 import ./stock
+import ./substitutes { Question }
 
 pub fn add_routes(edit router: http.Router<Text>) {
+  router.read("POST /orders/:id/lines/:sku/substitutes", ask)
   router.write("PUT /orders/:id/lines/:sku", record)
 }
 
@@ -24,6 +27,29 @@ fn find_line(order: Order, sku: Str) -> Int {
   at = order.lines.find_where(it => it.sku == sku) else fail error.not_found("there's no such line")
   orders.check_open(order)
   at
+}
+
+pub data LineQuestion is Json { found: Packs = 0, limit: Limit = 5 }
+
+fn ask(picker: Picker, request: Request, id: Name, sku: Sku, asked: LineQuestion) -> Answer {
+  database.read(request, state => answer_for_line(state, picker, id, sku, asked))
+}
+
+pub fn answer_for_line(
+  state: State,
+  picker: Picker,
+  id: Name,
+  sku: Sku,
+  asked: LineQuestion,
+) -> Answer {
+  order = error.found(state.orders.get(id))
+  line = order.lines[find_line(order, sku)]
+  quantity = Quantity.of(line.quantity - asked.found)
+    else fail error.with_field(error.bad_request("must be below the quantity"), "found")
+  question = Question { sku, customer: order.customer, quantity, limit: asked.limit }
+
+  // The ordered product is never offered, so the packs that were found make no difference.
+  substitutes.answer_from(state, picker, order.store, question, line.picks())
 }
 
 pub type Picks = Map<Sku, Positive>

@@ -1,5 +1,6 @@
+import json
 import tasks
-import server/scenarios { kill, start }
+import server/scenarios { Reply, kill, start }
 import /src/dairy { bag, carton, first_counts, milk, open_dairy, refusal }
 import /src/scenes { with_server }
 
@@ -189,5 +190,61 @@ test "of twenty pickers who record the last pack at the same moment, one gets it
     expect replies.count(it => it.status() == 200) == 1
     expect replies.count(it => it.status() != 200 and refusal(it) == "409 not_in_stock") == 19
     expect shop.counts() == "5 almond, 0 farm, 5 gold, 2 small, 2 whole"
+  })
+}
+
+// Writes each suggestion as in "2 a + 1 b".
+fn offered(reply: Reply) -> List<Text> {
+  json.decode<Answer>(reply.body).suggestions.map(suggestion => {
+    suggestion.picks.map(pick => "{pick.packs} {pick.sku}").join(" + ")
+  })
+}
+
+test "asking about a line answers as the store does, for its customer and the shortfall" {
+  with_server(() => {
+    shop = open_dairy()
+    shop.place_a_and_b()
+    reply = shop.ask("a", "whole", `{"found":2}`)
+    expect reply.int_at("ordered.packs") == 1 and offered(reply) == ["2 small", "1 farm"]
+    for (at, closeness, cents) in [(0, "100.0", 220), (1, "87.5", 240)] {
+      expect reply.json_at("suggestions.{at}.closeness_percent") == closeness
+      expect reply.int_at("suggestions.{at}.price_cents") == cents
+    }
+
+    expect reply.json_at("ruled_out") == `{"breaks_restriction":1}`
+    question = json.object().put("sku", "whole").put("customer", shop.ann.id).finish()
+    expect shop.pat.post("/stores/north/substitutes", question).body == reply.body
+
+    expect shop.ask("a", "whole").int_at("ordered.packs") == 3
+    expect offered(shop.ask("a", "whole", `{"found":2,"limit":1}`)) == ["2 small"]
+    for body in [`{"found":3}`, `{"found":4}`, `{"found":-1}`, `{"limit":51}`] {
+      expect shop.ask("a", "whole", body).status() == 400
+    }
+
+    expect shop.ask("a", "gold").status() == 404 and shop.ask("c", "whole").status() == 404
+    expect shop.ann.client.post("/orders/a/lines/whole/substitutes", `{}`).status() == 403
+  })
+}
+
+test "asking treats a line's own packs as back on the shelf, and no other line's" {
+  with_server(() => {
+    shop = open_dairy()
+    shop.place_a_and_b()
+    first = shop.ask("a", "whole", `{"found":2}`)
+    expect shop.record("a", "whole", 2, `{"small":2}`).status() == 200
+    for _ in 0..2 {
+      expect shop.ask("a", "whole", `{"found":2}`).body == first.body
+      expect offered(shop.ask("b", "whole")) == ["1 farm", "1 almond"]
+      expect shop.counts() == "5 almond, 1 farm, 5 gold, 0 small, 0 whole"
+      kill()
+      start([])
+    }
+
+    expect shop.record("b", "gold", 0, `{"farm":1}`).status() == 200
+    expect offered(shop.ask("b", "whole")) == ["1 almond"]
+
+    // Asking saves no count, so it can't leave one over its limit.
+    shop.count(`{"small":1000000}`)
+    expect offered(shop.ask("a", "whole", `{"found":2}`)) == ["2 small"]
   })
 }

@@ -17,6 +17,7 @@ pub spec data Case {
   missing: Missing,
   category: Category,
   restrictions: [Restriction],
+  put_back: [Pick],
 }
 
 pub spec fn case_of(
@@ -25,6 +26,7 @@ pub spec fn case_of(
   sku: Text,
   customer: Text,
   quantity: Quantity,
+  put_back: [Pick],
 ) -> Case? {
   product = try state.products.row(sku)
   Case {
@@ -33,7 +35,14 @@ pub spec fn case_of(
     missing: Missing { sku, product, quantity },
     category: try state.categories.row(product.category),
     restrictions: access.restrictions_in(try state.customers.row(customer)),
+    put_back,
   }
+}
+
+// The store's count, and any packs that are treated as back on the shelf.
+pub spec fn available(state: State, store: Str, sku: Str, put_back: [Pick]) -> Int {
+  put_back.sum(pick => if pick.sku == sku { pick.packs } else { 0 })
+    + (state.stock.row((store, sku)) else 0)
 }
 
 // The store has the product in stock. It's in the missing item's category, isn't that item, suits
@@ -42,7 +51,7 @@ pub spec fn Case.suitable_shelf(self, sku: Text) -> Shelf? {
   shelf = Shelf {
     sku,
     product: try @state.products.row(sku),
-    stock: try @state.stock.row((@store, sku)),
+    stock: try Size.of(available(@state, @store, sku, @put_back)),
   }
 
   if shelf.product.category != @missing.product.category { return none }

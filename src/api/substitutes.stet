@@ -8,8 +8,9 @@ import server/private_rows { Private }
 import server/saved_state
 import server/verbs { Verbs }
 import /src/access { Picker }
-import /src/answer { Answer, Suggestion }
+import /src/answer { Answer, Pick, Suggestion }
 import /src/attribute { Name }
+import /src/order
 import /src/packs { Basket, Quantity }
 import /src/product { Sku }
 import /src/promises
@@ -31,13 +32,16 @@ Question is Json
 fn suggest(picker: Picker, request: Request, store: Name, question: Question) -> Answer {
   // The reply is the proved answer, to this question about this store.
   claim if succeeds {
-    any answer_from(_, _, its_store, its_question) returned reply {
-      its_store == store and its_question == question and identical(reply, result)
+    any answer_from(_, _, its_store, its_question, put_back) returned reply {
+      its_store == store
+        and its_question == question
+        and put_back.is_empty()
+        and identical(reply, result)
     }
   }
 
   // It's worked out from the saved rows.
-  claim before answer_from(rows, _, _, _) {
+  claim before answer_from(rows, _, _, _, _) {
     any saved_state.Store<State>.state returned saved { identical(saved.value, rows) }
   }
 
@@ -47,13 +51,21 @@ fn suggest(picker: Picker, request: Request, store: Name, question: Question) ->
   database.read(request, state => {
     claim if fails { answer_from failed }
 
-    answer_from(state, picker, store, question)
+    answer_from(state, picker, store, question, [])
   })
 }
 
-fn answer_from(state: State, picker: Picker, store: Name, question: Question) -> Answer {
-  spec asked =
-    reply_promises.case_of(state, store, question.sku, question.customer, question.quantity)
+// The packs in `put_back` are treated as being on the store's shelves.
+pub fn answer_from(
+  state: State,
+  picker: Picker,
+  store: Name,
+  question: Question,
+  put_back: [Pick],
+) -> Answer {
+  spec asked = reply_promises.case_of(
+    state, store, question.sku, question.customer, question.quantity, put_back,
+  )
   claim if succeeds {
     asked is some(case) and every suggestion in result.suggestions {
       every pick in suggestion.picks { case.allows_pick(pick) }
@@ -92,10 +104,10 @@ fn answer_from(state: State, picker: Picker, store: Name, question: Question) ->
 
   restrictions = access.restrictions_to_apply(picker, customer)
   missing = Missing { sku: question.sku, product, quantity: question.quantity }
-  shelves = stocked_shelves(state, store, product.category)
+  shelves = stocked_shelves(state, store, product.category, put_back)
   ranked = ranking.rank(category, restrictions, missing, shelves, question.limit)
   reply = answer.of(state.attributes, category, missing, ranked)
-  spec case = Case { state, store, missing, category, restrictions }
+  spec case = Case { state, store, missing, category, restrictions, put_back }
   prove every i, suggestion in reply.suggestions {
     promises.picks_add_up(suggestion, ranked.baskets[i].packs)
       and case.standing(suggestion)
@@ -111,19 +123,18 @@ fn answer_from(state: State, picker: Picker, store: Name, question: Question) ->
 }
 
 // A product that the store has never counted isn't in stock.
-fn stocked_shelves(state: State, store: Str, category: Str) -> List<Shelf> {
+fn stocked_shelves(state: State, store: Str, category: Str, put_back: [Pick]) -> List<Shelf> {
   claim promises.lists_each_once(result)
   claim every shelf in result {
     identical(state.products.row(shelf.sku), some(shelf.product))
       and shelf.product.category == category
-      and state.stock.row((store, shelf.sku)) == shelf.stock
+      and reply_promises.available(state, store, shelf.sku, put_back) == shelf.stock
   }
 
   claim every sku: Text {
     if state.products.row(sku) is some(product)
         and product.category == category
-        and state.stock.row((store, sku)) is some(packs)
-        and packs > 0 {
+        and reply_promises.available(state, store, sku, put_back) > 0 {
       any shelf in result { shelf.sku == sku }
     }
   }
@@ -131,8 +142,9 @@ fn stocked_shelves(state: State, store: Str, category: Str) -> List<Shelf> {
   var shelves = List<Shelf>()
   for row in state.products.all_with_key(it => it.category, category) {
     sku = row.key()
-    if state.stock.get((store, sku)) is some(packs) and packs > 0 {
-      shelves.push(Shelf { sku, product: row.value(), stock: packs })
+    packs = order.packs_among(put_back, sku) + (state.stock.get((store, sku)) else 0)
+    if packs > 0 {
+      shelves.push(Shelf { sku, product: row.value(), stock: Size(packs) })
     }
   }
 

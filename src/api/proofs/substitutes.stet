@@ -43,8 +43,16 @@ proof fn singles_carry_over(
 
 type Outcome = replied(Answer) | refused(error.Error)
 
-fn outcome_of(state: State, picker: Picker, store: Name, question: Question) -> Outcome {
-  :replied(answer_from(state, picker, store, question) catch refusal { return :refused(refusal) })
+fn outcome_of(
+  state: State,
+  picker: Picker,
+  store: Name,
+  question: Question,
+  put_back: [Pick],
+) -> Outcome {
+  :replied(answer_from(state, picker, store, question, put_back) catch refusal {
+    return :refused(refusal)
+  })
 }
 
 // Saving, changing or deleting one customer's restrictions makes no difference to the reply about
@@ -54,19 +62,20 @@ pub fn keeps_customers_apart(
   picker: Picker,
   store: Name,
   question: Question,
+  put_back: [Pick],
   other_id: Str,
   their_record: Private<Customer>?,
 ) -> ProofOnly<Bool> fails nothing {
   claim result
 
   if other_id == question.customer { return proof_only(true) }
-  before = outcome_of(state, picker, store, question)
+  before = outcome_of(state, picker, store, question, put_back)
   if their_record is some(record) {
     state.customers.put(other_id, record)
   } else {
     state.customers.remove(other_id)
   }
 
-  after = outcome_of(state, picker, store, question)
+  after = outcome_of(state, picker, store, question, put_back)
   proof_only(identical(before, after))
 }
