@@ -82,6 +82,8 @@ pub fn Dairy.record(self, id: Str, sku: Str, found: Int, picks: Str = "") -> Rep
   @pat.put("/orders/{id}/lines/{sku}", bag(found, picks))
 }
 
+pub fn Dairy.finish(self, id: Str) -> Reply { @pat.post("/orders/{id}/finish", "") }
+
 pub fn bag(found: Int, picks: Str = "") -> Text {
   if picks.is_empty() { "\{\"found\":{found}}" } else { "\{\"found\":{found},\"picks\":{picks}}" }
 }

@@ -42,6 +42,7 @@ claim never uses access.restrictions_to_apply except [
   substitutes.suggest,
   picking.answer_for_line,
   picking.substitute_for,
+  picking.check_ready,
 ]
 
 fn add_routes(edit router: http.Router<Text>) {

@@ -49,6 +49,9 @@ fn set_up_customer(name: Str) -> Customer {
   expect admin.put("/orders/unused/lines/a", `{"found":0,"picks":{"b":1}}`).status() == 200
   expect admin.post("/orders/unused/lines/a/substitutes", `{"found":0}`).status() == 200
   expect admin.delete("/orders/unused").status() == 204
+  expect admin.put("/orders/{name}-2", placement(owner.id, `{"b":1}`)).status() == 200
+  expect admin.put("/orders/{name}-2/lines/b", `{"found":0}`).status() == 200
+  expect admin.post("/orders/{name}-2/finish", "").status() == 200
   Customer {
     people: [owner.client],
     staff: [admin],

@@ -64,7 +64,7 @@ fn is_below(low: Value, high: Value) -> Bool {
   }
 }
 
-fn customer_objection(restrictions: [Restriction], offered: Product) -> Objection? {
+pub fn customer_objection(restrictions: [Restriction], offered: Product) -> Objection? {
   claim (result is none) == promises.respects(restrictions, offered)
 
   for restriction in restrictions {

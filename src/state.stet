@@ -267,6 +267,13 @@ pub State is saved_state.Stored {
 
     tx.guard_rule("what was ordered never changes", as_placed)
 
+    stays_finished = orders.all_changes(before.orders, (_, was, now) => {
+      previous = was else return true
+      previous.status is :open or (now is none and not customers.has(previous.customer))
+    })
+
+    tx.guard_rule("a finished order never changes", stays_finished)
+
     has_customer = orders.all_new_values(
       before.orders,
       row => row.customer,

@@ -267,3 +267,13 @@ test "an open order keeps its store and its products" {
     state.remove_counts("whole")
   })
 }
+
+test "a finished order never changes, and only goes with its customer's account" {
+  before = state_with(Order { ..picked_order(), status: :finished })
+  expect not is_allowed_from(before, :admin, state => state.orders.put("a", picked_order()))
+  expect not is_allowed_from(before, :admin, state => state.orders.remove("a"))
+  expect is_allowed_from(before, :customer, state => {
+    state.customers.remove("ann")
+    state.orders.remove("a")
+  })
+}

@@ -11,6 +11,8 @@ import /src/order { Line, Order, Record }
 import /src/packs { Quantity }
 import /src/product { Packs, Sku }
 import /src/ranking { Missing }
+import /src/restriction { Restriction }
+import /src/screening
 import /src/search { Limit }
 import /src/state { database, State }
 import ./orders
@@ -20,6 +22,7 @@ import ./substitutes { Question }
 pub fn add_routes(edit router: http.Router<Text>) {
   router.read("POST /orders/:id/lines/:sku/substitutes", ask)
   router.write("PUT /orders/:id/lines/:sku", record)
+  router.write("POST /orders/:id/finish", finish)
 }
 
 // Returns where the line is in the order, which has to be open.
@@ -118,4 +121,42 @@ pub fn substitute_for(
   basket = choice.basket_of(category, restrictions, missing, chosen)
     else fail error.conflict("those picks can't stand in for what's missing", code: "not_allowed")
   answer.suggest(basket, category, missing.product, answer.order_for(missing), state.attributes)
+}
+
+fn finish(picker: Picker, request: Request, id: Name) -> Response {
+  database.write(request, picker.caller, (state, _) => {
+    orders.reply(id, finish_order(edit state, picker, id))
+  })
+}
+
+fn finish_order(edit state: State, picker: Picker, id: Name) -> Order {
+  var order = error.found(state.orders.get(id))
+  if order.status is :finished { return order }
+
+  check_ready(state, picker, order)
+  order.status = :finished
+  state.orders.put(id, order)
+  order
+}
+
+// Names the first line that keeps the order from being finished. Its picks were allowed when they
+// were recorded, but the restrictions or the products may have changed since.
+pub fn check_ready(state: State, picker: Picker, order: Order) {
+  stored = state.customers.get(order.customer) else panic("an order's customer exists")
+  restrictions = access.restrictions_to_apply(picker, stored)
+  for line in order.lines {
+    field = "lines.{line.sku}"
+    if line.record is none {
+      fail error.with_field(error.conflict("hasn't been recorded", code: "not_recorded"), field)
+    }
+
+    if line.picks().any(pick => is_ruled_out(state, restrictions, pick.sku)) {
+      fail error.with_field(error.conflict("needs another substitute", code: "not_allowed"), field)
+    }
+  }
+}
+
+fn is_ruled_out(state: State, restrictions: [Restriction], sku: Str) -> Bool {
+  product = state.products.get(sku) else panic("an open order keeps its products")
+  screening.customer_objection(restrictions, product) is not none
 }

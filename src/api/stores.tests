@@ -115,6 +115,8 @@ test "each store that has a count in older data starts open" {
         + `{"sku":"oat","name":"Oat bar","category":"snacks","amount":50,"unit":"g",`
         + `"price_cents":100,"attributes":{"nuts":false}}]`
 
+    expect root.get("/stores/north/orders").json_at("items") == "[]"
+
     // From then on, they're like any other stores.
     expect root.delete("/stores/north").status() == 204
     expect root.delete("/products/oat").status() == 204
