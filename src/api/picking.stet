@@ -21,7 +21,10 @@ import ./substitutes { Question }
 
 pub fn add_routes(edit router: http.Router<Text>) {
   router.read("POST /orders/:id/lines/:sku/substitutes", ask)
-  router.write("PUT /orders/:id/lines/:sku", record)
+  router.with(http.Options { accepts_null_as_empty: true }, group => {
+    group.write("PUT /orders/:id/lines/:sku", record)
+  })
+
   router.write("POST /orders/:id/finish", finish)
 }
 
@@ -34,7 +37,14 @@ fn find_line(order: Order, sku: Str) -> Int {
 
 pub data LineQuestion is Json { found: Packs = 0, limit: Limit = 5 }
 
-fn ask(picker: Picker, request: Request, id: Name, sku: Sku, asked: LineQuestion) -> Answer {
+fn ask(
+  picker: Picker,
+  request: Request,
+  id: Name,
+  sku: Sku,
+  body: http.Later<LineQuestion>,
+) -> Answer {
+  asked = if request.has_body() { body.read() } else { LineQuestion {} }
   database.read(request, state => answer_for_line(state, picker, id, sku, asked))
 }
 

@@ -130,7 +130,9 @@ test "picks that break a rule all get the same refusal, ahead of any about stock
     expect shop.pat.get("/orders/a").body == before and shop.counts() == first_counts
 
     // Empty picks are no picks, so they need no shortfall.
-    expect shop.record("b", "whole", 1, `{}`).int_at("total_cents") == 200
+    for picks in [`{}`, "null"] {
+      expect shop.record("b", "whole", 1, picks).int_at("total_cents") == 200
+    }
   })
 }
 
@@ -215,7 +217,10 @@ test "asking about a line answers as the store does, for its customer and the sh
     question = json.object().put("sku", "whole").put("customer", shop.ann.id).finish()
     expect shop.pat.post("/stores/north/substitutes", question).body == reply.body
 
-    expect shop.ask("a", "whole").int_at("ordered.packs") == 3
+    for body in [`{}`, ""] {
+      expect shop.ask("a", "whole", body).int_at("ordered.packs") == 3
+    }
+
     expect offered(shop.ask("a", "whole", `{"found":2,"limit":1}`)) == ["2 small"]
     for body in [`{"found":3}`, `{"found":4}`, `{"found":-1}`, `{"limit":51}`] {
       expect shop.ask("a", "whole", body).status() == 400
