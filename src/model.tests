@@ -2,6 +2,7 @@
 // model follows README.md's words, and calls none of the code that it checks.
 import random
 import ./category { Category, MixLimit, PackLimit, Percent, Tolerance }
+import ./choice { Chosen, Positive }
 import ./fixtures { category_with, product_with }
 import ./packs { Quantity }
 import ./product { Amount, Cents, Packs, Product }
@@ -177,4 +178,30 @@ test "a search that's cut short lists only what the model does, in any order of 
 
   // Many searches really are stopped between one mix and another.
   expect with_some_mixes > 1_000
+}
+
+test "a picker's own choice is allowed just when the model would allow it" {
+  no_nuts = Restriction { attribute: "nuts", must: :be(false), category: none }
+  var rng = random.new(4), allowed_mixes = 0
+  for _ in 0..5_000 {
+    world = make_world(edit rng)
+    Question { category, missing, shelves, .. } = world.question()
+    for _ in 0..10 {
+      var picked: Choice = [], chosen = List<Chosen>()
+      for at, item in world.items {
+        if rng.below(2) == 0 { continue }
+        packs = Positive(1 + rng.below(3))
+        picked.push((item, packs))
+        chosen.push(Chosen { sku: item.sku, product: shelves[at].product, packs })
+      }
+
+      if picked.is_empty() { continue }
+      is_allowed = world.allows(picked) and picked.all(((item, _)) => item.nuts == false)
+      basket = choice.basket_of(category, [no_nuts], missing, chosen)
+      expect (world, picked, basket is not none) == (world, picked, is_allowed)
+      if is_allowed and picked.size > 1 { allowed_mixes += 1 }
+    }
+  }
+
+  expect allowed_mixes > 500
 }

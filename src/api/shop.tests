@@ -1,10 +1,11 @@
 // Compares the whole server with the model, while managers, pickers and customers change things. It
 // covers what the proofs leave out: that what's sent is what's saved, the reply's JSON, the wording
 // for a mix, and `ruled_out`.
-import json
+import json { Json }
 import random
 import server/scenarios { TestClient, kill, start }
 import /src/answer { Answer, Pick, Suggestion }
+import /src/dairy { bag, placement }
 import /src/model { Item, make_world, World }
 import /src/scenes { hire, Person, sign_up, with_server }
 
@@ -158,6 +159,26 @@ fn Shop.check_answer(self, store: Str, customer: Str) -> Answer {
   reply
 }
 
+data Recorded is Json { substitute: Suggestion }
+
+// Orders the missing item, and records the best suggestions in turn, with its picks in reverse.
+// Each is recorded just as it was suggested, and asking goes on giving the same answer. Cancelling
+// then has to restore the counts, or the answers that follow would be wrong.
+fn Shop.pick_each(self, store: Str, customer: Str, answer: Answer) {
+  lines = json.object().put("missing", @world.quantity).finish()
+  expect @manager.put("/orders/a", placement(customer, lines, store)).status() == 200
+  question = json.object().put("limit", @world.limit).finish()
+  for suggestion in answer.suggestions.first_items(3) {
+    picks = json.encode(Map.of(suggestion.picks.reversed(), it => (it.sku, it.packs)))
+    recorded = @picker.put("/orders/a/lines/missing", bag(0, picks))
+    expect json.decode<Recorded>(recorded.json_at("lines.0")).substitute == suggestion
+    expect recorded.int_at("total_cents") == suggestion.price_cents
+    expect @picker.post("/orders/a/lines/missing/substitutes", question).body == json.encode(answer)
+  }
+
+  expect @manager.delete("/orders/a").status() == 204
+}
+
 // However it's worded, each sentence about content points to its own pick and to no other.
 fn check_subjects(suggestion: Suggestion) {
   owners = suggestion.picks.flat_map(pick => pick.differences.map(_ => pick.sku))
@@ -237,6 +258,10 @@ test "each store's answer for each customer agrees with the model, after every c
       for store in stores {
         for customer in shop.customers {
           reply = shop.check_answer(store, customer.id)
+          if reply.suggestions.any(it => it.picks.size > 1) {
+            shop.pick_each(store, customer.id, reply)
+          }
+
           if not reply.ruled_out.is_empty() {
             with_ruled_out += 1
             if shop.avoid_nuts.get(customer.id) == :in_cream { after_moves += 1 }
