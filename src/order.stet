@@ -2,6 +2,7 @@
 import json { Json }
 import ./answer { Pick, Suggestion }
 import ./attribute { Name }
+import ./order_promises { bagged }
 import ./packs { Quantity }
 import ./product { Packs }
 
@@ -21,7 +22,11 @@ pub data Record { found: Packs, price_cents: Int, substitute: Frozen<Suggestion>
 // Returns the products that the order names, some perhaps more than once.
 pub fn Order.skus(self) -> List<Text> { @lines.flat_map(line => line.skus()) }
 
-pub fn Line.skus(self) -> List<Text> { [@sku] + @picks().map(pick => pick.sku) }
+pub fn Line.skus(self) -> List<Text> {
+  claim every sku: Text { result.has(sku) or bagged(self, sku) == 0 }
+
+  [@sku] + @picks().map(pick => pick.sku)
+}
 
 pub fn Line.picks(self) -> [Pick] {
   if @record is some(record) and record.substitute is some(substitute) {
@@ -33,6 +38,8 @@ pub fn Line.picks(self) -> [Pick] {
 
 // Returns how many packs of a product this line has taken off the shelf.
 pub fn Line.packs_of(self, sku: Str) -> Int {
+  claim result == bagged(self, sku)
+
   record = @record else return 0
   found = if sku == @sku { record.found } else { 0 }
   packs_among(@picks(), sku) + found

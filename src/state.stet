@@ -7,6 +7,7 @@ import ./attribute { Attribute }
 import ./category { Category }
 import ./dictionary
 import ./order { Order }
+import ./order_promises
 import ./product { Packs, Product }
 import ./promises
 import ./restriction { Restriction, Restrictions }
@@ -46,6 +47,10 @@ pub data OrderIndexes {
 
 pub OrderIndexes is store.Indexes<Text, Order> {
   fn add_keys(edit self, _id: Text, order: Order) {
+    claim every id: Text {
+      @customer.has(id) == ((old @customer).has(id) or id == order.customer)
+    }
+
     @customer.add(order.customer)
     if order.status is :open {
       @open_at.add(order.store)
@@ -66,8 +71,28 @@ pub fn State.add_member(edit self, id: Str) {
 
 // The change is for the member who has left. Any packs that their orders hold stay off the counts.
 pub fn State.remove_member(edit self, edit tx: Tx, _id: Str) {
+  claim every id: Text {
+    was = (old @orders).row(id)
+    if was is some(order) and order.customer == tx.user_id {
+      @orders.row(id) is none
+    } else {
+      identical(@orders.row(id), was)
+    }
+  }
+
   @customers.remove(tx.user_id)
-  for id in @orders.all_with_key(it => it.customer, tx.user_id).keys() { @orders.remove(id) }
+  ids = @orders.all_with_key(it => it.customer, tx.user_id).keys()
+  for done, id in ids {
+    invariant every other: Text {
+      if ids[..done].has(other) {
+        @orders.row(other) is none
+      } else {
+        identical(@orders.row(other), (old @orders).row(other))
+      }
+    }
+
+    @orders.remove(id)
+  }
 }
 
 // Returns the restrictions of the member whom the change is for. A new member has none yet.
@@ -272,7 +297,8 @@ pub State is saved_state.Stored {
       previous.status is :open or (now is none and not customers.has(previous.customer))
     })
 
-    tx.guard_rule("a finished order never changes", stays_finished)
+    kept_stays_finished = tx.keeps_rule("a finished order never changes", stays_finished)
+    proved require kept_stays_finished
 
     has_customer = orders.all_new_values(
       before.orders,
@@ -303,6 +329,8 @@ pub State is saved_state.Stored {
       proved require dictionary.keeps_meanings(before.attributes, attributes)
       proved require keeps_cover(before, after)
       proved require counts_at_open_stores(before, after)
+      proved require order_promises.loses_no_pack(before, after)
+      proved require order_promises.finishes_only_when_ready(before, after)
       proved require if before.is_valid() { after.is_valid() }
     }
   }

@@ -7,9 +7,10 @@ import /src/access { Manager, Picker }
 import /src/answer { Suggestion }
 import /src/attribute { Name }
 import /src/order { Line, Order, Status }
+import /src/order_promises { bagged, counted }
 import /src/packs { Quantity }
 import /src/product { Sku }
-import /src/state { database, State }
+import /src/state { database, State, StoreAndSku }
 import ./paging { Page, Wanted }
 import ./stock
 import ./stores
@@ -143,9 +144,21 @@ fn cancel(manager: Manager, request: Request, id: Name) -> Response {
 }
 
 fn cancel_order(edit state: State, id: Name) {
+  claim if succeeds { order_promises.moves_packs_exactly(old state, state, id) }
+
   order = error.found(state.orders.get(id))
   check_open(order)
-  for line in order.lines {
+  for at, line in order.lines {
+    invariant every key: StoreAndSku {
+      returned = if key.0 == order.store {
+        order.lines[..at].sum(it => bagged(it, key.1))
+      } else {
+        0
+      }
+
+      counted(state, key) == counted(old state, key) + returned
+    }
+
     stock.exchange(edit state, order.store, line, Line { ..line, record: none })
   }
 

@@ -8,6 +8,7 @@ import /src/answer { Answer, Suggestion }
 import /src/attribute { Name }
 import /src/choice { Chosen, Positive }
 import /src/order { Line, Order, Record }
+import /src/order_promises
 import /src/packs { Quantity }
 import /src/product { Packs, Sku }
 import /src/ranking { Missing }
@@ -75,6 +76,8 @@ fn record(picker: Picker, request: Request, id: Name, sku: Sku, bag: Bag) -> Res
 }
 
 fn record_line(edit state: State, picker: Picker, id: Name, sku: Sku, bag: Bag) -> Order {
+  claim if succeeds { order_promises.moves_packs_exactly(old state, state, id) }
+
   var order = error.found(state.orders.get(id))
   at = find_line(order, sku)
   line = Line {
@@ -152,6 +155,9 @@ fn finish_order(edit state: State, picker: Picker, id: Name) -> Order {
 // Names the first line that keeps the order from being finished. Its picks were allowed when they
 // were recorded, but the restrictions or the products may have changed since.
 pub fn check_ready(state: State, picker: Picker, order: Order) {
+  claim succeeds
+    == every line in order.lines { order_promises.is_ready(state, order.customer, line) }
+
   stored = state.customers.get(order.customer) else panic("an order's customer exists")
   restrictions = access.restrictions_to_apply(picker, stored)
   for line in order.lines {

@@ -6,8 +6,9 @@ import server/verbs { Verbs }
 import /src/access { Picker }
 import /src/attribute { Name }
 import /src/order { Line }
+import /src/order_promises { bagged, counted }
 import /src/product { Packs, Sku }
-import /src/state { database, State }
+import /src/state { database, State, StoreAndSku }
 import ./paging { Page, Wanted }
 import ./stores
 
@@ -51,6 +52,13 @@ fn count(picker: Picker, request: Request, store: Name, counts: Counts) -> Respo
 
 // Puts back the packs that a line `was` holding, and takes those that it holds `now`.
 pub fn exchange(edit state: State, store: Str, was: Line, now: Line) {
+  claim if succeeds {
+    every key: StoreAndSku {
+      moved = if key.0 == store { bagged(was, key.1) - bagged(now, key.1) } else { 0 }
+      counted(state, key) == counted(old state, key) + moved
+    }
+  }
+
   if not state.stores.has(store) { panic("an open order keeps its store") }
 
   skus = Set.of(was.skus() + now.skus())
@@ -59,6 +67,12 @@ pub fn exchange(edit state: State, store: Str, was: Line, now: Line) {
   }
 
   for sku in skus {
+    invariant every key: StoreAndSku {
+      is_done = key.0 == store and skus.has(key.1) and not _rest.has(key.1)
+      moved = if is_done { bagged(was, key.1) - bagged(now, key.1) } else { 0 }
+      counted(state, key) == counted(old state, key) + moved
+    }
+
     if was.packs_of(sku) == now.packs_of(sku) { continue }
     if not state.products.has(sku) { panic("an open order keeps its products") }
 

@@ -1,0 +1,67 @@
+// What any change to the saved data promises about orders. Nothing here runs, and none of it calls
+// the code that it judges.
+import ./access
+import ./order { Line, Order }
+import ./promises
+import ./state { State, StoreAndSku }
+
+// The packs of a product that were found or picked for this line.
+pub spec fn bagged(line: Line, sku: Str) -> Int {
+  record = line.record else return 0
+  found = if sku == line.sku { record.found } else { 0 }
+  substitute = record.substitute else return found
+  found + substitute.picks.sum(pick => if pick.sku == sku { pick.packs } else { 0 })
+}
+
+pub spec fn counted(state: State, key: StoreAndSku) -> Int { state.stock.row(key) else 0 }
+
+// The packs on one shelf, and those from it that are in one order's bag.
+pub spec fn accounted_for(state: State, id: Str, key: StoreAndSku) -> Int {
+  order = state.orders.row(id) else return counted(state, key)
+  in_bag = if order.store == key.0 { order.lines.sum(line => bagged(line, key.1)) } else { 0 }
+  counted(state, key) + in_bag
+}
+
+// Only this order has changed, and each count has moved by just what its bag has gained or lost.
+pub spec fn moves_packs_exactly(before: State, after: State, id: Text) -> Bool {
+  after.orders.differs_only_at(before.orders, id) and every key: StoreAndSku {
+    accounted_for(after, id, key) == accounted_for(before, id, key)
+  }
+}
+
+// The order has gone with its customer's account, and no count has changed.
+spec fn goes_with_account(before: State, after: State, id: Text) -> Bool {
+  before.orders.row(id) is some(was)
+    and after.orders.row(id) is none
+    and after.customers.row(was.customer) is none
+    and identical(after.stock, before.stock)
+}
+
+pub spec fn loses_no_pack(before: State, after: State) -> Bool {
+  every id: Text {
+    identical(after.orders.row(id), before.orders.row(id))
+      or moves_packs_exactly(before, after, id)
+      or goes_with_account(before, after, id)
+  }
+}
+
+// The line is recorded, and each product that's picked for it meets the customer's restrictions.
+pub spec fn is_ready(state: State, customer: Text, line: Line) -> Bool {
+  line.record is some(record)
+    and if record.substitute is some(substitute) {
+      every pick in substitute.picks {
+        state.products.row(pick.sku) is some(product)
+          and state.customers.row(customer) is some(stored)
+          and promises.respects(access.restrictions_in(stored), product)
+      }
+    }
+}
+
+pub spec fn finishes_only_when_ready(before: State, after: State) -> Bool {
+  every id: Text {
+    if after.orders.row(id) is some(now) and now.status is :finished {
+      identical(before.orders.row(id), some(now))
+        or every line in now.lines { is_ready(after, now.customer, line) }
+    }
+  }
+}
