@@ -67,6 +67,8 @@ pub fn of(
 }
 
 pub fn order_for(missing: Missing) -> Order {
+  claim promises.is_order_for(result, missing)
+
   Missing { sku, product, quantity } = missing
   Order {
     sku,

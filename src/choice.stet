@@ -1,8 +1,9 @@
 // Judges a substitute that a picker has chosen, which needn't have been suggested.
 import ./category { Category }
 import ./closeness
-import ./packs { Basket, Candidate, Need }
+import ./packs { Basket, Candidate, Line, Need }
 import ./product { Packs, Product }
+import ./promises
 import ./ranking { Missing }
 import ./restriction { Restriction }
 import ./screening
@@ -18,10 +19,32 @@ pub fn basket_of(
   missing: Missing,
   chosen: [Chosen],
 ) -> Basket? uses nothing {
+  claim if result is some(basket) {
+    promises.adds_up(basket)
+      and promises.is_in_range(basket.amount, basket.price_cents, basket.packs, category, missing)
+      and basket.lines.size == chosen.size <= category.max_products
+      and every line in basket.lines {
+        any it in chosen { is_line_for(line, it, category, missing) }
+          and promises.may_replace(
+            line.candidate.sku, line.candidate.product, category, restrictions, missing,
+          )
+      }
+  }
+
+  claim if are_distinct(chosen) and result is some(basket) { promises.has_no_repeats(basket) }
+
   if chosen.size > category.max_products { return none }
 
   var basket = Basket {}
-  for it in chosen {
+  for at, it in chosen {
+    invariant promises.adds_up(basket) and basket.lines.size == at
+    invariant every i, line in basket.lines {
+      is_line_for(line, chosen[i], category, missing)
+        and promises.may_replace(
+          line.candidate.sku, line.candidate.product, category, restrictions, missing,
+        )
+    }
+
     Chosen { sku, product, .. } = it
     count = try Packs.of(it.packs)  // No profile allows nearly as many as a count can hold.
     if sku == missing.sku or product.category != missing.product.category { return none }
@@ -42,4 +65,17 @@ pub fn basket_of(
 
   basket.lines.sort_by(line => (-line.candidate.closeness, line.candidate.sku[..]))
   basket
+}
+
+pub spec fn is_line_for(line: Line, chosen: Chosen, category: Category, missing: Missing) -> Bool {
+  line.candidate.sku == chosen.sku
+    and identical(line.candidate.product, chosen.product)
+    and line.packs == chosen.packs
+    and line.candidate.closeness == promises.closeness(category, missing.product, chosen.product)
+}
+
+pub spec fn are_distinct(chosen: [Chosen]) -> Bool {
+  every j in 0..chosen.size {
+    every i in 0..j { chosen[i].sku != chosen[j].sku }
+  }
 }

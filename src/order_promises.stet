@@ -1,7 +1,10 @@
 // What any change to the saved data promises about orders. Nothing here runs, and none of it calls
 // the code that it judges.
 import ./access
+import ./api/reply_promises
+import ./attribute { Name }
 import ./order { Line, Order }
+import ./packs { Quantity }
 import ./promises
 import ./state { State, StoreAndSku }
 
@@ -42,6 +45,36 @@ pub spec fn loses_no_pack(before: State, after: State) -> Bool {
     identical(after.orders.row(id), before.orders.row(id))
       or moves_packs_exactly(before, after, id)
       or goes_with_account(before, after, id)
+  }
+}
+
+// Its record has the catalog's prices, and any substitute would do as a suggestion for the
+// shortfall. That the packs were in stock follows from `loses_no_pack`, as no count is below 0.
+pub spec fn is_rightly_recorded(state: State, store: Name, customer: Text, line: Line) -> Bool {
+  opaque
+  record = line.record else return false
+  product = state.products.row(line.sku) else return false
+  found_cents = record.found * product.price_cents
+  substitute = record.substitute
+    else return record.found <= line.quantity and record.price_cents == found_cents
+
+  record.price_cents == found_cents + substitute.price_cents
+    and Quantity.of(line.quantity - record.found) is some(shortfall)
+    and reply_promises.case_of(state, store, line.sku, customer, shortfall, []) is some(case)
+    and case.allows_substitute(substitute)
+}
+
+pub spec fn records_only_what_is_allowed(before: State, after: State) -> Bool {
+  every id: Text {
+    if after.orders.row(id) is some(now) and not identical(before.orders.row(id), some(now)) {
+      every at, line in now.lines {
+        line.record is none
+          or (before.orders.row(id) is some(was)
+            and at < was.lines.size
+            and identical(was.lines[at], line))
+          or is_rightly_recorded(before, now.store, now.customer, line)
+      }
+    }
   }
 }
 

@@ -197,6 +197,20 @@ pub spec fn is_suitable(
     and is_fair(category, missing.product, shelf.product)
 }
 
+// It's another product of the missing item's category, whose content will do.
+pub spec fn may_replace(
+  sku: Text,
+  product: Product,
+  category: Category,
+  restrictions: [Restriction],
+  missing: Missing,
+) -> Bool {
+  sku != missing.sku
+    and product.category == missing.product.category
+    and respects(restrictions, product)
+    and is_fair(category, missing.product, product)
+}
+
 // The shelf has this many packs, and they'd be within the allowed ranges by themselves.
 pub spec fn is_enough(shelf: Shelf, packs: Int, category: Category, missing: Missing) -> Bool {
   Product { amount, price_cents, .. } = shelf.product

@@ -3,7 +3,7 @@ import error
 import json { Json }
 import server/http { Request, Response, SignedIn }
 import server/verbs { Verbs }
-import /src/access { Manager, Picker }
+import /src/access { Manager, Picker, Role }
 import /src/answer { Suggestion }
 import /src/attribute { Name }
 import /src/order { Line, Order, Status }
@@ -73,18 +73,23 @@ fn show(caller: SignedIn<Text>, request: Request, id: Name) -> Entry {
 
 // Someone else's order gets the same 404 as one that doesn't exist.
 fn entry_for(state: State, caller: SignedIn<Text>, id: Name) -> Entry {
+  claim succeeds
+    == (state.orders.row(id) is some(saved)
+      and (caller.role >= Role.picker.level or saved.customer == caller.id))
+  claim if succeeds {
+    caller.role >= Role.picker.level or result.customer == caller.id
+  }
+
   order = error.found(state.orders.get(id))
   if not access.may_see_order(caller, order) { fail error.not_found() }
   entry(id, order)
 }
 
 fn list_own(caller: SignedIn<Text>, request: Request, wanted: Wanted) -> Page<Entry> {
-  database.read(request, state => own_page(state, caller, wanted))
-}
-
-fn own_page(state: State, caller: SignedIn<Text>, wanted: Wanted) -> Page<Entry> {
-  rows = state.orders.all_with_key(it => it.customer, caller.id)
-  paging.of(rows.page(wanted.from, wanted.limit, (id, order) => entry(id, order)))
+  database.read(request, state => {
+    rows = state.orders.all_with_key(it => it.customer, caller.id)
+    paging.of(rows.page(wanted.from, wanted.limit, (id, order) => entry(id, order)))
+  })
 }
 
 fn list_open(_: Picker, request: Request, store: Name, wanted: Wanted) -> Page<Entry> {
@@ -122,6 +127,10 @@ fn Placement.is_repeat_of(self, order: Order) -> Bool {
 }
 
 fn new_order(state: State, sent: Placement) -> Order {
+  claim if succeeds {
+    every line in result.lines { line.record is none }
+  }
+
   stores.check_open(state, sent.store)
   if not state.customers.has(sent.customer) { fail error.not_found("there's no such customer") }
 

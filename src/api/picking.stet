@@ -11,12 +11,14 @@ import /src/order { Line, Order, Record }
 import /src/order_promises
 import /src/packs { Quantity }
 import /src/product { Packs, Sku }
+import /src/promises
 import /src/ranking { Missing }
 import /src/restriction { Restriction }
 import /src/screening
 import /src/search { Limit }
 import /src/state { database, State }
 import ./orders
+import ./reply_promises { Case }
 import ./stock
 import ./substitutes { Question }
 
@@ -80,10 +82,7 @@ fn record_line(edit state: State, picker: Picker, id: Name, sku: Sku, bag: Bag) 
 
   var order = error.found(state.orders.get(id))
   at = find_line(order, sku)
-  line = Line {
-    ..order.lines[at],
-    record: record_of(state, picker, order.customer, order.lines[at], bag),
-  }
+  line = Line { ..order.lines[at], record: record_of(state, picker, order, order.lines[at], bag) }
 
   stock.exchange(edit state, order.store, order.lines[at], line)
   order.lines[at] = line
@@ -91,7 +90,15 @@ fn record_line(edit state: State, picker: Picker, id: Name, sku: Sku, bag: Bag) 
   order
 }
 
-fn record_of(state: State, picker: Picker, customer: Str, line: Line, bag: Bag) -> Record {
+fn record_of(state: State, picker: Picker, order: Order, line: Line, bag: Bag) -> Record {
+  claim if succeeds {
+    result.found == bag.found
+      and order_promises.is_rightly_recorded(state, order.store, order.customer, Line {
+        ..line,
+        record: result,
+      })
+  }
+
   if bag.found > line.quantity {
     fail error.with_field(error.bad_request("can't be over the quantity"), "found")
   }
@@ -103,7 +110,7 @@ fn record_of(state: State, picker: Picker, customer: Str, line: Line, bag: Bag) 
   shortfall = Quantity.of(line.quantity - bag.found)
     else fail error.with_field(error.bad_request("need a shortfall"), "picks")
   missing = Missing { sku: line.sku, product, quantity: shortfall }
-  substitute = substitute_for(state, picker, customer, missing, bag.picks)
+  substitute = substitute_for(state, picker, order, missing, bag.picks)
   Record {
     found: bag.found,
     price_cents: found_cents + substitute.price_cents,
@@ -114,12 +121,37 @@ fn record_of(state: State, picker: Picker, customer: Str, line: Line, bag: Bag) 
 pub fn substitute_for(
   state: State,
   picker: Picker,
-  customer: Str,
+  order: Order,
   missing: Missing,
   picks: Picks,
 ) -> Suggestion {
+  proved require identical(state.products.row(missing.sku), some(missing.product))
+  proved require not picks.is_empty()
+  claim if succeeds {
+    reply_promises.case_of(state, order.store, missing.sku, order.customer, missing.quantity, [])
+        is some(case)
+      and case.allows_substitute(result)
+  }
+
+  claim if succeeds {
+    promises.is_explained(result, answer.order_for(missing), state.attributes)
+  }
+
+  // It has just the packs that the picker sent.
+  claim if succeeds {
+    result.picks.size == picks.size
+      and every pick in result.picks { picks.get(pick.sku) == pick.packs }
+  }
+
   var chosen = List<Chosen>()
   for sku, packs in picks {
+    invariant choice.are_distinct(chosen) and chosen.size + _rest.size() == picks.size
+    invariant every it in chosen {
+      not _rest.has(it.sku)
+        and picks.get(it.sku) == it.packs
+        and identical(state.products.row(it.sku), some(it.product))
+    }
+
     product = state.products.get(sku)
       else fail error.with_field(error.not_found("there's no such product"), "picks.{sku}")
     chosen.push(Chosen { sku, product, packs })
@@ -127,13 +159,18 @@ pub fn substitute_for(
 
   category =
     state.categories.get(missing.product.category) else panic("a product's category exists")
-  stored = state.customers.get(customer) else panic("an order's customer exists")
+  stored = state.customers.get(order.customer) else panic("an order's customer exists")
   restrictions = access.restrictions_to_apply(picker, stored)
 
   // Every rule has the same refusal, so that it doesn't show a restriction.
   basket = choice.basket_of(category, restrictions, missing, chosen)
     else fail error.conflict("those picks can't stand in for what's missing", code: "not_allowed")
-  answer.suggest(basket, category, missing.product, answer.order_for(missing), state.attributes)
+  substitute =
+    answer.suggest(basket, category, missing.product, answer.order_for(missing), state.attributes)
+  spec case = Case { state, store: order.store, missing, category, restrictions, put_back: [] }
+  proof substitutes.basket_carries_over(case, substitute, basket)
+
+  substitute
 }
 
 fn finish(picker: Picker, request: Request, id: Name) -> Response {

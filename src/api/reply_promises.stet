@@ -93,6 +93,19 @@ pub spec fn Case.shows_closeness(self, suggestion: Suggestion) -> Bool {
     and any pick in suggestion.picks { shown == @closeness(pick.sku) }
 }
 
+// It keeps every rule of a suggestion, apart from being in stock.
+pub spec fn Case.allows_substitute(self, substitute: Suggestion) -> Bool {
+  opaque
+  every pick in substitute.picks {
+    @state.products.row(pick.sku) is some(offered)
+      and pick.packs >= 1
+      and promises.may_replace(pick.sku, offered, @category, @restrictions, @missing)
+      and promises.describes(pick, @category, @missing.product, offered)
+  }
+    and @allows_totals(substitute)
+    and @shows_closeness(substitute)
+}
+
 pub spec fn Case.is_ranking(self, listed: [Suggestion], limit: Int) -> Bool {
   listed.size <= limit
     and every it in listed { @shows_closeness(it) }

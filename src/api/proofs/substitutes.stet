@@ -2,7 +2,7 @@
 // customers' restrictions private. Nothing here runs.
 part of substitutes
 
-proof fn basket_carries_over(case: Case, suggestion: Suggestion, basket: Basket) {
+pub proof fn basket_carries_over(case: Case, suggestion: Suggestion, basket: Basket) {
   require answer.reports(suggestion, basket, case.category, case.missing.product)
   require promises.adds_up(basket) and basket.lines.size > 0
   require every line in basket.lines {
