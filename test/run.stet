@@ -1,5 +1,6 @@
 // Runs the built server on the largest category, with the hardest search, and kills it between two
-// rankings. Then it times small requests that name the largest rows, and closes a very large store.
+// rankings. Then it picks the longest order, times small requests that name the largest rows, and
+// closes a very large store.
 // It's given the program's path in PROGRAM, and its address in URL.
 import exec
 import json { Json }
@@ -10,6 +11,7 @@ import web
 data Session is Json { id: Text, token: Text }
 data Suggestion is Json { amount: Int }
 data Answer is Json { suggestions: List<Suggestion>, complete: Bool }
+data Order is Json { status: Text }
 
 const category_size = 5_000
 const password = "a long password"
@@ -75,6 +77,35 @@ fn save_restrictions(api: web.Client) {
     "/me/restrictions",
     "\{\"restrictions\":[{List.filled(100, one).join(",")}]}",
   )
+}
+
+// Places an order of 200 lines of 1,000 packs, and fills each with five other products of the same
+// amount. The cheapest products aren't ordered, since their substitutes would be too dear.
+fn fill_longest_order(api: web.Client, path: Url, customer: Str) {
+  numbers = copy List.filled_by(400, n => n).filter(n => n % 97 >= 10)[..200]
+  lines = Map.of(numbers, n => (sku(n), 1_000))
+  placement = json.object().put("store", "north").put("customer", customer).put("lines", lines)
+  _ = send(api, "PUT", path, placement.finish())
+  _ = tasks.map_index(numbers.size, 16, i => {
+    picks = Map.of_pairs(List.filled_by(5, k => (sku(numbers[i] + 400 * (k + 1)), 200)))
+    bag = json.object().put("found", 1).put("picks", picks).finish()
+    send(api, "PUT", "{path}/lines/{sku(numbers[i])}", bag).status
+  })
+
+  _ = send(api, "POST", "{path}/lines/{sku(numbers[0])}/substitutes", `{"limit":50}`)
+}
+
+fn pick_longest_orders(api: web.Client, customer: Str) {
+  counts = api.request("/stores/north/stock?limit=200", web.Request {}).body
+  fill_longest_order(api, "/orders/a", customer)
+  _ = send(api, "DELETE", "/orders/a", "")
+  if api.request("/stores/north/stock?limit=200", web.Request {}).body != counts {
+    panic("cancelling didn't put the packs back")
+  }
+
+  fill_longest_order(api, "/orders/b", customer)
+  order = send(api, "POST", "/orders/b/finish", "").parse_json<Order>()
+  if order.status != "finished" { panic("the order wasn't finished") }
 }
 
 // Defines a category, and the 100 attributes that its profile names, each with this many short
@@ -178,6 +209,7 @@ fn main() {
   replies = tasks.map_index(4, _ => send(api, "POST", "/stores/north/substitutes", question).body)
   if replies.any(body => body != first.body) { panic("the ranking changed") }
 
+  pick_longest_orders(api, root.id)
   check_large_rows(api, root.id)
   close_large_store(api)
   if exec.stop(server, :term, 10s) is not :exited(0) { panic("the server didn't stop cleanly") }
