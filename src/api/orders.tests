@@ -1,5 +1,6 @@
 import tasks
 import server/scenarios { anonymous, kill, start }
+import server/two_worlds
 import /src/dairy { carton, first_counts, ids, open_dairy, placement }
 import /src/scenes { with_server }
 
@@ -139,5 +140,25 @@ test "an order that's placed as its store, product or customer goes isn't left w
 
     expect statuses == [404, 204] or statuses == [200, if path == "/me" { 204 } else { 409 }]
     expect (shop.pat.get("/orders/a").status() == 200) == (statuses[1] == 409)
+  })
+}
+
+test "no other customer can tell that Ann has an order" {
+  set_time_limit(5m)
+  two_worlds.run(with_server, worlds => {
+    (root, ann, bob) = (scenes.log_in("root"), scenes.sign_up("ann"), scenes.sign_up("bob").client)
+    range = `{"min":0,"max":9}`
+    milk =
+      "\{\"name\":\"milk\",\"attributes\":\{},\"amount_percent\":{range},\"price_percent\":{range}}"
+    product =
+      `{"name":"milk","category":"milk","amount":1,"unit":"g","price_cents":1,"attributes":{}}`
+    expect root.put("/categories/milk", milk).status() == 200
+    expect root.put("/products/milk", product).status() == 200
+    expect root.put("/stores/milk", "").status() == 204
+    _ = worlds.secretly(
+      owner: root,
+      outsiders: [bob, anonymous()],
+      () => root.put("/orders/milk", placement(ann.id, `{"milk":1}`, "milk")),
+    )
   })
 }
