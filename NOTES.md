@@ -49,6 +49,8 @@ The rest:
 - A record is refused for the first of these: an unknown order or line (404), a finished order (409), a `found` or `picks` that doesn't suit the quantity (400), an unknown pick (404), `not_allowed`, `not_in_stock`, and a count over its limit. Empty `picks` are no picks.
 - The limit on a count applies to what a request would leave. So recording the same packs again works at a full count, and so does asking.
 - A line is judged and priced by the catalog as it is when it's recorded, even if it's sent again unchanged. Finishing checks the picked products, as the catalog then has them, against the restrictions alone. Packs of the ordered product are never checked against restrictions.
+- An order has to fit in one request's memory, which is about 70 MB of JSON. That takes dozens of lines whose picks differ in hundreds of attributes. A record past that gets 413 and changes nothing, and the order can still be cancelled, or its other lines recorded without picks.
+- Deleting an account removes its orders in the same change, and other saves wait meanwhile: about 2 s for 3,000 open orders of 200 lines. For a day, staff who repeat a write with its `idempotency-key` may still get their first reply, which shows the order.
 - SKU order is by bytes, so capitals come first. A cancelled order's id can be used again.
 - After five wrong passwords, further tries at `PUT /me/password` are slowed, and can get 429.
 - Of two saves of the same thing, the later wins.
