@@ -253,3 +253,19 @@ test "asking treats a line's own packs as back on the shelf, and no other line's
     expect offered(shop.ask("a", "whole", `{"found":2}`)) == ["2 small"]
   })
 }
+
+// This is short, so that many more orders of its tasks are tried.
+test "of two pickers who record the last pack at the same moment, one gets it" {
+  with_server(() => {
+    shop = open_dairy()
+    shop.place_a_and_b()
+    statuses = simulate(only: [], () => tasks.map_index(2, i => {
+      if i == 0 { return shop.record("a", "whole", 2, `{"farm":1}`) }
+      shop.kim.put("/orders/b/lines/gold", bag(0, `{"farm":1}`))
+    })).map(reply => reply.status())
+
+    expect statuses.sorted() == [200, 409]
+    whole = if statuses[0] == 200 { 0 } else { 2 }
+    expect shop.counts() == "5 almond, 0 farm, 5 gold, 2 small, {whole} whole"
+  })
+}
