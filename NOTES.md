@@ -2,8 +2,7 @@
 
 ## Open questions
 SPEC.md is a short brief. These are the places where it's silent and the choice matters.
-- **Does an order's id or a 404 come first, when an order is placed again?** The id does. An exact repeat returns the order, even if it's finished and its store has since closed, and anything different gets 409, even if it names something unknown.
-- **Should packs go back on a shelf that has been recounted?** They do. Cancelling, or recording a line again, adds the earlier packs to the count as it is then. So a picker who counts a shelf should leave out the packs that are in bags.
+- **Should a backup be listed if it breaks a rule of a suggestion?** It isn't. Backups were asked for with one exception, too few packs, but rules 1, 2 and 4 still hold. So one that the customer's restrictions or the category's profile rule out, or that's in another category, is saved and shown on the line, and the picker's list is as it would be without it. The customer isn't told.
 
 ## Rules that must always hold
 1. I'm never offered a product that breaks one of my restrictions, or that lacks the data to check one.
@@ -13,13 +12,15 @@ SPEC.md is a short brief. These are the places where it's silent and the choice 
 5. The same catalog and stock always give the same ranking.
 6. Every difference in content, amount and price is explained.
 7. Only I can read or change my restrictions, and only managers can change the catalog.
-8. The list is in order and keeps to its limits, and a product that would do alone is only left out for better suggestions.
+8. The list is in order and keeps to its limits, and a product that would do alone is only left out for better suggestions. The one exception is a line's backup, which goes ahead of them.
 9. Every saved value, rule and restriction fits the dictionary of attributes.
 10. Once a restriction of mine covers a product, no move of that product and no change to a category ends that.
 11. Stock is counted only at open stores, and only managers open or close them.
 12. No pack is picked twice or lost: an order changes counts by exactly the packs that it records or puts back, even with pickers at the same moment, or a crash.
 13. A substitute is recorded only if it keeps every rule of a suggestion, and no order is finished with one that my restrictions then rule out.
 14. Only staff and I can see my orders, and a finished one never changes.
+15. Only I can set or remove the backups on my order.
+16. Apart from putting my backup first, the picker's list keeps its order, and no other line's list changes.
 
 ## Other rules
 The owner has settled these:
@@ -30,6 +31,8 @@ The owner has settled these:
 - No admin can demote another, or change their own role. An admin's access ends only when they delete their account. If the last one leaves, starting with a new `ADMIN_NAME` adds another.
 - Pickers aren't shown a customer's restrictions. README.md says what one could still infer.
 - A new restriction can't name a deleted category, though it would cover the products that have been in it.
+- When an order is placed again, an id that's in use is checked before any 404. An exact repeat returns the order, even if it's finished and its store has since closed, and anything different gets 409, even if it names something unknown.
+- Packs go back on top of a recount. Cancelling, or recording a line again, adds the earlier packs to the count as it is then. So a picker who counts a shelf should leave out the packs that are in bags.
 
 The rest:
 - An attribute can't be deleted, and can't change its type or unit. A choice can gain options but not lose them.
@@ -47,6 +50,8 @@ The rest:
 - A store that isn't open, or an unknown product or customer, gets 404. It's never treated as empty shelves or as having no restrictions.
 - A finished order outlasts its store and its products. It can still be read and finished again, and asking, recording or cancelling gets 409, not 404.
 - A record is refused for the first of these: an unknown order or line (404), a finished order (409), a `found` or `picks` that doesn't suit the quantity (400), an unknown pick (404), `not_allowed`, `not_in_stock`, and a count over its limit. Empty `picks` are no picks.
+- Naming or removing a backup is refused for the first of these: a body that can't be read (400), an unknown order (404), someone else's order (404, or 403 for staff), an unknown line (404), a finished order (409), the line's own product (400), and an unknown product (404). Staff can name backups on their own orders.
+- A backup is judged each time that a picker asks, by the catalog, counts and restrictions as they then are. Its best number of packs is the best that the store has, so it only has too few if no number of them is within the allowed ranges. A deleted backup is listed again if a product is saved under its SKU.
 - The limit on a count applies to what a request would leave. So recording the same packs again works at a full count, and so does asking.
 - A line is judged and priced by the catalog as it is when it's recorded, even if it's sent again unchanged. Finishing checks the picked products, as the catalog then has them, against the restrictions alone. Packs of the ordered product are never checked against restrictions.
 - An order has to fit in one request's memory, which is about 70 MB of JSON. That takes dozens of lines whose picks differ in hundreds of attributes. A record past that gets 413 and changes nothing, and the order can still be cancelled, or its other lines recorded without picks.
