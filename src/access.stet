@@ -1,4 +1,5 @@
 // Who may do what. A handler names the least role that may call it, by its first parameter.
+import error
 import json { Json }
 import server/http
 import server/private_rows { Private }
@@ -27,6 +28,16 @@ pub type Admin = http.Staff<Text>  // main sets the staff role to an admin's lev
 
 pub fn may_see_order(caller: http.SignedIn<Text>, order: Order) -> Bool {
   caller.role >= picker_level or caller.id == order.customer
+}
+
+// Only staff can tell someone else's order from one that doesn't exist.
+pub fn check_own_order(tx: Tx, order: Order) {
+  if tx.user_id == order.customer { return }
+  if tx.role >= picker_level {
+    fail error.forbidden("only the order's customer can do that")
+  }
+
+  fail error.not_found()
 }
 
 // Returns none if the record is someone else's.

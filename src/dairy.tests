@@ -84,6 +84,14 @@ pub fn Dairy.record(self, id: Str, sku: Str, found: Int, picks: Str = "") -> Rep
 
 pub fn Dairy.finish(self, id: Str) -> Reply { @pat.post("/orders/{id}/finish", "") }
 
+pub fn name_backup(client: TestClient, id: Str, sku: Str, backup: Str) -> Reply {
+  client.put("/orders/{id}/lines/{sku}/backup", json.object().put("sku", backup).finish())
+}
+
+pub fn remove_backup(client: TestClient, id: Str, sku: Str) -> Reply {
+  client.delete("/orders/{id}/lines/{sku}/backup")
+}
+
 pub fn bag(found: Int, picks: Str = "") -> Text {
   if picks.is_empty() { "\{\"found\":{found}}" } else { "\{\"found\":{found},\"picks\":{picks}}" }
 }

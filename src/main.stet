@@ -20,6 +20,7 @@ import ./api/stock
 import ./api/restrictions
 import ./api/substitutes
 import ./api/orders
+import ./api/backups
 import ./api/picking
 import ./state { database }
 
@@ -55,6 +56,7 @@ fn add_routes(edit router: http.Router<Text>) {
   restrictions.add_routes(edit router)
   substitutes.add_routes(edit router)
   orders.add_routes(edit router)
+  backups.add_routes(edit router)
   picking.add_routes(edit router)
   router.health("/healthz", () => true)
 }

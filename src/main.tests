@@ -3,7 +3,7 @@ import json
 import server/access_test { Customer }
 import server/request_search
 import server/scenarios
-import ./dairy { placement }
+import ./dairy { name_backup, placement, remove_backup }
 import ./samples
 import ./scenes { hire, log_in, sign_up, with_server }
 
@@ -45,9 +45,14 @@ fn set_up_customer(name: Str) -> Customer {
     expect admin.put("/orders/{id}", placement(owner.id, `{"a":1,"b":1}`)).status() == 200
   }
 
+  for id in ["{name}-1", "unused"] {
+    expect name_backup(owner.client, id, "a", "b").status() == 200
+  }
+
   expect admin.put("/orders/unused/lines/b", `{"found":1}`).status() == 200
   expect admin.put("/orders/unused/lines/a", `{"found":0,"picks":{"b":1}}`).status() == 200
   expect admin.post("/orders/unused/lines/a/substitutes", `{"found":0}`).status() == 200
+  expect remove_backup(owner.client, "unused", "a").status() == 200
   expect admin.delete("/orders/unused").status() == 204
   expect admin.put("/orders/{name}-2", placement(owner.id, `{"b":1}`)).status() == 200
   expect admin.put("/orders/{name}-2/lines/b", `{"found":0}`).status() == 200
@@ -59,7 +64,7 @@ fn set_up_customer(name: Str) -> Customer {
       "PUT /attributes/*",
       "PUT DELETE /categories/*",
       "PUT DELETE /products/*",
-      "POST PUT DELETE /orders/*",
+      "POST PUT DELETE /orders/* except /orders/:id/lines/:sku/backup",
       "/members/*",
       "/stores/*",
     ],

@@ -12,14 +12,21 @@ pub data Order { store: Name, customer: Text, lines: List<Line>, status: Status 
 pub type Status = open | finished
 pub Status is Json
 
-// `name` is the product's when the order was placed.
-pub data Line { sku: Text, name: Text, quantity: Quantity, record: Record? = none }
+// `name` is the product's when the order was placed. `backup` is the SKU that the customer would
+// like instead, which may since have left the catalog.
+pub data Line {
+  sku: Text,
+  name: Text,
+  quantity: Quantity,
+  record: Record? = none,
+  backup: Text? = none,
+}
 
 // What's in the bag for one line. It's priced and explained as it's recorded, so the catalog can't
 // alter it. A substitute can be large, so it's frozen, and copies of the order share it.
 pub data Record { found: Packs, price_cents: Int, substitute: Frozen<Suggestion>? = none }
 
-// Returns the products that the order names, some perhaps more than once.
+// Returns the products that are ordered or picked, some perhaps more than once.
 pub fn Order.skus(self) -> List<Text> { @lines.flat_map(line => line.skus()) }
 
 pub fn Line.skus(self) -> List<Text> {
@@ -53,6 +60,15 @@ pub fn Order.total_cents(self) -> Int { @lines.sum(line => line.record?.price_ce
 
 // Returns the order without what has happened to it since it was placed.
 pub fn Order.as_placed(self) -> Order {
-  lines = @lines.map(it => Line { sku: it.sku, name: it.name, quantity: it.quantity })
+  lines = @lines.map(it => Line { sku: it.sku, name: it.name, quantity: it.quantity, backup: none })
   Order { store: @store, customer: @customer, lines }
+}
+
+pub fn Order.without_backups(self) -> Order {
+  Order { ..self, lines: @lines.map(line => Line { ..line, backup: none }) }
+}
+
+// Returns each backup, by the SKU of its line.
+pub fn Order.backups(self) -> List<(Text, Text)> {
+  @lines.filter_map(line => (line.sku, try line.backup))
 }

@@ -279,11 +279,21 @@ pub State is saved_state.Stored {
 
     by_staff = orders.all_changes(before.orders, (_, was, now) => match (was, now) {
       (none, _) => is_manager
-      (some(_), some(_)) => tx.role >= Role.picker.level
+      (some(previous), some(next)) =>
+        tx.role >= Role.picker.level or previous.without_backups() == next.without_backups()
       (some(removed), none) => is_manager or not customers.has(removed.customer)
     })
 
     tx.guard_rule("only managers place or cancel orders, and only staff pick them", by_staff)
+
+    by_customer = orders.all_changes(before.orders, (_, was, now) => match (was, now) {
+      (none, some(placed)) => placed.backups().is_empty()
+      (some(previous), some(next)) =>
+        previous.customer == tx.user_id or previous.backups() == next.backups()
+      (_, none) => true
+    })
+
+    tx.guard_rule("only an order's customer sets or removes its backups", by_customer)
 
     as_placed = orders.all_changes(before.orders, (_, was, now) => {
       (some(previous), some(next)) = (was, now) else return true

@@ -225,6 +225,29 @@ test "only managers place or cancel orders, and only staff pick them" {
   expect is_allowed_from(before, role, state => state.orders.put("a", picked_order())) == is_staff
 }
 
+fn with_backup(take order: Order, backup: Text?) -> Order {
+  order.lines[0].backup = backup
+  order
+}
+
+test "only an order's customer sets or removes its backups" {
+  (role, customer) = (each(Role.all), each("ann", "bo"))
+  placed = Order { ..sample_order(), customer }
+  named = with_backup(placed, "farm")
+  expect not is_allowed(role, state => state.orders.put("a", named))
+  for (was, now) in [(placed, named), (named, placed), (named, with_backup(placed, "light"))] {
+    expect is_allowed_from(state_with(was), role, state => state.orders.put("a", now))
+      == (customer == "ann")
+  }
+}
+
+test "a customer can't pick or finish their order along with naming a backup" {
+  changed = each(picked_order(), Order { ..sample_order(), status: :finished })
+  expect not is_allowed_from(state_with(sample_order()), :customer, state => {
+    state.orders.put("a", with_backup(changed, "farm"))
+  })
+}
+
 test "what was ordered never changes" {
   var changed = picked_order()
   match each(0..4) {

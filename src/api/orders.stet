@@ -23,10 +23,17 @@ pub fn add_routes(edit router: http.Router<Text>) {
   router.write("DELETE /orders/:id", cancel)
 }
 
-pub fn check_open(order: Order) {
+fn check_open(order: Order) {
   if order.status is :finished {
     fail error.conflict("the order is finished", code: "finished")
   }
+}
+
+// Returns where the line is in the order, which has to be open.
+pub fn find_open_line(order: Order, sku: Str) -> Int {
+  at = order.lines.find_where(it => it.sku == sku) else fail error.not_found("there's no such line")
+  check_open(order)
+  at
 }
 
 // These are apart from the stored types, so that a new stored field isn't sent by accident.
@@ -43,6 +50,7 @@ data LineEntry {
   sku: Text,
   name: Text,
   quantity: Int,
+  backup: Text?,
   found: Int?,
   price_cents: Int?,
   substitute: Frozen<Suggestion>?,
@@ -51,11 +59,12 @@ data LineEntry {
 fn entry(id: Str, order: Order) -> Entry {
   Order { store, customer, status, .. } = order
   lines = order.lines.map(line => {
-    Line { sku, name, quantity, record } = line
+    Line { sku, name, quantity, record, backup } = line
     LineEntry {
       sku,
       name,
       quantity,
+      backup,
       found: record?.found,
       price_cents: record?.price_cents,
       substitute: record?.substitute,

@@ -31,13 +31,6 @@ pub fn add_routes(edit router: http.Router<Text>) {
   router.write("POST /orders/:id/finish", finish)
 }
 
-// Returns where the line is in the order, which has to be open.
-fn find_line(order: Order, sku: Str) -> Int {
-  at = order.lines.find_where(it => it.sku == sku) else fail error.not_found("there's no such line")
-  orders.check_open(order)
-  at
-}
-
 pub data LineQuestion is Json { found: Packs = 0, limit: Limit = 5 }
 
 fn ask(
@@ -59,7 +52,7 @@ pub fn answer_for_line(
   asked: LineQuestion,
 ) -> Answer {
   order = error.found(state.orders.get(id))
-  line = order.lines[find_line(order, sku)]
+  line = order.lines[orders.find_open_line(order, sku)]
   quantity = Quantity.of(line.quantity - asked.found)
     else fail error.with_field(error.bad_request("must be below the quantity"), "found")
   question = Question { sku, customer: order.customer, quantity, limit: asked.limit }
@@ -81,7 +74,7 @@ fn record_line(edit state: State, picker: Picker, id: Name, sku: Sku, bag: Bag) 
   claim if succeeds { order_promises.moves_packs_exactly(old state, state, id) }
 
   var order = error.found(state.orders.get(id))
-  at = find_line(order, sku)
+  at = orders.find_open_line(order, sku)
   line = Line { ..order.lines[at], record: record_of(state, picker, order, order.lines[at], bag) }
 
   stock.exchange(edit state, order.store, order.lines[at], line)

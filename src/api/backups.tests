@@ -1,0 +1,168 @@
+import tasks
+import server/scenarios { Reply, anonymous, kill, start }
+import /src/dairy { carton, Dairy, name_backup, open_dairy, refusal, remove_backup }
+import /src/main
+import /src/scenes { log_in, with_server }
+
+with scenarios
+
+const shop_counts = "1 farm, 5 light, 2 small, 2 whole"
+
+// Ann has the order `a` and Bob has `b`, each of two `whole`.
+fn open_shop() -> Dairy {
+  shop = open_dairy()
+  for sku in ["almond", "gold"] { expect shop.mo.delete("/products/{sku}").status() == 204 }
+  shop.save("light", carton("Light", 1_000, 200, "1.4"))
+  shop.count(`{"light":5}`)
+  expect shop.place("a", shop.ann, `{"whole":2}`).status() == 200
+  expect shop.place("b", shop.bob, `{"whole":2}`).status() == 200
+  shop
+}
+
+fn Dairy.ann_names(self, backup: Str) -> Reply { name_backup(@ann.client, "a", "whole", backup) }
+fn Dairy.ann_removes(self) -> Reply { remove_backup(@ann.client, "a", "whole") }
+
+test "a customer names, replaces and removes a backup, which reserves nothing" {
+  with_server(() => {
+    shop = open_shop()
+    (placed, other) = (shop.pat.get("/orders/a"), shop.pat.get("/orders/b"))
+    for backup in ["light", "farm"] {
+      named = shop.ann_names(backup)
+      expect named.status() == 200
+      expect named.body
+        == placed.body.replace(`"quantity":2`, "\"quantity\":2,\"backup\":\"{backup}\"")
+
+      kill()
+      start([])
+      expect shop.pat.get("/orders/a").body == named.body
+      expect shop.place("a", shop.ann, `{"whole":2}`).body == named.body
+      expect shop.pat.get("/orders/b").body == other.body and shop.counts() == shop_counts
+    }
+
+    for _ in 0..2 {
+      removed = shop.ann_removes()
+      expect removed.status() == 200 and removed.body == placed.body
+    }
+  })
+}
+
+test "only the order's customer sets or removes a backup, even if they're staff" {
+  with_server(() => {
+    shop = open_shop()
+    named = shop.ann_names("light")
+    for (client, status) in [
+      (shop.bob.client, 404),
+      (shop.pat, 403),
+      (shop.mo, 403),
+      (log_in("root"), 403),
+      (anonymous(), 401),
+    ] {
+      for (line, backup) in [("whole", "farm"), ("whole", "whole"), ("farm", "nope")] {
+        expect name_backup(client, "a", line, backup).status() == status
+        expect remove_backup(client, "a", line).status() == status
+      }
+    }
+
+    unknown = remove_backup(shop.bob.client, "c", "whole")
+    expect remove_backup(shop.bob.client, "a", "whole").body == unknown.body
+    expect remove_backup(shop.pat, "c", "whole").status() == 404
+    expect shop.pat.get("/orders/a").body == named.body
+
+    cy = scenes.sign_up("cy")
+    expect log_in("root").put("/members/{cy.id}/role", `{"role":"picker"}`).status() == 204
+    expect shop.place("c", cy, `{"whole":1}`).status() == 200
+    expect name_backup(cy.client, "c", "whole", "farm").text_at("lines.0.backup") == "farm"
+    expect remove_backup(cy.client, "c", "whole").status() == 200
+  })
+}
+
+test "a backup needs a known order, line and product, other than the line's own" {
+  with_server(() => {
+    shop = open_shop()
+    (ann, named) = (shop.ann.client, shop.ann_names("light"))
+    expect shop.ann_names("whole").status() == 400
+    expect shop.ann_names("nope").status() == 404 and shop.ann_names("Whole").status() == 404
+    expect ann.put("/orders/a/lines/whole/backup", `{}`).status() == 400
+    for (id, line) in [("a", "farm"), ("c", "whole")] {
+      expect name_backup(ann, id, line, "small").status() == 404
+      expect remove_backup(ann, id, line).status() == 404
+    }
+
+    expect shop.pat.get("/orders/a").body == named.body
+  })
+}
+
+test "a backup and a record leave each other alone, and a finished order keeps both" {
+  with_server(() => {
+    shop = open_shop()
+    expect shop.ann_names("farm").status() == 200
+    recorded = shop.record("a", "whole", 1, `{"farm":1}`)
+    expect recorded.int_at("total_cents") == 440 and recorded.text_at("lines.0.backup") == "farm"
+    expect not recorded.contains("is_backup")
+    for _ in 0..2 {
+      expect shop.ann_removes().body == recorded.body.replace(`"backup":"farm",`, "")
+      expect shop.counts() == "0 farm, 5 light, 2 small, 1 whole"
+    }
+
+    // It doesn't bind the picker, or keep its product in the catalog.
+    expect shop.ann_names("light").status() == 200
+    expect shop.record("a", "whole", 1, `{"small":2}`).int_at("total_cents") == 420
+    expect shop.mo.delete("/products/light").status() == 204
+    expect shop.pat.get("/orders/a").text_at("lines.0.backup") == "light"
+
+    finished = shop.finish("a")
+    expect finished.text_at("lines.0.backup") == "light"
+    for reply in [shop.ann_names("farm"), shop.ann_names("nope"), shop.ann_removes()] {
+      expect refusal(reply) == "409 finished"
+    }
+
+    expect remove_backup(shop.bob.client, "a", "whole").status() == 404
+    expect shop.pat.get("/orders/a").body == finished.body
+  })
+}
+
+test "a backup that's named as its line is recorded loses neither" {
+  with_server(() => {
+    shop = open_shop()
+    replies = simulate(only: [], () => tasks.map_index(2, i => {
+      if i == 0 { shop.ann_names("light") } else { shop.record("a", "whole", 1, `{"farm":1}`) }
+    }))
+
+    order = shop.pat.get("/orders/a")
+    expect replies.map(it => it.status()) == [200, 200]
+    expect order.text_at("lines.0.backup") == "light" and order.int_at("total_cents") == 440
+  })
+}
+
+test "a backup that's named as its order is finished is either in time or refused" {
+  with_server(() => {
+    shop = open_shop()
+    expect shop.record("a", "whole", 2).status() == 200
+    replies = simulate(only: [], () => tasks.map_index(2, i => {
+      if i == 0 { shop.ann_names("light") } else { shop.finish("a") }
+    }))
+
+    expect replies[0].status() == if replies[1].contains("backup") { 200 } else { 409 }
+    expect shop.pat.get("/orders/a").body == replies[1].body
+  })
+}
+
+// The last build without backups wrote these files. Ann has `a`, which is partly picked, and `b`,
+// which is finished.
+const old_data = embed "../../test/before-backups/"
+
+test "older orders open with no backups" {
+  files = old_data.map(((name, bytes)) => ("data/{name}", bytes))
+  settings = ["ADMIN_NAME=root", "ADMIN_PASSWORD=root password"]
+  scenarios.run(main.main, settings: settings, files: files.map(it => (it.0[..], it.1[..])), () => {
+    root = log_in("root")
+    (a, b) = (root.get("/orders/a"), root.get("/orders/b"))
+    expect a.json_at("lines.0") == `{"sku":"farm","name":"Farm","quantity":1}`
+    expect a.text_at("lines.1.substitute.picks.0.sku") == "farm" and not a.body.contains("backup")
+    expect b.json_at("lines")
+      == `[{"sku":"whole","name":"Whole","quantity":1,"found":1,"price_cents":200}]`
+
+    expect root.put("/orders/a/lines/farm", `{"found":1}`).status() == 200
+    expect root.post("/orders/a/finish", "").int_at("total_cents") == 680
+  })
+}

@@ -1,0 +1,2 @@
+
+1960053493 8045 19 2 5100
