@@ -1,5 +1,6 @@
 // What a picker is told. These types are apart from the catalog's, so that a new stored field isn't
 // sent by accident. An order saves a Suggestion just as it's shown.
+import format { Flat }
 import json { Json }
 import ./category { Category }
 import ./dictionary { Dictionary, fits_product, fits_profile }
@@ -8,7 +9,7 @@ import ./packs { Basket, Line }
 import ./product { Product, Unit }
 import ./promises
 import ./ranking { Missing, Ranking }
-import ./search
+import ./search { Limit }
 
 // `ruled_out` counts the products in stock whose content won't do, by reason. It doesn't name them,
 // as that would spell out the customer's restrictions.
@@ -20,6 +21,19 @@ pub data Answer {
 }
 
 pub Answer is Json
+
+// The answer for an order's line, whose list may begin with the customer's backup.
+pub data LineAnswer {
+  ordered: Order,
+  suggestions: List<Listed>,
+  complete: Bool,
+  ruled_out: Map<Text, Int>,
+}
+
+pub LineAnswer is Json
+
+// `is_backup` is true or left out. It's outside the Suggestion, so that no record can have it.
+pub data Listed { suggestion: Flat<Suggestion>, is_backup: Bool? = none }
 
 // Here and in a Suggestion, `amount` and `price_cents` are totals.
 pub data Order { sku: Text, name: Text, packs: Int, amount: Int, unit: Unit, price_cents: Int }
@@ -65,6 +79,21 @@ pub fn of(
   suggestions = ranking.baskets.map(it => suggest(it, category, product, ordered, dictionary))
   Answer { ordered, suggestions, complete: ranking.is_complete, ruled_out }
 }
+
+// `backup` is a suggestion of one product.
+pub fn with_backup_first(take usual: Answer, take backup: Suggestion?, limit: Limit) -> LineAnswer {
+  Answer { ordered, suggestions, complete, ruled_out } = take usual
+  var listed = suggestions.map(it => Listed { suggestion: Flat(it) })
+  if backup is some(first) {
+    listed.retain(it => not it.suggestion.value.is_only(first.picks[0].sku))
+    listed.insert(0, Listed { suggestion: Flat(first), is_backup: true })
+    listed.truncate(limit)
+  }
+
+  LineAnswer { ordered, suggestions: listed, complete, ruled_out }
+}
+
+fn Suggestion.is_only(self, sku: Str) -> Bool { @picks is [only] and only.sku == sku }
 
 pub fn order_for(missing: Missing) -> Order {
   claim promises.is_order_for(result, missing)

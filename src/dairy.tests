@@ -1,6 +1,7 @@
 // The shop that the tests of orders share. Ann avoids nuts, and every order is at `north`.
 import json { Json }
 import server/scenarios { Reply, TestClient }
+import ./answer { LineAnswer }
 import ./scenes { hire, Person, sign_up }
 
 pub data Dairy { mo: TestClient, pat: TestClient, kim: TestClient, ann: Person, bob: Person }
@@ -76,6 +77,14 @@ pub fn Dairy.place_a_and_b(self) {
 
 pub fn Dairy.ask(self, id: Str, sku: Str, body: Str = `{}`) -> Reply {
   @pat.post("/orders/{id}/lines/{sku}/substitutes", body)
+}
+
+// Writes each suggestion for a line as in "2 a + 1 b", or "backup: 2 a".
+pub fn listed(reply: Reply) -> List<Text> {
+  json.decode<LineAnswer>(reply.body).suggestions.map(it => {
+    picks = it.suggestion.value.picks.map(pick => "{pick.packs} {pick.sku}").join(" + ")
+    if it.is_backup is none { picks } else { "backup: {picks}" }
+  })
 }
 
 pub fn Dairy.record(self, id: Str, sku: Str, found: Int, picks: Str = "") -> Reply {

@@ -102,6 +102,15 @@ fn World.unlimited(self) -> List<Text> {
 
 pub fn World.expected(self) -> List<Text> { copy @unlimited().first_items(@limit) }
 
+// The list for a line: the backup alone, if that's anywhere in the ranking, and then the rest.
+pub fn World.expected_with(self, backup: Str) -> List<Text> {
+  whole = @unlimited()
+  alone = whole.first_where(it => not it.contains("+") and it.ends_with(" {backup}"))
+    else return @expected()
+  listed = ["backup: {alone}"] + whole.filter(it => it != alone)
+  copy listed.first_items(@limit)
+}
+
 data Question { category: Category, missing: Missing, shelves: List<Shelf>, limit: Limit }
 
 fn World.question(self) -> Question {

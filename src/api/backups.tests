@@ -1,6 +1,9 @@
+import json
 import tasks
 import server/scenarios { Reply, anonymous, kill, start }
-import /src/dairy { carton, Dairy, name_backup, open_dairy, refusal, remove_backup }
+import /src/dairy {
+  carton, Dairy, listed, milk, name_backup, no_nuts, open_dairy, refusal, remove_backup,
+}
 import /src/main
 import /src/scenes { log_in, with_server }
 
@@ -118,6 +121,129 @@ test "a backup and a record leave each other alone, and a finished order keeps b
 
     expect remove_backup(shop.bob.client, "a", "whole").status() == 404
     expect shop.pat.get("/orders/a").body == finished.body
+  })
+}
+
+fn Dairy.asking(self, body: Str = `{"found":1}`) -> Reply { @ask("a", "whole", body) }
+
+test "the backup comes first, explained as any other, and counts toward the limit" {
+  with_server(() => {
+    shop = open_shop()
+    usual = shop.asking()
+    expect listed(usual) == ["2 small", "1 farm", "1 light"] and not usual.contains("is_backup")
+    expect List.filled_by(3, i => usual.json_at("suggestions.{i}.closeness_percent"))
+      == ["100.0", "87.5", "40.0"]
+
+    expect shop.ann_names("light").status() == 200
+    for _ in 0..2 {
+      reply = shop.asking()
+      expect listed(reply) == ["backup: 1 light", "2 small", "1 farm"]
+      expect reply.body.count("is_backup") == 1
+      expect reply.json_at("suggestions.0").replace(`,"is_backup":true`, "")
+        == usual.json_at("suggestions.2")
+      expect reply.int_at("suggestions.0.price_cents") == 200
+      expect reply.text_at("suggestions.0.explanation.0") == "Light: fat is 1.4 % instead of 3.5 %."
+
+      expect listed(shop.asking(`{"found":1,"limit":1}`)) == ["backup: 1 light"]
+      expect listed(shop.asking(`{"found":1,"limit":2}`)) == ["backup: 1 light", "2 small"]
+      expect listed(shop.asking(`{"found":0}`)) == ["backup: 2 light", "2 small + 1 farm"]
+      kill()
+      start([])
+    }
+  })
+}
+
+test "a backup changes no other line's list, nor the store's" {
+  with_server(() => {
+    shop = open_shop()
+    expect shop.place("c", shop.ann, `{"farm":1,"whole":1}`).status() == 200
+    (usual, for_farm) = (shop.asking().body, shop.ask("c", "farm").body)
+    expect shop.ann_names("light").status() == 200
+    expect shop.ask("b", "whole", `{"found":1}`).body == usual
+      and shop.ask("c", "whole").body == usual
+
+    expect name_backup(shop.ann.client, "c", "whole", "light").status() == 200
+    expect shop.ask("c", "farm").body == for_farm and for_farm.contains("light")
+    question = json.object().put("sku", "whole").put("customer", shop.ann.id).finish()
+    expect shop.pat.post("/stores/north/substitutes", question).body == usual
+  })
+}
+
+test "a backup is listed while there's enough of it, counting the line's own packs" {
+  with_server(() => {
+    shop = open_shop()
+    usual = shop.asking().body
+    expect shop.ann_names("farm").status() == 200
+    expect listed(shop.asking(`{"found":0}`)) == ["2 small + 1 farm", "2 light"]
+    expect listed(shop.asking()) == ["backup: 1 farm", "2 small", "1 light"]
+
+    expect shop.record("a", "whole", 1, `{"farm":1}`).status() == 200
+    expect listed(shop.asking()) == ["backup: 1 farm", "2 small", "1 light"]
+    expect name_backup(shop.bob.client, "b", "whole", "farm").status() == 200
+    expect listed(shop.ask("b", "whole", `{"found":1}`)) == ["2 small", "1 light"]
+    expect shop.ann_removes().status() == 200 and shop.asking().body == usual
+  })
+}
+
+test "a mix that contains the backup keeps its place" {
+  with_server(() => {
+    shop = open_shop()
+    shop.save("short", carton("Short", 900, 180, "3.5"))
+    shop.save("sip", carton("Sip", 100, 20, "3.5"))
+    shop.count(`{"short":1,"sip":1}`)
+    expect shop.ann_names("short").status() == 200
+    expect listed(shop.asking())
+      == ["backup: 1 short", "2 small", "1 short + 1 sip", "1 farm", "1 light"]
+  })
+}
+
+test "a deleted backup isn't listed, until its SKU is back in stock" {
+  with_server(() => {
+    shop = open_shop()
+    expect shop.ann_names("light").status() == 200
+    expect shop.record("a", "whole", 1, `{"small":2}`).status() == 200
+    expect shop.mo.delete("/products/light").status() == 204
+    expect listed(shop.asking()) == ["2 small", "1 farm"]
+
+    shop.save("light", carton("Light", 1_000, 200, "1.4"))
+    expect listed(shop.asking()) == ["2 small", "1 farm"]
+    shop.count(`{"light":1}`)
+    expect listed(shop.asking()) == ["backup: 1 light", "2 small", "1 farm"]
+  })
+}
+
+test "a backup that breaks a rule of a suggestion is saved, but isn't offered" {
+  with_server(() => {
+    shop = open_shop()
+    expect shop.mo.put("/categories/cream", milk).status() == 200
+    light = carton("Light", 1_000, 200, "1.4")
+    for changed in [
+      light.replace("false", "true"),
+      light.replace(`,"nuts":false`, ""),
+      light.replace(`"milk"`, `"cream"`),
+      light.replace(`"ml"`, `"g"`),
+      carton("Large", 1_251, 200, "1.4"),
+      carton("Dear", 1_000, 261, "1.4"),
+      carton("Tiny", 100, 20, "1.4"),
+    ] {
+      shop.save("light", changed)
+      shop.count(`{"light":50}`)
+      expect shop.ann_removes().status() == 200
+      usual = shop.asking().body
+      expect shop.ann_names("light").status() == 200 and shop.asking().body == usual
+    }
+
+    // The restrictions and the profile count as they are when the picker asks.
+    shop.save("light", light)
+    expect listed(shop.asking())[0] == "backup: 1 light"
+    shop.restrict_ann([`{"attribute":"fat","must":{"be_at_least":2}}`])
+    expect listed(shop.asking()) == ["2 small", "1 farm"]
+
+    shop.restrict_ann([no_nuts])
+    for rule in [`"must_match"`, `{"may_only_improve":"higher"}`] {
+      expect shop.mo.put("/categories/milk", milk.replace(`{"closeness":1}`, rule)).status() == 200
+      expect not shop.asking().contains("light")
+    }
   })
 }
 

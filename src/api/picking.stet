@@ -4,7 +4,7 @@ import json { Json }
 import server/http { Request, Response }
 import server/verbs { Verbs }
 import /src/access { Picker }
-import /src/answer { Answer, Suggestion }
+import /src/answer { LineAnswer, Suggestion }
 import /src/attribute { Name }
 import /src/choice { Chosen, Positive }
 import /src/order { Line, Order, Record }
@@ -39,7 +39,7 @@ fn ask(
   id: Name,
   sku: Sku,
   body: http.Later<LineQuestion>,
-) -> Answer {
+) -> LineAnswer {
   asked = if request.has_body() { body.read() } else { LineQuestion {} }
   database.read(request, state => answer_for_line(state, picker, id, sku, asked))
 }
@@ -50,7 +50,7 @@ pub fn answer_for_line(
   id: Name,
   sku: Sku,
   asked: LineQuestion,
-) -> Answer {
+) -> LineAnswer {
   order = error.found(state.orders.get(id))
   line = order.lines[orders.find_open_line(order, sku)]
   quantity = Quantity.of(line.quantity - asked.found)
@@ -58,7 +58,14 @@ pub fn answer_for_line(
   question = Question { sku, customer: order.customer, quantity, limit: asked.limit }
 
   // The ordered product is never offered, so the packs that were found make no difference.
-  substitutes.answer_from(state, picker, order.store, question, line.picks())
+  usual = substitutes.answer_from(state, picker, order.store, question, line.picks())
+  backup = if line.backup is some(named) {
+    substitutes.suggest_alone(state, picker, order.store, question, line.picks(), named)
+  } else {
+    none
+  }
+
+  answer.with_backup_first(usual, backup, asked.limit)
 }
 
 pub type Picks = Map<Sku, Positive>

@@ -1,6 +1,7 @@
 import json
 import tasks
 import server/scenarios { Reply, kill, start }
+import /src/answer { Answer }
 import /src/dairy { bag, carton, first_counts, milk, open_dairy, refusal }
 import /src/scenes { with_server }
 

@@ -4,8 +4,8 @@
 import json { Json }
 import random
 import server/scenarios { TestClient, kill, start }
-import /src/answer { Answer, Pick, Suggestion }
-import /src/dairy { bag, placement }
+import /src/answer { Answer, LineAnswer, Pick, Suggestion }
+import /src/dairy { bag, name_backup, placement }
 import /src/model { Item, make_world, World }
 import /src/scenes { hire, Person, sign_up, with_server }
 
@@ -121,6 +121,18 @@ fn Shop.is_restricted(self, customer: Str, sku: Str) -> Bool {
   }
 }
 
+// The model's customer always avoids nuts, so a product that isn't restricted has none.
+fn Shop.world_at(self, store: Str, customer: Str) -> World {
+  World {
+    ..@world,
+    items: @world.items.map(item => Item {
+      ..item,
+      stock: @counts.get((store, item.sku)) else 0,
+      nuts: if @is_restricted(customer, item.sku) { item.nuts } else { false },
+    }),
+  }
+}
+
 fn Shop.check_answer(self, store: Str, customer: Str) -> Answer {
   question = json.object()
     .put("sku", "missing")
@@ -130,16 +142,7 @@ fn Shop.check_answer(self, store: Str, customer: Str) -> Answer {
     .finish()
   reply = json.decode<Answer>(@picker.post("/stores/{store}/substitutes", question).body)
 
-  // The model's customer always avoids nuts, so a product that isn't restricted has none.
-  here = World {
-    ..@world,
-    items: @world.items.map(item => Item {
-      ..item,
-      stock: @counts.get((store, item.sku)) else 0,
-      nuts: if @is_restricted(customer, item.sku) { item.nuts } else { false },
-    }),
-  }
-
+  here = @world_at(store, customer)
   listed = reply.suggestions.map(it => it.picks.map(pick => "{pick.packs} {pick.sku}").join(" + "))
   expect (here, listed, reply.complete) == (here, here.expected(), true)
 
@@ -177,6 +180,30 @@ fn Shop.pick_each(self, store: Str, customer: Str, answer: Answer) {
   }
 
   expect @manager.delete("/orders/a").status() == 204
+}
+
+// Orders the missing item, and names a backup for it. Returns the picker's list.
+fn Shop.check_backup(self, store: Str, customer: Person, backup: Str, usual: Answer) -> List<Text> {
+  lines = json.object().put("missing", @world.quantity).finish()
+  expect @manager.put("/orders/a", placement(customer.id, lines, store)).status() == 200
+  is_known = @world.items.any(it => it.sku == backup) or @been_in_cream.has(backup)
+  expect name_backup(customer.client, "a", "missing", backup).status()
+    == if is_known { 200 } else { 404 }
+
+  question = json.object().put("limit", @world.limit).finish()
+  reply = @picker.post("/orders/a/lines/missing/substitutes", question)
+  (here, listed) = (@world_at(store, customer.id), dairy.listed(reply))
+  expect (here, backup, listed) == (here, backup, here.expected_with(backup))
+
+  answer = json.decode<LineAnswer>(reply.body)
+  expect (answer.ordered, answer.complete, answer.ruled_out)
+    == (usual.ordered, true, usual.ruled_out)
+  for it in answer.suggestions {
+    expect it.suggestion.value.explanation == @sentences(it.suggestion.value)
+  }
+
+  expect @manager.delete("/orders/a").status() == 204
+  listed
 }
 
 // However it's worded, each sentence about content points to its own pick and to no other.
@@ -233,7 +260,7 @@ test "each store's answer for each customer agrees with the model, after every c
   set_time_limit(120s)
   with_server(() => {
     var rng = random.new(3), explained_mixes = 0, with_ruled_out = 0, after_moves = 0
-    var partly_shared = 0
+    var partly_shared = 0, backup_rng = random.new(6), moved_up = 0, brought_in = 0
     var shop = Shop {
       manager: hire("meg", "manager"),
       picker: hire("pat", "picker"),
@@ -262,6 +289,13 @@ test "each store's answer for each customer agrees with the model, after every c
             shop.pick_each(store, customer.id, reply)
           }
 
+          backup = "p{backup_rng.below(6)}"
+          listed = shop.check_backup(store, customer, backup, reply)
+          if listed.any(it => it.starts_with("backup")) {
+            place = reply.suggestions.find_where(it => it.picks is [only] and only.sku == backup)
+            if place is none { brought_in += 1 } else if place != 0 { moved_up += 1 }
+          }
+
           if not reply.ruled_out.is_empty() {
             with_ruled_out += 1
             if shop.avoid_nuts.get(customer.id) == :in_cream { after_moves += 1 }
@@ -284,5 +318,8 @@ test "each store's answer for each customer agrees with the model, after every c
 
     // They also reach mixes in which only some of the products share a name.
     expect partly_shared > 20
+
+    // Some backups were lower on the list, and some were past its limit.
+    expect moved_up > 50 and brought_in > 20
   })
 }

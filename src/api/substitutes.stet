@@ -122,7 +122,35 @@ pub fn answer_from(
   reply
 }
 
+// Returns the suggestion of this product alone, however low it ranks, or none if it wouldn't be
+// offered. The question is one that `answer_from` has answered.
+pub fn suggest_alone(
+  state: State,
+  picker: Picker,
+  store: Name,
+  question: Question,
+  put_back: [Pick],
+  sku: Str,
+) -> Suggestion? {
+  offered = try state.products.get(sku)
+  product = state.products.get(question.sku) else panic("the question wasn't refused")
+  customer = state.customers.get(question.customer) else panic("the question wasn't refused")
+  if offered.category != product.category { return none }
+  category = state.categories.get(product.category) else panic("a product's category exists")
+
+  restrictions = access.restrictions_to_apply(picker, customer)
+  missing = Missing { sku: question.sku, product, quantity: question.quantity }
+  shelf = Shelf { sku, product: offered, stock: try Size.of(packs_at(state, store, sku, put_back)) }
+  ranked = ranking.rank(category, restrictions, missing, [shelf], 1)
+  basket = try ranked.baskets.first()
+  answer.suggest(basket, category, product, answer.order_for(missing), state.attributes)
+}
+
 // A product that the store has never counted isn't in stock.
+fn packs_at(state: State, store: Str, sku: Str, put_back: [Pick]) -> Int {
+  order.packs_among(put_back, sku) + (state.stock.get((store, sku)) else 0)
+}
+
 fn stocked_shelves(state: State, store: Str, category: Str, put_back: [Pick]) -> List<Shelf> {
   claim promises.lists_each_once(result)
   claim every shelf in result {
@@ -142,7 +170,7 @@ fn stocked_shelves(state: State, store: Str, category: Str, put_back: [Pick]) ->
   var shelves = List<Shelf>()
   for row in state.products.all_with_key(it => it.category, category) {
     sku = row.key()
-    packs = order.packs_among(put_back, sku) + (state.stock.get((store, sku)) else 0)
+    packs = packs_at(state, store, sku, put_back)
     if packs > 0 {
       shelves.push(Shelf { sku, product: row.value(), stock: Size(packs) })
     }
