@@ -81,7 +81,19 @@ test "each route keeps customers apart" {
   ])
 }
 
+// The search can't replay a customer's requests once they've changed their password, so here
+// another one names a backup.
+fn set_up_with_buyer(name: Str) -> Customer {
+  var customer = set_up_customer(name)
+  (buyer, id) = (sign_up("{name}-buyer"), "{name}-3")
+  expect customer.staff[0].put("/orders/{id}", placement(buyer.id, `{"a":1}`)).status() == 200
+  expect name_backup(buyer.client, id, "a", "b").status() == 200
+  expect remove_backup(buyer.client, id, "a").status() == 200
+  customer.people.push(buyer.client)
+  customer
+}
+
 test "no sequence of requests breaks a rule" (seed: request_search.Seed) {
   set_time_limit(2m)
-  request_search.run(with_server, seed, set_up_customer)
+  request_search.run(with_server, seed, set_up_with_buyer)
 }
