@@ -9,7 +9,7 @@ import tasks
 import web
 
 data Session is Json { id: Text, token: Text }
-data Suggestion is Json { amount: Int }
+data Suggestion is Json { amount: Int, is_backup: Bool = false }
 data Answer is Json { suggestions: List<Suggestion>, complete: Bool }
 data Order is Json { status: Text }
 
@@ -80,7 +80,8 @@ fn save_restrictions(api: web.Client) {
 }
 
 // Places an order of 200 lines of 1,000 packs, and fills each with five other products of the same
-// amount. The cheapest products aren't ordered, since their substitutes would be too dear.
+// amount, and names a sixth as its backup. The cheapest products aren't ordered, since their
+// substitutes would be too dear.
 fn fill_longest_order(api: web.Client, path: Url, customer: Str) {
   numbers = copy List.filled_by(400, n => n).filter(n => n % 97 >= 10)[..200]
   lines = Map.of(numbers, n => (sku(n), 1_000))
@@ -92,7 +93,15 @@ fn fill_longest_order(api: web.Client, path: Url, customer: Str) {
     send(api, "PUT", "{path}/lines/{sku(numbers[i])}", bag).status
   })
 
-  _ = send(api, "POST", "{path}/lines/{sku(numbers[0])}/substitutes", `{"limit":50}`)
+  _ = tasks.map_index(numbers.size, 16, i => {
+    backup = json.object().put("sku", sku(numbers[i] + 2_400)).finish()
+    send(api, "PUT", "{path}/lines/{sku(numbers[i])}/backup", backup).status
+  })
+
+  _ = send(api, "DELETE", "{path}/lines/{sku(numbers[1])}/backup", "")
+  reply = send(api, "POST", "{path}/lines/{sku(numbers[0])}/substitutes", `{"limit":50}`)
+  listed = reply.parse_json<Answer>().suggestions
+  if listed.size != 50 or not listed[0].is_backup { panic("expected a full list, backup first") }
 }
 
 fn pick_longest_orders(api: web.Client, customer: Str) {
