@@ -71,7 +71,7 @@ pub spec fn records_only_what_is_allowed(before: State, after: State) -> Bool {
         line.record is none
           or (before.orders.row(id) is some(was)
             and at < was.lines.size
-            and identical(was.lines[at], line))
+            and identical(Line { ..was.lines[at], backup: line.backup }, line))
           or is_rightly_recorded(before, now.store, now.customer, line)
       }
     }
@@ -97,4 +97,43 @@ pub spec fn finishes_only_when_ready(before: State, after: State) -> Bool {
         or every line in now.lines { is_ready(after, now.customer, line) }
     }
   }
+}
+
+// An order is placed with no backups, and keeps those that it has unless `member` is its customer.
+pub spec fn leaves_backups_to(member: Text, before: State, after: State) -> Bool {
+  every id: Text {
+    match (before.orders.row(id), after.orders.row(id)) {
+      (none, some(placed)) => every line in placed.lines { line.backup is none }
+      (some(was), some(now)) => was.customer == member or has_same_backups(was, now)
+      (_, none) => true
+    }
+  }
+}
+
+spec fn has_same_backups(was: Order, now: Order) -> Bool {
+  now.customer == was.customer
+    and now.lines.size == was.lines.size
+    and every at, line in now.lines {
+      line.sku == was.lines[at].sku and line.backup == was.lines[at].backup
+    }
+}
+
+// Only this order has changed, and only in the backup of its line for `sku`.
+pub spec fn sets_only_backup(
+  before: State,
+  after: State,
+  id: Text,
+  sku: Text,
+  backup: Text?,
+) -> Bool {
+  identical(after, State { ..before, orders: after.orders })
+    and after.orders.differs_only_at(before.orders, id)
+    and before.orders.row(id) is some(was)
+    and after.orders.row(id) is some(now)
+    and identical(now, Order { ..was, lines: now.lines })
+    and was.lines.find_where(line => line.sku == sku) is some(place)
+    and now.lines.size == was.lines.size
+    and every at, line in was.lines {
+      identical(now.lines[at], if at == place { Line { ..line, backup } } else { line })
+    }
 }

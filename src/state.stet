@@ -342,6 +342,7 @@ pub State is saved_state.Stored {
       proved require order_promises.loses_no_pack(before, after)
       proved require order_promises.records_only_what_is_allowed(before, after)
       proved require order_promises.finishes_only_when_ready(before, after)
+      proved require order_promises.leaves_backups_to(tx.user_id, before, after)
       proved require if before.is_valid() { after.is_valid() }
     }
   }

@@ -7,6 +7,7 @@ import server/verbs { Verbs }
 import /src/access
 import /src/attribute { Name }
 import /src/order { Order }
+import /src/order_promises
 import /src/product { Sku }
 import /src/state { database, State }
 import ./orders
@@ -32,6 +33,12 @@ fn remove(caller: SignedIn<Text>, request: Request, id: Name, sku: Sku) -> Respo
 
 // Whether the backup would do as a substitute is left until a picker asks.
 fn set_backup(edit state: State, tx: Tx, id: Name, sku: Sku, backup: Sku?) -> Order {
+  claim if succeeds {
+    order_promises.sets_only_backup(old state, state, id, sku, backup)
+  }
+
+  claim if succeeds { order_promises.moves_packs_exactly(old state, state, id) }
+
   var order = error.found(state.orders.get(id))
   access.check_own_order(tx, order)
   at = orders.find_open_line(order, sku)

@@ -137,7 +137,7 @@ fn Placement.is_repeat_of(self, order: Order) -> Bool {
 
 fn new_order(state: State, sent: Placement) -> Order {
   claim if succeeds {
-    every line in result.lines { line.record is none }
+    every line in result.lines { line.record is none and line.backup is none }
   }
 
   stores.check_open(state, sent.store)
