@@ -80,16 +80,27 @@ pub fn of(
   Answer { ordered, suggestions, complete: ranking.is_complete, ruled_out }
 }
 
-// `backup` is a suggestion of one product.
 pub fn with_backup_first(take usual: Answer, take backup: Suggestion?, limit: Limit) -> LineAnswer {
-  Answer { ordered, suggestions, complete, ruled_out } = take usual
-  var listed = suggestions.map(it => Listed { suggestion: Flat(it) })
-  if backup is some(first) {
-    listed.retain(it => not it.suggestion.value.is_only(first.picks[0].sku))
-    listed.insert(0, Listed { suggestion: Flat(first), is_backup: true })
-    listed.truncate(limit)
+  require backup is not some(first) or first.picks.size == 1
+  claim identical(result.ordered, usual.ordered)
+    and result.complete == usual.complete
+    and identical(result.ruled_out, usual.ruled_out)
+  claim if backup is some(first) {
+    promises.puts_first(result.suggestions, first.picks[0].sku, usual.suggestions, limit)
+      and identical(result.suggestions[0].suggestion.value, first)
+  } else {
+    promises.lists_unmarked(result.suggestions, usual.suggestions)
   }
 
+  Answer { ordered, suggestions, complete, ruled_out } = take usual
+  var listed = List<Listed>(), rest = suggestions
+  if backup is some(first) {
+    rest.retain(it => not it.is_only(first.picks[0].sku))
+    rest.truncate(limit - 1)
+    listed.push(Listed { suggestion: Flat(first), is_backup: true })
+  }
+
+  for it in take rest { listed.push(Listed { suggestion: Flat(it) }) }
   LineAnswer { ordered, suggestions: listed, complete, ruled_out }
 }
 

@@ -1,7 +1,7 @@
 // The rules of NOTES.md, in the form that claims use. Nothing here runs, and none of it calls the
 // code that it judges, so that one slip can't change both. Only the wording of a sentence is
 // shared.
-import ./answer { Order, Pick, Suggestion }
+import ./answer { Listed, Order, Pick, Suggestion }
 import ./attribute { Name, Value }
 import ./category { Better, Category, Rule, Tolerance }
 import ./dictionary { Dictionary }
@@ -364,4 +364,30 @@ pub spec fn is_order_for(order: Order, missing: Missing) -> Bool {
   (order.sku, order.name, order.unit, order.packs) == (sku, product.name, product.unit, quantity)
     and order.amount == product.amount * quantity
     and order.price_cents == product.price_cents * quantity
+}
+
+pub spec fn is_alone(suggestion: Suggestion, sku: Text) -> Bool {
+  suggestion.picks.size == 1 and suggestion.picks[0].sku == sku
+}
+
+// It's these suggestions, in their order, and none is marked as a backup.
+pub spec fn lists_unmarked(listed: [Listed], suggestions: [Suggestion]) -> Bool {
+  listed.size == suggestions.size and every i, it in listed {
+    identical(it.suggestion.value, suggestions[i]) and it.is_backup is none
+  }
+}
+
+// The backup is first, alone and marked. After it comes as much of the usual list as there's room
+// for, apart from its own suggestion of the backup alone.
+pub spec fn puts_first(listed: [Listed], backup: Text, usual: [Suggestion], limit: Int) -> Bool {
+  others = usual.filter(it => not is_alone(it, backup))
+  1 <= listed.size == min(others.size + 1, limit)
+    and listed[0].is_backup == true
+    and is_alone(listed[0].suggestion.value, backup)
+    and lists_unmarked(listed[1..], others[..listed.size - 1])
+}
+
+pub spec fn marked_first(listed: [Listed]) -> Suggestion? {
+  first = try listed.first()
+  if first.is_backup == true { first.suggestion.value } else { none }
 }

@@ -51,6 +51,38 @@ pub fn answer_for_line(
   sku: Sku,
   asked: LineQuestion,
 ) -> LineAnswer {
+  spec line_case = reply_promises.case_of_line(state, id, sku, asked.found)
+  spec named_backup = reply_promises.line_of(state, id, sku)?.backup
+
+  // Whatever the customer has named, the picker is only offered what keeps every rule.
+  claim if succeeds {
+    line_case is some(case)
+      and promises.is_order_for(result.ordered, case.missing)
+      and every it in result.suggestions { case.allows_offer(it.suggestion.value, result.ordered) }
+  }
+
+  // A backup that would do is first, in its best number of packs.
+  claim if succeeds and named_backup is some(its_sku) {
+    line_case is some(case)
+      and case.has_best_count(promises.marked_first(result.suggestions), its_sku)
+  }
+
+  // Apart from that, it's the usual answer to the line's question.
+  claim if succeeds {
+    any substitutes.answer_from(rows, _, store, its_question, put_back) returned ranked {
+      identical(
+        line_case,
+        reply_promises.case_of(
+          rows, store, its_question.sku, its_question.customer, its_question.quantity, put_back,
+        ),
+      )
+        and its_question.limit == asked.limit
+        and (promises.lists_unmarked(result.suggestions, ranked.suggestions)
+          or (named_backup is some(its_sku)
+            and promises.puts_first(result.suggestions, its_sku, ranked.suggestions, asked.limit)))
+    }
+  }
+
   order = error.found(state.orders.get(id))
   line = order.lines[orders.find_open_line(order, sku)]
   quantity = Quantity.of(line.quantity - asked.found)

@@ -1,9 +1,10 @@
 // What a picker's reply promises, in terms of the saved rows alone. Nothing here runs, and it finds
 // each row by its key, without the route's code.
 import /src/access
-import /src/answer { Pick, Suggestion }
+import /src/answer { Order, Pick, Suggestion }
 import /src/attribute { Name }
 import /src/category { Category }
+import /src/order { Line }
 import /src/packs { Quantity }
 import /src/promises { Standing }
 import /src/ranking { Missing, Shelf }
@@ -37,6 +38,25 @@ pub spec fn case_of(
     restrictions: access.restrictions_in(try state.customers.row(customer)),
     put_back,
   }
+}
+
+pub spec fn line_of(state: State, id: Text, sku: Text) -> Line? {
+  (try state.orders.row(id)).lines.first_where(it => it.sku == sku)
+}
+
+// The question about a line is for its order's store and customer, and the shortfall, with the
+// packs that are picked for it put back.
+pub spec fn case_of_line(state: State, id: Text, sku: Text, found: Int) -> Case? {
+  order = try state.orders.row(id)
+  line = try line_of(state, id, sku)
+  shortfall = try Quantity.of(line.quantity - found)
+  put_back: [Pick] = if line.record is some(record) and record.substitute is some(substitute) {
+    substitute.picks
+  } else {
+    []
+  }
+
+  case_of(state, order.store, sku, order.customer, shortfall, put_back)
 }
 
 // The store's count, and any packs that are treated as back on the shelf.
@@ -127,6 +147,28 @@ pub spec fn Case.has_every_single(self, listed: [Suggestion], limit: Int) -> Boo
         any it in listed { @standing(it).5 == [sku] and @standing(it) <= alone }
           or (listed.size == limit and every it in listed { @standing(it) <= alone })
       }
+    }
+  }
+}
+
+// It keeps every rule of a suggestion, and is explained.
+pub spec fn Case.allows_offer(self, suggestion: Suggestion, ordered: Order) -> Bool {
+  every pick in suggestion.picks { @allows_pick(pick) }
+    and @allows_totals(suggestion)
+    and @shows_closeness(suggestion)
+    and promises.is_explained(suggestion, ordered, @state.attributes)
+}
+
+// If some packs of the product would do alone, there's a suggestion, with a count that's at least
+// as good.
+pub spec fn Case.has_best_count(self, offer: Suggestion?, sku: Text) -> Bool {
+  every packs: Int {
+    if @suitable_shelf(sku) is some(shelf)
+        and promises.is_enough(shelf, packs, @category, @missing) {
+      wanted = promises.amount_of(@missing)
+      offer is some(it)
+        and @standing(it)
+          <= promises.standing_alone(sku, shelf.product, @closeness(sku), packs, wanted)
     }
   }
 }

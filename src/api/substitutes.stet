@@ -132,6 +132,17 @@ pub fn suggest_alone(
   put_back: [Pick],
   sku: Str,
 ) -> Suggestion? {
+  spec asked = reply_promises.case_of(
+    state, store, question.sku, question.customer, question.quantity, put_back,
+  )
+  claim if result is some(it) {
+    asked is some(case)
+      and promises.is_alone(it, sku)
+      and case.allows_offer(it, answer.order_for(case.missing))
+  }
+
+  claim if asked is some(case) { case.has_best_count(result, sku) }
+
   offered = try state.products.get(sku)
   product = state.products.get(question.sku) else panic("the question wasn't refused")
   customer = state.customers.get(question.customer) else panic("the question wasn't refused")
@@ -143,7 +154,16 @@ pub fn suggest_alone(
   shelf = Shelf { sku, product: offered, stock: try Size.of(packs_at(state, store, sku, put_back)) }
   ranked = ranking.rank(category, restrictions, missing, [shelf], 1)
   basket = try ranked.baskets.first()
-  answer.suggest(basket, category, product, answer.order_for(missing), state.attributes)
+  alone = answer.suggest(basket, category, product, answer.order_for(missing), state.attributes)
+  spec case = Case { state, store, missing, category, restrictions, put_back }
+  prove basket.lines[0].candidate.sku == sku
+  prove basket.lines.size == 1 by {
+    prove if basket.lines.size > 1 { basket.lines[1].candidate.sku == sku }
+  }
+
+  proof basket_carries_over(case, alone, basket)
+
+  alone
 }
 
 // A product that the store has never counted isn't in stock.

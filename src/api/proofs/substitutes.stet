@@ -41,7 +41,7 @@ proof fn singles_carry_over(
   claim case.has_every_single(listed, limit)
 }
 
-type Outcome = replied(Answer) | refused(error.Error)
+type Outcome = replied(Answer, Suggestion?) | refused(error.Error)
 
 fn outcome_of(
   state: State,
@@ -49,33 +49,37 @@ fn outcome_of(
   store: Name,
   question: Question,
   put_back: [Pick],
+  backup: Str,
 ) -> Outcome {
-  :replied(answer_from(state, picker, store, question, put_back) catch refusal {
+  usual = answer_from(state, picker, store, question, put_back) catch refusal {
     return :refused(refusal)
-  })
+  }
+
+  :replied(usual, suggest_alone(state, picker, store, question, put_back, backup))
 }
 
 // Saving, changing or deleting one customer's restrictions makes no difference to the reply about
-// another customer, or to a refusal.
+// another customer, to the suggestion of their backup, or to a refusal.
 pub fn keeps_customers_apart(
   edit state: State,
   picker: Picker,
   store: Name,
   question: Question,
   put_back: [Pick],
+  backup: Str,
   other_id: Str,
   their_record: Private<Customer>?,
 ) -> ProofOnly<Bool> fails nothing {
   claim result
 
   if other_id == question.customer { return proof_only(true) }
-  before = outcome_of(state, picker, store, question, put_back)
+  before = outcome_of(state, picker, store, question, put_back, backup)
   if their_record is some(record) {
     state.customers.put(other_id, record)
   } else {
     state.customers.remove(other_id)
   }
 
-  after = outcome_of(state, picker, store, question, put_back)
+  after = outcome_of(state, picker, store, question, put_back, backup)
   proof_only(identical(before, after))
 }
