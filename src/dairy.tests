@@ -18,7 +18,7 @@ pub fn carton(name: Str, ml: Int, cents: Int, fat: Str, nuts: Bool = false) -> T
     + "\"price_cents\":{cents},\"attributes\":\{\"fat\":{fat},\"nuts\":{nuts}}}"
 }
 
-pub fn open_dairy() -> Dairy {
+fn open_basic_dairy() -> Dairy {
   shop = Dairy {
     mo: hire("mo", "manager"),
     pat: hire("pat", "picker"),
@@ -31,13 +31,34 @@ pub fn open_dairy() -> Dairy {
   expect shop.mo.put("/attributes/fat", `{"type":"number","unit":"%"}`).status() == 200
   expect shop.mo.put("/categories/milk", milk).status() == 200
   expect shop.mo.put("/stores/north", "").status() == 204
-  shop.save("almond", carton("Almond", 1_000, 200, "1.4", nuts: true))
   shop.save("farm", carton("Farm", 1_000, 240, "4"))
-  shop.save("gold", carton("Gold", 1_000, 300, "3.5"))
   shop.save("small", carton("Small", 500, 110, "3.5"))
   shop.save("whole", carton("Whole", 1_000, 200, "3.5"))
-  shop.count(`{"almond":5,"farm":1,"gold":5,"small":2,"whole":2}`)
+  shop.count(`{"farm":1,"small":2,"whole":2}`)
   shop.restrict_ann([no_nuts])
+  shop
+}
+
+// It has `first_counts`, and no orders.
+pub fn open_dairy() -> Dairy {
+  shop = open_basic_dairy()
+  shop.save("almond", carton("Almond", 1_000, 200, "1.4", nuts: true))
+  shop.save("gold", carton("Gold", 1_000, 300, "3.5"))
+  shop.count(`{"almond":5,"gold":5}`)
+  shop
+}
+
+pub const shop_counts = "1 farm, 5 light, 2 small, 2 whole"
+
+// It has `shop_counts`, and nothing in the category `plant`. Ann has the order `a` and Bob has `b`,
+// each of two `whole`.
+pub fn open_shop() -> Dairy {
+  shop = open_basic_dairy()
+  expect shop.mo.put("/categories/plant", milk.replace("Milk", "Plant")).status() == 200
+  shop.save("light", carton("Light", 1_000, 200, "1.4"))
+  shop.count(`{"light":5}`)
+  expect shop.place("a", shop.ann, `{"whole":2}`).status() == 200
+  expect shop.place("b", shop.bob, `{"whole":2}`).status() == 200
   shop
 }
 

@@ -2,25 +2,12 @@ import json
 import tasks
 import server/scenarios { Reply, anonymous, kill, start }
 import /src/dairy {
-  carton, Dairy, listed, milk, name_backup, no_nuts, open_dairy, refusal, remove_backup,
+  carton, Dairy, listed, milk, name_backup, no_nuts, open_shop, refusal, remove_backup, shop_counts,
 }
 import /src/main
 import /src/scenes { log_in, with_server }
 
 with scenarios
-
-const shop_counts = "1 farm, 5 light, 2 small, 2 whole"
-
-// Ann has the order `a` and Bob has `b`, each of two `whole`.
-fn open_shop() -> Dairy {
-  shop = open_dairy()
-  for sku in ["almond", "gold"] { expect shop.mo.delete("/products/{sku}").status() == 204 }
-  shop.save("light", carton("Light", 1_000, 200, "1.4"))
-  shop.count(`{"light":5}`)
-  expect shop.place("a", shop.ann, `{"whole":2}`).status() == 200
-  expect shop.place("b", shop.bob, `{"whole":2}`).status() == 200
-  shop
-}
 
 fn Dairy.ann_names(self, backup: Str) -> Reply { name_backup(@ann.client, "a", "whole", backup) }
 fn Dairy.ann_removes(self) -> Reply { remove_backup(@ann.client, "a", "whole") }
