@@ -114,6 +114,9 @@ pub fn Dairy.record(self, id: Str, sku: Str, found: Int, picks: Str = "") -> Rep
 
 pub fn Dairy.finish(self, id: Str) -> Reply { @pat.post("/orders/{id}/finish", "") }
 
+// As in "409 not_recorded lines.whole".
+pub fn blocker(reply: Reply) -> Text { "{refusal(reply)} {reply.text_at("field")}" }
+
 pub fn name_backup(client: TestClient, id: Str, sku: Str, backup: Str) -> Reply {
   client.put("/orders/{id}/lines/{sku}/backup", json.object().put("sku", backup).finish())
 }

@@ -1,13 +1,11 @@
 import tasks
-import server/scenarios { Reply, kill, start }
-import /src/dairy { carton, ids, milk, no_nuts, open_dairy, refusal }
+import server/scenarios { kill, start }
+import /src/dairy { blocker, carton, ids, milk, no_nuts, open_dairy, refusal }
 import /src/scenes { with_server }
 
 with scenarios
 
 const low_fat = `{"attribute":"fat","must":{"be_at_most":3.5}}`
-
-fn blocker(reply: Reply) -> Text { "{refusal(reply)} {reply.text_at("field")}" }
 
 test "an order is finished once its substitutes suit the customer, and then never changes" {
   with_server(() => {

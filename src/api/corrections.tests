@@ -1,0 +1,117 @@
+// A product that's corrected after it's ordered can stop the order from being finished.
+import tasks
+import server/scenarios { kill, start }
+import /src/dairy { blocker, carton, no_nuts, open_shop }
+import /src/scenes { with_server }
+
+with scenarios
+
+const low_fat = `{"attribute":"fat","must":{"be_at_most":2}}`
+
+fn whole(nuts: Bool) -> Text { carton("Whole", 1_000, 200, "3.5", nuts) }
+fn unlabeled(product: Str) -> Text { product.replace(`,"nuts":false`, "") }
+
+test "found packs that were corrected to break a restriction stop the finish" {
+  with_server(() => {
+    shop = open_shop()
+    shop.save("whole", whole(nuts: true))
+    recorded = shop.record("a", "whole", 2)
+    expect recorded.status() == 200
+    expect blocker(shop.finish("a")) == "409 product_changed lines.whole"
+
+    kill()
+    start([])
+    refused = shop.finish("a")
+    expect blocker(refused) == "409 product_changed lines.whole" and not refused.contains("nuts")
+    expect shop.pat.get("/orders/a").body == recorded.body and recorded.text_at("status") == "open"
+
+    expect shop.record("a", "whole", 0, `{"light":2}`).int_at("total_cents") == 400
+    expect shop.counts() == "1 farm, 3 light, 2 small, 2 whole"
+    expect shop.finish("a").status() == 200
+    expect shop.record("b", "whole", 2).status() == 200 and shop.finish("b").status() == 200
+  })
+}
+
+test "a customer may order what breaks a restriction, or is unlabeled, until it's corrected" {
+  with_server(() => {
+    shop = open_shop()
+    shop.restrict_ann([no_nuts, low_fat])
+    shop.save("whole", unlabeled(carton("Whole", 1_000, 200, "3.6")))
+    expect shop.record("a", "whole", 2).status() == 200 and shop.finish("a").status() == 200
+
+    farm = carton("Farm", 1_000, 240, "4")
+    shop.save("farm", unlabeled(farm))
+    expect shop.place("c", shop.ann, `{"farm":1}`).status() == 200
+    expect shop.record("c", "farm", 1).status() == 200
+    shop.save("farm", farm.replace("false", "true"))
+    expect shop.place("c", shop.ann, `{"farm":1}`).status() == 200
+    expect blocker(shop.finish("c")) == "409 product_changed lines.farm"
+    shop.save("farm", farm)
+    expect shop.finish("c").status() == 200
+  })
+}
+
+test "a correction is judged by the restrictions, and their cover, as they are at the finish" {
+  with_server(() => {
+    shop = open_shop()
+    shop.restrict_ann([])
+    shop.save("whole", whole(nuts: true))
+    expect shop.place("c", shop.ann, `{"whole":1}`).status() == 200
+    for id in ["a", "c"] { expect shop.record(id, "whole", 1).status() == 200 }
+
+    // The move brings it under the restriction. It already had nuts when `c` was placed.
+    shop.restrict_ann([no_nuts.replace(`"must"`, `"category":"plant","must"`)])
+    shop.save("whole", whole(nuts: true).replace(`"milk"`, `"plant"`))
+    expect blocker(shop.finish("a")) == "409 product_changed lines.whole"
+    expect shop.finish("c").status() == 200
+
+    shop.save("whole", whole(nuts: true))
+    expect blocker(shop.finish("a")) == "409 product_changed lines.whole"
+    expect shop.mo.put("/categories/cream", dairy.milk).status() == 200
+    shop.restrict_ann([no_nuts.replace(`"must"`, `"category":"cream","must"`)])
+    expect shop.finish("a").status() == 200
+  })
+}
+
+test "the first line at fault is named, and its found packs come before its substitute" {
+  with_server(() => {
+    shop = open_shop()
+    expect shop.place("c", shop.ann, `{"farm":1,"light":2,"whole":1}`).status() == 200
+    expect shop.record("c", "light", 1, `{"small":2}`).status() == 200
+    for sku in ["light", "small"] { shop.save(sku, whole(nuts: true)) }
+    expect blocker(shop.finish("c")) == "409 not_recorded lines.farm"
+    expect shop.record("c", "farm", 1).status() == 200
+    expect blocker(shop.finish("c")) == "409 product_changed lines.light"
+    shop.save("light", whole(nuts: false))
+    expect blocker(shop.finish("c")) == "409 not_allowed lines.light"
+  })
+}
+
+test "an order that reuses a cancelled one's id is judged from its own placement" {
+  with_server(() => {
+    shop = open_shop()
+    shop.save("whole", whole(nuts: true))
+    expect shop.mo.delete("/orders/a").status() == 204
+    expect shop.place("a", shop.ann, `{"whole":2}`).status() == 200
+    expect shop.record("a", "whole", 2).status() == 200 and shop.finish("a").status() == 200
+  })
+}
+
+test "an order that's finished as its product is corrected is either in time or left open" {
+  with_server(() => {
+    shop = open_shop()
+    expect shop.record("a", "whole", 2).status() == 200
+    replies = simulate(only: [], () => tasks.map_index(2, i => {
+      if i == 0 { shop.finish("a") } else { shop.mo.put("/products/whole", whole(nuts: true)) }
+    }))
+
+    expect replies[1].status() == 200
+    if replies[0].status() == 200 {
+      expect shop.finish("a").body == replies[0].body
+    } else {
+      for reply in [replies[0], shop.finish("a")] {
+        expect blocker(reply) == "409 product_changed lines.whole"
+      }
+    }
+  })
+}
