@@ -1,7 +1,7 @@
 // A customer's order at one store.
 import json { Json }
 import ./answer { Pick, Suggestion }
-import ./attribute { Name }
+import ./attribute { Name, Values }
 import ./order_promises { bagged }
 import ./packs { Quantity }
 import ./product { Packs }
@@ -25,6 +25,11 @@ pub data Line {
 // What's in the bag for one line. It's priced and explained as it's recorded, so the catalog can't
 // alter it. A substitute can be large, so it's frozen, and copies of the order share it.
 pub data Record { found: Packs, price_cents: Int, substitute: Frozen<Suggestion>? = none }
+
+// What each ordered product's values were when the order was placed, by SKU. They can be large, so
+// they're stored apart from the order, which is saved again for each line that's recorded. An order
+// from before they were kept has none.
+pub data PlacedValues { by_sku: Map<Text, Frozen<Values>> }
 
 // Returns the products that are ordered or picked, some perhaps more than once.
 pub fn Order.skus(self) -> List<Text> { @lines.flat_map(line => line.skus()) }

@@ -3,7 +3,7 @@
 import ./access
 import ./api/reply_promises
 import ./attribute { Name }
-import ./order { Line, Order }
+import ./order { Line, Order, PlacedValues }
 import ./packs { Quantity }
 import ./promises
 import ./state { State, StoreAndSku }
@@ -95,6 +95,50 @@ pub spec fn finishes_only_when_ready(before: State, after: State) -> Bool {
     if after.orders.row(id) is some(now) and now.status is :finished {
       identical(before.orders.row(id), some(now))
         or every line in now.lines { is_ready(after, now.customer, line) }
+    }
+  }
+}
+
+// The values are those that the catalog has for each of the order's lines.
+pub spec fn are_values_of(placed: PlacedValues, state: State, order: Order) -> Bool {
+  every line in order.lines {
+    state.products.row(line.sku) is some(product)
+      and identical(placed.by_sku.get(line.sku), some(product.attributes))
+  }
+}
+
+// An order is placed with its products' values, and keeps them for as long as it's open.
+pub spec fn remembers_placed_values(before: State, after: State) -> Bool {
+  every id: Text {
+    if after.orders.row(id) is some(now) and now.status is :open {
+      if before.orders.row(id) is none {
+        after.placed_values.row(id) is some(placed) and are_values_of(placed, before, now)
+      } else {
+        identical(after.placed_values.row(id), before.placed_values.row(id))
+      }
+    }
+  }
+}
+
+// Packs were found for the line, and its product has come to break one of the customer's
+// restrictions since its values were `placed`.
+pub spec fn is_corrected(state: State, customer: Text, placed: PlacedValues?, line: Line) -> Bool {
+  line.record is some(record)
+    and record.found > 0
+    and placed is some(values)
+    and values.by_sku.get(line.sku) is some(earlier)
+    and state.products.row(line.sku) is some(product)
+    and state.customers.row(customer) is some(stored)
+    and promises.newly_breaks(access.restrictions_in(stored), earlier, product)
+}
+
+pub spec fn finishes_nothing_corrected(before: State, after: State) -> Bool {
+  every id: Text {
+    if after.orders.row(id) is some(now) and now.status is :finished {
+      identical(before.orders.row(id), some(now))
+        or every line in now.lines {
+          not is_corrected(after, now.customer, before.placed_values.row(id), line)
+        }
     }
   }
 }

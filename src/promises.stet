@@ -2,7 +2,7 @@
 // code that it judges, so that one slip can't change both. Only the wording of a sentence is
 // shared.
 import ./answer { Listed, Order, Pick, Suggestion }
-import ./attribute { Name, Value }
+import ./attribute { Name, Value, Values }
 import ./category { Better, Category, Rule, Tolerance }
 import ./dictionary { Dictionary }
 import ./explain { Difference }
@@ -23,6 +23,20 @@ pub spec fn respects(restrictions: [Restriction], product: Product) -> Bool {
       product.attributes.get(restriction.attribute) is some(value)
         and meets(value, restriction.must)
     }
+  }
+}
+
+// An unknown value breaks nothing.
+pub spec fn breaks(values: Values, restriction: Restriction) -> Bool {
+  values.get(restriction.attribute) is some(value) and not meets(value, restriction.must)
+}
+
+// The product breaks a restriction that covers it, which its `earlier` values don't break.
+pub spec fn newly_breaks(restrictions: [Restriction], earlier: Values, product: Product) -> Bool {
+  any restriction in restrictions {
+    covers(restriction, product)
+      and breaks(product.attributes, restriction)
+      and not breaks(earlier, restriction)
   }
 }
 

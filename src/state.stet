@@ -6,7 +6,7 @@ import ./access { Role }
 import ./attribute { Attribute }
 import ./category { Category }
 import ./dictionary
-import ./order { Order }
+import ./order { Order, PlacedValues }
 import ./order_promises
 import ./product { Packs, Product }
 import ./promises
@@ -20,6 +20,7 @@ pub type State {
   pub stores: store.Table<Text, ()> = store.Table(),                    // those that are open
   pub customers: store.Table<Text, Private<Customer>> = store.Table(),  // by member id
   pub orders: store.Table<Text, Order, store.InMemory, OrderIndexes> = store.Table(),
+  pub placed_values: store.Table<Text, PlacedValues> = store.Table(),  // by an open order's id
 }
 
 pub State is store.Tables
@@ -166,7 +167,8 @@ pub State is saved_state.Stored {
 
   fn rules(before: State, after: State, edit tx: Tx) {
     // A new table won't compile until it's listed here.
-    State { attributes, categories, products, stock, stores, customers, orders } = after
+    State { attributes, categories, products, stock, stores, customers, orders, placed_values } =
+      after
 
     is_manager = tx.role >= Role.manager.level
     by_manager = attributes.all_changes(before.attributes, (_, _, _) => is_manager)
@@ -335,6 +337,15 @@ pub State is saved_state.Stored {
 
     tx.guard_rule("an open order keeps its store and its products", can_be_picked)
 
+    while_open = placed_values.all_changes(before.placed_values, (id, _, now) => {
+      now is none or orders.read(id, it => it.status) == :open
+    })
+      and orders.all_changes(before.orders, (id, _, now) => {
+        now?.status == :open or not placed_values.has(id)
+      })
+
+    tx.guard_rule("placed values are only kept while their order is open", while_open)
+
     if not tx.skips_proof {
       proved require dictionary.keeps_meanings(before.attributes, attributes)
       proved require keeps_cover(before, after)
@@ -342,6 +353,8 @@ pub State is saved_state.Stored {
       proved require order_promises.loses_no_pack(before, after)
       proved require order_promises.records_only_what_is_allowed(before, after)
       proved require order_promises.finishes_only_when_ready(before, after)
+      proved require order_promises.remembers_placed_values(before, after)
+      proved require order_promises.finishes_nothing_corrected(before, after)
       proved require order_promises.leaves_backups_to(tx.user_id, before, after)
       proved require if before.is_valid() { after.is_valid() }
     }

@@ -300,3 +300,17 @@ test "a finished order never changes, and only goes with its customer's account"
     state.orders.remove("a")
   })
 }
+
+test "placed values are only kept while their order is open" {
+  placed = PlacedValues { by_sku: Map() }
+  expect not is_allowed(:manager, state => state.placed_values.put("a", placed))
+
+  var before = state_with(picked_order())
+  before.placed_values.put("a", placed)
+  (is_cancelled, is_dropped) = (each(true, false), each(true, false))
+  expect is_dropped == is_allowed_from(before, :manager, state => {
+    state.orders.put("a", Order { ..picked_order(), status: :finished })
+    if is_cancelled { state.orders.remove("a") }
+    if is_dropped { state.placed_values.remove("a") }
+  })
+}
