@@ -135,10 +135,9 @@ pub spec fn is_corrected(state: State, customer: Text, placed: PlacedValues?, li
 pub spec fn finishes_nothing_corrected(before: State, after: State) -> Bool {
   every id: Text {
     if after.orders.row(id) is some(now) and now.status is :finished {
-      identical(before.orders.row(id), some(now))
-        or every line in now.lines {
-          not is_corrected(after, now.customer, before.placed_values.row(id), line)
-        }
+      identical(before.orders.row(id), some(now)) or every line in now.lines {
+        not is_corrected(after, now.customer, before.placed_values.row(id), line)
+      }
     }
   }
 }

@@ -3,9 +3,9 @@ import json
 import server/scenarios { TestClient, anonymous, as_user }
 import ./main
 
-pub fn with_server(scene: fn()) {
-  scenarios.run(main.main, settings: ["ADMIN_NAME=root", "ADMIN_PASSWORD=root password"], scene)
-}
+const settings = ["ADMIN_NAME=root", "ADMIN_PASSWORD=root password"]
+
+pub fn with_server(scene: fn()) { scenarios.run(main.main, settings: settings, scene) }
 
 pub data Person { client: TestClient, id: Text }
 
@@ -24,4 +24,10 @@ pub fn hire(name: Str, role: Str) -> TestClient {
 pub fn log_in(name: Str) -> TestClient {
   as_user(name)
     .with_login(anonymous().post("/login", "name={name}&password={name}+password", :form))
+}
+
+// Runs the server on data that an older build wrote. Only root's password works there.
+pub fn with_old_data(old_data: [(Str, [u8])], scene: fn()) {
+  files = old_data.map(((name, bytes)) => ("data/{name}", bytes))
+  scenarios.run(main.main, settings: settings, files: files.map(it => (it.0[..], it.1[..])), scene)
 }

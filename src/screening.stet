@@ -1,5 +1,6 @@
-// Decides whether a product's content lets it stand in for the one that was ordered.
-import ./attribute { Value }
+// Decides whether a product's content lets it stand in for the one that was ordered, and
+// whether an ordered product's content has changed in a way that its customer rules out.
+import ./attribute { Value, Values }
 import ./category { Better, Category }
 import ./product { Product }
 import ./promises
@@ -68,12 +69,30 @@ pub fn customer_objection(restrictions: [Restriction], offered: Product) -> Obje
   claim (result is none) == promises.respects(restrictions, offered)
 
   for restriction in restrictions {
-    if restriction.category is some(only) and not offered.has_been_in(only) { continue }
+    if not covers(restriction, offered) { continue }
     value = offered.attributes.get(restriction.attribute) else return :unchecked_restriction
     if not allows(restriction.must, value) { return :breaks_restriction }
   }
 
   none
+}
+
+// Returns whether an ordered product breaks a restriction that its `earlier` values didn't. The
+// customer chose it, so here an unknown value breaks nothing.
+pub fn newly_breaks(restrictions: [Restriction], earlier: Values, product: Product) -> Bool {
+  claim result == promises.newly_breaks(restrictions, earlier, product)
+
+  restrictions.any(it => {
+    covers(it, product) and breaks(product.attributes, it) and not breaks(earlier, it)
+  })
+}
+
+fn covers(restriction: Restriction, product: Product) -> Bool {
+  restriction.category is not some(only) or product.has_been_in(only)
+}
+
+fn breaks(values: Values, restriction: Restriction) -> Bool {
+  values.get(restriction.attribute) is some(value) and not allows(restriction.must, value)
 }
 
 fn allows(condition: Condition, value: Value) -> Bool {

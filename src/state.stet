@@ -78,6 +78,7 @@ pub fn State.remove_member(edit self, edit tx: Tx, _id: Str) {
       @orders.row(id) is none
     } else {
       identical(@orders.row(id), was)
+        and identical(@placed_values.row(id), (old @placed_values).row(id))
     }
   }
 
@@ -89,10 +90,12 @@ pub fn State.remove_member(edit self, edit tx: Tx, _id: Str) {
         @orders.row(other) is none
       } else {
         identical(@orders.row(other), (old @orders).row(other))
+          and identical(@placed_values.row(other), (old @placed_values).row(other))
       }
     }
 
     @orders.remove(id)
+    @placed_values.remove(id)
   }
 }
 

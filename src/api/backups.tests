@@ -4,8 +4,7 @@ import server/scenarios { Reply, anonymous, kill, start }
 import /src/dairy {
   carton, Dairy, listed, milk, name_backup, no_nuts, open_shop, refusal, remove_backup, shop_counts,
 }
-import /src/main
-import /src/scenes { log_in, with_server }
+import /src/scenes { log_in, with_old_data, with_server }
 
 with scenarios
 
@@ -265,9 +264,7 @@ test "a backup that's named as its order is finished is either in time or refuse
 const old_data = embed "../../test/before-backups/"
 
 test "older orders open with no backups" {
-  files = old_data.map(((name, bytes)) => ("data/{name}", bytes))
-  settings = ["ADMIN_NAME=root", "ADMIN_PASSWORD=root password"]
-  scenarios.run(main.main, settings: settings, files: files.map(it => (it.0[..], it.1[..])), () => {
+  with_old_data(old_data, () => {
     root = log_in("root")
     (a, b) = (root.get("/orders/a"), root.get("/orders/b"))
     expect a.json_at("lines.0") == `{"sku":"farm","name":"Farm","quantity":1}`

@@ -2,7 +2,7 @@
 import tasks
 import server/scenarios { kill, start }
 import /src/dairy { blocker, carton, no_nuts, open_shop }
-import /src/scenes { with_server }
+import /src/scenes { log_in, with_old_data, with_server }
 
 with scenarios
 
@@ -113,5 +113,25 @@ test "an order that's finished as its product is corrected is either in time or 
         expect blocker(reply) == "409 product_changed lines.whole"
       }
     }
+  })
+}
+
+// The last build that kept no placed values wrote these files. They have the shop of `open_shop`,
+// and `SMALL` beside `small`.
+const old_data = embed "../../test/before-corrections/"
+
+test "an older order is finished whatever has been corrected, and a new one beside it isn't" {
+  with_old_data(old_data, () => {
+    root = log_in("root")
+    ann = root.get("/orders/a").text_at("customer")
+    expect root.put("/orders/c", dairy.placement(ann, `{"whole":1}`)).status() == 200
+    expect root.patch("/stores/north/stock", `{"packs":{"whole":3}}`).status() == 204
+    expect root.put("/products/whole", whole(nuts: true)).status() == 200
+
+    expect root.put("/orders/a", dairy.placement(ann, `{"whole":2}`)).status() == 200
+    expect root.put("/orders/a/lines/whole", `{"found":2}`).status() == 200
+    expect root.post("/orders/a/finish", "").status() == 200
+    expect root.put("/orders/c/lines/whole", `{"found":1}`).status() == 200
+    expect blocker(root.post("/orders/c/finish", "")) == "409 product_changed lines.whole"
   })
 }

@@ -6,7 +6,7 @@ import server/verbs { Verbs }
 import /src/access { Manager, Picker, Role }
 import /src/answer { Suggestion }
 import /src/attribute { Name }
-import /src/order { Line, Order, Status }
+import /src/order { Line, Order, PlacedValues, Status }
 import /src/order_promises { bagged, counted }
 import /src/packs { Quantity }
 import /src/product { Sku }
@@ -123,6 +123,7 @@ fn place(manager: Manager, request: Request, id: Name, sent: Placement) -> Respo
     }
 
     order = new_order(state, sent)
+    state.placed_values.put(id, values_of(state, order))
     state.orders.insert(id, order)
     reply(id, order)
   })
@@ -154,6 +155,18 @@ fn new_order(state: State, sent: Placement) -> Order {
   Order { store: sent.store, customer: sent.customer, lines }
 }
 
+fn values_of(state: State, order: Order) -> PlacedValues {
+  claim order_promises.are_values_of(result, state, order)
+
+  var placed = PlacedValues { by_sku: Map() }
+  for line in order.lines {
+    product = state.products.get(line.sku) else panic("an open order keeps its products")
+    placed.by_sku[line.sku] = product.attributes
+  }
+
+  placed
+}
+
 fn cancel(manager: Manager, request: Request, id: Name) -> Response {
   database.write(request, manager.caller, (state, _) => {
     cancel_order(edit state, id)
@@ -181,4 +194,5 @@ fn cancel_order(edit state: State, id: Name) {
   }
 
   state.orders.remove(id)
+  state.placed_values.remove(id)
 }

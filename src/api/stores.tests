@@ -1,9 +1,8 @@
 import json
 import tasks
 import server/scenarios { Reply, TestClient, kill, start }
-import /src/main
 import /src/samples { define_milk, whole_milk }
-import /src/scenes { hire, log_in, Person, sign_up, with_server }
+import /src/scenes { hire, log_in, Person, sign_up, with_old_data, with_server }
 
 with scenarios
 
@@ -102,9 +101,7 @@ test "a count that's sent as its store closes isn't left behind" {
 const old_data = embed "../../test/before-stores/"
 
 test "each store that has a count in older data starts open" {
-  files = old_data.map(((name, bytes)) => ("data/{name}", bytes))
-  settings = ["ADMIN_NAME=root", "ADMIN_PASSWORD=root password"]
-  scenarios.run(main.main, settings: settings, files: files.map(it => (it.0[..], it.1[..])), () => {
+  with_old_data(old_data, () => {
     root = log_in("root")
     expect root.get("/stores").json_at("items") == `[{"id":"north"},{"id":"south"}]`
     expect stock_at(root, "north") == `[{"sku":"nut","packs":5},{"sku":"oat","packs":2}]`
