@@ -1,7 +1,8 @@
 // A save with `If-Match` can't undo a change that its sender hasn't seen.
+import random
 import tasks
 import server/scenarios { Reply, TestClient, kill, start }
-import /src/dairy { carton, listed, milk, no_nuts, open_shop, refusal }
+import /src/dairy { carton, Dairy, listed, milk, no_nuts, open_shop, refusal }
 import /src/scenes { log_in, with_server }
 
 with scenarios
@@ -62,5 +63,118 @@ test "of ten saves that arrive together with one tag, exactly one is kept" {
 
     expect statuses.sorted() == [200] + List.filled(9, 412)
     expect statuses.find(200).map(i => "Milk {i}") == mo.get(path).text_at("name")
+  })
+}
+
+// Something that has a tag, and bodies to save there. Some differ only in their order, and a
+// product's reply also depends on the categories that it has been in.
+data Tagged { client: TestClient, path: Text, bodies: List<Text> }
+
+fn all_tagged(shop: Dairy) -> List<Tagged> {
+  oat = carton("Oat", 1_000, 200, "1")
+  products: List<Text> = [
+    oat,
+    oat.replace("false", "true"),
+    oat.replace(`"milk"`, `"plant"`),
+    oat.replace(`"fat":1,"nuts":false`, `"nuts":false,"fat":1`),
+  ]
+
+  (fat, nuts) = (`"fat":{"closeness":1}`, `"nuts":"must_match"`)
+  profiles = [fat, "{fat},{nuts}", "{nuts},{fat}"].map(rules => milk.replace(fat, rules))
+  in_plant = no_nuts.replace(`"must"`, `"category":"plant","must"`)
+  lists = ["", no_nuts, "{no_nuts},{in_plant}", "{in_plant},{no_nuts}"].map(
+    list => "\{\"restrictions\":[{list}]}"
+  )
+  [
+    Tagged { client: shop.mo, path: "/products/oat", bodies: products },
+    Tagged { client: shop.mo, path: "/products/soy", bodies: products },
+    Tagged { client: shop.mo, path: "/categories/cream", bodies: profiles },
+    Tagged { client: shop.ann.client, path: "/me/restrictions", bodies: lists },
+    Tagged { client: shop.bob.client, path: "/me/restrictions", bodies: lists },
+  ]
+}
+
+data Seen { body: Text, tag: Text }
+
+fn Tagged.read(self) -> Seen? {
+  reply = @client.get(@path)
+  if reply.status() == 404 { none } else { Seen { body: reply.body, tag: reply.header("etag") } }
+}
+
+test "a tag stands for one reply, and a save with it is kept only while that's the reply" {
+  set_time_limit(120s)
+  with_server(() => {
+    things = all_tagged(open_shop())
+    var rng = random.new(7), seen = things.map(_ => List<Seen>()), kept = 0, refused = 0
+    for _ in 0..600 {
+      before = things.map(it => it.read())
+      for i, now in before {
+        current = now else continue
+        expect seen[i].all(it => (it.tag == current.tag) == (it.body == current.body))
+        seen[i].push_unique(current)
+      }
+
+      at = rng.below(things.size)
+      Tagged { client, path, bodies } = things[at]
+      body = bodies[rng.below(bodies.size)]
+      match rng.below(12) {
+        0 => {
+          kill()
+          start([])
+          expect things.map(it => it.read()) == before
+        }
+        1 => if path != "/me/restrictions" { _ = client.delete(path) }
+        2..=4 => expect client.put(path, body).status() is 200 | 204
+        else => if rng.choice(seen[at]) is some(held) {
+          status = put_if(client, held.tag, path, body).status()
+          if before[at]?.body == held.body {
+            expect status is 200 | 204
+            kept += 1
+          } else {
+            expect status == 412 and things.map(it => it.read()) == before
+            refused += 1
+          }
+        }
+      }
+    }
+
+    expect kept > 50 and refused > 50
+  })
+}
+
+test "two saves with one tag are never both kept, whatever their order" {
+  with_server(() => {
+    thing = all_tagged(open_shop())[each(0, 2, 3)]
+    Tagged { client, path, bodies } = thing
+    expect client.put(path, bodies[0]).status() is 200 | 204
+    tag = tag_of(client, path)
+    statuses = simulate(only: [], () => tasks.map_index(2, i => {
+      put_if(client, tag, path, bodies[i + 1]).status()
+    }))
+
+    expect statuses.sorted() is [200 | 204, 412]
+  })
+}
+
+test "If-Match may list tags or be a star, and no other header makes a save conditional" {
+  with_server(() => {
+    for thing in all_tagged(open_shop()) {
+      Tagged { client, path, bodies } = thing
+      if thing.read() is none { expect put_if(client, "*", path, bodies[0]).status() == 412 }
+      expect client.put(path, bodies[0]).status() is 200 | 204
+      tag = tag_of(client, path)
+      for wrong in ["", `""`, "W/{tag}", tag.replace(`"`, "")] {
+        expect (wrong, put_if(client, wrong, path, bodies[1]).status()) == (wrong, 412)
+      }
+
+      for right in ["*", "\"other\", {tag}"] {
+        expect put_if(client, right, path, bodies[0]).status() is 200 | 204
+      }
+
+      unconditional =
+        client.with_header("if-none-match", tag).with_header("if-unmodified-since", "never")
+      expect unconditional.get(path).status() == 200
+      expect unconditional.put(path, bodies[1]).status() is 200 | 204
+    }
   })
 }
