@@ -11,6 +11,7 @@ import /src/dictionary
 import /src/state { database, State }
 import ./attributes
 import ./paging { Page, Wanted }
+import ./tags
 
 pub fn add_routes(edit router: http.Router<Text>) {
   router.read("GET /categories", list)
@@ -31,12 +32,13 @@ fn list(_: SignedIn<Text>, request: Request, wanted: Wanted) -> Page<Entry> {
   })
 }
 
-fn show(_: SignedIn<Text>, id: Name) -> Category {
-  error.found(database.state().categories.get(id))
+fn show(_: SignedIn<Text>, id: Name) -> Response {
+  tags.reply(error.found(database.state().categories.get(id)))
 }
 
 fn save(manager: Manager, request: Request, id: Name, category: Category) -> Response {
   database.write(request, manager.caller, (state, _) => {
+    tags.check(request, state.categories.get(id))
     check_rules(state, category)
     state.categories.put(id, category)
     http.json_of(200, category)

@@ -12,6 +12,7 @@ import /src/state { database, State }
 import ./attributes
 import ./categories
 import ./paging { Page, Wanted }
+import ./tags
 
 pub fn add_routes(edit router: http.Router<Text>) {
   router.read("GET /categories/:id/products", list)
@@ -34,11 +35,15 @@ fn list(_: SignedIn<Text>, request: Request, id: Name, wanted: Wanted) -> Page<E
   })
 }
 
-fn show(_: SignedIn<Text>, sku: Sku) -> Product { error.found(database.state().products.get(sku)) }
+fn show(_: SignedIn<Text>, sku: Sku) -> Response {
+  tags.reply(error.found(database.state().products.get(sku)))
+}
 
 fn save(manager: Manager, request: Request, sku: Sku, sent: Product) -> Response {
   database.write(request, manager.caller, (state, _) => {
-    product = sent.replacing(state.products.get(sku))
+    current = state.products.get(sku)
+    tags.check(request, current)
+    product = sent.replacing(current)
     categories.check_exists(state, product.category, "category")
     check_values(state, product)
     if product.earlier().size > max_earlier_categories {

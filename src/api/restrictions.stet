@@ -11,6 +11,7 @@ import /src/restriction { Restriction, Restrictions }
 import /src/state { Customer, database, State }
 import ./attributes
 import ./categories
+import ./tags
 
 pub fn add_routes(edit router: http.Router<Text>) {
   router.read("GET /me/restrictions", show)
@@ -24,13 +25,18 @@ pub fn add_routes(edit router: http.Router<Text>) {
 
 data Listing is Json { restrictions: Restrictions }
 
-fn show(caller: SignedIn<Text>) -> Listing {
-  stored = error.found(database.state().customers.get(caller.id))
-  Listing { restrictions: error.found(access.own_record(caller, stored)).restrictions }
+fn show(caller: SignedIn<Text>) -> Response {
+  tags.reply(error.found(listing_of(database.state(), caller)))
+}
+
+fn listing_of(state: State, caller: SignedIn<Text>) -> Listing? {
+  stored = try state.customers.get(caller.id)
+  Listing { restrictions: (try access.own_record(caller, stored)).restrictions }
 }
 
 fn save(caller: SignedIn<Text>, request: Request, new: Listing) -> Response {
   database.write(request, caller, (state, tx) => {
+    tags.check(request, listing_of(state, caller))
     check_restrictions(state, tx, new.restrictions)
     state.customers.put(tx.user_id, Private(tx.user_id, Customer {
       restrictions: new.restrictions,

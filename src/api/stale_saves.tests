@@ -163,7 +163,7 @@ test "If-Match may list tags or be a star, and no other header makes a save cond
       if thing.read() is none { expect put_if(client, "*", path, bodies[0]).status() == 412 }
       expect client.put(path, bodies[0]).status() is 200 | 204
       tag = tag_of(client, path)
-      for wrong in ["", `""`, "W/{tag}", tag.replace(`"`, "")] {
+      for wrong in [" ", `""`, "W/{tag}", tag.replace(`"`, "")] {
         expect (wrong, put_if(client, wrong, path, bodies[1]).status()) == (wrong, 412)
       }
 
