@@ -62,6 +62,10 @@ pub fn open_shop() -> Dairy {
   shop
 }
 
+// The same shop with `SMALL` beside `small`, from the last build that allowed that. Its orders have
+// no placed values.
+pub const old_shop = embed "../test/before-corrections/"
+
 pub fn Dairy.save(self, sku: Str, product: Str) {
   expect @mo.put("/products/{sku}", product).status() == 200
 }

@@ -116,12 +116,8 @@ test "an order that's finished as its product is corrected is either in time or 
   })
 }
 
-// The last build that kept no placed values wrote these files. They have the shop of `open_shop`,
-// and `SMALL` beside `small`.
-const old_data = embed "../../test/before-corrections/"
-
 test "an older order is finished whatever has been corrected, and a new one beside it isn't" {
-  with_old_data(old_data, () => {
+  with_old_data(dairy.old_shop, () => {
     root = log_in("root")
     ann = root.get("/orders/a").text_at("customer")
     expect root.put("/orders/c", dairy.placement(ann, `{"whole":1}`)).status() == 200

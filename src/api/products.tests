@@ -1,7 +1,8 @@
 import tasks
 import server/scenarios
+import /src/dairy { carton, open_shop, refusal }
 import /src/samples { define_milk, whole_milk }
-import /src/scenes { hire, with_server }
+import /src/scenes { hire, log_in, with_old_data, with_server }
 
 with scenarios
 
@@ -57,5 +58,49 @@ test "a category can't be deleted just as it gets a product" {
     })).map(reply => reply.status())
 
     expect statuses == [200, 409] or statuses == [400, 204]
+  })
+}
+
+test "a new SKU can't differ only in case from one in the catalog" {
+  with_server(() => {
+    mo = open_shop().mo
+    (small, corrected) = (mo.get("/products/small"), carton("Small", 500, 110, "3.5", nuts: true))
+    for body in [corrected, corrected.replace(`"milk"`, `"plant"`)] {
+      refused = mo.put("/products/SMALL", body)
+      expect refusal(refused) == "409 sku_taken" and refused.text_at("message").contains("small")
+    }
+
+    expect mo.get("/products/SMALL").status() == 404
+    expect mo.get("/products/small").body == small.body
+    expect mo.delete("/products/SMALL").status() == 404
+
+    expect mo.delete("/products/small").status() == 204
+    expect mo.put("/products/SMALL", corrected).status() == 200
+    expect mo.put("/products/small", corrected).text_at("message").contains("SMALL")
+  })
+}
+
+test "older SKUs that differ only in case can be saved or deleted, but not joined by another" {
+  with_old_data(dairy.old_shop, () => {
+    (root, small) = (log_in("root"), carton("Small", 500, 115, "3.5"))
+    for sku in ["small", "SMALL"] { expect root.put("/products/{sku}", small).status() == 200 }
+    refused = root.put("/products/Small", small)
+    expect refusal(refused) == "409 sku_taken"
+    expect ["small", "SMALL"].all(sku => refused.text_at("message").contains(sku))
+
+    expect root.delete("/products/SMALL").status() == 204
+    expect refusal(root.put("/products/SMALL", small)) == "409 sku_taken"
+    expect root.get("/products/small").int_at("price_cents") == 115
+  })
+}
+
+test "of two new SKUs that differ only in case and arrive together, one is saved" {
+  with_server(() => {
+    (mo, skus) = (open_shop().mo, ["oat", "Oat"])
+    statuses = simulate(only: [], () => tasks.map_index(2, i => {
+      mo.put("/products/{skus[i]}", carton("Oat", 1_000, 200, "1")).status()
+    }))
+
+    expect statuses.sorted() == [200, 409]
   })
 }
