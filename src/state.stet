@@ -155,6 +155,19 @@ spec fn keeps_cover(before: State, after: State) -> Bool {
   }
 }
 
+// No new product's SKU differs only in case from another's. Older data may have such pairs.
+spec fn adds_no_lookalike(before: State, after: State) -> Bool {
+  every sku: Text {
+    if before.products.row(sku) is none and after.products.row(sku) is not none {
+      every other: Text {
+        if after.products.row(other) is not none and other.lower_ascii() == sku.lower_ascii() {
+          other == sku
+        }
+      }
+    }
+  }
+}
+
 pub spec fn State.is_open(self, store: Text) -> Bool { @stores.row(store) is not none }
 
 // Each count is as it was, or is gone, or is at a store that was already open.
@@ -352,6 +365,7 @@ pub State is saved_state.Stored {
     if not tx.skips_proof {
       proved require dictionary.keeps_meanings(before.attributes, attributes)
       proved require keeps_cover(before, after)
+      proved require adds_no_lookalike(before, after)
       proved require counts_at_open_stores(before, after)
       proved require order_promises.loses_no_pack(before, after)
       proved require order_promises.records_only_what_is_allowed(before, after)
