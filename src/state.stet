@@ -27,10 +27,16 @@ pub State is store.Tables
 
 pub data Customer { restrictions: Restrictions }
 
-pub data ProductIndexes { category: store.Index<Text> }
+pub data ProductIndexes {
+  category: store.Index<Text>,
+  lower_sku: store.Index<Text>,  // not unique, since older data may have both `small` and `SMALL`
+}
 
 pub ProductIndexes is store.Indexes<Text, Product> {
-  fn add_keys(edit self, _sku: Text, product: Product) { @category.add(product.category) }
+  fn add_keys(edit self, sku: Text, product: Product) {
+    @category.add(product.category)
+    @lower_sku.add(sku.lower_ascii())
+  }
 }
 
 pub type StoreAndSku = (Text, Text)

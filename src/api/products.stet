@@ -50,9 +50,21 @@ fn save(manager: Manager, request: Request, sku: Sku, sent: Product) -> Response
       fail error.with_field(error.bad_request("can have at most 100 names"), "earlier_categories")
     }
 
+    if current is none {
+      taken = state.products.all_with_key(it => it.lower_sku, sku.lower_ascii()).keys()
+      if not taken.is_empty() { return sku_taken(taken) }
+    }
+
     state.products.put(sku, product)
     http.json_of(200, product)
   })
+}
+
+// This is written as other errors are. It can't be an `error.Error`, whose message can't hold a
+// SKU.
+fn sku_taken(skus: [Text]) -> Response {
+  message = "the SKU differs only in case from {skus.join(" and ")}"
+  http.json(409, json.object().put("error", "sku_taken").put("message", message).finish())
 }
 
 fn check_values(state: State, product: Product) {
