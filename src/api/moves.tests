@@ -2,6 +2,7 @@
 import json
 import tasks
 import server/scenarios { Reply, TestClient, kill, start }
+import /src/dairy { carton, listed, no_nuts, refusal }
 import /src/scenes { hire, Person, sign_up, with_server }
 
 with scenarios
@@ -153,12 +154,71 @@ test "the limit is on the list that a save would leave" {
   })
 }
 
-test "deleting a product forgets its earlier categories" {
+test "deleting a product and saving it again counts as a move, and brings nothing else back" {
+  with_server(() => {
+    shop = dairy.open_shop()
+    shop.restrict_ann([no_nuts.replace(`"must"`, `"category":"plant","must"`)])
+    in_milk = carton("Almond", 1_000, 200, "3.5", nuts: true)
+    in_plant = in_milk.replace(`"milk"`, `"plant"`)
+    for product in [in_plant, in_milk] { shop.save("almond", product) }
+    expect shop.mo.delete("/products/almond").status() == 204
+
+    kill()
+    start([])
+    expect shop.mo.get("/products/almond").status() == 404
+    expect shop.mo.delete("/products/almond").status() == 404
+    expect shop.mo.put("/products/almond", in_milk).json_at("earlier_categories") == `["plant"]`
+    shop.count(`{"almond":5}`)
+    asked = shop.ask("a", "whole", `{"found":1}`)
+    expect listed(asked) == ["2 small", "1 farm", "1 light"]
+    expect asked.json_at("ruled_out") == `{"breaks_restriction":1}`
+    expect refusal(shop.record("a", "whole", 1, `{"almond":1}`)) == "409 not_allowed"
+    expect listed(shop.ask("b", "whole", `{"found":1}`))[0] == "1 almond"
+
+    expect shop.mo.delete("/products/almond").status() == 204
+    expect shop.mo.put("/products/almond", in_plant).json_at("earlier_categories") == `["milk"]`
+    expect shop.counts() == dairy.shop_counts
+  })
+}
+
+test "a deleted product's categories outlast their own deletion, and go with just its SKU" {
   with_server(() => {
     shop = moved_shop()
+    for sku in ["oat", "nut", "plain"] { expect shop.mo.delete("/products/{sku}").status() == 204 }
+    expect shop.mo.delete("/categories/snacks").status() == 204
+    other = shop.save("NUT", "treats")
+    expect other.status() == 200 and not other.contains("earlier")
+    expect refusal(shop.save("nut", "treats")) == "409 sku_taken"
+
+    expect shop.mo.delete("/products/NUT").status() == 204
+    again = shop.save("nut", "treats", ["candy"])
+    expect again.json_at("earlier_categories") == `["bars","candy","snacks"]`
+  })
+}
+
+test "a deleted product with a full list can only come back to a category that it has been in" {
+  with_server(() => {
+    shop = open_shop()
+    full = numbered(99).sorted() + ["treats"]
+    expect shop.save("nut", "bars", full).status() == 200
     expect shop.mo.delete("/products/nut").status() == 204
-    again = shop.save("nut", "treats")
-    expect again.status() == 200 and not again.contains("earlier")
+
+    refused = shop.save("nut", "snacks")
+    expect refused.status() == 400 and refused.text_at("field") == "earlier_categories"
+    expect shop.pat.get("/products/nut").status() == 404
+    expect shop.save("nut", "bars").json_at("earlier_categories") == json.encode(full)
+  })
+}
+
+test "a product that's deleted as it's moved forgets nothing" {
+  with_server(() => {
+    shop = open_shop()
+    statuses = simulate(only: [], () => tasks.map_index(2, i => {
+      if i == 0 { shop.mo.delete("/products/nut") } else { shop.save("nut", "snacks") }
+    })).map(reply => reply.status())
+
+    expect statuses == [204, 200]
+    expect shop.save("nut", "treats").json_at("earlier_categories") == `["bars","snacks"]`
   })
 }
 
