@@ -19,6 +19,9 @@ pub data Product {
 
 pub Product is Json
 
+// All that's kept of a deleted product, in case its SKU is saved again: each category it was in.
+pub data DeletedProduct { categories: List<Name> }
+
 pub const max_earlier_categories = 100
 
 pub fn Product.earlier(self) -> [Name] {

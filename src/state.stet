@@ -8,7 +8,7 @@ import ./category { Category }
 import ./dictionary
 import ./order { Order, PlacedValues }
 import ./order_promises
-import ./product { Packs, Product }
+import ./product { DeletedProduct, Packs, Product }
 import ./promises
 import ./restriction { Restriction, Restrictions }
 
@@ -21,6 +21,7 @@ pub type State {
   pub customers: store.Table<Text, Private<Customer>> = store.Table(),  // by member id
   pub orders: store.Table<Text, Order, store.InMemory, OrderIndexes> = store.Table(),
   pub placed_values: store.Table<Text, PlacedValues> = store.Table(),  // by an open order's id
+  pub deleted_products: store.Table<Text, DeletedProduct> = store.Table(),  // by SKU
 }
 
 pub State is store.Tables
@@ -150,13 +151,18 @@ pub spec fn State.is_valid(self) -> Bool {
 
 pub proof fn new_state_is_valid() { claim State {}.is_valid() }
 
-// Any restriction that covered a product still does, unless the product has been deleted.
+// The restriction covers the product with this SKU, or did when that was deleted.
+spec fn covers_sku(state: State, restriction: Restriction, sku: Text) -> Bool {
+  if state.products.row(sku) is some(product) { return promises.covers(restriction, product) }
+  state.deleted_products.row(sku) is some(deleted)
+    and (restriction.category is not some(id) or deleted.categories.has(id))
+}
+
+// Any restriction that covered a SKU still does, whether it's moved, deleted or saved again.
 spec fn keeps_cover(before: State, after: State) -> Bool {
   every sku: Text {
     every restriction: Restriction {
-      if before.products.row(sku) is some(was) and after.products.row(sku) is some(now) {
-        if promises.covers(restriction, was) { promises.covers(restriction, now) }
-      }
+      if covers_sku(before, restriction, sku) { covers_sku(after, restriction, sku) }
     }
   }
 }
@@ -189,13 +195,14 @@ pub State is saved_state.Stored {
 
   fn rules(before: State, after: State, edit tx: Tx) {
     // A new table won't compile until it's listed here.
-    State { attributes, categories, products, stock, stores, customers, orders, placed_values } =
+    State { attributes, categories, products, stock, stores, customers, orders, placed_values, deleted_products } =
       after
 
     is_manager = tx.role >= Role.manager.level
     by_manager = attributes.all_changes(before.attributes, (_, _, _) => is_manager)
       and categories.all_changes(before.categories, (_, _, _) => is_manager)
       and products.all_changes(before.products, (_, _, _) => is_manager)
+      and deleted_products.all_changes(before.deleted_products, (_, _, _) => is_manager)
     tx.guard_rule("only managers change the catalog", by_manager)
 
     keeps_meaning = attributes.all_changes(before.attributes, (_, was, now) => match (was, now) {

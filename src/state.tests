@@ -52,6 +52,8 @@ test "only managers change the catalog" {
   expect is_allowed(role, state => state.attributes.put("vegan", :flag)) == is_manager
   expect is_allowed(role, state => state.categories.put("tea", any_category())) == is_manager
   expect is_allowed(role, state => state.products.put("skim", product_in("milk"))) == is_manager
+  deleted = DeletedProduct { categories: ["milk"] }
+  expect is_allowed(role, state => state.deleted_products.put("skim", deleted)) == is_manager
 }
 
 test "an attribute keeps its meaning" {

@@ -22,7 +22,8 @@ type Shop {
   customers: List<Person>,
   world: World,
   counts: Map<(Text, Text), Int> = Map(),  // by store and SKU
-  been_in_cream: Set<Text> = Set(),        // SKUs
+  in_catalog: Set<Text> = Set(),           // SKUs
+  been_in_cream: Set<Text> = Set(),        // SKUs, including deleted ones
   avoid_nuts: Map<Text, Scope> = Map(),    // by customer's id
 }
 
@@ -59,6 +60,7 @@ fn Shop.save_product(edit self, item: Item, category: Str) {
     + "\"amount\":{item.amount},\"unit\":\"ml\","
     + "\"price_cents\":{item.price},\"attributes\":\{\"fat\":{item.fat}{nuts}}}"
   expect @manager.put("/products/{item.sku}", product).status() == 200
+  @in_catalog.add(item.sku)
   if category == "cream" { @been_in_cream.add(item.sku) }
   @world.items.retain(it => it.sku != item.sku)
   if category == "milk" and item.sku != "missing" { @world.items.push(item) }
@@ -94,7 +96,7 @@ fn Shop.change_something(edit self, edit rng: random.Rng) {
     }
     18 => if rng.choice(@world.items) is some(known) {
       expect @manager.delete("/products/{known.sku}").status() == 204
-      @been_in_cream.swap_remove(known.sku)
+      @in_catalog.swap_remove(known.sku)
       @counts.retain(((_, sku), _) => sku != known.sku)
       @world.items.retain(it => it.sku != known.sku)
     }
@@ -186,9 +188,8 @@ fn Shop.pick_each(self, store: Str, customer: Str, answer: Answer) {
 fn Shop.check_backup(self, store: Str, customer: Person, backup: Str, usual: Answer) -> List<Text> {
   lines = json.object().put("missing", @world.quantity).finish()
   expect @manager.put("/orders/a", placement(customer.id, lines, store)).status() == 200
-  is_known = @world.items.any(it => it.sku == backup) or @been_in_cream.has(backup)
   expect name_backup(customer.client, "a", "missing", backup).status()
-    == if is_known { 200 } else { 404 }
+    == if @in_catalog.has(backup) { 200 } else { 404 }
 
   question = json.object().put("limit", @world.limit).finish()
   reply = @picker.post("/orders/a/lines/missing/substitutes", question)
