@@ -32,22 +32,21 @@ pub fn Product.has_been_in(self, category: Name) -> Bool {
   @category == category or @earlier().has(category)
 }
 
-// Returns what to save when a manager sends this product, in the place of any `previous` one.
-pub fn Product.replacing(self, previous: Product?) -> Product {
+// Returns each category that it has been in, including its present one.
+pub fn Product.categories(self) -> List<Name> { @earlier() + [@category] }
+
+// Returns what to save when a manager sends this product, under a SKU that has `been_in` those
+// categories.
+pub fn Product.moved_from(self, been_in: [Name]) -> Product {
   claim identical(result, Product { ..self, earlier_categories: result.earlier_categories })
   claim every name: Name {
-    is_added = @earlier().has(name) or (previous is some(was) and was.has_been_in(name))
+    is_added = @earlier().has(name) or been_in.has(name)
     result.earlier().has(name) == (is_added and name != @category)
   }
 
   claim every i in 1..result.earlier().size { result.earlier()[i - 1] < result.earlier()[i] }
 
-  var names = copy @earlier()
-  if previous is some(was) {
-    names.extend(was.earlier())
-    names.push(was.category)
-  }
-
+  var names = @earlier() + been_in
   names.retain(name => name != @category)
   names.sort()
   names.dedup()

@@ -20,7 +20,7 @@ pub type State {
   pub stores: store.Table<Text, ()> = store.Table(),                    // those that are open
   pub customers: store.Table<Text, Private<Customer>> = store.Table(),  // by member id
   pub orders: store.Table<Text, Order, store.InMemory, OrderIndexes> = store.Table(),
-  pub placed_values: store.Table<Text, PlacedValues> = store.Table(),  // by an open order's id
+  pub placed_values: store.Table<Text, PlacedValues> = store.Table(),       // by an open order's id
   pub deleted_products: store.Table<Text, DeletedProduct> = store.Table(),  // by SKU
 }
 
@@ -195,8 +195,17 @@ pub State is saved_state.Stored {
 
   fn rules(before: State, after: State, edit tx: Tx) {
     // A new table won't compile until it's listed here.
-    State { attributes, categories, products, stock, stores, customers, orders, placed_values, deleted_products } =
-      after
+    State {
+      attributes,
+      categories,
+      products,
+      stock,
+      stores,
+      customers,
+      orders,
+      placed_values,
+      deleted_products,
+    } = after
 
     is_manager = tx.role >= Role.manager.level
     by_manager = attributes.all_changes(before.attributes, (_, _, _) => is_manager)

@@ -7,7 +7,7 @@ import server/verbs { Verbs }
 import /src/access { Manager }
 import /src/attribute { Name }
 import /src/dictionary
-import /src/product { max_earlier_categories, Product, Sku }
+import /src/product { DeletedProduct, max_earlier_categories, Product, Sku }
 import /src/state { database, State }
 import ./attributes
 import ./categories
@@ -43,7 +43,8 @@ fn save(manager: Manager, request: Request, sku: Sku, sent: Product) -> Response
   database.write(request, manager.caller, (state, _) => {
     current = state.products.get(sku)
     tags.check(request, current)
-    product = sent.replacing(current)
+    been_in = current?.categories() else state.deleted_products.get(sku)?.categories else []
+    product = sent.moved_from(been_in)
     categories.check_exists(state, product.category, "category")
     check_values(state, product)
     if product.earlier().size > max_earlier_categories {
@@ -56,6 +57,7 @@ fn save(manager: Manager, request: Request, sku: Sku, sent: Product) -> Response
     }
 
     state.products.put(sku, product)
+    state.deleted_products.remove(sku)
     http.json_of(200, product)
   })
 }
@@ -77,12 +79,13 @@ fn check_values(state: State, product: Product) {
 
 fn delete(manager: Manager, request: Request, sku: Sku) -> Response {
   database.write(request, manager.caller, (state, _) => {
-    if not state.products.has(sku) { fail error.not_found() }
+    product = error.found(state.products.get(sku))
     if state.orders.count_by(it => it.open_with, sku) > 0 {
       fail error.conflict("an open order has the product", code: "in_use")
     }
 
     state.products.remove(sku)
+    state.deleted_products.put(sku, DeletedProduct { categories: product.categories() })
     state.remove_counts(sku)
     http.empty(204)
   })
