@@ -1,6 +1,7 @@
 import json
 import tasks
 import server/scenarios { Reply, TestClient, anonymous, as_user, day, kill, start, wait }
+import /src/dairy { ids, open_shop, refusal }
 import /src/samples { define_milk, no_lactose }
 import /src/scenes { hire, sign_up, with_server }
 
@@ -27,6 +28,22 @@ test "an old session needs the password to delete the account" {
     wait(day)
     expect ann.delete("/me").status() == 403
     expect ann.call("DELETE", "/me", `{"password":"ann password"}`).status() == 204
+  })
+}
+
+test "a wrong password never deletes the account, and none is needed for ten minutes" {
+  with_server(() => {
+    shop = open_shop()
+    (ann, age) = (shop.ann.client, each(0s, 9m, 11m))
+    wait(age)
+    for wrong in [`{"password":"bob password"}`, `{"password":""}`] {
+      expect refusal(ann.call("DELETE", "/me", wrong)) == "403 bad_password"
+    }
+
+    expect ann.call("DELETE", "/me", "password=wrong", :form).status() == 403
+    expect ann.get("/me/restrictions").contains("nuts") and ids(ann.get("/me/orders")) == "a"
+    expect ann.call("DELETE", "/me", `{"password":"ann password"}`).status() == 204
+    expect shop.bob.client.delete("/me").status() == if age < 10m { 204 } else { 403 }
   })
 }
 
