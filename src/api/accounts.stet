@@ -62,10 +62,16 @@ fn set_password(caller: SignedIn<Text>, request: Request) -> Response {
   members.new_password(request, caller, current, new, database, (_, member) => member.to_response())
 }
 
-// Ten minutes after logging in, a member has to send their password to do this.
-fn leave(caller: SignedIn<Text>, request: Request) -> Response {
-  password = account.password_if_sent(request)
-  members.confirm_caller(request, caller, password, database, grace: 600s)
+// A member may leave out their password for ten minutes after logging in. One that they send always
+// has to be right.
+fn leave(caller: SignedIn<Text>, request: Request, body: http.Body) -> Response {
+  match account.password_if_sent(request) {
+    some(password) => members.confirm_password(request, caller, password, database)
+    none => {
+      grace = if has_password(body) { 0s } else { 600s }
+      members.confirm_caller(request, caller, none, database, grace)
+    }
+  }
 
   // Their rows go in the same change, so that their orders are gone by the time of the reply.
   database.write(request, caller, (state, tx) => {
@@ -73,6 +79,12 @@ fn leave(caller: SignedIn<Text>, request: Request) -> Response {
     members.remove_account(edit tx, caller.id, members.as_self(), database)
     http.empty(204)
   })
+}
+
+// `password_if_sent` takes a password that isn't text, such as 12345678, for none at all.
+fn has_password(body: http.Body) -> Bool {
+  sent = json.parse(body.bytes) catch _ { return false }  // It's empty, or it's a form.
+  sent.at("password").has_value()
 }
 
 data NewRole is Json { role: Role }

@@ -36,14 +36,15 @@ test "a wrong password never deletes the account, and none is needed for ten min
     shop = open_shop()
     (ann, age) = (shop.ann.client, each(0s, 9m, 11m))
     wait(age)
-    for wrong in [`{"password":"bob password"}`, `{"password":""}`] {
-      expect refusal(ann.call("DELETE", "/me", wrong)) == "403 bad_password"
+    for wrong in [`"bob password"`, `""`, "12345678", "false", `["ann password"]`] {
+      expect refusal(ann.call("DELETE", "/me", "\{\"password\":{wrong}}")) == "403 bad_password"
     }
 
     expect ann.call("DELETE", "/me", "password=wrong", :form).status() == 403
     expect ann.get("/me/restrictions").contains("nuts") and ids(ann.get("/me/orders")) == "a"
     expect ann.call("DELETE", "/me", `{"password":"ann password"}`).status() == 204
-    expect shop.bob.client.delete("/me").status() == if age < 10m { 204 } else { 403 }
+    without = shop.bob.client.call("DELETE", "/me", each("", `{}`, `{"password":null}`))
+    expect without.status() == if age < 10m { 204 } else { 403 }
   })
 }
 
