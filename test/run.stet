@@ -1,6 +1,6 @@
 // Runs the built server on the largest category, with the hardest search, and kills it between two
-// rankings. Then it picks the longest order, times small requests that name the largest rows, and
-// closes a very large store.
+// rankings. Then it picks the longest order, times small requests that name the largest rows,
+// corrects a product in the largest order, and closes a very large store.
 // It's given the program's path in PROGRAM, and its address in URL.
 import exec
 import json { Json }
@@ -117,6 +117,36 @@ fn pick_longest_orders(api: web.Client, customer: Str) {
   if order.status != "finished" { panic("the order wasn't finished") }
 }
 
+// Orders 200 products that each have 200 of the longest values, and corrects the last one's last.
+fn correct_largest_order(api: web.Client, customer: Str) {
+  names = List.filled_by(200, sku)
+  choice = json.object().put("type", "choice").put("options", names[..2]).finish()
+  for name in names { _ = send(api, "PUT", "/attributes/{name}", choice) }
+  _ = send(api, "PUT", "/categories/full", category)
+  values = json.encode(Map.of(names, name => (name, sku(0))))
+  body = product(0).replace("nuts", "full").replace("\{}", values)
+  skus = List.filled_by(200, number => "full{number.zero_pad(60)}")
+  for it in skus { _ = send(api, "PUT", "/products/{it}", body) }
+
+  ones = Map.of(skus, it => (it, 1))
+  _ = send(api, "PATCH", "/stores/north/stock", json.object().put("packs", ones).finish())
+  placement = json.object().put("store", "north").put("customer", customer).put("lines", ones)
+  _ = send(api, "PUT", "/orders/c", placement.finish())
+  for it in skus { _ = send(api, "PUT", "/orders/c/lines/{it}", `{"found":1}`) }
+
+  avoided = names[100..].map(name => {
+    "\{\"attribute\":\"{name}\",\"must\":\{\"avoid\":[\"{sku(1)}\"]},\"category\":\"full\"}"
+  })
+
+  _ = send(api, "PUT", "/me/restrictions", "\{\"restrictions\":[{avoided.join(",")}]}")
+  corrected = body.replace("{sku(199)}\":\"{sku(0)}", "{sku(199)}\":\"{sku(1)}")
+  _ = send(api, "PUT", "/products/{skus[199]}", corrected)
+  refused = api.send("/orders/c/finish", web.Request { method: "POST" })
+  if refused.status() != 409 { panic("a corrected order wasn't refused") }
+  _ = send(api, "PUT", "/products/{skus[199]}", body)
+  _ = send(api, "POST", "/orders/c/finish", "")
+}
+
 // Defines a category, and the 100 attributes that its profile names, each with this many short
 // options and as many long ones. It has 51 products in stock, and product 0 differs from the others
 // in every attribute.
@@ -220,6 +250,7 @@ fn main() {
 
   pick_longest_orders(api, root.id)
   check_large_rows(api, root.id)
+  correct_largest_order(api, root.id)
   close_large_store(api)
   if exec.stop(server, :term, 10s) is not :exited(0) { panic("the server didn't stop cleanly") }
 }
