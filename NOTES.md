@@ -2,7 +2,7 @@
 
 ## Open questions
 SPEC.md is a short brief. These are the places where it's silent and the choice matters.
-- **Should a backup be listed if it breaks a rule of a suggestion?** It isn't. Backups were asked for with one exception, too few packs, but rules 1, 2 and 4 still hold. So one that the customer's restrictions or the category's profile rule out, or that's in another category, is saved and shown on the line, and the picker's list is as it would be without it. The customer isn't told.
+- **Should a deleted product that's saved again in another case keep its categories?** It doesn't, since only exactly its SKU counts as a move. If `almond` has been in `plant` and is deleted, `ALMOND` can be saved in `milk` as a new product, which a restriction on `plant` doesn't cover.
 
 ## Rules that must always hold
 1. I'm never offered a product that breaks one of my restrictions, or that lacks the data to check one.
@@ -14,13 +14,17 @@ SPEC.md is a short brief. These are the places where it's silent and the choice 
 7. Only I can read or change my restrictions, and only managers can change the catalog.
 8. The list is in order and keeps to its limits, and a product that would do alone is only left out for better suggestions. The one exception is a line's backup, which goes ahead of them.
 9. Every saved value, rule and restriction fits the dictionary of attributes.
-10. Once a restriction of mine covers a product, no move of that product and no change to a category ends that.
+10. Once a restriction of mine covers a product, no move of that product and no change to a category ends that. Nor does deleting the product and saving it again.
 11. Stock is counted only at open stores, and only managers open or close them.
 12. No pack is picked twice or lost: an order changes counts by exactly the packs that it records or puts back, even with pickers at the same moment, or a crash.
 13. A substitute is recorded only if it keeps every rule of a suggestion, and no order is finished with one that my restrictions then rule out.
 14. Only staff and I can see my orders, and a finished one never changes.
 15. Only I can set or remove the backups on my order.
 16. Apart from putting my backup first, the picker's list keeps its order, and no other line's list changes.
+17. No order is finished with found packs whose product was corrected, since the order was placed, to break my restriction. The exception is an order that's older than this rule.
+18. A save with an outdated tag changes nothing, even when two arrive together.
+19. No new product's SKU differs only in case from one in the catalog.
+20. A wrong password never deletes my account.
 
 ## Other rules
 The owner has settled these:
@@ -33,6 +37,8 @@ The owner has settled these:
 - A new restriction can't name a deleted category, though it would cover the products that have been in it.
 - When an order is placed again, an id that's in use is checked before any 404. An exact repeat returns the order, even if it's finished and its store has since closed, and anything different gets 409, even if it names something unknown.
 - Packs go back on top of a recount. Cancelling, or recording a line again, adds the earlier packs to the count as it is then. So a picker who counts a shelf should leave out the packs that are in bags.
+- A backup that breaks a rule of a suggestion isn't listed. It's still saved and shown on the line, and the customer isn't told.
+- A backup has too few packs only if no number of them is within the allowed ranges. Its best number of packs is the best that the store has.
 
 The rest:
 - An attribute can't be deleted, and can't change its type or unit. A choice can gain options but not lose them.
@@ -51,14 +57,16 @@ The rest:
 - A finished order outlasts its store and its products. It can still be read and finished again, and asking, recording or cancelling gets 409, not 404.
 - A record is refused for the first of these: an unknown order or line (404), a finished order (409), a `found` or `picks` that doesn't suit the quantity (400), an unknown pick (404), `not_allowed`, `not_in_stock`, and a count over its limit. Empty `picks` are no picks.
 - Naming or removing a backup is refused for the first of these: a body that can't be read (400), an unknown order (404), someone else's order (404, or 403 for staff), an unknown line (404), a finished order (409), the line's own product (400), and an unknown product (404). Staff can name backups on their own orders.
-- A backup is judged each time that a picker asks, by the catalog, counts and restrictions as they then are. Its best number of packs is the best that the store has, so it only has too few if no number of them is within the allowed ranges. A deleted backup is listed again if a product is saved under its SKU.
+- A backup is judged each time that a picker asks, by the catalog, counts and restrictions as they then are. A deleted backup is listed again if a product is saved under its SKU.
 - The limit on a count applies to what a request would leave. So recording the same packs again works at a full count, and so does asking.
-- A line is judged and priced by the catalog as it is when it's recorded, even if it's sent again unchanged. Finishing checks the picked products, as the catalog then has them, against the restrictions alone. Packs of the ordered product are never checked against restrictions.
+- A line is judged and priced by the catalog as it is when it's recorded, even if it's sent again unchanged. Finishing checks the picked products, as the catalog then has them, against the restrictions alone.
 - An order has to fit in one request's memory, which is about 70 MB of JSON. That takes dozens of lines whose picks differ in hundreds of attributes. A record past that gets 413 and changes nothing, and the order can still be cancelled, or its other lines recorded without picks.
 - Deleting an account removes its orders in the same change, and other saves wait meanwhile: about 2 s for 3,000 open orders of 200 lines. For a day, staff who repeat a write with its `idempotency-key` may still get their first reply, which shows the order.
 - SKU order is by bytes, so capitals come first. A cancelled order's id can be used again.
-- After five wrong passwords, further tries at `PUT /me/password` are slowed, and can get 429.
-- Of two saves of the same thing, the later wins.
+- After five wrong passwords at `PUT /me/password` or `DELETE /me`, further tries at either are slowed, and can get 429.
+- A save of a product, a category or restrictions is refused for the first of these: a body that can't be read (400), `If-Match` (412), something that doesn't fit the catalog (400), and `sku_taken`.
+- Of two saves of the same thing, the later wins, unless its `If-Match` refuses it.
+- A page of large orders can have fewer than `limit`, so only a null `next` ends a list. Repeating a write with its `idempotency-key` gets 409 `already_done` if its reply was very large.
 - Names and ids are 1 to 64 of a-z, 0-9, _ and -. A SKU may have capitals too, and its case matters.
 - Prices are in cents of one currency, from 1 to 100,000,000. A pack's amount is a whole number from 1 to 1,000,000, and a count is at most 1,000,000. An attribute's number is from 0 to 1,000,000,000, with up to three decimal places.
 - A category has at most 5,000 products and 100 rules, a product 200 values, a choice 1,000 options, a customer 100 restrictions and a stock update 10,000 counts.
