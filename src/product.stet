@@ -33,7 +33,11 @@ pub fn Product.has_been_in(self, category: Name) -> Bool {
 }
 
 // Returns each category that it has been in, including its present one.
-pub fn Product.categories(self) -> List<Name> { @earlier() + [@category] }
+pub fn Product.categories(self) -> List<Name> {
+  claim every name: Name { result.has(name) == @has_been_in(name) }
+
+  @earlier() + [@category]
+}
 
 // Returns what to save when a manager sends this product, under a SKU that has `been_in` those
 // categories.
