@@ -1,9 +1,5 @@
 # Notes
 
-## Open questions
-SPEC.md is a short brief. These are the places where it's silent and the choice matters.
-- **Should a deleted product that's saved again in another case keep its categories?** It doesn't, since only exactly its SKU counts as a move. If `almond` has been in `plant` and is deleted, `ALMOND` can be saved in `milk` as a new product, which a restriction on `plant` doesn't cover.
-
 ## Rules that must always hold
 1. I'm never offered a product that breaks one of my restrictions, or that lacks the data to check one.
 2. A substitute matches the missing item wherever it must match, and is no worse wherever it may only improve.
@@ -60,7 +56,7 @@ The rest:
 - A backup is judged each time that a picker asks, by the catalog, counts and restrictions as they then are. A deleted backup is listed again if a product is saved under its SKU.
 - The limit on a count applies to what a request would leave. So recording the same packs again works at a full count, and so does asking.
 - A line is judged and priced by the catalog as it is when it's recorded, even if it's sent again unchanged. Finishing checks the picked products, as the catalog then has them, against the restrictions alone.
-- An order has to fit in one request's memory, which is about 70 MB of JSON. That takes dozens of lines whose picks differ in hundreds of attributes. A record past that gets 413 and changes nothing, and the order can still be cancelled, or its other lines recorded without picks.
+- An order has to fit in one change to the store, whose limit is 64 MiB, or about 70 MB of JSON. That takes dozens of lines whose picks differ in hundreds of attributes. A record past that gets 413 and changes nothing, and the order can still be cancelled, or its other lines recorded without picks.
 - Deleting an account removes its orders in the same change, and other saves wait meanwhile: about 2 s for 3,000 open orders of 200 lines. For a day, staff who repeat a write with its `idempotency-key` may still get their first reply, which shows the order.
 - SKU order is by bytes, so capitals come first. A cancelled order's id can be used again.
 - After five wrong passwords at `PUT /me/password` or `DELETE /me`, further tries at either are slowed, and can get 429.
