@@ -1,4 +1,4 @@
-import ./fixtures { category_with, product_with }
+import ./testing/fixtures { category_with, product_with }
 
 fn score(ordered: Str, offered: Str) -> Score {
   category = category_with(`{"fat":{"closeness":3},"brand":{"closeness":1},"source":"must_match"}`)

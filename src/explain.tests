@@ -1,4 +1,4 @@
-import ./fixtures { category_with, product_with }
+import ./testing/fixtures { category_with, product_with }
 
 test "each difference in content is listed, whether or not the profile mentions it" {
   category = category_with(`{"organic":{"may_only_improve":"higher"},"brand":{"closeness":1}}`)

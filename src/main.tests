@@ -3,9 +3,9 @@ import json
 import server/access_test { Customer }
 import server/request_search
 import server/scenarios
-import ./dairy { name_backup, placement, remove_backup }
-import ./samples
-import ./scenes { hire, log_in, sign_up, with_server }
+import ./testing/dairy { name_backup, placement, remove_backup }
+import ./testing/samples
+import ./testing/scenes { hire, log_in, sign_up, with_server }
 
 with scenarios
 

@@ -3,7 +3,7 @@
 import random
 import ./category { Category, MixLimit, PackLimit, Percent, Tolerance }
 import ./choice { Chosen, Positive }
-import ./fixtures { category_with, product_with }
+import ./testing/fixtures { category_with, product_with }
 import ./packs { Quantity }
 import ./product { Amount, Cents, Packs, Product }
 import ./ranking { Missing, Ranking, Shelf }

@@ -1,4 +1,4 @@
-import ./fixtures { category_with, product_with }
+import ./testing/fixtures { category_with, product_with }
 
 // Returns how many packs replace `quantity` of 1,000 ml at 200 cents.
 fn count(

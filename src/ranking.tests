@@ -1,5 +1,5 @@
 import random
-import ./fixtures { category_with, product_with }
+import ./testing/fixtures { category_with, product_with }
 
 const cow = `{"source":"cow","fat":4}`
 

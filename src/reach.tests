@@ -1,5 +1,5 @@
 import ./category { Category, Tolerance }
-import ./fixtures { category_with, product_with }
+import ./testing/fixtures { category_with, product_with }
 import ./packs { Quantity }
 import ./product { Amount, Cents }
 

@@ -1,5 +1,5 @@
 import json
-import ./fixtures { category_with, product_with }
+import ./testing/fixtures { category_with, product_with }
 
 // Compares two products whose attribute x has these JSON values, where "" leaves it out.
 fn under_rule(rule: Str, ordered: Str, offered: Str) -> Objection? {

@@ -1,4 +1,4 @@
-import ./fixtures { category_with, product_with }
+import ./testing/fixtures { category_with, product_with }
 import ./product { Amount }
 
 test "when the steps run out it says so, and still ranks every single product" {

@@ -1,9 +1,9 @@
 import json
 import tasks
 import server/scenarios { Reply, TestClient, anonymous, as_user, day, kill, start, wait }
-import /src/dairy { ids, open_shop, refusal }
-import /src/samples { define_milk, no_lactose }
-import /src/scenes { hire, sign_up, with_server }
+import /src/testing/dairy { ids, open_shop, refusal }
+import /src/testing/samples { define_milk, no_lactose }
+import /src/testing/scenes { hire, sign_up, with_server }
 
 with scenarios
 

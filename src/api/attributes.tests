@@ -1,5 +1,5 @@
 import server/scenarios { anonymous, kill, start }
-import /src/scenes { log_in, sign_up, with_server }
+import /src/testing/scenes { log_in, sign_up, with_server }
 
 with scenarios
 

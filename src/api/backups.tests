@@ -1,10 +1,10 @@
 import json
 import tasks
 import server/scenarios { Reply, anonymous, kill, start }
-import /src/dairy {
+import /src/testing/dairy {
   carton, Dairy, listed, milk, name_backup, no_nuts, open_shop, refusal, remove_backup, shop_counts,
 }
-import /src/scenes { log_in, with_old_data, with_server }
+import /src/testing/scenes { log_in, with_old_data, with_server }
 
 with scenarios
 

@@ -1,6 +1,6 @@
 import server/scenarios
-import /src/samples { define_milk, milk }
-import /src/scenes { hire, with_server }
+import /src/testing/samples { define_milk, milk }
+import /src/testing/scenes { hire, with_server }
 
 with scenarios
 

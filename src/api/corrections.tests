@@ -1,8 +1,8 @@
 // A product that's corrected after it's ordered can stop the order from being finished.
 import tasks
 import server/scenarios { kill, start }
-import /src/dairy { blocker, carton, no_nuts, open_shop }
-import /src/scenes { log_in, with_old_data, with_server }
+import /src/testing/dairy { blocker, carton, no_nuts, open_shop }
+import /src/testing/scenes { log_in, with_old_data, with_server }
 
 with scenarios
 

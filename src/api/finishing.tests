@@ -1,7 +1,7 @@
 import tasks
 import server/scenarios { kill, start }
-import /src/dairy { blocker, carton, ids, milk, no_nuts, open_dairy, refusal }
-import /src/scenes { with_server }
+import /src/testing/dairy { blocker, carton, ids, milk, no_nuts, open_dairy, refusal }
+import /src/testing/scenes { with_server }
 
 with scenarios
 

@@ -3,8 +3,8 @@ import json { Json }
 import random
 import tasks
 import server/scenarios { Reply, power_loss, start }
-import /src/dairy { Dairy, first_counts, open_dairy }
-import /src/scenes { with_server }
+import /src/testing/dairy { Dairy, first_counts, open_dairy }
+import /src/testing/scenes { with_server }
 
 with scenarios
 

@@ -2,8 +2,8 @@
 import json
 import tasks
 import server/scenarios { Reply, TestClient, kill, start }
-import /src/dairy { carton, listed, no_nuts, refusal }
-import /src/scenes { hire, Person, sign_up, with_server }
+import /src/testing/dairy { carton, listed, no_nuts, refusal }
+import /src/testing/scenes { hire, Person, sign_up, with_server }
 
 with scenarios
 

@@ -1,8 +1,8 @@
 import tasks
 import server/scenarios { anonymous, kill, start }
 import server/two_worlds
-import /src/dairy { carton, first_counts, ids, open_dairy, placement }
-import /src/scenes { with_server }
+import /src/testing/dairy { carton, first_counts, ids, open_dairy, placement }
+import /src/testing/scenes { with_server }
 
 with scenarios
 

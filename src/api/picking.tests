@@ -2,8 +2,8 @@ import json
 import tasks
 import server/scenarios { Reply, kill, start }
 import /src/answer { Answer }
-import /src/dairy { bag, carton, first_counts, milk, open_dairy, refusal }
-import /src/scenes { with_server }
+import /src/testing/dairy { bag, carton, first_counts, milk, open_dairy, refusal }
+import /src/testing/scenes { with_server }
 
 with scenarios
 

@@ -1,8 +1,8 @@
 import tasks
 import server/scenarios
-import /src/dairy { carton, open_shop, refusal }
-import /src/samples { define_milk, whole_milk }
-import /src/scenes { hire, log_in, with_old_data, with_server }
+import /src/testing/dairy { carton, open_shop, refusal }
+import /src/testing/samples { define_milk, whole_milk }
+import /src/testing/scenes { hire, log_in, with_old_data, with_server }
 
 with scenarios
 

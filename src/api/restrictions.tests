@@ -1,7 +1,7 @@
 import server/scenarios { anonymous, power_loss, start }
 import server/two_worlds
-import /src/samples { define_milk, no_lactose }
-import /src/scenes { log_in, Person, sign_up, with_server }
+import /src/testing/samples { define_milk, no_lactose }
+import /src/testing/scenes { log_in, Person, sign_up, with_server }
 
 with scenarios
 

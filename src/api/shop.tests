@@ -5,9 +5,9 @@ import json { Json }
 import random
 import server/scenarios { TestClient, kill, start }
 import /src/answer { Answer, LineAnswer, Pick, Suggestion }
-import /src/dairy { bag, name_backup, placement }
+import /src/testing/dairy { bag, name_backup, placement }
 import /src/model { Item, make_world, World }
-import /src/scenes { hire, Person, sign_up, with_server }
+import /src/testing/scenes { hire, Person, sign_up, with_server }
 
 with scenarios
 

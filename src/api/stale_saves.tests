@@ -2,8 +2,8 @@
 import random
 import tasks
 import server/scenarios { Reply, TestClient, kill, start }
-import /src/dairy { carton, Dairy, listed, milk, no_nuts, open_shop, refusal }
-import /src/scenes { log_in, with_server }
+import /src/testing/dairy { carton, Dairy, listed, milk, no_nuts, open_shop, refusal }
+import /src/testing/scenes { log_in, with_server }
 
 with scenarios
 

@@ -1,7 +1,7 @@
 import tasks
 import server/scenarios { TestClient }
-import /src/samples { define_milk, whole_milk }
-import /src/scenes { hire, log_in, sign_up, with_server }
+import /src/testing/samples { define_milk, whole_milk }
+import /src/testing/scenes { hire, log_in, sign_up, with_server }
 
 with scenarios
 

@@ -1,8 +1,8 @@
 import json
 import tasks
 import server/scenarios { Reply, TestClient, kill, start, wait }
-import /src/samples { define_milk, milk, no_lactose, whole_milk }
-import /src/scenes { hire, log_in, Person, sign_up, with_server }
+import /src/testing/samples { define_milk, milk, no_lactose, whole_milk }
+import /src/testing/scenes { hire, log_in, Person, sign_up, with_server }
 
 with scenarios
 

@@ -1,7 +1,7 @@
 // The shop that the tests of orders share. Ann avoids nuts, and every order is at `north`.
 import json { Json }
 import server/scenarios { Reply, TestClient }
-import ./answer { LineAnswer }
+import ../answer { LineAnswer }
 import ./scenes { hire, Person, sign_up }
 
 pub data Dairy { mo: TestClient, pat: TestClient, kim: TestClient, ann: Person, bob: Person }
@@ -64,7 +64,7 @@ pub fn open_shop() -> Dairy {
 
 // The same shop with `SMALL` beside `small`, from the last build that allowed that. Its orders have
 // no placed values.
-pub const old_shop = embed "../test/before-corrections/"
+pub const old_shop = embed "../../test/before-corrections/"
 
 pub fn Dairy.save(self, sku: Str, product: Str) {
   expect @mo.put("/products/{sku}", product).status() == 200

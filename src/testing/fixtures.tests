@@ -1,8 +1,8 @@
 // Builds values for the tests that need no server.
 import json
-import ./attribute { Values }
-import ./category { Category, Rules, Tolerance }
-import ./product { Amount, Cents, Product }
+import ../attribute { Values }
+import ../category { Category, Rules, Tolerance }
+import ../product { Amount, Cents, Product }
 
 // `rules` is a JSON object. The category allows 90% to 125% of the amount, at up to 130% of the
 // price.

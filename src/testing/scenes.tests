@@ -1,7 +1,7 @@
 // Helpers for the tests that run the real server on a simulated network, disk and clock.
 import json
 import server/scenarios { TestClient, anonymous, as_user }
-import ./main
+import ../main
 
 const settings = ["ADMIN_NAME=root", "ADMIN_PASSWORD=root password"]
 
