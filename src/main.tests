@@ -1,10 +1,10 @@
 // Tests of the whole server. Each route's own tests are beside it in api/.
-import json
 import server/access_test { Customer }
 import server/request_search
 import server/scenarios
-import ./testing/dairy { name_backup, placement, remove_backup }
-import ./testing/samples
+import ./testing/bodies { placement, question }
+import ./testing/dairy { name_backup, remove_backup }
+import ./testing/samples { define_milk, strict_profile, whole_milk }
 import ./testing/scenes { hire, log_in, sign_up, with_server }
 
 with scenarios
@@ -22,25 +22,24 @@ fn set_up_customer(name: Str) -> Customer {
   expect joined.client.put("/me/password", passwords, :form).status() == 200
   owner = scenes.Person { ..joined, client: log_in(name) }
   (spare, admin) = (log_in(name), hire("{name}-admin", "admin"))
-  samples.define_milk(admin)
+  define_milk(admin)
   for id in ["spare", "unused"] {
-    expect admin.put("/categories/{id}", samples.milk).status() == 200
+    expect admin.put("/categories/{id}", strict_profile).status() == 200
   }
 
   expect admin.delete("/categories/unused").status() == 204
   for sku in ["a", "b", "unused"] {
-    expect admin.put("/products/{sku}", samples.whole_milk).status() == 200
+    expect admin.put("/products/{sku}", whole_milk).status() == 200
   }
 
   expect admin.delete("/products/unused").status() == 204
-  moved = samples.whole_milk.replace(`"category"`, `"earlier_categories":["spare"],"category"`)
+  moved = whole_milk.replace(`"category"`, `"earlier_categories":["spare"],"category"`)
   expect admin.put("/products/b", moved).status() == 200
   for id in ["north", "unused"] { expect admin.put("/stores/{id}", "").status() == 204 }
   expect admin.delete("/stores/unused").status() == 204
   expect admin.patch("/stores/north/stock", `{"packs":{"a":0,"b":2}}`).status() == 204
   expect owner.client.put("/me/restrictions", every_condition).status() == 204
-  question = json.object().put("sku", "a").put("customer", owner.id).finish()
-  expect admin.post("/stores/north/substitutes", question).status() == 200
+  expect admin.post("/stores/north/substitutes", question("a", owner.id)).status() == 200
   for id in ["{name}-1", "unused"] {
     expect admin.put("/orders/{id}", placement(owner.id, `{"a":1,"b":1}`)).status() == 200
   }

@@ -3,10 +3,10 @@
 import random
 import ./category { Category, MixLimit, PackLimit, Percent, Tolerance }
 import ./choice { Chosen, Positive }
-import ./testing/fixtures { category_with, product_with }
+import ./testing/fixtures { category_with, product_with, written }
 import ./packs { Quantity }
 import ./product { Amount, Cents, Packs, Product }
-import ./ranking { Missing, Ranking, Shelf }
+import ./ranking { Missing, Shelf }
 import ./restriction { Restriction }
 import ./search { Limit }
 
@@ -137,11 +137,7 @@ fn World.question(self) -> Question {
 fn Question.ask(self, steps: Int = search.usual_steps) -> (List<Text>, Bool) {
   no_nuts = Restriction { attribute: "nuts", must: :be(false), category: none }
   found = ranking.rank(@category, [no_nuts], @missing, @shelves, @limit, steps)
-  listed = found.baskets.map(basket => {
-    basket.lines.map(line => "{line.packs} {line.candidate.sku}").join(" + ")
-  })
-
-  (listed, found.is_complete)
+  (written(found), found.is_complete)
 }
 
 test "the ranking agrees with the model, in whatever order the products come" {

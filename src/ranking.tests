@@ -1,5 +1,5 @@
 import random
-import ./testing/fixtures { category_with, product_with }
+import ./testing/fixtures { category_with, product_with, written }
 
 const cow = `{"source":"cow","fat":4}`
 
@@ -13,7 +13,7 @@ fn shelf(
   Shelf { sku, product: product_with(values, amount, price), stock }
 }
 
-fn milk() -> Category {
+fn same_source() -> Category {
   category_with(`{"source":"must_match","fat":{"closeness":1}}`)
 }
 
@@ -22,15 +22,8 @@ fn liter() -> Missing {
   Missing { sku: "missing", product: product_with(cow), quantity: 1 }
 }
 
-// Writes each basket as in "2 a + 1 b".
-fn written(ranking: Ranking) -> List<Text> {
-  ranking.baskets.map(basket => {
-    basket.lines.map(line => "{line.packs} {line.candidate.sku}").join(" + ")
-  })
-}
-
 fn ranked(shelves: [Shelf], limit: Limit = 10) -> List<Text> {
-  written(rank(milk(), [], liter(), shelves, limit))
+  written(rank(same_source(), [], liter(), shelves, limit))
 }
 
 test "content comes first, and then amount, packs, price and SKU" {
@@ -55,7 +48,7 @@ test "the missing item is never offered, whatever its count says" {
 test "only products that are in stock count as ruled out" {
   oat = `{"source":"oat"}`
   shelves = [shelf("a", 1_000, 200, values: oat), shelf("b", 1_000, 200, 0, oat)]
-  ranking = rank(milk(), [], liter(), shelves, 10)
+  ranking = rank(same_source(), [], liter(), shelves, 10)
   expect ranking.baskets.is_empty() and ranking.ruled_out == [:mismatch]
 }
 
@@ -67,7 +60,8 @@ test "packs of different products are combined" {
 test "a mix has no more products than the category allows" {
   shelves = [shelf("a", 500, 90, 1), shelf("b", 300, 60, 1), shelf("c", 200, 40, 1)]
   expect ranked(shelves) == ["1 a + 1 b + 1 c"]
-  expect rank(Category { ..milk(), max_products: 2 }, [], liter(), shelves, 10).baskets.is_empty()
+  expect rank(Category { ..same_source(), max_products: 2 }, [], liter(), shelves, 10).baskets
+    .is_empty()
 }
 
 test "a mix is listed only if it comes nearer than any part of it can" {
@@ -90,14 +84,14 @@ test "a mix's total price is limited, and a ruled-out product is never part of o
 test "a large order isn't lost among mixes that are too small for it" {
   small = List.filled_by(40, i => shelf("a{i}", 500, 90, 20))
   large = List.filled_by(3, i => shelf("z{i}", 1_500, 300, 20))
-  ranking = rank(milk(), [], Missing { ..liter(), quantity: 100 }, small + large, 5)
+  ranking = rank(same_source(), [], Missing { ..liter(), quantity: 100 }, small + large, 5)
   expect ranking.is_complete and written(ranking) == ["20 z0 + 20 z1 + 20 z2"]
 }
 
 test "a mix isn't lost among closer products that are too dear" {
   dear = List.filled_by(150, i => shelf("a{i}", 500, 300, 24))
   cheap = List.filled_by(3, i => shelf("z{i}", 1_000, 200, 2, `{"source":"cow","fat":3}`))
-  ranking = rank(milk(), [], Missing { ..liter(), quantity: 6 }, dear + cheap, 5)
+  ranking = rank(same_source(), [], Missing { ..liter(), quantity: 6 }, dear + cheap, 5)
   expect (written(ranking), ranking.is_complete) == (["2 z0 + 2 z1 + 2 z2"], true)
 }
 
@@ -130,7 +124,7 @@ test "a mix is found among hundreds of products that are no use, wherever it ran
       })
 
       missing = Missing { ..liter(), quantity: Quantity(liters) }
-      ranking = rank(milk(), [], missing, others + planted, 5)
+      ranking = rank(same_source(), [], missing, others + planted, 5)
       listed = ranking.baskets.map(it => it.lines.map(line => line.candidate.sku).sorted())
       expect (ways, liters, others.size, listed, ranking.is_complete)
         == (ways, liters, others.size, [planted.map(it => it.sku).sorted()], true)

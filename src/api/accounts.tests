@@ -1,7 +1,8 @@
 import json
 import tasks
 import server/scenarios { Reply, TestClient, anonymous, as_user, day, kill, start, wait }
-import /src/testing/dairy { ids, open_shop, refusal }
+import /src/testing/dairy { open_shop }
+import /src/testing/replies { ids, refusal }
 import /src/testing/samples { define_milk, no_lactose }
 import /src/testing/scenes { hire, sign_up, with_server }
 

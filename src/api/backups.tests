@@ -1,9 +1,10 @@
-import json
 import tasks
 import server/scenarios { Reply, anonymous, kill, start }
+import /src/testing/bodies { question }
 import /src/testing/dairy {
-  carton, Dairy, listed, milk, name_backup, no_nuts, open_shop, refusal, remove_backup, shop_counts,
+  carton, Dairy, fat_profile, name_backup, no_nuts, open_shop, remove_backup, shop_counts,
 }
+import /src/testing/replies { offered, refusal }
 import /src/testing/scenes { log_in, with_old_data, with_server }
 
 with scenarios
@@ -116,23 +117,23 @@ test "the backup comes first, explained as any other, and counts toward the limi
   with_server(() => {
     shop = open_shop()
     usual = shop.asking()
-    expect listed(usual) == ["2 small", "1 farm", "1 light"] and not usual.contains("is_backup")
+    expect offered(usual) == ["2 small", "1 farm", "1 light"] and not usual.contains("is_backup")
     expect List.filled_by(3, i => usual.json_at("suggestions.{i}.closeness_percent"))
       == ["100.0", "87.5", "40.0"]
 
     expect shop.ann_names("light").status() == 200
     for _ in 0..2 {
       reply = shop.asking()
-      expect listed(reply) == ["backup: 1 light", "2 small", "1 farm"]
+      expect offered(reply) == ["backup: 1 light", "2 small", "1 farm"]
       expect reply.body.count("is_backup") == 1
       expect reply.json_at("suggestions.0").replace(`,"is_backup":true`, "")
         == usual.json_at("suggestions.2")
       expect reply.int_at("suggestions.0.price_cents") == 200
       expect reply.text_at("suggestions.0.explanation.0") == "Light: fat is 1.4 % instead of 3.5 %."
 
-      expect listed(shop.asking(`{"found":1,"limit":1}`)) == ["backup: 1 light"]
-      expect listed(shop.asking(`{"found":1,"limit":2}`)) == ["backup: 1 light", "2 small"]
-      expect listed(shop.asking(`{"found":0}`)) == ["backup: 2 light", "2 small + 1 farm"]
+      expect offered(shop.asking(`{"found":1,"limit":1}`)) == ["backup: 1 light"]
+      expect offered(shop.asking(`{"found":1,"limit":2}`)) == ["backup: 1 light", "2 small"]
+      expect offered(shop.asking(`{"found":0}`)) == ["backup: 2 light", "2 small + 1 farm"]
       kill()
       start([])
     }
@@ -150,8 +151,7 @@ test "a backup changes no other line's list, nor the store's" {
 
     expect name_backup(shop.ann.client, "c", "whole", "light").status() == 200
     expect shop.ask("c", "farm").body == for_farm and for_farm.contains("light")
-    question = json.object().put("sku", "whole").put("customer", shop.ann.id).finish()
-    expect shop.pat.post("/stores/north/substitutes", question).body == usual
+    expect shop.pat.post("/stores/north/substitutes", question("whole", shop.ann.id)).body == usual
   })
 }
 
@@ -160,13 +160,13 @@ test "a backup is listed while there's enough of it, counting the line's own pac
     shop = open_shop()
     usual = shop.asking().body
     expect shop.ann_names("farm").status() == 200
-    expect listed(shop.asking(`{"found":0}`)) == ["2 small + 1 farm", "2 light"]
-    expect listed(shop.asking()) == ["backup: 1 farm", "2 small", "1 light"]
+    expect offered(shop.asking(`{"found":0}`)) == ["2 small + 1 farm", "2 light"]
+    expect offered(shop.asking()) == ["backup: 1 farm", "2 small", "1 light"]
 
     expect shop.record("a", "whole", 1, `{"farm":1}`).status() == 200
-    expect listed(shop.asking()) == ["backup: 1 farm", "2 small", "1 light"]
+    expect offered(shop.asking()) == ["backup: 1 farm", "2 small", "1 light"]
     expect name_backup(shop.bob.client, "b", "whole", "farm").status() == 200
-    expect listed(shop.ask("b", "whole", `{"found":1}`)) == ["2 small", "1 light"]
+    expect offered(shop.ask("b", "whole", `{"found":1}`)) == ["2 small", "1 light"]
     expect shop.ann_removes().status() == 200 and shop.asking().body == usual
   })
 }
@@ -178,7 +178,7 @@ test "a mix that contains the backup keeps its place" {
     shop.save("sip", carton("Sip", 100, 20, "3.5"))
     shop.count(`{"short":1,"sip":1}`)
     expect shop.ann_names("short").status() == 200
-    expect listed(shop.asking())
+    expect offered(shop.asking())
       == ["backup: 1 short", "2 small", "1 short + 1 sip", "1 farm", "1 light"]
   })
 }
@@ -189,19 +189,19 @@ test "a deleted backup isn't listed, until its SKU is back in stock" {
     expect shop.ann_names("light").status() == 200
     expect shop.record("a", "whole", 1, `{"small":2}`).status() == 200
     expect shop.mo.delete("/products/light").status() == 204
-    expect listed(shop.asking()) == ["2 small", "1 farm"]
+    expect offered(shop.asking()) == ["2 small", "1 farm"]
 
     shop.save("light", carton("Light", 1_000, 200, "1.4"))
-    expect listed(shop.asking()) == ["2 small", "1 farm"]
+    expect offered(shop.asking()) == ["2 small", "1 farm"]
     shop.count(`{"light":1}`)
-    expect listed(shop.asking()) == ["backup: 1 light", "2 small", "1 farm"]
+    expect offered(shop.asking()) == ["backup: 1 light", "2 small", "1 farm"]
   })
 }
 
 test "a backup that breaks a rule of a suggestion is saved, but isn't offered" {
   with_server(() => {
     shop = open_shop()
-    expect shop.mo.put("/categories/cream", milk).status() == 200
+    expect shop.mo.put("/categories/cream", fat_profile).status() == 200
     light = carton("Light", 1_000, 200, "1.4")
     for changed in [
       light.replace("false", "true"),
@@ -221,13 +221,14 @@ test "a backup that breaks a rule of a suggestion is saved, but isn't offered" {
 
     // The restrictions and the profile count as they are when the picker asks.
     shop.save("light", light)
-    expect listed(shop.asking())[0] == "backup: 1 light"
+    expect offered(shop.asking())[0] == "backup: 1 light"
     shop.restrict_ann([`{"attribute":"fat","must":{"be_at_least":2}}`])
-    expect listed(shop.asking()) == ["2 small", "1 farm"]
+    expect offered(shop.asking()) == ["2 small", "1 farm"]
 
     shop.restrict_ann([no_nuts])
     for rule in [`"must_match"`, `{"may_only_improve":"higher"}`] {
-      expect shop.mo.put("/categories/milk", milk.replace(`{"closeness":1}`, rule)).status() == 200
+      expect shop.mo.put("/categories/milk", fat_profile.replace(`{"closeness":1}`, rule)).status()
+        == 200
       expect not shop.asking().contains("light")
     }
   })

@@ -1,12 +1,12 @@
 // A product that's corrected after it's ordered can stop the order from being finished.
 import tasks
 import server/scenarios { kill, start }
-import /src/testing/dairy { blocker, carton, no_nuts, open_shop }
+import /src/testing/bodies { placement }
+import /src/testing/dairy { carton, fat_at_most, fat_profile, no_nuts, no_nuts_in, open_shop }
+import /src/testing/replies { blocker }
 import /src/testing/scenes { log_in, with_old_data, with_server }
 
 with scenarios
-
-const low_fat = `{"attribute":"fat","must":{"be_at_most":2}}`
 
 fn whole(nuts: Bool) -> Text { carton("Whole", 1_000, 200, "3.5", nuts) }
 fn unlabeled(product: Str) -> Text { product.replace(`,"nuts":false`, "") }
@@ -35,7 +35,7 @@ test "found packs that were corrected to break a restriction stop the finish" {
 test "a customer may order what breaks a restriction, or is unlabeled, until it's corrected" {
   with_server(() => {
     shop = open_shop()
-    shop.restrict_ann([no_nuts, low_fat])
+    shop.restrict_ann([no_nuts, fat_at_most(2)])
     shop.save("whole", unlabeled(carton("Whole", 1_000, 200, "3.6")))
     expect shop.record("a", "whole", 2).status() == 200 and shop.finish("a").status() == 200
 
@@ -60,15 +60,15 @@ test "a correction is judged by the restrictions, and their cover, as they are a
     for id in ["a", "c"] { expect shop.record(id, "whole", 1).status() == 200 }
 
     // The move brings it under the restriction. It already had nuts when `c` was placed.
-    shop.restrict_ann([no_nuts.replace(`"must"`, `"category":"plant","must"`)])
+    shop.restrict_ann([no_nuts_in("plant")])
     shop.save("whole", whole(nuts: true).replace(`"milk"`, `"plant"`))
     expect blocker(shop.finish("a")) == "409 product_changed lines.whole"
     expect shop.finish("c").status() == 200
 
     shop.save("whole", whole(nuts: true))
     expect blocker(shop.finish("a")) == "409 product_changed lines.whole"
-    expect shop.mo.put("/categories/cream", dairy.milk).status() == 200
-    shop.restrict_ann([no_nuts.replace(`"must"`, `"category":"cream","must"`)])
+    expect shop.mo.put("/categories/cream", fat_profile).status() == 200
+    shop.restrict_ann([no_nuts_in("cream")])
     expect shop.finish("a").status() == 200
   })
 }
@@ -120,11 +120,11 @@ test "an older order is finished whatever has been corrected, and a new one besi
   with_old_data(dairy.old_shop, () => {
     root = log_in("root")
     ann = root.get("/orders/a").text_at("customer")
-    expect root.put("/orders/c", dairy.placement(ann, `{"whole":1}`)).status() == 200
+    expect root.put("/orders/c", placement(ann, `{"whole":1}`)).status() == 200
     expect root.patch("/stores/north/stock", `{"packs":{"whole":3}}`).status() == 204
     expect root.put("/products/whole", whole(nuts: true)).status() == 200
 
-    expect root.put("/orders/a", dairy.placement(ann, `{"whole":2}`)).status() == 200
+    expect root.put("/orders/a", placement(ann, `{"whole":2}`)).status() == 200
     expect root.put("/orders/a/lines/whole", `{"found":2}`).status() == 200
     expect root.post("/orders/a/finish", "").status() == 200
     expect root.put("/orders/c/lines/whole", `{"found":1}`).status() == 200

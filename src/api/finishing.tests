@@ -1,18 +1,17 @@
 import tasks
 import server/scenarios { kill, start }
-import /src/testing/dairy { blocker, carton, ids, milk, no_nuts, open_dairy, refusal }
+import /src/testing/dairy { carton, fat_at_most, fat_profile, no_nuts, open_dairy }
+import /src/testing/replies { blocker, ids, refusal }
 import /src/testing/scenes { with_server }
 
 with scenarios
-
-const low_fat = `{"attribute":"fat","must":{"be_at_most":3.5}}`
 
 test "an order is finished once its substitutes suit the customer, and then never changes" {
   with_server(() => {
     shop = open_dairy()
     shop.place_a_and_b()
     expect shop.record("a", "whole", 2, `{"farm":1}`).status() == 200
-    shop.restrict_ann([no_nuts, low_fat])
+    shop.restrict_ann([no_nuts, fat_at_most(3.5)])
     refused = shop.finish("a")
     expect blocker(refused) == "409 not_allowed lines.whole" and not refused.contains("fat")
 
@@ -38,7 +37,7 @@ test "an order is finished once its substitutes suit the customer, and then neve
       }
 
       if round == 1 { break }
-      shop.restrict_ann([low_fat.replace("3.5", "1")])
+      shop.restrict_ann([fat_at_most(1)])
       for path in ["/orders/b", "/products/small", "/products/whole", "/stores/north"] {
         expect shop.mo.delete(path).status() == 204
       }
@@ -73,8 +72,8 @@ test "an order isn't finished with a line unrecorded, though a line may go unfil
 test "finishing judges a pick by what the catalog now says, and names the first line at fault" {
   with_server(() => {
     shop = open_dairy()
-    expect shop.mo.put("/categories/cream", milk).status() == 200
-    shop.restrict_ann([no_nuts, low_fat.replace(`"must"`, `"category":"cream","must"`)])
+    expect shop.mo.put("/categories/cream", fat_profile).status() == 200
+    shop.restrict_ann([no_nuts, fat_at_most(3.5, "cream")])
     expect shop.place("a", shop.ann, `{"almond":1,"gold":1,"whole":1}`).status() == 200
     expect shop.record("a", "almond", 1).status() == 200  // She ordered it herself.
     expect shop.record("a", "gold", 0, `{"farm":1}`).status() == 200

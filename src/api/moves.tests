@@ -2,7 +2,9 @@
 import json
 import tasks
 import server/scenarios { Reply, TestClient, kill, start }
-import /src/testing/dairy { carton, listed, no_nuts, refusal }
+import /src/testing/bodies { listing, question }
+import /src/testing/dairy { carton, no_nuts_in }
+import /src/testing/replies { offered, refusal }
 import /src/testing/scenes { hire, Person, sign_up, with_server }
 
 with scenarios
@@ -10,8 +12,7 @@ with scenarios
 const profile = `{"name":"Snacks","attributes":{},`
   + `"amount_percent":{"min":100,"max":100},"price_percent":{"min":0,"max":200}}`
 
-const no_nuts_in_bars =
-  `{"restrictions":[{"attribute":"nuts","must":{"be":false},"category":"bars"}]}`
+const no_nuts_in_bars = listing([no_nuts_in("bars")])
 
 data Shop { mo: TestClient, pat: TestClient, ann: Person }
 
@@ -51,8 +52,7 @@ fn Shop.earlier(self, sku: Str) -> Text {
 }
 
 fn Shop.ask_for_oat(self) -> Reply {
-  question = json.object().put("sku", "oat").put("customer", @ann.id).finish()
-  @pat.post("/stores/north/substitutes", question)
+  @pat.post("/stores/north/substitutes", question("oat", @ann.id))
 }
 
 // Nothing is offered, as `plain` can't be checked and this many products have nuts.
@@ -157,7 +157,7 @@ test "the limit is on the list that a save would leave" {
 test "deleting a product and saving it again counts as a move, and brings nothing else back" {
   with_server(() => {
     shop = dairy.open_shop()
-    shop.restrict_ann([no_nuts.replace(`"must"`, `"category":"plant","must"`)])
+    shop.restrict_ann([no_nuts_in("plant")])
     in_milk = carton("Almond", 1_000, 200, "3.5", nuts: true)
     in_plant = in_milk.replace(`"milk"`, `"plant"`)
     for product in [in_plant, in_milk] { shop.save("almond", product) }
@@ -170,10 +170,10 @@ test "deleting a product and saving it again counts as a move, and brings nothin
     expect shop.mo.put("/products/almond", in_milk).json_at("earlier_categories") == `["plant"]`
     shop.count(`{"almond":5}`)
     asked = shop.ask("a", "whole", `{"found":1}`)
-    expect listed(asked) == ["2 small", "1 farm", "1 light"]
+    expect offered(asked) == ["2 small", "1 farm", "1 light"]
     expect asked.json_at("ruled_out") == `{"breaks_restriction":1}`
     expect refusal(shop.record("a", "whole", 1, `{"almond":1}`)) == "409 not_allowed"
-    expect listed(shop.ask("b", "whole", `{"found":1}`))[0] == "1 almond"
+    expect offered(shop.ask("b", "whole", `{"found":1}`))[0] == "1 almond"
 
     expect shop.mo.delete("/products/almond").status() == 204
     expect shop.mo.put("/products/almond", in_plant).json_at("earlier_categories") == `["milk"]`

@@ -1,7 +1,9 @@
 import tasks
 import server/scenarios { anonymous, kill, start }
 import server/two_worlds
-import /src/testing/dairy { carton, first_counts, ids, open_dairy, placement }
+import /src/testing/bodies { placement }
+import /src/testing/dairy { carton, first_counts, open_dairy }
+import /src/testing/replies { ids }
 import /src/testing/scenes { with_server }
 
 with scenarios
@@ -148,11 +150,11 @@ test "no other customer can tell that Ann has an order" {
   two_worlds.run(with_server, worlds => {
     (root, ann, bob) = (scenes.log_in("root"), scenes.sign_up("ann"), scenes.sign_up("bob").client)
     range = `{"min":0,"max":9}`
-    milk =
+    profile =
       "\{\"name\":\"milk\",\"attributes\":\{},\"amount_percent\":{range},\"price_percent\":{range}}"
     product =
       `{"name":"milk","category":"milk","amount":1,"unit":"g","price_cents":1,"attributes":{}}`
-    expect root.put("/categories/milk", milk).status() == 200
+    expect root.put("/categories/milk", profile).status() == 200
     expect root.put("/products/milk", product).status() == 200
     expect root.put("/stores/milk", "").status() == 204
     _ = worlds.secretly(

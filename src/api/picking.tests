@@ -1,8 +1,8 @@
-import json
 import tasks
-import server/scenarios { Reply, kill, start }
-import /src/answer { Answer }
-import /src/testing/dairy { bag, carton, first_counts, milk, open_dairy, refusal }
+import server/scenarios { kill, start }
+import /src/testing/bodies { bag, question }
+import /src/testing/dairy { carton, fat_profile, first_counts, open_dairy }
+import /src/testing/replies { offered, refusal }
 import /src/testing/scenes { with_server }
 
 with scenarios
@@ -98,7 +98,7 @@ test "picks that break a rule all get the same refusal, ahead of any about stock
     shop = open_dairy()
     shop.place_a_and_b()
     before = shop.pat.get("/orders/a").body
-    expect shop.mo.put("/categories/cream", milk).status() == 200
+    expect shop.mo.put("/categories/cream", fat_profile).status() == 200
     plain = carton("Other", 1_000, 200, "3.5")
     shop.save("cream", plain.replace(`"milk"`, `"cream"`))
     shop.save("powder", plain.replace(`"ml"`, `"g"`))
@@ -196,13 +196,6 @@ test "of twenty pickers who record the last pack at the same moment, one gets it
   })
 }
 
-// Writes each suggestion as in "2 a + 1 b".
-fn offered(reply: Reply) -> List<Text> {
-  json.decode<Answer>(reply.body).suggestions.map(suggestion => {
-    suggestion.picks.map(pick => "{pick.packs} {pick.sku}").join(" + ")
-  })
-}
-
 test "asking about a line answers as the store does, for its customer and the shortfall" {
   with_server(() => {
     shop = open_dairy()
@@ -215,8 +208,8 @@ test "asking about a line answers as the store does, for its customer and the sh
     }
 
     expect reply.json_at("ruled_out") == `{"breaks_restriction":1}`
-    question = json.object().put("sku", "whole").put("customer", shop.ann.id).finish()
-    expect shop.pat.post("/stores/north/substitutes", question).body == reply.body
+    expect shop.pat.post("/stores/north/substitutes", question("whole", shop.ann.id)).body
+      == reply.body
 
     for body in [`{}`, ""] {
       expect shop.ask("a", "whole", body).int_at("ordered.packs") == 3

@@ -1,6 +1,7 @@
 import tasks
 import server/scenarios
-import /src/testing/dairy { carton, open_shop, refusal }
+import /src/testing/dairy { carton, open_shop }
+import /src/testing/replies { refusal }
 import /src/testing/samples { define_milk, whole_milk }
 import /src/testing/scenes { hire, log_in, with_old_data, with_server }
 

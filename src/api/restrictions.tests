@@ -1,11 +1,10 @@
 import server/scenarios { anonymous, power_loss, start }
 import server/two_worlds
+import /src/testing/bodies { listing, restriction }
 import /src/testing/samples { define_milk, no_lactose }
 import /src/testing/scenes { log_in, Person, sign_up, with_server }
 
 with scenarios
-
-fn listing(restrictions: [Str]) -> Text { "\{\"restrictions\":[{restrictions.join(",")}]}" }
 
 test "a customer starts with no restrictions, and saved ones outlast a power failure" {
   with_server(() => {
@@ -28,7 +27,7 @@ test "a restriction that wouldn't work is refused, and the old ones stay" {
     define_milk(log_in("root"))
     ann = sign_up("ann").client
     expect ann.put("/me/restrictions", no_lactose).status() == 204
-    for restriction in [
+    for unfit in [
       `{"attribute":"lactos","must":{"be":false}}`,
       `{"attribute":"source","must":{"avoid":["cows"]}}`,
       `{"attribute":"source","must":{"be_one_of":[]}}`,
@@ -37,7 +36,7 @@ test "a restriction that wouldn't work is refused, and the old ones stay" {
       `{"attribute":"fat","must":{"be_at_most":2},"category":"milks"}`,
       `{"attribute":"fat","must":{"be_at_most":2,"be_at_least":1}}`,
     ] {
-      expect ann.put("/me/restrictions", listing([restriction])).status() == 400
+      expect ann.put("/me/restrictions", listing([unfit])).status() == 400
     }
 
     expect ann.put("/me/restrictions", "\{}").status() == 400
@@ -74,11 +73,11 @@ test "not even an admin can tell that Ann has a restriction, by changing what it
   two_worlds.run(with_server, worlds => {
     (root, ann) = (log_in("root"), sign_up("ann").client)
     range = `{"min":0,"max":9}`
-    milk =
+    profile =
       "\{\"name\":\"milk\",\"attributes\":\{},\"amount_percent\":{range},\"price_percent\":{range}}"
     expect root.put("/attributes/lactose", `{"type":"flag"}`).status() == 200
-    expect root.put("/categories/milk", milk).status() == 200
-    in_milk = no_lactose.replace(`"must"`, `"category":"milk","must"`)
+    expect root.put("/categories/milk", profile).status() == 200
+    in_milk = listing([restriction("lactose", `{"be":false}`, "milk")])
     _ = worlds.secretly(owner: ann, outsiders: [root], () => ann.put("/me/restrictions", in_milk))
 
     product = `{"name":"milk","category":"milk","amount":1,"unit":"g","price_cents":1,`
@@ -95,16 +94,16 @@ test "a customer can add a restriction after a category that they named is delet
   with_server(() => {
     (root, ann) = (log_in("root"), sign_up("ann").client)
     define_milk(root)
-    with_fat = `{"attribute":"fat","must":{"be_at_least":1},"category":"milk"}`
+    with_fat = restriction("fat", `{"be_at_least":1}`, "milk")
     expect ann.put("/me/restrictions", listing([with_fat])).status() == 204
     expect root.delete("/categories/milk").status() == 204
 
-    both = listing([with_fat, `{"attribute":"lactose","must":{"be":false}}`])
+    both = listing([with_fat, restriction("lactose", `{"be":false}`)])
     expect ann.put("/me/restrictions", both).status() == 204
     expect ann.get("/me/restrictions").int_at("restrictions.size") == 2
 
     // A new one can't name it, whoever saves it.
-    changed = listing([with_fat, with_fat.replace("least", "most")])
+    changed = listing([with_fat, restriction("fat", `{"be_at_most":1}`, "milk")])
     expect ann.put("/me/restrictions", changed).status() == 400
     expect sign_up("bo").client.put("/me/restrictions", both).status() == 400
   })

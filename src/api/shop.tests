@@ -5,8 +5,10 @@ import json { Json }
 import random
 import server/scenarios { TestClient, kill, start }
 import /src/answer { Answer, LineAnswer, Pick, Suggestion }
-import /src/testing/dairy { bag, name_backup, placement }
 import /src/model { Item, make_world, World }
+import /src/testing/bodies { bag, listing, placement, question }
+import /src/testing/dairy { name_backup, no_nuts, no_nuts_in }
+import /src/testing/replies { offered }
 import /src/testing/scenes { hire, Person, sign_up, with_server }
 
 with scenarios
@@ -85,13 +87,13 @@ fn Shop.change_something(edit self, edit rng: random.Rng) {
     15..=17 => {
       Person { client, id } = @customers[rng.below(2)]
       scope = Scope.all[rng.below(3)]
-      listed = match scope {
-        :nowhere => ""
-        :everywhere => `{"attribute":"nuts","must":{"be":false}}`
-        :in_cream => `{"attribute":"nuts","must":{"be":false},"category":"cream"}`
+      restrictions: List<Text> = match scope {
+        :nowhere => []
+        :everywhere => [no_nuts]
+        :in_cream => [no_nuts_in("cream")]
       }
 
-      expect client.put("/me/restrictions", "\{\"restrictions\":[{listed}]}").status() == 204
+      expect client.put("/me/restrictions", listing(restrictions)).status() == 204
       @avoid_nuts[id] = scope
     }
     18 => if rng.choice(@world.items) is some(known) {
@@ -136,17 +138,12 @@ fn Shop.world_at(self, store: Str, customer: Str) -> World {
 }
 
 fn Shop.check_answer(self, store: Str, customer: Str) -> Answer {
-  question = json.object()
-    .put("sku", "missing")
-    .put("customer", customer)
-    .put("quantity", @world.quantity)
-    .put("limit", @world.limit)
-    .finish()
-  reply = json.decode<Answer>(@picker.post("/stores/{store}/substitutes", question).body)
+  asked = question("missing", customer, @world.quantity, @world.limit)
+  response = @picker.post("/stores/{store}/substitutes", asked)
+  reply = json.decode<Answer>(response.body)
 
   here = @world_at(store, customer)
-  listed = reply.suggestions.map(it => it.picks.map(pick => "{pick.packs} {pick.sku}").join(" + "))
-  expect (here, listed, reply.complete) == (here, here.expected(), true)
+  expect (here, offered(response), reply.complete) == (here, here.expected(), true)
 
   var ruled_out = Map<Text, Int>()
   for item in here.items.filter(it => it.stock > 0 and it.nuts != false) {
@@ -172,13 +169,13 @@ data Recorded is Json { substitute: Suggestion }
 fn Shop.pick_each(self, store: Str, customer: Str, answer: Answer) {
   lines = json.object().put("missing", @world.quantity).finish()
   expect @manager.put("/orders/a", placement(customer, lines, store)).status() == 200
-  question = json.object().put("limit", @world.limit).finish()
+  asked = json.object().put("limit", @world.limit).finish()
   for suggestion in answer.suggestions.first_items(3) {
     picks = json.encode(Map.of(suggestion.picks.reversed(), it => (it.sku, it.packs)))
     recorded = @picker.put("/orders/a/lines/missing", bag(0, picks))
     expect json.decode<Recorded>(recorded.json_at("lines.0")).substitute == suggestion
     expect recorded.int_at("total_cents") == suggestion.price_cents
-    expect @picker.post("/orders/a/lines/missing/substitutes", question).body == json.encode(answer)
+    expect @picker.post("/orders/a/lines/missing/substitutes", asked).body == json.encode(answer)
   }
 
   expect @manager.delete("/orders/a").status() == 204
@@ -191,9 +188,9 @@ fn Shop.check_backup(self, store: Str, customer: Person, backup: Str, usual: Ans
   expect name_backup(customer.client, "a", "missing", backup).status()
     == if @in_catalog.has(backup) { 200 } else { 404 }
 
-  question = json.object().put("limit", @world.limit).finish()
-  reply = @picker.post("/orders/a/lines/missing/substitutes", question)
-  (here, listed) = (@world_at(store, customer.id), dairy.listed(reply))
+  asked = json.object().put("limit", @world.limit).finish()
+  reply = @picker.post("/orders/a/lines/missing/substitutes", asked)
+  (here, listed) = (@world_at(store, customer.id), offered(reply))
   expect (here, backup, listed) == (here, backup, here.expected_with(backup))
 
   answer = json.decode<LineAnswer>(reply.body)
@@ -246,15 +243,15 @@ fn Shop.sentences(self, suggestion: Suggestion) -> List<Text> {
   sentences
 }
 
-fn compared(what: Str, ordered: Int, offered: Int, shown: fn(Int) -> Text) -> Text {
-  if offered == ordered { return "The {what} is the same, {shown(offered)}." }
-  change = if offered > ordered {
-    "{shown(offered - ordered)} more"
+fn compared(what: Str, ordered: Int, actual: Int, shown: fn(Int) -> Text) -> Text {
+  if actual == ordered { return "The {what} is the same, {shown(actual)}." }
+  change = if actual > ordered {
+    "{shown(actual - ordered)} more"
   } else {
-    "{shown(ordered - offered)} less"
+    "{shown(ordered - actual)} less"
   }
 
-  "The {what} is {change}, {shown(offered)} instead of {shown(ordered)}."
+  "The {what} is {change}, {shown(actual)} instead of {shown(ordered)}."
 }
 
 test "each store's answer for each customer agrees with the model, after every change" {

@@ -2,7 +2,11 @@
 import random
 import tasks
 import server/scenarios { Reply, TestClient, kill, start }
-import /src/testing/dairy { carton, Dairy, listed, milk, no_nuts, open_shop, refusal }
+import /src/testing/bodies { listing }
+import /src/testing/dairy {
+  carton, Dairy, fat_at_most, fat_profile, no_nuts, no_nuts_in, open_shop,
+}
+import /src/testing/replies { offered, refusal }
 import /src/testing/scenes { log_in, with_server }
 
 with scenarios
@@ -23,7 +27,7 @@ test "a stale save doesn't undo a product's correction" {
 
     second = shop.mo.get(path)
     expect second.body == first.body.replace("false", "true")
-    expect listed(shop.ask("a", "whole", `{"found":1}`)) == ["1 farm", "1 light"]
+    expect offered(shop.ask("a", "whole", `{"found":1}`)) == ["1 farm", "1 light"]
     tag = second.header("etag")
     expect tag != first.header("etag")
 
@@ -43,8 +47,7 @@ test "a stale save doesn't undo a product's correction" {
 test "a stale save doesn't drop a restriction, unless it has no tag" {
   with_server(() => {
     (bob, path) = (open_shop().bob.client, "/me/restrictions")
-    nuts = "\{\"restrictions\":[{no_nuts}]}"
-    fat = `{"restrictions":[{"attribute":"fat","must":{"be_at_most":4}}]}`
+    (nuts, fat) = (listing([no_nuts]), listing([fat_at_most(4)]))
     tag = tag_of(bob, path)
     expect put_if(bob, tag, path, nuts).status() == 204
     expect put_if(bob, tag, path, fat).status() == 412 and bob.get(path).body == nuts
@@ -58,7 +61,7 @@ test "of ten saves that arrive together with one tag, exactly one is kept" {
     (mo, path) = (open_shop().mo, "/categories/milk")
     tag = tag_of(mo, path)
     statuses = tasks.map_index(10, i => {
-      put_if(mo, tag, path, milk.replace("Milk", "Milk {i}")).status()
+      put_if(mo, tag, path, fat_profile.replace("Milk", "Milk {i}")).status()
     })
 
     expect statuses.sorted() == [200] + List.filled(9, 412)
@@ -80,11 +83,14 @@ fn all_tagged(shop: Dairy) -> List<Tagged> {
   ]
 
   (fat, nuts) = (`"fat":{"closeness":1}`, `"nuts":"must_match"`)
-  profiles = [fat, "{fat},{nuts}", "{nuts},{fat}"].map(rules => milk.replace(fat, rules))
-  in_plant = no_nuts.replace(`"must"`, `"category":"plant","must"`)
-  lists = ["", no_nuts, "{no_nuts},{in_plant}", "{in_plant},{no_nuts}"].map(
-    list => "\{\"restrictions\":[{list}]}"
-  )
+  profiles = [fat, "{fat},{nuts}", "{nuts},{fat}"].map(rules => fat_profile.replace(fat, rules))
+  in_plant = no_nuts_in("plant")
+  lists: List<Text> = [
+    listing([]),
+    listing([no_nuts]),
+    listing([no_nuts, in_plant]),
+    listing([in_plant, no_nuts]),
+  ]
   [
     Tagged { client: shop.mo, path: "/products/oat", bodies: products },
     Tagged { client: shop.mo, path: "/products/soy", bodies: products },

@@ -1,6 +1,6 @@
-import json
 import tasks
 import server/scenarios { Reply, TestClient, kill, start }
+import /src/testing/bodies { question }
 import /src/testing/samples { define_milk, whole_milk }
 import /src/testing/scenes { hire, log_in, Person, sign_up, with_old_data, with_server }
 
@@ -25,8 +25,7 @@ fn Shop.count(self, store: Str) -> Reply {
 }
 
 fn Shop.ask(self, store: Str) -> Reply {
-  question = json.object().put("sku", "a").put("customer", @ann.id).finish()
-  @pat.post("/stores/{store}/substitutes", question)
+  @pat.post("/stores/{store}/substitutes", question("a", @ann.id))
 }
 
 fn stock_at(picker: TestClient, store: Str) -> Text {

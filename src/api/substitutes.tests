@@ -1,7 +1,9 @@
 import json
 import tasks
 import server/scenarios { Reply, TestClient, kill, start, wait }
-import /src/testing/samples { define_milk, milk, no_lactose, whole_milk }
+import /src/testing/bodies { question }
+import /src/testing/replies { offered }
+import /src/testing/samples { define_milk, no_lactose, strict_profile, whole_milk }
 import /src/testing/scenes { hire, log_in, Person, sign_up, with_server }
 
 with scenarios
@@ -12,7 +14,7 @@ data Shop { root: TestClient, pat: TestClient, ann: Person }
 fn open_shop() -> Shop {
   (root, pat) = (log_in("root"), hire("pat", "picker"))
   define_milk(root)
-  expect root.put("/categories/cream", milk).status() == 200
+  expect root.put("/categories/cream", strict_profile).status() == 200
   for id in ["north", "south"] { expect root.put("/stores/{id}", "").status() == 204 }
   for (sku, product) in [
     ("whole", whole_milk),
@@ -29,24 +31,8 @@ fn open_shop() -> Shop {
   Shop { root, pat, ann: sign_up("ann") }
 }
 
-fn question(customer: Str, sku: Str = "whole", quantity: Int = 1, limit: Int = 5) -> Text {
-  json.object()
-    .put("sku", sku)
-    .put("customer", customer)
-    .put("quantity", quantity)
-    .put("limit", limit)
-    .finish()
-}
-
 fn Shop.ask(self, store: Str = "north", quantity: Int = 1, limit: Int = 5) -> Reply {
-  @pat.post("/stores/{store}/substitutes", question(@ann.id, "whole", quantity, limit))
-}
-
-// Writes each suggestion as in "2 a + 1 b".
-fn offered(reply: Reply) -> List<Text> {
-  json.decode<Answer>(reply.body).suggestions.map(suggestion => {
-    suggestion.picks.map(pick => "{pick.packs} {pick.sku}").join(" + ")
-  })
+  @pat.post("/stores/{store}/substitutes", question("whole", @ann.id, quantity, limit))
 }
 
 test "a picker gets ranked substitutes with quantities" {
@@ -111,7 +97,7 @@ test "a sentence says which pack it means, if two picks have one name" {
     }
 
     expect pat.patch("/stores/north/stock", `{"packs":{"m500":1,"m250":1}}`).status() == 204
-    mixed = pat.post("/stores/north/substitutes", question(ann.id, "m750"))
+    mixed = pat.post("/stores/north/substitutes", question("m750", ann.id))
     expect offered(mixed) == ["1 m250 + 1 m500"]
     expect json.decode<Answer>(mixed.body).suggestions[0].explanation == [
       "Muesli (250 g, m250): sugar is 15 g instead of 10 g.",
@@ -121,7 +107,7 @@ test "a sentence says which pack it means, if two picks have one name" {
     ]
 
     expect pat.patch("/stores/north/stock", `{"packs":{"m250":3}}`).status() == 204
-    alone = pat.post("/stores/north/substitutes", question(ann.id, "m750"))
+    alone = pat.post("/stores/north/substitutes", question("m750", ann.id))
     expect offered(alone) == ["3 m250"]
     expect alone.text_at("suggestions.0.explanation.0") == "Muesli: sugar is 15 g instead of 10 g."
   })
@@ -155,13 +141,13 @@ test "nothing is offered without a picker, and a known store, product and custom
   with_server(() => {
     shop = open_shop()
     path = "/stores/north/substitutes"
-    expect shop.ann.client.post(path, question(shop.ann.id)).status() == 403
+    expect shop.ann.client.post(path, question("whole", shop.ann.id)).status() == 403
     expect shop.ask(store: "west").status() == 404
     expect shop.ask(quantity: 0).status() == 400
-    expect shop.pat.post(path, question(shop.ann.id, "skim")).status() == 404
+    expect shop.pat.post(path, question("skim", shop.ann.id)).status() == 404
     expect shop.pat.post(path, `{"sku":"whole"}`).status() == 400
     for id in ["", "ann", "x".repeat(10_000)] {
-      expect shop.pat.post(path, question(id)).status() == 404
+      expect shop.pat.post(path, question("whole", id)).status() == 404
     }
 
     expect shop.ann.client.delete("/me").status() == 204

@@ -1,15 +1,22 @@
 // The shop that the tests of orders share. Ann avoids nuts, and every order is at `north`.
 import json { Json }
 import server/scenarios { Reply, TestClient }
-import ../answer { LineAnswer }
+import ./bodies { bag, listing, placement, restriction }
 import ./scenes { hire, Person, sign_up }
 
 pub data Dairy { mo: TestClient, pat: TestClient, kim: TestClient, ann: Person, bob: Person }
 
-pub const milk = `{"name":"Milk","attributes":{"fat":{"closeness":1}},`
+// Only fat counts, toward closeness.
+pub const fat_profile = `{"name":"Milk","attributes":{"fat":{"closeness":1}},`
   + `"amount_percent":{"min":90,"max":125},"price_percent":{"min":0,"max":130}}`
 
-pub const no_nuts = `{"attribute":"nuts","must":{"be":false}}`
+pub const no_nuts = restriction("nuts", `{"be":false}`)
+
+pub fn no_nuts_in(category: Str) -> Text { restriction("nuts", `{"be":false}`, category) }
+
+pub fn fat_at_most(percent: F64, category: Str? = none) -> Text {
+  restriction("fat", "\{\"be_at_most\":{percent}}", category)
+}
 
 pub const first_counts = "5 almond, 1 farm, 5 gold, 2 small, 2 whole"
 
@@ -29,7 +36,7 @@ fn open_basic_dairy() -> Dairy {
 
   expect shop.mo.put("/attributes/nuts", `{"type":"flag"}`).status() == 200
   expect shop.mo.put("/attributes/fat", `{"type":"number","unit":"%"}`).status() == 200
-  expect shop.mo.put("/categories/milk", milk).status() == 200
+  expect shop.mo.put("/categories/milk", fat_profile).status() == 200
   expect shop.mo.put("/stores/north", "").status() == 204
   shop.save("farm", carton("Farm", 1_000, 240, "4"))
   shop.save("small", carton("Small", 500, 110, "3.5"))
@@ -54,7 +61,7 @@ pub const shop_counts = "1 farm, 5 light, 2 small, 2 whole"
 // each of two `whole`.
 pub fn open_shop() -> Dairy {
   shop = open_basic_dairy()
-  expect shop.mo.put("/categories/plant", milk.replace("Milk", "Plant")).status() == 200
+  expect shop.mo.put("/categories/plant", fat_profile.replace("Milk", "Plant")).status() == 200
   shop.save("light", carton("Light", 1_000, 200, "1.4"))
   shop.count(`{"light":5}`)
   expect shop.place("a", shop.ann, `{"whole":2}`).status() == 200
@@ -75,8 +82,7 @@ pub fn Dairy.count(self, packs: Str) {
 }
 
 pub fn Dairy.restrict_ann(self, restrictions: [Str]) {
-  body = "\{\"restrictions\":[{restrictions.join(",")}]}"
-  expect @ann.client.put("/me/restrictions", body).status() == 204
+  expect @ann.client.put("/me/restrictions", listing(restrictions)).status() == 204
 }
 
 data Count is Json { sku: Text, packs: Int }
@@ -85,10 +91,6 @@ data Count is Json { sku: Text, packs: Int }
 pub fn Dairy.counts(self, store: Str = "north") -> Text {
   counts = json.decode<List<Count>>(@pat.get("/stores/{store}/stock").json_at("items"))
   counts.map(it => "{it.packs} {it.sku}").join(", ")
-}
-
-pub fn placement(customer: Str, lines: Str, store: Str = "north") -> Text {
-  "\{\"store\":\"{store}\",\"customer\":\"{customer}\",\"lines\":{lines}}"
 }
 
 pub fn Dairy.place(self, id: Str, customer: Person, lines: Str) -> Reply {
@@ -104,22 +106,11 @@ pub fn Dairy.ask(self, id: Str, sku: Str, body: Str = `{}`) -> Reply {
   @pat.post("/orders/{id}/lines/{sku}/substitutes", body)
 }
 
-// Writes each suggestion for a line as in "2 a + 1 b", or "backup: 2 a".
-pub fn listed(reply: Reply) -> List<Text> {
-  json.decode<LineAnswer>(reply.body).suggestions.map(it => {
-    picks = it.suggestion.value.picks.map(pick => "{pick.packs} {pick.sku}").join(" + ")
-    if it.is_backup is none { picks } else { "backup: {picks}" }
-  })
-}
-
 pub fn Dairy.record(self, id: Str, sku: Str, found: Int, picks: Str = "") -> Reply {
   @pat.put("/orders/{id}/lines/{sku}", bag(found, picks))
 }
 
 pub fn Dairy.finish(self, id: Str) -> Reply { @pat.post("/orders/{id}/finish", "") }
-
-// As in "409 not_recorded lines.whole".
-pub fn blocker(reply: Reply) -> Text { "{refusal(reply)} {reply.text_at("field")}" }
 
 pub fn name_backup(client: TestClient, id: Str, sku: Str, backup: Str) -> Reply {
   client.put("/orders/{id}/lines/{sku}/backup", json.object().put("sku", backup).finish())
@@ -127,18 +118,4 @@ pub fn name_backup(client: TestClient, id: Str, sku: Str, backup: Str) -> Reply 
 
 pub fn remove_backup(client: TestClient, id: Str, sku: Str) -> Reply {
   client.delete("/orders/{id}/lines/{sku}/backup")
-}
-
-pub fn bag(found: Int, picks: Str = "") -> Text {
-  if picks.is_empty() { "\{\"found\":{found}}" } else { "\{\"found\":{found},\"picks\":{picks}}" }
-}
-
-// As in "409 not_in_stock".
-pub fn refusal(reply: Reply) -> Text { "{reply.status()} {reply.text_at("error")}" }
-
-data Listed is Json { id: Text }
-
-// Returns the ids on a page of orders, as in "a b".
-pub fn ids(page: Reply) -> Text {
-  json.decode<List<Listed>>(page.json_at("items")).map(it => it.id).join(" ")
 }

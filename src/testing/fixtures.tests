@@ -3,6 +3,7 @@ import json
 import ../attribute { Values }
 import ../category { Category, Rules, Tolerance }
 import ../product { Amount, Cents, Product }
+import ../ranking { Ranking }
 
 // `rules` is a JSON object. The category allows 90% to 125% of the amount, at up to 130% of the
 // price.
@@ -19,4 +20,11 @@ pub fn category_with(rules: Str) -> Category {
 pub fn product_with(values: Str, amount: Amount = 1_000, price_cents: Cents = 200) -> Product {
   attributes = Frozen.of(json.decode<Values>(values))
   Product { name: "Milk", category: "milk", amount, unit: :ml, price_cents, attributes }
+}
+
+// Writes each basket as in "2 a + 1 b".
+pub fn written(ranking: Ranking) -> List<Text> {
+  ranking.baskets.map(basket => {
+    basket.lines.map(line => "{line.packs} {line.candidate.sku}").join(" + ")
+  })
 }

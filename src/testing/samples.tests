@@ -1,7 +1,8 @@
 // A small dairy aisle, which the server's tests share.
 import server/scenarios { TestClient }
 
-pub const milk = `{"name":"Milk","attributes":{"source":"must_match",`
+// It has each kind of rule.
+pub const strict_profile = `{"name":"Milk","attributes":{"source":"must_match",`
   + `"organic":{"may_only_improve":"higher"},"fat":{"closeness":1}},`
   + `"amount_percent":{"min":90,"max":125},"price_percent":{"min":0,"max":130}}`
 
@@ -16,7 +17,7 @@ pub fn define_milk(manager: TestClient) {
     ("/attributes/organic", `{"type":"flag"}`),
     ("/attributes/lactose", `{"type":"flag"}`),
     ("/attributes/fat", `{"type":"number","unit":"%"}`),
-    ("/categories/milk", milk),
+    ("/categories/milk", strict_profile),
   ] {
     expect manager.put(path, body).status() == 200
   }
