@@ -2,7 +2,7 @@
 import server/access_test { Customer }
 import server/request_search
 import server/scenarios
-import ./testing/bodies { placement, question }
+import ./testing/bodies { placement, ProductBody, question }
 import ./testing/dairy { name_backup, remove_backup }
 import ./testing/samples { define_milk, strict_profile, whole_milk }
 import ./testing/scenes { hire, log_in, sign_up, with_server }
@@ -29,12 +29,12 @@ fn set_up_customer(name: Str) -> Customer {
 
   expect admin.delete("/categories/unused").status() == 204
   for sku in ["a", "b", "unused"] {
-    expect admin.put("/products/{sku}", whole_milk).status() == 200
+    expect admin.put("/products/{sku}", whole_milk.json()).status() == 200
   }
 
   expect admin.delete("/products/unused").status() == 204
-  moved = whole_milk.replace(`"category"`, `"earlier_categories":["spare"],"category"`)
-  expect admin.put("/products/b", moved).status() == 200
+  moved = ProductBody { ..whole_milk, earlier_categories: ["spare"] }
+  expect admin.put("/products/b", moved.json()).status() == 200
   for id in ["north", "unused"] { expect admin.put("/stores/{id}", "").status() == 204 }
   expect admin.delete("/stores/unused").status() == 204
   expect admin.patch("/stores/north/stock", `{"packs":{"a":0,"b":2}}`).status() == 204

@@ -1,6 +1,6 @@
 import tasks
 import server/scenarios { Reply, anonymous, kill, start }
-import /src/testing/bodies { question }
+import /src/testing/bodies { ProductBody, profile, question }
 import /src/testing/dairy {
   carton, Dairy, fat_profile, name_backup, no_nuts, open_shop, remove_backup, shop_counts,
 }
@@ -174,8 +174,8 @@ test "a backup is listed while there's enough of it, counting the line's own pac
 test "a mix that contains the backup keeps its place" {
   with_server(() => {
     shop = open_shop()
-    shop.save("short", carton("Short", 900, 180, "3.5"))
-    shop.save("sip", carton("Sip", 100, 20, "3.5"))
+    shop.save("short", carton("Short", 900, 180, 3.5))
+    shop.save("sip", carton("Sip", 100, 20, 3.5))
     shop.count(`{"short":1,"sip":1}`)
     expect shop.ann_names("short").status() == 200
     expect offered(shop.asking())
@@ -191,7 +191,7 @@ test "a deleted backup isn't listed, until its SKU is back in stock" {
     expect shop.mo.delete("/products/light").status() == 204
     expect offered(shop.asking()) == ["2 small", "1 farm"]
 
-    shop.save("light", carton("Light", 1_000, 200, "1.4"))
+    shop.save("light", dairy.light)
     expect offered(shop.asking()) == ["2 small", "1 farm"]
     shop.count(`{"light":1}`)
     expect offered(shop.asking()) == ["backup: 1 light", "2 small", "1 farm"]
@@ -202,15 +202,14 @@ test "a backup that breaks a rule of a suggestion is saved, but isn't offered" {
   with_server(() => {
     shop = open_shop()
     expect shop.mo.put("/categories/cream", fat_profile).status() == 200
-    light = carton("Light", 1_000, 200, "1.4")
     for changed in [
-      light.replace("false", "true"),
-      light.replace(`,"nuts":false`, ""),
-      light.replace(`"milk"`, `"cream"`),
-      light.replace(`"ml"`, `"g"`),
-      carton("Large", 1_251, 200, "1.4"),
-      carton("Dear", 1_000, 261, "1.4"),
-      carton("Tiny", 100, 20, "1.4"),
+      dairy.light.with_value("nuts", true),
+      dairy.light.without_value("nuts"),
+      dairy.light.in_category("cream"),
+      ProductBody { ..dairy.light, unit: "g" },
+      carton("Large", 1_251, 200, 1.4),
+      carton("Dear", 1_000, 261, 1.4),
+      carton("Tiny", 100, 20, 1.4),
     ] {
       shop.save("light", changed)
       shop.count(`{"light":50}`)
@@ -220,15 +219,14 @@ test "a backup that breaks a rule of a suggestion is saved, but isn't offered" {
     }
 
     // The restrictions and the profile count as they are when the picker asks.
-    shop.save("light", light)
+    shop.save("light", dairy.light)
     expect offered(shop.asking())[0] == "backup: 1 light"
     shop.restrict_ann([`{"attribute":"fat","must":{"be_at_least":2}}`])
     expect offered(shop.asking()) == ["2 small", "1 farm"]
 
     shop.restrict_ann([no_nuts])
     for rule in [`"must_match"`, `{"may_only_improve":"higher"}`] {
-      expect shop.mo.put("/categories/milk", fat_profile.replace(`{"closeness":1}`, rule)).status()
-        == 200
+      expect shop.mo.put("/categories/milk", profile("Milk", "\{\"fat\":{rule}}")).status() == 200
       expect not shop.asking().contains("light")
     }
   })

@@ -78,18 +78,17 @@ test "finishing judges a pick by what the catalog now says, and names the first 
     expect shop.record("a", "almond", 1).status() == 200  // She ordered it herself.
     expect shop.record("a", "gold", 0, `{"farm":1}`).status() == 200
 
-    farm = carton("Farm", 1_000, 240, "4")
     for changed in [
-      farm.replace("false", "true"),
-      farm.replace(`,"nuts":false`, ""),
-      farm.replace(`"milk"`, `"cream"`),
+      dairy.farm.with_value("nuts", true),
+      dairy.farm.without_value("nuts"),
+      dairy.farm.in_category("cream"),
     ] {
       shop.save("farm", changed)
       expect blocker(shop.finish("a")) == "409 not_allowed lines.gold"
     }
 
     // The profile's rules aren't checked again.
-    shop.save("farm", carton("Farm", 10, 9_999, "1"))
+    shop.save("farm", carton("Farm", 10, 9_999, 1.0))
     expect blocker(shop.finish("a")) == "409 not_recorded lines.whole"
     expect shop.record("a", "whole", 1).status() == 200
     expect shop.finish("a").int_at("total_cents") == 640

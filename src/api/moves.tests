@@ -2,15 +2,14 @@
 import json
 import tasks
 import server/scenarios { Reply, TestClient, kill, start }
-import /src/testing/bodies { listing, question }
+import /src/testing/bodies { listing, ProductBody, profile, question }
 import /src/testing/dairy { carton, no_nuts_in }
 import /src/testing/replies { offered, refusal }
 import /src/testing/scenes { hire, Person, sign_up, with_server }
 
 with scenarios
 
-const profile = `{"name":"Snacks","attributes":{},`
-  + `"amount_percent":{"min":100,"max":100},"price_percent":{"min":0,"max":200}}`
+const snack_profile = profile("Snacks", `{}`, amount_percent: (100, 100), price_percent: (0, 200))
 
 const no_nuts_in_bars = listing([no_nuts_in("bars")])
 
@@ -21,7 +20,7 @@ fn open_shop() -> Shop {
   shop = Shop { mo: hire("mo", "manager"), pat: hire("pat", "picker"), ann: sign_up("ann") }
   expect shop.mo.put("/attributes/nuts", `{"type":"flag"}`).status() == 200
   for id in ["bars", "snacks", "treats"] {
-    expect shop.mo.put("/categories/{id}", profile).status() == 200
+    expect shop.mo.put("/categories/{id}", snack_profile).status() == 200
   }
 
   shop.save_all("bars")
@@ -31,16 +30,18 @@ fn open_shop() -> Shop {
 }
 
 fn Shop.save(self, sku: Str, category: Str, earlier: List<Text>? = none) -> Reply {
-  values = if sku == "plain" { json.object() } else { json.object().put("nuts", sku != "oat") }
-  var product = json.object()
-    .put("name", sku)
-    .put("category", category)
-    .put("amount", 50)
-    .put("unit", "g")
-    .put("price_cents", 100)
-    .object("attributes", values)
-  if earlier is some(names) { product = product.put("earlier_categories", names) }
-  @mo.put("/products/{sku}", product.finish())
+  plain = ProductBody {
+    name: sku,
+    category,
+    amount: 50,
+    unit: "g",
+    price_cents: 100,
+    attributes: Map(),
+    earlier_categories: earlier,
+  }
+
+  product = if sku == "plain" { plain } else { plain.with_value("nuts", sku != "oat") }
+  @mo.put("/products/{sku}", product.json())
 }
 
 fn Shop.save_all(self, category: Str, earlier: List<Text>? = none) {
@@ -158,8 +159,8 @@ test "deleting a product and saving it again counts as a move, and brings nothin
   with_server(() => {
     shop = dairy.open_shop()
     shop.restrict_ann([no_nuts_in("plant")])
-    in_milk = carton("Almond", 1_000, 200, "3.5", nuts: true)
-    in_plant = in_milk.replace(`"milk"`, `"plant"`)
+    in_milk = carton("Almond", 1_000, 200, 3.5).with_value("nuts", true)
+    in_plant = in_milk.in_category("plant")
     for product in [in_plant, in_milk] { shop.save("almond", product) }
     expect shop.mo.delete("/products/almond").status() == 204
 
@@ -167,7 +168,8 @@ test "deleting a product and saving it again counts as a move, and brings nothin
     start([])
     expect shop.mo.get("/products/almond").status() == 404
     expect shop.mo.delete("/products/almond").status() == 404
-    expect shop.mo.put("/products/almond", in_milk).json_at("earlier_categories") == `["plant"]`
+    expect shop.mo.put("/products/almond", in_milk.json()).json_at("earlier_categories")
+      == `["plant"]`
     shop.count(`{"almond":5}`)
     asked = shop.ask("a", "whole", `{"found":1}`)
     expect offered(asked) == ["2 small", "1 farm", "1 light"]
@@ -176,7 +178,8 @@ test "deleting a product and saving it again counts as a move, and brings nothin
     expect offered(shop.ask("b", "whole", `{"found":1}`))[0] == "1 almond"
 
     expect shop.mo.delete("/products/almond").status() == 204
-    expect shop.mo.put("/products/almond", in_plant).json_at("earlier_categories") == `["milk"]`
+    expect shop.mo.put("/products/almond", in_plant.json()).json_at("earlier_categories")
+      == `["milk"]`
     expect shop.counts() == dairy.shop_counts
   })
 }

@@ -1,8 +1,8 @@
 import tasks
 import server/scenarios { anonymous, kill, start }
 import server/two_worlds
-import /src/testing/bodies { placement }
-import /src/testing/dairy { carton, first_counts, open_dairy }
+import /src/testing/bodies { placement, ProductBody, profile }
+import /src/testing/dairy { first_counts, open_dairy }
 import /src/testing/replies { ids }
 import /src/testing/scenes { with_server }
 
@@ -29,7 +29,7 @@ test "placing an order again changes nothing, and anything different gets 409" {
   with_server(() => {
     shop = open_dairy()
     placed = shop.place("b", shop.bob, `{"whole":1,"gold":1}`)
-    shop.save("gold", carton("Golden", 1_000, 300, "3.5"))
+    shop.save("gold", ProductBody { ..dairy.gold, name: "Golden" })
     expect shop.mo.put("/stores/south", "").status() == 204
     for other in [
       placement(shop.bob.id, `{"whole":2,"gold":1}`),
@@ -149,12 +149,9 @@ test "no other customer can tell that Ann has an order" {
   set_time_limit(5m)
   two_worlds.run(with_server, worlds => {
     (root, ann, bob) = (scenes.log_in("root"), scenes.sign_up("ann"), scenes.sign_up("bob").client)
-    range = `{"min":0,"max":9}`
-    profile =
-      "\{\"name\":\"milk\",\"attributes\":\{},\"amount_percent\":{range},\"price_percent\":{range}}"
     product =
       `{"name":"milk","category":"milk","amount":1,"unit":"g","price_cents":1,"attributes":{}}`
-    expect root.put("/categories/milk", profile).status() == 200
+    expect root.put("/categories/milk", profile("milk", `{}`, (0, 9), (0, 9))).status() == 200
     expect root.put("/products/milk", product).status() == 200
     expect root.put("/stores/milk", "").status() == 204
     _ = worlds.secretly(

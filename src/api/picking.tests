@@ -1,6 +1,6 @@
 import tasks
 import server/scenarios { kill, start }
-import /src/testing/bodies { bag, question }
+import /src/testing/bodies { bag, ProductBody, question }
 import /src/testing/dairy { carton, fat_profile, first_counts, open_dairy }
 import /src/testing/replies { offered, refusal }
 import /src/testing/scenes { with_server }
@@ -27,7 +27,7 @@ test "found packs come off the count, and recording a line again first puts them
     expect shop.counts() == "5 almond, 1 farm, 4 gold, 2 small, 0 whole"
 
     // A record keeps its price until it's sent again.
-    shop.save("whole", carton("Renamed", 1_000, 250, "3.5"))
+    shop.save("whole", carton("Renamed", 1_000, 250, 3.5))
     expect shop.pat.get("/orders/a").int_at("total_cents") == 200
     expect shop.record("a", "whole", 1).json_at("lines")
       == `[{"sku":"whole","name":"Whole","quantity":3,"found":1,"price_cents":250}]`
@@ -51,7 +51,7 @@ test "a record that's refused changes nothing" {
 test "a product that was never counted can be recorded as not found, and stays uncounted" {
   with_server(() => {
     shop = open_dairy()
-    shop.save("new", carton("New", 1_000, 200, "3.5"))
+    shop.save("new", carton("New", 1_000, 200, 3.5))
     expect shop.place("a", shop.ann, `{"new":1}`).status() == 200
     expect refusal(shop.record("a", "new", 1)) == "409 not_in_stock"
     expect shop.record("a", "new", 0).int_at("lines.0.price_cents") == 0
@@ -99,12 +99,12 @@ test "picks that break a rule all get the same refusal, ahead of any about stock
     shop.place_a_and_b()
     before = shop.pat.get("/orders/a").body
     expect shop.mo.put("/categories/cream", fat_profile).status() == 200
-    plain = carton("Other", 1_000, 200, "3.5")
-    shop.save("cream", plain.replace(`"milk"`, `"cream"`))
-    shop.save("powder", plain.replace(`"ml"`, `"g"`))
-    shop.save("unlabeled", plain.replace(`,"nuts":false`, ""))
-    shop.save("sip", carton("Sip", 125, 20, "3.5"))
-    for sku in ["q1", "q2", "q3", "q4"] { shop.save(sku, carton("Quarter", 250, 50, "3.5")) }
+    plain = carton("Other", 1_000, 200, 3.5)
+    shop.save("cream", plain.in_category("cream"))
+    shop.save("powder", ProductBody { ..plain, unit: "g" })
+    shop.save("unlabeled", plain.without_value("nuts"))
+    shop.save("sip", carton("Sip", 125, 20, 3.5))
+    for sku in ["q1", "q2", "q3", "q4"] { shop.save(sku, carton("Quarter", 250, 50, 3.5)) }
 
     with_nuts = shop.record("a", "whole", 2, `{"almond":1}`)
     expect refusal(with_nuts) == "409 not_allowed" and not with_nuts.contains("nuts")
@@ -158,7 +158,7 @@ test "a substitute is explained, comes off the counts and outlasts changes to th
     second = shop.record("a", "whole", 2, `{"farm":1}`)
     expect second.int_at("total_cents") == 640
     expect shop.counts() == "5 almond, 0 farm, 5 gold, 2 small, 0 whole"
-    shop.save("farm", carton("Farm", 1_000, 250, "4"))
+    shop.save("farm", ProductBody { ..dairy.farm, price_cents: 250 })
     expect shop.pat.get("/orders/a").body == second.body
     for path in ["/products/farm", "/products/gold", "/stores/north"] {
       expect shop.mo.delete(path).status() == 409

@@ -1,5 +1,7 @@
+import json
 import tasks
 import server/scenarios
+import /src/testing/bodies { ProductBody }
 import /src/testing/dairy { carton, open_shop }
 import /src/testing/replies { refusal }
 import /src/testing/samples { define_milk, whole_milk }
@@ -11,8 +13,8 @@ test "a manager saves and deletes a product, and a picker can only read it" {
   with_server(() => {
     (meg, pat) = (hire("meg", "manager"), hire("pat", "picker"))
     define_milk(meg)
-    expect pat.put("/products/whole-1l", whole_milk).status() == 403
-    expect meg.put("/products/whole-1l", whole_milk).status() == 200
+    expect pat.put("/products/whole-1l", whole_milk.json()).status() == 403
+    expect meg.put("/products/whole-1l", whole_milk.json()).status() == 200
     expect pat.get("/products/whole-1l").json_at("attributes")
       == `{"source":"cow","organic":false,"lactose":true,"fat":3.500}`
     expect pat.get("/categories/milk/products").text_at("items.0.sku") == "whole-1l"
@@ -25,22 +27,26 @@ test "a manager saves and deletes a product, and a picker can only read it" {
   })
 }
 
+// A ProductBody's price is always whole, so this one is written out.
+const priced_with_a_fraction = `{"name":"Milk","category":"milk","amount":1000,"unit":"ml",`
+  + `"price_cents":1.99,"attributes":{}}`
+
 test "a product with bad data is refused" {
   with_server(() => {
     meg = hire("meg", "manager")
     define_milk(meg)
-    for (good, bad, field) in [
-      (`"milk"`, `"tea"`, "category"),
-      (`"fat"`, `"sugar"`, "attributes.sugar"),
-      (`"cow"`, `"yak"`, "attributes.source"),
-      ("true", `"yes"`, "attributes.lactose"),
-      ("true", "null", "attributes.lactose"),
-      ("3.5", "-1", "attributes.fat"),
-      ("3.5", "3.5001", "attributes.fat"),
-      ("1000", "0", "amount"),
-      ("200", "1.99", "price_cents"),
+    for (body, field) in [
+      (whole_milk.in_category("tea").json(), "category"),
+      (whole_milk.with_value("sugar", 3.5).json(), "attributes.sugar"),
+      (whole_milk.with_value("source", "yak").json(), "attributes.source"),
+      (whole_milk.with_value("lactose", "yes").json(), "attributes.lactose"),
+      (whole_milk.with_value("lactose", json.Tree.null).json(), "attributes.lactose"),
+      (whole_milk.with_value("fat", -1).json(), "attributes.fat"),
+      (whole_milk.with_value("fat", 3.5001).json(), "attributes.fat"),
+      (ProductBody { ..whole_milk, amount: 0 }.json(), "amount"),
+      (priced_with_a_fraction, "price_cents"),
     ] {
-      refused = meg.put("/products/whole-1l", whole_milk.replace(good, bad))
+      refused = meg.put("/products/whole-1l", body)
       expect refused.status() == 400 and refused.text_at("field") == field
     }
   })
@@ -52,7 +58,7 @@ test "a category can't be deleted just as it gets a product" {
     define_milk(meg)
     statuses = simulate(only: [], () => tasks.map_index(2, i => {
       if i == 0 {
-        meg.put("/products/whole-1l", whole_milk)
+        meg.put("/products/whole-1l", whole_milk.json())
       } else {
         meg.delete("/categories/milk")
       }
@@ -65,9 +71,9 @@ test "a category can't be deleted just as it gets a product" {
 test "a new SKU can't differ only in case from one in the catalog" {
   with_server(() => {
     mo = open_shop().mo
-    (small, corrected) = (mo.get("/products/small"), carton("Small", 500, 110, "3.5", nuts: true))
-    for body in [corrected, corrected.replace(`"milk"`, `"plant"`)] {
-      refused = mo.put("/products/SMALL", body)
+    (small, corrected) = (mo.get("/products/small"), dairy.small.with_value("nuts", true))
+    for body in [corrected, corrected.in_category("plant")] {
+      refused = mo.put("/products/SMALL", body.json())
       expect refusal(refused) == "409 sku_taken" and refused.text_at("message").contains("small")
     }
 
@@ -76,14 +82,14 @@ test "a new SKU can't differ only in case from one in the catalog" {
     expect mo.delete("/products/SMALL").status() == 404
 
     expect mo.delete("/products/small").status() == 204
-    expect mo.put("/products/SMALL", corrected).status() == 200
-    expect mo.put("/products/small", corrected).text_at("message").contains("SMALL")
+    expect mo.put("/products/SMALL", corrected.json()).status() == 200
+    expect mo.put("/products/small", corrected.json()).text_at("message").contains("SMALL")
   })
 }
 
 test "older SKUs that differ only in case can be saved or deleted, but not joined by another" {
   with_old_data(dairy.old_shop, () => {
-    (root, small) = (log_in("root"), carton("Small", 500, 115, "3.5"))
+    (root, small) = (log_in("root"), ProductBody { ..dairy.small, price_cents: 115 }.json())
     for sku in ["small", "SMALL"] { expect root.put("/products/{sku}", small).status() == 200 }
     refused = root.put("/products/Small", small)
     expect refusal(refused) == "409 sku_taken"
@@ -99,7 +105,7 @@ test "of two new SKUs that differ only in case and arrive together, one is saved
   with_server(() => {
     (mo, skus) = (open_shop().mo, ["oat", "Oat"])
     statuses = simulate(only: [], () => tasks.map_index(2, i => {
-      mo.put("/products/{skus[i]}", carton("Oat", 1_000, 200, "1")).status()
+      mo.put("/products/{skus[i]}", carton("Oat", 1_000, 200, 1.0).json()).status()
     }))
 
     expect statuses.sorted() == [200, 409]

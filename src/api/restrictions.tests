@@ -1,6 +1,6 @@
 import server/scenarios { anonymous, power_loss, start }
 import server/two_worlds
-import /src/testing/bodies { listing, restriction }
+import /src/testing/bodies { listing, profile, restriction }
 import /src/testing/samples { define_milk, no_lactose }
 import /src/testing/scenes { log_in, Person, sign_up, with_server }
 
@@ -72,11 +72,8 @@ test "not even an admin can tell that Ann has a restriction, by changing what it
   set_time_limit(5m)
   two_worlds.run(with_server, worlds => {
     (root, ann) = (log_in("root"), sign_up("ann").client)
-    range = `{"min":0,"max":9}`
-    profile =
-      "\{\"name\":\"milk\",\"attributes\":\{},\"amount_percent\":{range},\"price_percent\":{range}}"
     expect root.put("/attributes/lactose", `{"type":"flag"}`).status() == 200
-    expect root.put("/categories/milk", profile).status() == 200
+    expect root.put("/categories/milk", profile("milk", `{}`, (0, 9), (0, 9))).status() == 200
     in_milk = listing([restriction("lactose", `{"be":false}`, "milk")])
     _ = worlds.secretly(owner: ann, outsiders: [root], () => ann.put("/me/restrictions", in_milk))
 

@@ -6,7 +6,7 @@ import random
 import server/scenarios { TestClient, kill, start }
 import /src/answer { Answer, LineAnswer, Pick, Suggestion }
 import /src/model { Item, make_world, World }
-import /src/testing/bodies { bag, listing, placement, question }
+import /src/testing/bodies { bag, listing, placement, ProductBody, question, range }
 import /src/testing/dairy { name_backup, no_nuts, no_nuts_in }
 import /src/testing/replies { offered }
 import /src/testing/scenes { hire, Person, sign_up, with_server }
@@ -29,10 +29,8 @@ type Shop {
   avoid_nuts: Map<Text, Scope> = Map(),    // by customer's id
 }
 
-fn range(ends: (Int, Int)) -> json.Writer { json.object().put("min", ends.0).put("max", ends.1) }
-
 fn Shop.save_profile(edit self, take next: World) {
-  profile = json.object()
+  body = json.object()
     .put("name", "Milk")
     .object("attributes", json.object().object("fat", json.object().put("closeness", 1)))
     .object("amount_percent", range(next.amount_percent))
@@ -41,7 +39,7 @@ fn Shop.save_profile(edit self, take next: World) {
     .put("max_products", next.max_products)
     .finish()
   for id in ["milk", "cream"] {
-    expect @manager.put("/categories/{id}", profile).status() == 200
+    expect @manager.put("/categories/{id}", body).status() == 200
   }
 
   @world = World { ..next, items: @world.items }
@@ -57,11 +55,17 @@ fn name_of(item: Item) -> Text {
 }
 
 fn Shop.save_product(edit self, item: Item, category: Str) {
-  nuts = if item.nuts is some(has_nuts) { ",\"nuts\":{has_nuts}" } else { "" }
-  product = "\{\"name\":\"{name_of(item)}\",\"category\":\"{category}\","
-    + "\"amount\":{item.amount},\"unit\":\"ml\","
-    + "\"price_cents\":{item.price},\"attributes\":\{\"fat\":{item.fat}{nuts}}}"
-  expect @manager.put("/products/{item.sku}", product).status() == 200
+  unlabeled = ProductBody {
+    name: name_of(item),
+    category,
+    amount: item.amount,
+    unit: "ml",
+    price_cents: item.price,
+    attributes: Map(),
+  }.with_value("fat", item.fat)
+
+  product = if item.nuts is some(nuts) { unlabeled.with_value("nuts", nuts) } else { unlabeled }
+  expect @manager.put("/products/{item.sku}", product.json()).status() == 200
   @in_catalog.add(item.sku)
   if category == "cream" { @been_in_cream.add(item.sku) }
   @world.items.retain(it => it.sku != item.sku)

@@ -1,11 +1,10 @@
 // A save with `If-Match` can't undo a change that its sender hasn't seen.
+import json
 import random
 import tasks
 import server/scenarios { Reply, TestClient, kill, start }
-import /src/testing/bodies { listing }
-import /src/testing/dairy {
-  carton, Dairy, fat_at_most, fat_profile, no_nuts, no_nuts_in, open_shop,
-}
+import /src/testing/bodies { listing, ProductBody, profile }
+import /src/testing/dairy { carton, Dairy, fat_at_most, no_nuts, no_nuts_in, open_shop }
 import /src/testing/replies { offered, refusal }
 import /src/testing/scenes { log_in, with_server }
 
@@ -17,25 +16,31 @@ fn put_if(client: TestClient, tag: Str, path: Str, body: Str) -> Reply {
   client.with_header("if-match", tag).put(path, body)
 }
 
+fn repriced(product: ProductBody, price_cents: Int) -> Text {
+  ProductBody { ..product, price_cents }.json()
+}
+
 test "a stale save doesn't undo a product's correction" {
   with_server(() => {
     (shop, path) = (open_shop(), "/products/small")
     first = shop.mo.get(path)
-    expect log_in("root").put(path, first.body.replace("false", "true")).status() == 200
-    stale = put_if(shop.mo, first.header("etag"), path, first.body.replace("110", "115"))
+    as_read = json.decode<ProductBody>(first.body)
+    corrected = as_read.with_value("nuts", true)
+    expect log_in("root").put(path, corrected.json()).status() == 200
+    stale = put_if(shop.mo, first.header("etag"), path, repriced(as_read, 115))
     expect refusal(stale) == "412 precondition_failed"
 
     second = shop.mo.get(path)
-    expect second.body == first.body.replace("false", "true")
+    expect second.body == corrected.json()
     expect offered(shop.ask("a", "whole", `{"found":1}`)) == ["1 farm", "1 light"]
     tag = second.header("etag")
     expect tag != first.header("etag")
 
-    shop.save("farm", carton("Farm", 1_000, 250, "4"))
+    shop.save("farm", ProductBody { ..dairy.farm, price_cents: 250 })
     kill()
     start([])
-    expect put_if(shop.mo, tag, path, second.body.replace("110", "115")).status() == 200
-    expect put_if(shop.mo, tag, path, second.body.replace("110", "120")).status() == 412
+    expect put_if(shop.mo, tag, path, repriced(corrected, 115)).status() == 200
+    expect put_if(shop.mo, tag, path, repriced(corrected, 120)).status() == 412
 
     last = shop.mo.get(path)
     expect shop.mo.delete(path).status() == 204
@@ -61,7 +66,7 @@ test "of ten saves that arrive together with one tag, exactly one is kept" {
     (mo, path) = (open_shop().mo, "/categories/milk")
     tag = tag_of(mo, path)
     statuses = tasks.map_index(10, i => {
-      put_if(mo, tag, path, fat_profile.replace("Milk", "Milk {i}")).status()
+      put_if(mo, tag, path, profile("Milk {i}", `{"fat":{"closeness":1}}`)).status()
     })
 
     expect statuses.sorted() == [200] + List.filled(9, 412)
@@ -74,16 +79,13 @@ test "of ten saves that arrive together with one tag, exactly one is kept" {
 data Tagged { client: TestClient, path: Text, bodies: List<Text> }
 
 fn all_tagged(shop: Dairy) -> List<Tagged> {
-  oat = carton("Oat", 1_000, 200, "1")
-  products: List<Text> = [
-    oat,
-    oat.replace("false", "true"),
-    oat.replace(`"milk"`, `"plant"`),
-    oat.replace(`"fat":1,"nuts":false`, `"nuts":false,"fat":1`),
-  ]
+  oat = carton("Oat", 1_000, 200, 1.0)
+  fat_last = oat.without_value("fat").with_value("fat", 1)
+  products =
+    [oat, oat.with_value("nuts", true), oat.in_category("plant"), fat_last].map(it => it.json())
 
   (fat, nuts) = (`"fat":{"closeness":1}`, `"nuts":"must_match"`)
-  profiles = [fat, "{fat},{nuts}", "{nuts},{fat}"].map(rules => fat_profile.replace(fat, rules))
+  profiles = [fat, "{fat},{nuts}", "{nuts},{fat}"].map(rules => profile("Milk", "\{{rules}}"))
   in_plant = no_nuts_in("plant")
   lists: List<Text> = [
     listing([]),

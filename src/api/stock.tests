@@ -12,7 +12,7 @@ fn set_up() -> TestClient {
   root = log_in("root")
   define_milk(root)
   for sku in ["a", "b"] {
-    expect root.put("/products/{sku}", whole_milk).status() == 200
+    expect root.put("/products/{sku}", whole_milk.json()).status() == 200
   }
 
   for id in ["north", "northeast"] { expect root.put("/stores/{id}", "").status() == 204 }

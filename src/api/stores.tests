@@ -13,7 +13,7 @@ fn open_shop() -> Shop {
   shop = Shop { mo: hire("mo", "manager"), pat: hire("pat", "picker"), ann: sign_up("ann") }
   define_milk(shop.mo)
   for sku in ["a", "b"] {
-    expect shop.mo.put("/products/{sku}", whole_milk).status() == 200
+    expect shop.mo.put("/products/{sku}", whole_milk.json()).status() == 200
   }
 
   expect shop.mo.put("/stores/north", "").status() == 204

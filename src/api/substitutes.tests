@@ -1,7 +1,7 @@
 import json
 import tasks
 import server/scenarios { Reply, TestClient, kill, start, wait }
-import /src/testing/bodies { question }
+import /src/testing/bodies { ProductBody, profile, question }
 import /src/testing/replies { offered }
 import /src/testing/samples { define_milk, no_lactose, strict_profile, whole_milk }
 import /src/testing/scenes { hire, log_in, Person, sign_up, with_server }
@@ -18,13 +18,13 @@ fn open_shop() -> Shop {
   for id in ["north", "south"] { expect root.put("/stores/{id}", "").status() == 204 }
   for (sku, product) in [
     ("whole", whole_milk),
-    ("half", whole_milk.replace("1000", "500").replace("200", "110")),
-    ("light", whole_milk.replace("true", "false").replace("3.5", "1.75")),
-    ("unlabeled", whole_milk.replace(`"lactose":true,`, "")),
-    ("oat", whole_milk.replace("cow", "oat")),
-    ("cream", whole_milk.replace(`"milk"`, `"cream"`)),
+    ("half", ProductBody { ..whole_milk, amount: 500, price_cents: 110 }),
+    ("light", whole_milk.with_value("lactose", false).with_value("fat", 1.75)),
+    ("unlabeled", whole_milk.without_value("lactose")),
+    ("oat", whole_milk.with_value("source", "oat")),
+    ("cream", whole_milk.in_category("cream")),
   ] {
-    expect root.put("/products/{sku}", product).status() == 200
+    expect root.put("/products/{sku}", product.json()).status() == 200
     expect pat.patch("/stores/north/stock", "\{\"packs\":\{\"{sku}\":4}}").status() == 204
   }
 
@@ -51,8 +51,8 @@ test "a picker gets ranked substitutes with quantities" {
 test "a mix explains each product's content, and its total amount and price" {
   with_server(() => {
     shop = open_shop()
-    small = whole_milk.replace("Whole", "Farm").replace("1000", "450").replace("false", "true")
-    expect shop.root.put("/products/farm", small.replace("200", "130")).status() == 200
+    farm = ProductBody { ..whole_milk, name: "Farm milk", amount: 450, price_cents: 130 }
+    expect shop.root.put("/products/farm", farm.with_value("organic", true).json()).status() == 200
     expect shop.pat.patch("/stores/south/stock", `{"packs":{"half":1,"farm":1}}`).status() == 204
 
     reply = shop.ask(store: "south")
@@ -71,24 +71,22 @@ test "a mix explains each product's content, and its total amount and price" {
 }
 
 fn muesli(grams: Int, cents: Int, sugar: Int) -> Text {
-  json.object()
-    .put("name", "Muesli")
-    .put("category", "muesli")
-    .put("amount", grams)
-    .put("unit", "g")
-    .put("price_cents", cents)
-    .object("attributes", json.object().put("sugar", sugar))
-    .finish()
+  ProductBody {
+    name: "Muesli",
+    category: "muesli",
+    amount: grams,
+    unit: "g",
+    price_cents: cents,
+    attributes: Map(),
+  }.with_value("sugar", sugar).json()
 }
 
 test "a sentence says which pack it means, if two picks have one name" {
   with_server(() => {
     Shop { root, pat, ann } = open_shop()
-    profile = `{"name":"Muesli","attributes":{},`
-      + `"amount_percent":{"min":100,"max":100},"price_percent":{"min":0,"max":200}}`
     for (path, body) in [
       ("/attributes/sugar", Text(`{"type":"number","unit":"g"}`)),
-      ("/categories/muesli", profile),
+      ("/categories/muesli", profile("Muesli", `{}`, (100, 100), (0, 200))),
       ("/products/m750", muesli(750, 300, 10)),
       ("/products/m500", muesli(500, 200, 12)),
       ("/products/m250", muesli(250, 110, 15)),

@@ -1,14 +1,13 @@
 // The shop that the tests of orders share. Ann avoids nuts, and every order is at `north`.
 import json { Json }
 import server/scenarios { Reply, TestClient }
-import ./bodies { bag, listing, placement, restriction }
+import ./bodies { bag, listing, placement, ProductBody, profile, restriction }
 import ./scenes { hire, Person, sign_up }
 
 pub data Dairy { mo: TestClient, pat: TestClient, kim: TestClient, ann: Person, bob: Person }
 
-// Only fat counts, toward closeness.
-pub const fat_profile = `{"name":"Milk","attributes":{"fat":{"closeness":1}},`
-  + `"amount_percent":{"min":90,"max":125},"price_percent":{"min":0,"max":130}}`
+const fat_rule = `{"fat":{"closeness":1}}`
+pub const fat_profile = profile("Milk", fat_rule)
 
 pub const no_nuts = restriction("nuts", `{"be":false}`)
 
@@ -20,10 +19,26 @@ pub fn fat_at_most(percent: F64, category: Str? = none) -> Text {
 
 pub const first_counts = "5 almond, 1 farm, 5 gold, 2 small, 2 whole"
 
-pub fn carton(name: Str, ml: Int, cents: Int, fat: Str, nuts: Bool = false) -> Text {
-  "\{\"name\":\"{name}\",\"category\":\"milk\",\"amount\":{ml},\"unit\":\"ml\","
-    + "\"price_cents\":{cents},\"attributes\":\{\"fat\":{fat},\"nuts\":{nuts}}}"
+// A product in `milk`, with no nuts.
+pub fn carton(name: Str, ml: Int, cents: Int, fat: F64) -> ProductBody {
+  ProductBody {
+    name,
+    category: "milk",
+    amount: ml,
+    unit: "ml",
+    price_cents: cents,
+    attributes: Map(),
+  }
+    .with_value("fat", fat)
+    .with_value("nuts", false)
 }
+
+pub const almond = carton("Almond", 1_000, 200, 1.4).with_value("nuts", true)
+pub const farm = carton("Farm", 1_000, 240, 4.0)
+pub const gold = carton("Gold", 1_000, 300, 3.5)
+pub const light = carton("Light", 1_000, 200, 1.4)
+pub const small = carton("Small", 500, 110, 3.5)
+pub const whole = carton("Whole", 1_000, 200, 3.5)
 
 fn open_basic_dairy() -> Dairy {
   shop = Dairy {
@@ -38,9 +53,9 @@ fn open_basic_dairy() -> Dairy {
   expect shop.mo.put("/attributes/fat", `{"type":"number","unit":"%"}`).status() == 200
   expect shop.mo.put("/categories/milk", fat_profile).status() == 200
   expect shop.mo.put("/stores/north", "").status() == 204
-  shop.save("farm", carton("Farm", 1_000, 240, "4"))
-  shop.save("small", carton("Small", 500, 110, "3.5"))
-  shop.save("whole", carton("Whole", 1_000, 200, "3.5"))
+  shop.save("farm", farm)
+  shop.save("small", small)
+  shop.save("whole", whole)
   shop.count(`{"farm":1,"small":2,"whole":2}`)
   shop.restrict_ann([no_nuts])
   shop
@@ -49,8 +64,8 @@ fn open_basic_dairy() -> Dairy {
 // It has `first_counts`, and no orders.
 pub fn open_dairy() -> Dairy {
   shop = open_basic_dairy()
-  shop.save("almond", carton("Almond", 1_000, 200, "1.4", nuts: true))
-  shop.save("gold", carton("Gold", 1_000, 300, "3.5"))
+  shop.save("almond", almond)
+  shop.save("gold", gold)
   shop.count(`{"almond":5,"gold":5}`)
   shop
 }
@@ -61,8 +76,8 @@ pub const shop_counts = "1 farm, 5 light, 2 small, 2 whole"
 // each of two `whole`.
 pub fn open_shop() -> Dairy {
   shop = open_basic_dairy()
-  expect shop.mo.put("/categories/plant", fat_profile.replace("Milk", "Plant")).status() == 200
-  shop.save("light", carton("Light", 1_000, 200, "1.4"))
+  expect shop.mo.put("/categories/plant", profile("Plant", fat_rule)).status() == 200
+  shop.save("light", light)
   shop.count(`{"light":5}`)
   expect shop.place("a", shop.ann, `{"whole":2}`).status() == 200
   expect shop.place("b", shop.bob, `{"whole":2}`).status() == 200
@@ -73,8 +88,8 @@ pub fn open_shop() -> Dairy {
 // no placed values.
 pub const old_shop = embed "../../test/before-corrections/"
 
-pub fn Dairy.save(self, sku: Str, product: Str) {
-  expect @mo.put("/products/{sku}", product).status() == 200
+pub fn Dairy.save(self, sku: Str, product: ProductBody) {
+  expect @mo.put("/products/{sku}", product.json()).status() == 200
 }
 
 pub fn Dairy.count(self, packs: Str) {

@@ -1,13 +1,25 @@
 // A small dairy aisle, which the server's tests share.
 import server/scenarios { TestClient }
+import ./bodies { ProductBody, profile }
 
 // It has each kind of rule.
-pub const strict_profile = `{"name":"Milk","attributes":{"source":"must_match",`
-  + `"organic":{"may_only_improve":"higher"},"fat":{"closeness":1}},`
-  + `"amount_percent":{"min":90,"max":125},"price_percent":{"min":0,"max":130}}`
+pub const strict_profile = profile(
+  "Milk",
+  `{"source":"must_match","organic":{"may_only_improve":"higher"},"fat":{"closeness":1}}`,
+)
 
-pub const whole_milk = `{"name":"Whole milk","category":"milk","amount":1000,"unit":"ml",`
-  + `"price_cents":200,"attributes":{"source":"cow","organic":false,"lactose":true,"fat":3.5}}`
+pub const whole_milk = ProductBody {
+  name: "Whole milk",
+  category: "milk",
+  amount: 1_000,
+  unit: "ml",
+  price_cents: 200,
+  attributes: Map(),
+}
+  .with_value("source", "cow")
+  .with_value("organic", false)
+  .with_value("lactose", true)
+  .with_value("fat", 3.5)
 
 pub const no_lactose = `{"restrictions":[{"attribute":"lactose","must":{"be":false}}]}`
 
