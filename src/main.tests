@@ -3,9 +3,9 @@ import server/access_test { Customer }
 import server/request_search
 import server/scenarios
 import ./testing/bodies { placement, ProductBody, question }
-import ./testing/dairy { name_backup, remove_backup }
 import ./testing/samples { define_milk, strict_profile, whole_milk }
 import ./testing/scenes { hire, log_in, sign_up, with_server }
+import ./testing/shop { name_backup, remove_backup }
 
 with scenarios
 

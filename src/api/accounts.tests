@@ -1,7 +1,7 @@
 import json
 import tasks
 import server/scenarios { Reply, TestClient, anonymous, as_user, day, kill, start, wait }
-import /src/testing/dairy { open_shop }
+import /src/testing/dairy { open_busy_dairy }
 import /src/testing/replies { ids, refusal }
 import /src/testing/samples { define_milk, no_lactose }
 import /src/testing/scenes { hire, sign_up, with_server }
@@ -34,7 +34,7 @@ test "an old session needs the password to delete the account" {
 
 test "a wrong password never deletes the account, and none is needed for ten minutes" {
   with_server(() => {
-    shop = open_shop()
+    shop = open_busy_dairy()
     (ann, age) = (shop.ann.client, each(0s, 9m, 11m))
     wait(age)
     for wrong in [`"bob password"`, `""`, "12345678", "false", `["ann password"]`] {

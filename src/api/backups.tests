@@ -1,20 +1,19 @@
 import tasks
 import server/scenarios { Reply, anonymous, kill, start }
-import /src/testing/bodies { ProductBody, profile, question }
-import /src/testing/dairy {
-  carton, Dairy, fat_profile, name_backup, no_nuts, open_shop, remove_backup, shop_counts,
-}
+import /src/testing/bodies { ProductBody, profile }
+import /src/testing/dairy { busy_dairy_counts, carton, fat_profile, no_nuts, open_busy_dairy }
 import /src/testing/replies { offered, refusal }
 import /src/testing/scenes { log_in, with_old_data, with_server }
+import /src/testing/shop { name_backup, remove_backup, Shop }
 
 with scenarios
 
-fn Dairy.ann_names(self, backup: Str) -> Reply { name_backup(@ann.client, "a", "whole", backup) }
-fn Dairy.ann_removes(self) -> Reply { remove_backup(@ann.client, "a", "whole") }
+fn Shop.ann_names(self, backup: Str) -> Reply { name_backup(@ann.client, "a", "whole", backup) }
+fn Shop.ann_removes(self) -> Reply { remove_backup(@ann.client, "a", "whole") }
 
 test "a customer names, replaces and removes a backup, which reserves nothing" {
   with_server(() => {
-    shop = open_shop()
+    shop = open_busy_dairy()
     (placed, other) = (shop.pat.get("/orders/a"), shop.pat.get("/orders/b"))
     for backup in ["light", "farm"] {
       named = shop.ann_names(backup)
@@ -26,7 +25,7 @@ test "a customer names, replaces and removes a backup, which reserves nothing" {
       start([])
       expect shop.pat.get("/orders/a").body == named.body
       expect shop.place("a", shop.ann, `{"whole":2}`).body == named.body
-      expect shop.pat.get("/orders/b").body == other.body and shop.counts() == shop_counts
+      expect shop.pat.get("/orders/b").body == other.body and shop.counts() == busy_dairy_counts
     }
 
     for _ in 0..2 {
@@ -38,7 +37,7 @@ test "a customer names, replaces and removes a backup, which reserves nothing" {
 
 test "only the order's customer sets or removes a backup, even if they're staff" {
   with_server(() => {
-    shop = open_shop()
+    shop = open_busy_dairy()
     named = shop.ann_names("light")
     for (client, status) in [
       (shop.bob.client, 404),
@@ -68,7 +67,7 @@ test "only the order's customer sets or removes a backup, even if they're staff"
 
 test "a backup needs a known order, line and product, other than the line's own" {
   with_server(() => {
-    shop = open_shop()
+    shop = open_busy_dairy()
     (ann, named) = (shop.ann.client, shop.ann_names("light"))
     expect shop.ann_names("whole").status() == 400
     expect shop.ann_names("nope").status() == 404 and shop.ann_names("Whole").status() == 404
@@ -84,7 +83,7 @@ test "a backup needs a known order, line and product, other than the line's own"
 
 test "a backup and a record leave each other alone, and a finished order keeps both" {
   with_server(() => {
-    shop = open_shop()
+    shop = open_busy_dairy()
     expect shop.ann_names("farm").status() == 200
     recorded = shop.record("a", "whole", 1, `{"farm":1}`)
     expect recorded.int_at("total_cents") == 440 and recorded.text_at("lines.0.backup") == "farm"
@@ -111,11 +110,11 @@ test "a backup and a record leave each other alone, and a finished order keeps b
   })
 }
 
-fn Dairy.asking(self, body: Str = `{"found":1}`) -> Reply { @ask("a", "whole", body) }
+fn Shop.asking(self, body: Str = `{"found":1}`) -> Reply { @ask("a", "whole", body) }
 
 test "the backup comes first, explained as any other, and counts toward the limit" {
   with_server(() => {
-    shop = open_shop()
+    shop = open_busy_dairy()
     usual = shop.asking()
     expect offered(usual) == ["2 small", "1 farm", "1 light"] and not usual.contains("is_backup")
     expect List.filled_by(3, i => usual.json_at("suggestions.{i}.closeness_percent"))
@@ -142,7 +141,7 @@ test "the backup comes first, explained as any other, and counts toward the limi
 
 test "a backup changes no other line's list, nor the store's" {
   with_server(() => {
-    shop = open_shop()
+    shop = open_busy_dairy()
     expect shop.place("c", shop.ann, `{"farm":1,"whole":1}`).status() == 200
     (usual, for_farm) = (shop.asking().body, shop.ask("c", "farm").body)
     expect shop.ann_names("light").status() == 200
@@ -151,13 +150,13 @@ test "a backup changes no other line's list, nor the store's" {
 
     expect name_backup(shop.ann.client, "c", "whole", "light").status() == 200
     expect shop.ask("c", "farm").body == for_farm and for_farm.contains("light")
-    expect shop.pat.post("/stores/north/substitutes", question("whole", shop.ann.id)).body == usual
+    expect shop.ask_store("whole").body == usual
   })
 }
 
 test "a backup is listed while there's enough of it, counting the line's own packs" {
   with_server(() => {
-    shop = open_shop()
+    shop = open_busy_dairy()
     usual = shop.asking().body
     expect shop.ann_names("farm").status() == 200
     expect offered(shop.asking(`{"found":0}`)) == ["2 small + 1 farm", "2 light"]
@@ -173,7 +172,7 @@ test "a backup is listed while there's enough of it, counting the line's own pac
 
 test "a mix that contains the backup keeps its place" {
   with_server(() => {
-    shop = open_shop()
+    shop = open_busy_dairy()
     shop.save("short", carton("Short", 900, 180, 3.5))
     shop.save("sip", carton("Sip", 100, 20, 3.5))
     shop.count(`{"short":1,"sip":1}`)
@@ -185,7 +184,7 @@ test "a mix that contains the backup keeps its place" {
 
 test "a deleted backup isn't listed, until its SKU is back in stock" {
   with_server(() => {
-    shop = open_shop()
+    shop = open_busy_dairy()
     expect shop.ann_names("light").status() == 200
     expect shop.record("a", "whole", 1, `{"small":2}`).status() == 200
     expect shop.mo.delete("/products/light").status() == 204
@@ -200,7 +199,7 @@ test "a deleted backup isn't listed, until its SKU is back in stock" {
 
 test "a backup that breaks a rule of a suggestion is saved, but isn't offered" {
   with_server(() => {
-    shop = open_shop()
+    shop = open_busy_dairy()
     expect shop.mo.put("/categories/cream", fat_profile).status() == 200
     for changed in [
       dairy.light.with_value("nuts", true),
@@ -234,7 +233,7 @@ test "a backup that breaks a rule of a suggestion is saved, but isn't offered" {
 
 test "a backup that's named as its line is recorded loses neither" {
   with_server(() => {
-    shop = open_shop()
+    shop = open_busy_dairy()
     replies = simulate(only: [], () => tasks.map_index(2, i => {
       if i == 0 { shop.ann_names("light") } else { shop.record("a", "whole", 1, `{"farm":1}`) }
     }))
@@ -247,7 +246,7 @@ test "a backup that's named as its line is recorded loses neither" {
 
 test "a backup that's named as its order is finished is either in time or refused" {
   with_server(() => {
-    shop = open_shop()
+    shop = open_busy_dairy()
     expect shop.record("a", "whole", 2).status() == 200
     replies = simulate(only: [], () => tasks.map_index(2, i => {
       if i == 0 { shop.ann_names("light") } else { shop.finish("a") }

@@ -2,7 +2,9 @@
 import tasks
 import server/scenarios { kill, start }
 import /src/testing/bodies { placement }
-import /src/testing/dairy { fat_at_most, fat_profile, no_nuts, no_nuts_in, open_shop }
+import /src/testing/dairy {
+  fat_at_most, fat_profile, no_nuts, no_nuts_in, old_busy_dairy, open_busy_dairy,
+}
 import /src/testing/replies { blocker }
 import /src/testing/scenes { log_in, with_old_data, with_server }
 
@@ -12,7 +14,7 @@ const nutty_whole = dairy.whole.with_value("nuts", true)
 
 test "found packs that were corrected to break a restriction stop the finish" {
   with_server(() => {
-    shop = open_shop()
+    shop = open_busy_dairy()
     shop.save("whole", nutty_whole)
     recorded = shop.record("a", "whole", 2)
     expect recorded.status() == 200
@@ -33,7 +35,7 @@ test "found packs that were corrected to break a restriction stop the finish" {
 
 test "a customer may order what breaks a restriction, or is unlabeled, until it's corrected" {
   with_server(() => {
-    shop = open_shop()
+    shop = open_busy_dairy()
     shop.restrict_ann([no_nuts, fat_at_most(2)])
     shop.save("whole", dairy.whole.with_value("fat", 3.6).without_value("nuts"))
     expect shop.record("a", "whole", 2).status() == 200 and shop.finish("a").status() == 200
@@ -51,7 +53,7 @@ test "a customer may order what breaks a restriction, or is unlabeled, until it'
 
 test "a correction is judged by the restrictions, and their cover, as they are at the finish" {
   with_server(() => {
-    shop = open_shop()
+    shop = open_busy_dairy()
     shop.restrict_ann([])
     shop.save("whole", nutty_whole)
     expect shop.place("c", shop.ann, `{"whole":1}`).status() == 200
@@ -73,7 +75,7 @@ test "a correction is judged by the restrictions, and their cover, as they are a
 
 test "the first line at fault is named, and its found packs come before its substitute" {
   with_server(() => {
-    shop = open_shop()
+    shop = open_busy_dairy()
     expect shop.place("c", shop.ann, `{"farm":1,"light":2,"whole":1}`).status() == 200
     expect shop.record("c", "light", 1, `{"small":2}`).status() == 200
     for sku in ["light", "small"] { shop.save(sku, nutty_whole) }
@@ -87,7 +89,7 @@ test "the first line at fault is named, and its found packs come before its subs
 
 test "an order that reuses a cancelled one's id is judged from its own placement" {
   with_server(() => {
-    shop = open_shop()
+    shop = open_busy_dairy()
     shop.save("whole", nutty_whole)
     expect shop.mo.delete("/orders/a").status() == 204
     expect shop.place("a", shop.ann, `{"whole":2}`).status() == 200
@@ -97,7 +99,7 @@ test "an order that reuses a cancelled one's id is judged from its own placement
 
 test "an order that's finished as its product is corrected is either in time or left open" {
   with_server(() => {
-    shop = open_shop()
+    shop = open_busy_dairy()
     expect shop.record("a", "whole", 2).status() == 200
     replies = simulate(only: [], () => tasks.map_index(2, i => {
       if i == 0 { shop.finish("a") } else { shop.mo.put("/products/whole", nutty_whole.json()) }
@@ -115,7 +117,7 @@ test "an order that's finished as its product is corrected is either in time or 
 }
 
 test "an older order is finished whatever has been corrected, and a new one beside it isn't" {
-  with_old_data(dairy.old_shop, () => {
+  with_old_data(old_busy_dairy, () => {
     root = log_in("root")
     ann = root.get("/orders/a").text_at("customer")
     expect root.put("/orders/c", placement(ann, `{"whole":1}`)).status() == 200

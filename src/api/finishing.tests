@@ -1,6 +1,8 @@
 import tasks
 import server/scenarios { kill, start }
-import /src/testing/dairy { carton, fat_at_most, fat_profile, no_nuts, open_dairy }
+import /src/testing/dairy {
+  carton, fat_at_most, fat_profile, idle_dairy_counts, no_nuts, open_idle_dairy, place_a_and_b,
+}
 import /src/testing/replies { blocker, ids, refusal }
 import /src/testing/scenes { with_server }
 
@@ -8,8 +10,8 @@ with scenarios
 
 test "an order is finished once its substitutes suit the customer, and then never changes" {
   with_server(() => {
-    shop = open_dairy()
-    shop.place_a_and_b()
+    shop = open_idle_dairy()
+    place_a_and_b(shop)
     expect shop.record("a", "whole", 2, `{"farm":1}`).status() == 200
     shop.restrict_ann([no_nuts, fat_at_most(3.5)])
     refused = shop.finish("a")
@@ -53,8 +55,8 @@ test "an order is finished once its substitutes suit the customer, and then neve
 
 test "an order isn't finished with a line unrecorded, though a line may go unfilled" {
   with_server(() => {
-    shop = open_dairy()
-    shop.place_a_and_b()
+    shop = open_idle_dairy()
+    place_a_and_b(shop)
     expect blocker(shop.finish("b")) == "409 not_recorded lines.gold"
     expect shop.record("b", "gold", 1).status() == 200
     expect blocker(shop.finish("b")) == "409 not_recorded lines.whole"
@@ -62,7 +64,7 @@ test "an order isn't finished with a line unrecorded, though a line may go unfil
     expect shop.record("b", "whole", 0, `{"almond":1}`).int_at("total_cents") == 500
     expect shop.counts() == "4 almond, 1 farm, 4 gold, 2 small, 2 whole"
     expect shop.mo.delete("/orders/b").status() == 204 and shop.mo.get("/orders/b").status() == 404
-    expect shop.counts() == dairy.first_counts
+    expect shop.counts() == idle_dairy_counts
 
     expect shop.record("a", "whole", 0).status() == 200
     expect shop.finish("a").int_at("total_cents") == 0
@@ -71,7 +73,7 @@ test "an order isn't finished with a line unrecorded, though a line may go unfil
 
 test "finishing judges a pick by what the catalog now says, and names the first line at fault" {
   with_server(() => {
-    shop = open_dairy()
+    shop = open_idle_dairy()
     expect shop.mo.put("/categories/cream", fat_profile).status() == 200
     shop.restrict_ann([no_nuts, fat_at_most(3.5, "cream")])
     expect shop.place("a", shop.ann, `{"almond":1,"gold":1,"whole":1}`).status() == 200
@@ -97,8 +99,8 @@ test "finishing judges a pick by what the catalog now says, and names the first 
 
 test "an order that's finished as it's cancelled or recorded again ends one way or the other" {
   with_server(() => {
-    shop = open_dairy()
-    shop.place_a_and_b()
+    shop = open_idle_dairy()
+    place_a_and_b(shop)
     expect shop.record("a", "whole", 2).status() == 200
     is_cancelled = each(true, false)
     statuses = simulate(only: [], () => tasks.map_index(2, i => {

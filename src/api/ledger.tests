@@ -3,8 +3,9 @@ import json { Json }
 import random
 import tasks
 import server/scenarios { Reply, power_loss, start }
-import /src/testing/dairy { Dairy, first_counts, open_dairy }
+import /src/testing/dairy { idle_dairy_counts, open_idle_dairy }
 import /src/testing/scenes { with_server }
+import /src/testing/shop { Shop }
 
 with scenarios
 
@@ -13,8 +14,8 @@ data Substitute { picks: List<Picked> }
 data Bagged { sku: Text, found: Int = 0, substitute: Substitute? }
 data Listed is Json { lines: List<Bagged> }
 
-// Adds the packs in Bob's orders to those on the shelves. It's written as `first_counts` is.
-fn all_packs(shop: Dairy) -> Text {
+// Adds the packs in Bob's orders to those on the shelves. It's written as `idle_dairy_counts` is.
+fn all_packs(shop: Shop) -> Text {
   shelves = json.decode<List<Picked>>(shop.pat.get("/stores/north/stock").json_at("items"))
   var packs = Map.of(shelves, it => (it.sku, it.packs))
   for order in json.decode<List<Listed>>(
@@ -51,7 +52,7 @@ fn draw_step(edit rng: random.Rng) -> Step {
   Step { id: "o{rng.below(3)}", kind: rng.below(10), sku, bag: rng.below(bags.size) }
 }
 
-fn Step.send(self, shop: Dairy) -> Reply {
+fn Step.send(self, shop: Shop) -> Reply {
   match @kind {
     0 | 1 => shop.place(@id, shop.bob, lines)
     2 => shop.mo.delete("/orders/{@id}")
@@ -62,7 +63,7 @@ fn Step.send(self, shop: Dairy) -> Reply {
 test "no pack is picked twice or lost, as several pickers and a manager work at once" {
   set_time_limit(120s)
   with_server(() => {
-    shop = open_dairy()
+    shop = open_idle_dairy()
     var rng = random.new(5), with_substitutes = 0, sold_out = 0
     for _ in 0..300 {
       steps = List.filled_by(4, _ => draw_step(edit rng))
@@ -72,7 +73,7 @@ test "no pack is picked twice or lost, as several pickers and a manager work at 
         if reply.contains("not_in_stock") { sold_out += 1 }
       }
 
-      expect all_packs(shop) == first_counts
+      expect all_packs(shop) == idle_dairy_counts
     }
 
     expect with_substitutes > 100 and sold_out > 30
@@ -82,7 +83,7 @@ test "no pack is picked twice or lost, as several pickers and a manager work at 
 test "no pack is picked twice or lost in a crash, and an acknowledged record is kept" {
   set_time_limit(120s)
   with_server(() => {
-    shop = open_dairy()
+    shop = open_idle_dairy()
     for id in ["a", "b"] { expect shop.place(id, shop.bob, lines).status() == 200 }
     expect shop.record("a", "whole", 1, `{"small":2}`).status() == 200
     expect shop.record("b", "gold", 1, `{"farm":1}`).status() == 200
@@ -97,7 +98,7 @@ test "no pack is picked twice or lost in a crash, and an acknowledged record is 
 
     power_loss()
     start([])
-    expect all_packs(shop) == first_counts
+    expect all_packs(shop) == idle_dairy_counts
     if replies[0].end is :status(200) { expect shop.pat.get("/orders/a").body == replies[0].body }
     if replies[1].end is :status(204) { expect shop.pat.get("/orders/b").status() == 404 }
   })

@@ -1,35 +1,32 @@
 // A restriction that names a category follows the products that have been in it.
 import json
 import tasks
-import server/scenarios { Reply, TestClient, kill, start }
-import /src/testing/bodies { listing, ProductBody, profile, question }
-import /src/testing/dairy { carton, no_nuts_in }
+import server/scenarios { Reply, kill, start }
+import /src/testing/bodies { ProductBody, profile }
+import /src/testing/dairy { busy_dairy_counts, carton, no_nuts_in, open_busy_dairy }
 import /src/testing/replies { offered, refusal }
-import /src/testing/scenes { hire, Person, sign_up, with_server }
+import /src/testing/scenes { with_server }
+import /src/testing/shop { open_empty_shop, Shop }
 
 with scenarios
 
 const snack_profile = profile("Snacks", `{}`, amount_percent: (100, 100), price_percent: (0, 200))
 
-const no_nuts_in_bars = listing([no_nuts_in("bars")])
-
-data Shop { mo: TestClient, pat: TestClient, ann: Person }
-
 // `oat`, `nut` and `plain` are in `bars`, and the last two are in stock.
-fn open_shop() -> Shop {
-  shop = Shop { mo: hire("mo", "manager"), pat: hire("pat", "picker"), ann: sign_up("ann") }
+fn open_snack_shop() -> Shop {
+  shop = open_empty_shop()
   expect shop.mo.put("/attributes/nuts", `{"type":"flag"}`).status() == 200
   for id in ["bars", "snacks", "treats"] {
     expect shop.mo.put("/categories/{id}", snack_profile).status() == 200
   }
 
   shop.save_all("bars")
-  expect shop.mo.put("/stores/north", "").status() == 204
-  expect shop.pat.patch("/stores/north/stock", `{"packs":{"nut":5,"plain":5}}`).status() == 204
+  shop.count(`{"nut":5,"plain":5}`)
   shop
 }
 
-fn Shop.save(self, sku: Str, category: Str, earlier: List<Text>? = none) -> Reply {
+// `oat` has no nuts, `plain` has no value for them, and any other snack has them.
+fn Shop.send_snack(self, sku: Str, category: Str, earlier: List<Text>? = none) -> Reply {
   plain = ProductBody {
     name: sku,
     category,
@@ -45,20 +42,16 @@ fn Shop.save(self, sku: Str, category: Str, earlier: List<Text>? = none) -> Repl
 }
 
 fn Shop.save_all(self, category: Str, earlier: List<Text>? = none) {
-  for sku in ["oat", "nut", "plain"] { expect @save(sku, category, earlier).status() == 200 }
+  for sku in ["oat", "nut", "plain"] { expect @send_snack(sku, category, earlier).status() == 200 }
 }
 
 fn Shop.earlier(self, sku: Str) -> Text {
   @pat.get("/products/{sku}").json_at("earlier_categories")
 }
 
-fn Shop.ask_for_oat(self) -> Reply {
-  @pat.post("/stores/north/substitutes", question("oat", @ann.id))
-}
-
 // Nothing is offered, as `plain` can't be checked and this many products have nuts.
 fn Shop.check_protected(self, with_nuts: Int = 1) {
-  reply = @ask_for_oat()
+  reply = @ask_store("oat")
   expect reply.json_at("suggestions") == "[]"
   expect reply.int_at("ruled_out.breaks_restriction") == with_nuts
   expect reply.int_at("ruled_out.unchecked_restriction") == 1
@@ -66,8 +59,8 @@ fn Shop.check_protected(self, with_nuts: Int = 1) {
 
 test "a restriction outlasts a move, its category and a restart" {
   with_server(() => {
-    shop = open_shop()
-    expect shop.ann.client.put("/me/restrictions", no_nuts_in_bars).status() == 204
+    shop = open_snack_shop()
+    shop.restrict_ann([no_nuts_in("bars")])
     shop.check_protected()
 
     shop.save_all("snacks")
@@ -84,17 +77,17 @@ test "a restriction outlasts a move, its category and a restart" {
 
 test "a restriction covers a product that had already left its category" {
   with_server(() => {
-    shop = open_shop()
+    shop = open_snack_shop()
     shop.save_all("snacks")
-    expect shop.ann.client.put("/me/restrictions", no_nuts_in_bars).status() == 204
+    shop.restrict_ann([no_nuts_in("bars")])
     shop.check_protected()
   })
 }
 
 // The three products have moved to `snacks`, and `bars` is gone.
-fn moved_shop() -> Shop {
-  shop = open_shop()
-  expect shop.ann.client.put("/me/restrictions", no_nuts_in_bars).status() == 204
+fn open_moved_snack_shop() -> Shop {
+  shop = open_snack_shop()
+  shop.restrict_ann([no_nuts_in("bars")])
   shop.save_all("snacks")
   expect shop.mo.delete("/categories/bars").status() == 204
   shop
@@ -102,7 +95,7 @@ fn moved_shop() -> Shop {
 
 test "the catalog shows a product's earlier categories, and no save removes one" {
   with_server(() => {
-    shop = moved_shop()
+    shop = open_moved_snack_shop()
     shop.save_all("treats", [])
     expect shop.earlier("nut") == `["bars","snacks"]`
     shop.save_all("snacks")
@@ -123,41 +116,41 @@ fn numbered(count: Int) -> List<Text> { List.filled_by(count, i => "c{i + 1}") }
 
 test "a manager can mark a new product" {
   with_server(() => {
-    shop = moved_shop()
-    added = shop.save("pecan", "snacks")
-    expect shop.pat.patch("/stores/north/stock", `{"packs":{"pecan":5}}`).status() == 204
+    shop = open_moved_snack_shop()
+    added = shop.send_snack("pecan", "snacks")
+    shop.count(`{"pecan":5}`)
     expect added.status() == 200 and not added.contains("earlier")
     expect not shop.pat.get("/products/pecan").contains("earlier")
     expect shop.pat.get("/categories/snacks/products").body.count("earlier") == 3
-    reply = shop.ask_for_oat()
+    reply = shop.ask_store("oat")
     expect reply.int_at("suggestions.size") == 1
     expect reply.text_at("suggestions.0.picks.0.sku") == "pecan"
 
-    expect shop.save("pecan", "snacks", ["bars"]).json_at("earlier_categories") == `["bars"]`
+    expect shop.send_snack("pecan", "snacks", ["bars"]).json_at("earlier_categories") == `["bars"]`
     shop.check_protected(with_nuts: 2)
-    expect shop.save("pecan", "snacks", numbered(100)).status() == 400
-    expect shop.save("pecan", "snacks", ["Bars"]).status() == 400
+    expect shop.send_snack("pecan", "snacks", numbered(100)).status() == 400
+    expect shop.send_snack("pecan", "snacks", ["Bars"]).status() == 400
     expect shop.earlier("pecan") == `["bars"]`
   })
 }
 
 test "the limit is on the list that a save would leave" {
   with_server(() => {
-    shop = open_shop()
+    shop = open_snack_shop()
     padded = numbered(99).reversed() + ["treats", "bars", "c1"]
-    expect shop.save("nut", "bars", padded).status() == 200
+    expect shop.send_snack("nut", "bars", padded).status() == 200
     expect shop.earlier("nut") == json.encode(numbered(99).sorted() + ["treats"])
 
-    refused = shop.save("nut", "snacks")
+    refused = shop.send_snack("nut", "snacks")
     expect refused.status() == 400 and refused.text_at("field") == "earlier_categories"
     expect shop.pat.get("/products/nut").text_at("category") == "bars"
-    expect shop.save("nut", "treats").text_at("earlier_categories.0") == "bars"
+    expect shop.send_snack("nut", "treats").text_at("earlier_categories.0") == "bars"
   })
 }
 
 test "deleting a product and saving it again counts as a move, and brings nothing else back" {
   with_server(() => {
-    shop = dairy.open_shop()
+    shop = open_busy_dairy()
     shop.restrict_ann([no_nuts_in("plant")])
     in_milk = carton("Almond", 1_000, 200, 3.5).with_value("nuts", true)
     in_plant = in_milk.in_category("plant")
@@ -180,56 +173,56 @@ test "deleting a product and saving it again counts as a move, and brings nothin
     expect shop.mo.delete("/products/almond").status() == 204
     expect shop.mo.put("/products/almond", in_plant.json()).json_at("earlier_categories")
       == `["milk"]`
-    expect shop.counts() == dairy.shop_counts
+    expect shop.counts() == busy_dairy_counts
   })
 }
 
 test "a deleted product's categories outlast their own deletion, and go with just its SKU" {
   with_server(() => {
-    shop = moved_shop()
+    shop = open_moved_snack_shop()
     for sku in ["oat", "nut", "plain"] { expect shop.mo.delete("/products/{sku}").status() == 204 }
     expect shop.mo.delete("/categories/snacks").status() == 204
-    other = shop.save("NUT", "treats")
+    other = shop.send_snack("NUT", "treats")
     expect other.status() == 200 and not other.contains("earlier")
-    expect refusal(shop.save("nut", "treats")) == "409 sku_taken"
+    expect refusal(shop.send_snack("nut", "treats")) == "409 sku_taken"
 
     expect shop.mo.delete("/products/NUT").status() == 204
-    again = shop.save("nut", "treats", ["candy"])
+    again = shop.send_snack("nut", "treats", ["candy"])
     expect again.json_at("earlier_categories") == `["bars","candy","snacks"]`
   })
 }
 
 test "a deleted product with a full list can only come back to a category that it has been in" {
   with_server(() => {
-    shop = open_shop()
+    shop = open_snack_shop()
     full = numbered(99).sorted() + ["treats"]
-    expect shop.save("nut", "bars", full).status() == 200
+    expect shop.send_snack("nut", "bars", full).status() == 200
     expect shop.mo.delete("/products/nut").status() == 204
 
-    refused = shop.save("nut", "snacks")
+    refused = shop.send_snack("nut", "snacks")
     expect refused.status() == 400 and refused.text_at("field") == "earlier_categories"
     expect shop.pat.get("/products/nut").status() == 404
-    expect shop.save("nut", "bars").json_at("earlier_categories") == json.encode(full)
+    expect shop.send_snack("nut", "bars").json_at("earlier_categories") == json.encode(full)
   })
 }
 
 test "a product that's deleted as it's moved forgets nothing" {
   with_server(() => {
-    shop = open_shop()
+    shop = open_snack_shop()
     statuses = simulate(only: [], () => tasks.map_index(2, i => {
-      if i == 0 { shop.mo.delete("/products/nut") } else { shop.save("nut", "snacks") }
+      if i == 0 { shop.mo.delete("/products/nut") } else { shop.send_snack("nut", "snacks") }
     })).map(reply => reply.status())
 
     expect statuses == [204, 200]
-    expect shop.save("nut", "treats").json_at("earlier_categories") == `["bars","snacks"]`
+    expect shop.send_snack("nut", "treats").json_at("earlier_categories") == `["bars","snacks"]`
   })
 }
 
 test "two moves at the same time forget nothing" {
   with_server(() => {
-    shop = open_shop()
+    shop = open_snack_shop()
     replies = simulate(only: [], () => tasks.map_index(2, i => {
-      shop.save("nut", if i == 0 { "snacks" } else { "treats" })
+      shop.send_snack("nut", if i == 0 { "snacks" } else { "treats" })
     }))
 
     expect replies.all(reply => reply.status() == 200)

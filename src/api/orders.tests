@@ -2,7 +2,7 @@ import tasks
 import server/scenarios { anonymous, kill, start }
 import server/two_worlds
 import /src/testing/bodies { placement, ProductBody, profile }
-import /src/testing/dairy { first_counts, open_dairy }
+import /src/testing/dairy { idle_dairy_counts, open_idle_dairy, place_a_and_b }
 import /src/testing/replies { ids }
 import /src/testing/scenes { with_server }
 
@@ -10,9 +10,9 @@ with scenarios
 
 test "a manager places an order, which reserves nothing" {
   with_server(() => {
-    shop = open_dairy()
+    shop = open_idle_dairy()
     placed = shop.place("b", shop.bob, `{"whole":1,"gold":1}`)
-    expect placed.status() == 200 and shop.counts() == first_counts
+    expect placed.status() == 200 and shop.counts() == idle_dairy_counts
     expect placed.body
       == "\{\"id\":\"b\",\"store\":\"north\",\"customer\":\"{shop.bob.id}\","
         + `"status":"open","total_cents":0,"lines":[{"sku":"gold","name":"Gold","quantity":1},`
@@ -27,10 +27,10 @@ test "a manager places an order, which reserves nothing" {
 
 test "placing an order again changes nothing, and anything different gets 409" {
   with_server(() => {
-    shop = open_dairy()
+    shop = open_idle_dairy()
     placed = shop.place("b", shop.bob, `{"whole":1,"gold":1}`)
     shop.save("gold", ProductBody { ..dairy.gold, name: "Golden" })
-    expect shop.mo.put("/stores/south", "").status() == 204
+    shop.open_store("south")
     for other in [
       placement(shop.bob.id, `{"whole":2,"gold":1}`),
       placement(shop.bob.id, `{"whole":1}`),
@@ -48,7 +48,7 @@ test "placing an order again changes nothing, and anything different gets 409" {
 
 test "an order needs an open store, a customer, and 1 to 200 lines of known products" {
   with_server(() => {
-    shop = open_dairy()
+    shop = open_idle_dairy()
     too_many = List.filled_by(201, i => "\"p{i}\":1").join(",")
     for (body, status) in [
       (placement(shop.ann.id, `{"whole":1}`, "south"), 404),
@@ -68,7 +68,7 @@ test "an order needs an open store, a customer, and 1 to 200 lines of known prod
 
 test "only staff and its customer can see an order" {
   with_server(() => {
-    shop = open_dairy()
+    shop = open_idle_dairy()
     unknown = shop.bob.client.get("/orders/a")
     placed = shop.place("a", shop.ann, `{"whole":3}`)
     for client in [shop.mo, shop.pat, shop.ann.client] {
@@ -85,10 +85,10 @@ test "only staff and its customer can see an order" {
 
 test "a store's orders and a customer's are paged in order of id" {
   with_server(() => {
-    shop = open_dairy()
-    expect shop.mo.put("/stores/northeast", "").status() == 204
+    shop = open_idle_dairy()
+    shop.open_store("northeast")
     expect shop.place("c", shop.ann, `{"farm":1}`).status() == 200
-    shop.place_a_and_b()
+    place_a_and_b(shop)
     elsewhere = shop.mo.put("/orders/aa", placement(shop.ann.id, `{"farm":1}`, "northeast"))
     expect shop.pat.get("/stores/northeast/orders").json_at("items") == "[{elsewhere.body}]"
     expect shop.pat.get("/stores/south/orders").status() == 404
@@ -106,22 +106,22 @@ test "a store's orders and a customer's are paged in order of id" {
 
 test "an open order keeps its store open, and its products in the catalog" {
   with_server(() => {
-    shop = open_dairy()
-    shop.place_a_and_b()
+    shop = open_idle_dairy()
+    place_a_and_b(shop)
     for path in ["/stores/north", "/products/gold", "/products/whole"] {
       expect shop.mo.delete(path).status() == 409
     }
 
-    expect shop.counts() == first_counts
-    expect shop.mo.put("/stores/south", "").status() == 204
+    expect shop.counts() == idle_dairy_counts
+    shop.open_store("south")
     for path in ["/stores/south", "/products/farm"] { expect shop.mo.delete(path).status() == 204 }
   })
 }
 
 test "deleting an account removes its orders at once, and nobody else's" {
   with_server(() => {
-    shop = open_dairy()
-    shop.place_a_and_b()
+    shop = open_idle_dairy()
+    place_a_and_b(shop)
     expect shop.bob.client.delete("/me").status() == 204
     expect shop.pat.get("/orders/b").status() == 404
       and shop.bob.client.get("/me/orders").status() == 401
@@ -133,7 +133,7 @@ test "deleting an account removes its orders at once, and nobody else's" {
 
 test "an order that's placed as its store, product or customer goes isn't left without it" {
   with_server(() => {
-    shop = open_dairy()
+    shop = open_idle_dairy()
     (client, path) =
       each((shop.mo, "/stores/north"), (shop.mo, "/products/whole"), (shop.ann.client, "/me"))
     statuses = simulate(only: [], () => tasks.map_index(2, i => {

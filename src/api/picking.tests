@@ -1,16 +1,16 @@
 import tasks
 import server/scenarios { kill, start }
-import /src/testing/bodies { bag, ProductBody, question }
-import /src/testing/dairy { carton, fat_profile, first_counts, open_dairy }
+import /src/testing/bodies { bag, ProductBody }
+import /src/testing/dairy { carton, fat_profile, idle_dairy_counts, open_idle_dairy, place_a_and_b }
 import /src/testing/replies { offered, refusal }
-import /src/testing/scenes { with_server }
+import /src/testing/scenes { hire, with_server }
 
 with scenarios
 
 test "found packs come off the count, and recording a line again first puts them back" {
   with_server(() => {
-    shop = open_dairy()
-    shop.place_a_and_b()
+    shop = open_idle_dairy()
+    place_a_and_b(shop)
     first = shop.record("a", "whole", 2)
     expect first.json_at("lines")
       == `[{"sku":"whole","name":"Whole","quantity":3,"found":2,"price_cents":400}]`
@@ -36,7 +36,7 @@ test "found packs come off the count, and recording a line again first puts them
 
 test "a record that's refused changes nothing" {
   with_server(() => {
-    shop = open_dairy()
+    shop = open_idle_dairy()
     placed = shop.place("a", shop.ann, `{"whole":3}`)
     expect shop.ann.client.put("/orders/a/lines/whole", `{"found":1}`).status() == 403
     expect shop.record("b", "whole", 1).status() == 404
@@ -44,25 +44,25 @@ test "a record that's refused changes nothing" {
     expect refusal(shop.record("a", "whole", 3)) == "409 not_in_stock"
     for found in [-1, 4] { expect shop.record("a", "whole", found).status() == 400 }
     expect shop.pat.put("/orders/a/lines/whole", `{}`).status() == 400
-    expect shop.pat.get("/orders/a").body == placed.body and shop.counts() == first_counts
+    expect shop.pat.get("/orders/a").body == placed.body and shop.counts() == idle_dairy_counts
   })
 }
 
 test "a product that was never counted can be recorded as not found, and stays uncounted" {
   with_server(() => {
-    shop = open_dairy()
+    shop = open_idle_dairy()
     shop.save("new", carton("New", 1_000, 200, 3.5))
     expect shop.place("a", shop.ann, `{"new":1}`).status() == 200
     expect refusal(shop.record("a", "new", 1)) == "409 not_in_stock"
     expect shop.record("a", "new", 0).int_at("lines.0.price_cents") == 0
-    expect shop.mo.delete("/orders/a").status() == 204 and shop.counts() == first_counts
+    expect shop.mo.delete("/orders/a").status() == 204 and shop.counts() == idle_dairy_counts
   })
 }
 
 test "cancelling puts an order's packs back, and deleting an account doesn't" {
   with_server(() => {
-    shop = open_dairy()
-    shop.place_a_and_b()
+    shop = open_idle_dairy()
+    place_a_and_b(shop)
     for (id, sku) in [("a", "whole"), ("b", "whole"), ("b", "gold")] {
       expect shop.record(id, sku, 1).status() == 200
     }
@@ -77,8 +77,8 @@ test "cancelling puts an order's packs back, and deleting an account doesn't" {
 
 test "packs aren't put back if that would leave a count over its limit" {
   with_server(() => {
-    shop = open_dairy()
-    shop.place_a_and_b()
+    shop = open_idle_dairy()
+    place_a_and_b(shop)
     expect shop.record("b", "gold", 1).status() == 200
     recorded = shop.record("b", "whole", 1)
     shop.count(`{"whole":1000000}`)
@@ -95,8 +95,8 @@ test "packs aren't put back if that would leave a count over its limit" {
 
 test "picks that break a rule all get the same refusal, ahead of any about stock" {
   with_server(() => {
-    shop = open_dairy()
-    shop.place_a_and_b()
+    shop = open_idle_dairy()
+    place_a_and_b(shop)
     before = shop.pat.get("/orders/a").body
     expect shop.mo.put("/categories/cream", fat_profile).status() == 200
     plain = carton("Other", 1_000, 200, 3.5)
@@ -128,7 +128,7 @@ test "picks that break a rule all get the same refusal, ahead of any about stock
     expect shop.record("a", "whole", 3, `{"farm":1}`).status() == 400
     expect shop.record("a", "whole", 2, `{"farm":1,"small":0}`).status() == 400
     expect shop.record("a", "whole", 2, `{"almond":1,"unknown":1}`).status() == 404
-    expect shop.pat.get("/orders/a").body == before and shop.counts() == first_counts
+    expect shop.pat.get("/orders/a").body == before and shop.counts() == idle_dairy_counts
 
     // Empty picks are no picks, so they need no shortfall.
     for picks in [`{}`, "null"] {
@@ -139,8 +139,8 @@ test "picks that break a rule all get the same refusal, ahead of any about stock
 
 test "a substitute is explained, comes off the counts and outlasts changes to the catalog" {
   with_server(() => {
-    shop = open_dairy()
-    shop.place_a_and_b()
+    (shop, kim) = (open_idle_dairy(), hire("kim", "picker"))
+    place_a_and_b(shop)
     first = shop.record("a", "whole", 2, `{"small":2}`)
     expect first.int_at("lines.0.price_cents") == 620 and first.int_at("total_cents") == 620
     expect first.json_at("lines.0.substitute.explanation")
@@ -149,8 +149,7 @@ test "a substitute is explained, comes off the counts and outlasts changes to th
       expect shop.ann.client.get("/orders/a").body == first.body
       expect shop.record("a", "whole", 2, `{"small":2}`).body == first.body
       expect shop.counts() == "5 almond, 1 farm, 5 gold, 0 small, 0 whole"
-      expect refusal(shop.kim.put("/orders/b/lines/whole", bag(0, `{"small":2}`)))
-        == "409 not_in_stock"
+      expect refusal(kim.put("/orders/b/lines/whole", bag(0, `{"small":2}`))) == "409 not_in_stock"
       kill()
       start([])
     }
@@ -170,7 +169,7 @@ test "a substitute is explained, comes off the counts and outlasts changes to th
 
 test "a mix that wasn't suggested is allowed, and lists its closest product first" {
   with_server(() => {
-    shop = open_dairy()
+    shop = open_idle_dairy()
     expect shop.place("b", shop.bob, `{"whole":3}`).status() == 200
     mixed = shop.record("b", "whole", 0, `{"almond":1,"farm":1,"small":2}`)
     picked = List.filled_by(3, i => mixed.text_at("lines.0.substitute.picks.{i}.sku"))
@@ -181,7 +180,7 @@ test "a mix that wasn't suggested is allowed, and lists its closest product firs
 
 test "of twenty pickers who record the last pack at the same moment, one gets it" {
   with_server(() => {
-    shop = open_dairy()
+    shop = open_idle_dairy()
     for i in 0..20 {
       expect shop.place("o{i}", shop.bob, `{"whole":1}`).status() == 200
     }
@@ -198,8 +197,8 @@ test "of twenty pickers who record the last pack at the same moment, one gets it
 
 test "asking about a line answers as the store does, for its customer and the shortfall" {
   with_server(() => {
-    shop = open_dairy()
-    shop.place_a_and_b()
+    shop = open_idle_dairy()
+    place_a_and_b(shop)
     reply = shop.ask("a", "whole", `{"found":2}`)
     expect reply.int_at("ordered.packs") == 1 and offered(reply) == ["2 small", "1 farm"]
     for (at, closeness, cents) in [(0, "100.0", 220), (1, "87.5", 240)] {
@@ -208,8 +207,7 @@ test "asking about a line answers as the store does, for its customer and the sh
     }
 
     expect reply.json_at("ruled_out") == `{"breaks_restriction":1}`
-    expect shop.pat.post("/stores/north/substitutes", question("whole", shop.ann.id)).body
-      == reply.body
+    expect shop.ask_store("whole").body == reply.body
 
     for body in [`{}`, ""] {
       expect shop.ask("a", "whole", body).int_at("ordered.packs") == 3
@@ -227,8 +225,8 @@ test "asking about a line answers as the store does, for its customer and the sh
 
 test "asking treats a line's own packs as back on the shelf, and no other line's" {
   with_server(() => {
-    shop = open_dairy()
-    shop.place_a_and_b()
+    shop = open_idle_dairy()
+    place_a_and_b(shop)
     first = shop.ask("a", "whole", `{"found":2}`)
     expect shop.record("a", "whole", 2, `{"small":2}`).status() == 200
     for _ in 0..2 {
@@ -251,11 +249,11 @@ test "asking treats a line's own packs as back on the shelf, and no other line's
 // This is short, so that many more orders of its tasks are tried.
 test "of two pickers who record the last pack at the same moment, one gets it" {
   with_server(() => {
-    shop = open_dairy()
-    shop.place_a_and_b()
+    (shop, kim) = (open_idle_dairy(), hire("kim", "picker"))
+    place_a_and_b(shop)
     statuses = simulate(only: [], () => tasks.map_index(2, i => {
       if i == 0 { return shop.record("a", "whole", 2, `{"farm":1}`) }
-      shop.kim.put("/orders/b/lines/gold", bag(0, `{"farm":1}`))
+      kim.put("/orders/b/lines/gold", bag(0, `{"farm":1}`))
     })).map(reply => reply.status())
 
     expect statuses.sorted() == [200, 409]

@@ -2,7 +2,7 @@ import json
 import tasks
 import server/scenarios
 import /src/testing/bodies { ProductBody }
-import /src/testing/dairy { carton, open_shop }
+import /src/testing/dairy { carton, old_busy_dairy, open_busy_dairy }
 import /src/testing/replies { refusal }
 import /src/testing/samples { define_milk, whole_milk }
 import /src/testing/scenes { hire, log_in, with_old_data, with_server }
@@ -70,7 +70,7 @@ test "a category can't be deleted just as it gets a product" {
 
 test "a new SKU can't differ only in case from one in the catalog" {
   with_server(() => {
-    mo = open_shop().mo
+    mo = open_busy_dairy().mo
     (small, corrected) = (mo.get("/products/small"), dairy.small.with_value("nuts", true))
     for body in [corrected, corrected.in_category("plant")] {
       refused = mo.put("/products/SMALL", body.json())
@@ -88,7 +88,7 @@ test "a new SKU can't differ only in case from one in the catalog" {
 }
 
 test "older SKUs that differ only in case can be saved or deleted, but not joined by another" {
-  with_old_data(dairy.old_shop, () => {
+  with_old_data(old_busy_dairy, () => {
     (root, small) = (log_in("root"), ProductBody { ..dairy.small, price_cents: 115 }.json())
     for sku in ["small", "SMALL"] { expect root.put("/products/{sku}", small).status() == 200 }
     refused = root.put("/products/Small", small)
@@ -103,7 +103,7 @@ test "older SKUs that differ only in case can be saved or deleted, but not joine
 
 test "of two new SKUs that differ only in case and arrive together, one is saved" {
   with_server(() => {
-    (mo, skus) = (open_shop().mo, ["oat", "Oat"])
+    (mo, skus) = (open_busy_dairy().mo, ["oat", "Oat"])
     statuses = simulate(only: [], () => tasks.map_index(2, i => {
       mo.put("/products/{skus[i]}", carton("Oat", 1_000, 200, 1.0).json()).status()
     }))

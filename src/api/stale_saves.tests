@@ -4,9 +4,10 @@ import random
 import tasks
 import server/scenarios { Reply, TestClient, kill, start }
 import /src/testing/bodies { listing, ProductBody, profile }
-import /src/testing/dairy { carton, Dairy, fat_at_most, no_nuts, no_nuts_in, open_shop }
+import /src/testing/dairy { carton, fat_at_most, no_nuts, no_nuts_in, open_busy_dairy }
 import /src/testing/replies { offered, refusal }
 import /src/testing/scenes { log_in, with_server }
+import /src/testing/shop { Shop }
 
 with scenarios
 
@@ -22,7 +23,7 @@ fn repriced(product: ProductBody, price_cents: Int) -> Text {
 
 test "a stale save doesn't undo a product's correction" {
   with_server(() => {
-    (shop, path) = (open_shop(), "/products/small")
+    (shop, path) = (open_busy_dairy(), "/products/small")
     first = shop.mo.get(path)
     as_read = json.decode<ProductBody>(first.body)
     corrected = as_read.with_value("nuts", true)
@@ -51,7 +52,7 @@ test "a stale save doesn't undo a product's correction" {
 
 test "a stale save doesn't drop a restriction, unless it has no tag" {
   with_server(() => {
-    (bob, path) = (open_shop().bob.client, "/me/restrictions")
+    (bob, path) = (open_busy_dairy().bob.client, "/me/restrictions")
     (nuts, fat) = (listing([no_nuts]), listing([fat_at_most(4)]))
     tag = tag_of(bob, path)
     expect put_if(bob, tag, path, nuts).status() == 204
@@ -63,7 +64,7 @@ test "a stale save doesn't drop a restriction, unless it has no tag" {
 
 test "of ten saves that arrive together with one tag, exactly one is kept" {
   with_server(() => {
-    (mo, path) = (open_shop().mo, "/categories/milk")
+    (mo, path) = (open_busy_dairy().mo, "/categories/milk")
     tag = tag_of(mo, path)
     statuses = tasks.map_index(10, i => {
       put_if(mo, tag, path, profile("Milk {i}", `{"fat":{"closeness":1}}`)).status()
@@ -78,7 +79,7 @@ test "of ten saves that arrive together with one tag, exactly one is kept" {
 // product's reply also depends on the categories that it has been in.
 data Tagged { client: TestClient, path: Text, bodies: List<Text> }
 
-fn all_tagged(shop: Dairy) -> List<Tagged> {
+fn all_tagged(shop: Shop) -> List<Tagged> {
   oat = carton("Oat", 1_000, 200, 1.0)
   fat_last = oat.without_value("fat").with_value("fat", 1)
   products =
@@ -112,7 +113,7 @@ fn Tagged.read(self) -> Seen? {
 test "a tag stands for one reply, and a save with it is kept only while that's the reply" {
   set_time_limit(120s)
   with_server(() => {
-    things = all_tagged(open_shop())
+    things = all_tagged(open_busy_dairy())
     var rng = random.new(7), seen = things.map(_ => List<Seen>()), kept = 0, refused = 0
     for _ in 0..600 {
       before = things.map(it => it.read())
@@ -152,7 +153,7 @@ test "a tag stands for one reply, and a save with it is kept only while that's t
 
 test "two saves with one tag are never both kept, whatever their order" {
   with_server(() => {
-    thing = all_tagged(open_shop())[each(0, 2, 3)]
+    thing = all_tagged(open_busy_dairy())[each(0, 2, 3)]
     Tagged { client, path, bodies } = thing
     expect client.put(path, bodies[0]).status() is 200 | 204
     tag = tag_of(client, path)
@@ -166,7 +167,7 @@ test "two saves with one tag are never both kept, whatever their order" {
 
 test "If-Match may list tags or be a star, and no other header makes a save conditional" {
   with_server(() => {
-    for thing in all_tagged(open_shop()) {
+    for thing in all_tagged(open_busy_dairy()) {
       Tagged { client, path, bodies } = thing
       if thing.read() is none { expect put_if(client, "*", path, bodies[0]).status() == 412 }
       expect client.put(path, bodies[0]).status() is 200 | 204

@@ -1,41 +1,33 @@
 import tasks
-import server/scenarios { TestClient }
-import /src/testing/samples { define_milk, whole_milk }
-import /src/testing/scenes { hire, log_in, sign_up, with_server }
+import server/scenarios
+import /src/testing/samples { open_twin_shop }
+import /src/testing/scenes { log_in, with_server }
 
 with scenarios
 
 const north = "/stores/north/stock"
 
-// Adds the products a and b, opens two stores, and returns a picker.
-fn set_up() -> TestClient {
-  root = log_in("root")
-  define_milk(root)
-  for sku in ["a", "b"] {
-    expect root.put("/products/{sku}", whole_milk.json()).status() == 200
-  }
-
-  for id in ["north", "northeast"] { expect root.put("/stores/{id}", "").status() == 204 }
-  hire("pat", "picker")
-}
-
 test "a count changes only the products and the store that it names" {
   with_server(() => {
-    pat = set_up()
+    shop = open_twin_shop()
+    shop.open_store("northeast")
+    pat = shop.pat
     expect pat.get(north).json_at("items") == "[]"
     expect pat.patch(north, `{"packs":{"b":2,"a":5}}`).status() == 204
     expect pat.patch(north, `{"packs":{"a":0}}`).status() == 204
     expect pat.patch("/stores/northeast/stock", `{"packs":{"b":9}}`).status() == 204
     expect pat.get(north).json_at("items") == `[{"sku":"a","packs":0},{"sku":"b","packs":2}]`
 
-    ann = sign_up("ann").client
+    ann = shop.ann.client
     expect ann.get(north).status() == 403 and ann.patch(north, `{"packs":{}}`).status() == 403
   })
 }
 
 test "a count at a mistyped store is refused, and doesn't make a store of it" {
   with_server(() => {
-    pat = set_up()
+    shop = open_twin_shop()
+    shop.open_store("northeast")
+    pat = shop.pat
     for body in [`{"packs":{"a":0}}`, `{"packs":{}}`] {
       expect pat.patch("/stores/nroth/stock", body).status() == 404
     }
@@ -47,7 +39,7 @@ test "a count at a mistyped store is refused, and doesn't make a store of it" {
 
 test "one bad count refuses them all" {
   with_server(() => {
-    pat = set_up()
+    pat = open_twin_shop().pat
     for body in [`{"packs":{"a":1,"c":1}}`, `{"packs":{"a":1,"b":-1}}`, `{"packs":{"a":1.5}}`] {
       expect pat.patch(north, body).status() == 400
     }
@@ -58,7 +50,7 @@ test "one bad count refuses them all" {
 
 test "a deleted product's stock goes with it" {
   with_server(() => {
-    pat = set_up()
+    pat = open_twin_shop().pat
     expect pat.patch(north, `{"packs":{"a":5,"b":2}}`).status() == 204
     expect log_in("root").delete("/products/a").status() == 204
     expect pat.get(north).json_at("items") == `[{"sku":"b","packs":2}]`
@@ -67,7 +59,7 @@ test "a deleted product's stock goes with it" {
 
 test "whatever fails, counts that are sent at the same time are never mixed or half saved" {
   with_server(() => {
-    pat = set_up()
+    pat = open_twin_shop().pat
     expect pat.patch(north, `{"packs":{"a":9,"b":9}}`).status() == 204
     replies = simulate(() => tasks.map_index(2, i => {
       pat.patch(north, "\{\"packs\":\{\"a\":{i},\"b\":{i}}}")

@@ -1,31 +1,13 @@
 import tasks
 import server/scenarios { Reply, TestClient, kill, start }
-import /src/testing/bodies { question }
-import /src/testing/samples { define_milk, whole_milk }
-import /src/testing/scenes { hire, log_in, Person, sign_up, with_old_data, with_server }
+import /src/testing/samples { open_twin_shop }
+import /src/testing/scenes { log_in, with_old_data, with_server }
+import /src/testing/shop { Shop }
 
 with scenarios
 
-data Shop { mo: TestClient, pat: TestClient, ann: Person }
-
-// `north` is open, and the catalog has the products a and b.
-fn open_shop() -> Shop {
-  shop = Shop { mo: hire("mo", "manager"), pat: hire("pat", "picker"), ann: sign_up("ann") }
-  define_milk(shop.mo)
-  for sku in ["a", "b"] {
-    expect shop.mo.put("/products/{sku}", whole_milk.json()).status() == 200
-  }
-
-  expect shop.mo.put("/stores/north", "").status() == 204
-  shop
-}
-
-fn Shop.count(self, store: Str) -> Reply {
+fn Shop.count_b(self, store: Str) -> Reply {
   @pat.patch("/stores/{store}/stock", `{"packs":{"b":5}}`)
-}
-
-fn Shop.ask(self, store: Str) -> Reply {
-  @pat.post("/stores/{store}/substitutes", question("a", @ann.id))
 }
 
 fn stock_at(picker: TestClient, store: Str) -> Text {
@@ -34,7 +16,7 @@ fn stock_at(picker: TestClient, store: Str) -> Text {
 
 test "only managers open and close stores, and only staff list them" {
   with_server(() => {
-    Shop { mo, pat, ann } = open_shop()
+    Shop { mo, pat, ann, .. } = open_twin_shop()
     expect pat.put("/stores/south", "").status() == 403
     expect pat.delete("/stores/north").status() == 403
     expect ann.client.get("/stores").status() == 403
@@ -50,29 +32,31 @@ test "only managers open and close stores, and only staff list them" {
 
 test "an open store with no counts has empty shelves, and stays open" {
   with_server(() => {
-    shop = open_shop()
-    expect stock_at(shop.pat, "north") == "[]" and shop.ask("north").json_at("suggestions") == "[]"
+    shop = open_twin_shop()
+    expect stock_at(shop.pat, "north") == "[]"
+      and shop.ask_store("a").json_at("suggestions") == "[]"
 
-    expect shop.count("north").status() == 204
+    expect shop.count_b("north").status() == 204
     expect shop.mo.delete("/products/b").status() == 204
     kill()
     start([])
-    expect stock_at(shop.pat, "north") == "[]" and shop.ask("north").json_at("suggestions") == "[]"
+    expect stock_at(shop.pat, "north") == "[]"
+      and shop.ask_store("a").json_at("suggestions") == "[]"
   })
 }
 
 test "opening a store again changes nothing, and closing it deletes just its counts" {
   with_server(() => {
-    shop = open_shop()
+    shop = open_twin_shop()
     expect shop.mo.put("/stores/northeast", "").status() == 204
-    for store in ["north", "northeast"] { expect shop.count(store).status() == 204 }
+    for store in ["north", "northeast"] { expect shop.count_b(store).status() == 204 }
     expect shop.mo.put("/stores/north", "").status() == 204
     expect stock_at(shop.pat, "north") == `[{"sku":"b","packs":5}]`
 
     expect shop.mo.delete("/stores/north").status() == 204
     kill()
     start([])
-    expect shop.ask("north").status() == 404 and shop.count("north").status() == 404
+    expect shop.ask_store("a").status() == 404 and shop.count_b("north").status() == 404
     expect shop.pat.get("/stores/north/stock").status() == 404
     expect shop.mo.delete("/stores/north").status() == 404
     expect shop.pat.get("/stores").json_at("items") == `[{"id":"northeast"}]`
@@ -85,9 +69,9 @@ test "opening a store again changes nothing, and closing it deletes just its cou
 
 test "a count that's sent as its store closes isn't left behind" {
   with_server(() => {
-    shop = open_shop()
+    shop = open_twin_shop()
     statuses = simulate(only: [], () => tasks.map_index(2, i => {
-      if i == 0 { shop.count("north") } else { shop.mo.delete("/stores/north") }
+      if i == 0 { shop.count_b("north") } else { shop.mo.delete("/stores/north") }
     })).map(reply => reply.status())
 
     expect statuses == [204, 204] or statuses == [404, 204]

@@ -1,21 +1,20 @@
 import json
 import tasks
-import server/scenarios { Reply, TestClient, kill, start, wait }
+import server/scenarios { kill, start, wait }
 import /src/testing/bodies { ProductBody, profile, question }
 import /src/testing/replies { offered }
 import /src/testing/samples { define_milk, no_lactose, strict_profile, whole_milk }
-import /src/testing/scenes { hire, log_in, Person, sign_up, with_server }
+import /src/testing/scenes { with_server }
+import /src/testing/shop { open_empty_shop, Shop }
 
 with scenarios
 
-data Shop { root: TestClient, pat: TestClient, ann: Person }
-
-// Whole milk is missing, and the store has four of each of the others.
-fn open_shop() -> Shop {
-  (root, pat) = (log_in("root"), hire("pat", "picker"))
-  define_milk(root)
-  expect root.put("/categories/cream", strict_profile).status() == 200
-  for id in ["north", "south"] { expect root.put("/stores/{id}", "").status() == 204 }
+// Each product differs from `whole` in its own way. `north` has four of each, and `south` is empty.
+fn open_variety_shop() -> Shop {
+  shop = open_empty_shop()
+  define_milk(shop.mo)
+  expect shop.mo.put("/categories/cream", strict_profile).status() == 200
+  shop.open_store("south")
   for (sku, product) in [
     ("whole", whole_milk),
     ("half", ProductBody { ..whole_milk, amount: 500, price_cents: 110 }),
@@ -24,38 +23,34 @@ fn open_shop() -> Shop {
     ("oat", whole_milk.with_value("source", "oat")),
     ("cream", whole_milk.in_category("cream")),
   ] {
-    expect root.put("/products/{sku}", product.json()).status() == 200
-    expect pat.patch("/stores/north/stock", "\{\"packs\":\{\"{sku}\":4}}").status() == 204
+    shop.save(sku, product)
   }
 
-  Shop { root, pat, ann: sign_up("ann") }
-}
-
-fn Shop.ask(self, store: Str = "north", quantity: Int = 1, limit: Int = 5) -> Reply {
-  @pat.post("/stores/{store}/substitutes", question("whole", @ann.id, quantity, limit))
+  shop.count(`{"whole":4,"half":4,"light":4,"unlabeled":4,"oat":4,"cream":4}`)
+  shop
 }
 
 test "a picker gets ranked substitutes with quantities" {
   with_server(() => {
-    shop = open_shop()
-    reply = shop.ask(quantity: 2)
+    shop = open_variety_shop()
+    reply = shop.ask_store("whole", quantity: 2)
     expect offered(reply) == ["2 unlabeled", "4 half", "2 light"]
     expect reply.int_at("ordered.amount") == 2_000 and reply.int_at("ordered.price_cents") == 400
     expect reply.int_at("suggestions.1.price_cents") == 440
     expect reply.json_at("suggestions.2.closeness_percent") == "50.0"
     expect reply.json_at("ruled_out") == `{"mismatch":1}`
-    expect offered(shop.ask(limit: 1)) == ["1 unlabeled"]
+    expect offered(shop.ask_store("whole", limit: 1)) == ["1 unlabeled"]
   })
 }
 
 test "a mix explains each product's content, and its total amount and price" {
   with_server(() => {
-    shop = open_shop()
+    shop = open_variety_shop()
     farm = ProductBody { ..whole_milk, name: "Farm milk", amount: 450, price_cents: 130 }
-    expect shop.root.put("/products/farm", farm.with_value("organic", true).json()).status() == 200
-    expect shop.pat.patch("/stores/south/stock", `{"packs":{"half":1,"farm":1}}`).status() == 204
+    shop.save("farm", farm.with_value("organic", true))
+    shop.count(`{"half":1,"farm":1}`, "south")
 
-    reply = shop.ask(store: "south")
+    reply = shop.ask_store("whole", store: "south")
     expect offered(reply) == ["1 farm + 1 half"] and reply.json_at("complete") == "true"
     expect reply.int_at("suggestions.0.amount_difference") == -50
     expect reply.int_at("suggestions.0.price_difference_cents") == 40
@@ -83,7 +78,7 @@ fn muesli(grams: Int, cents: Int, sugar: Int) -> Text {
 
 test "a sentence says which pack it means, if two picks have one name" {
   with_server(() => {
-    Shop { root, pat, ann } = open_shop()
+    shop = open_variety_shop()
     for (path, body) in [
       ("/attributes/sugar", Text(`{"type":"number","unit":"g"}`)),
       ("/categories/muesli", profile("Muesli", `{}`, (100, 100), (0, 200))),
@@ -91,11 +86,11 @@ test "a sentence says which pack it means, if two picks have one name" {
       ("/products/m500", muesli(500, 200, 12)),
       ("/products/m250", muesli(250, 110, 15)),
     ] {
-      expect root.put(path, body).status() == 200
+      expect shop.mo.put(path, body).status() == 200
     }
 
-    expect pat.patch("/stores/north/stock", `{"packs":{"m500":1,"m250":1}}`).status() == 204
-    mixed = pat.post("/stores/north/substitutes", question("m750", ann.id))
+    shop.count(`{"m500":1,"m250":1}`)
+    mixed = shop.ask_store("m750")
     expect offered(mixed) == ["1 m250 + 1 m500"]
     expect json.decode<Answer>(mixed.body).suggestions[0].explanation == [
       "Muesli (250 g, m250): sugar is 15 g instead of 10 g.",
@@ -104,8 +99,8 @@ test "a sentence says which pack it means, if two picks have one name" {
       "The price is 0.10 more, 3.10 instead of 3.00.",
     ]
 
-    expect pat.patch("/stores/north/stock", `{"packs":{"m250":3}}`).status() == 204
-    alone = pat.post("/stores/north/substitutes", question("m750", ann.id))
+    shop.count(`{"m250":3}`)
+    alone = shop.ask_store("m750")
     expect offered(alone) == ["3 m250"]
     expect alone.text_at("suggestions.0.explanation.0") == "Muesli: sugar is 15 g instead of 10 g."
   })
@@ -113,35 +108,35 @@ test "a sentence says which pack it means, if two picks have one name" {
 
 test "a product that breaks the customer's restriction, or can't be checked, isn't offered" {
   with_server(() => {
-    shop = open_shop()
+    shop = open_variety_shop()
     expect shop.ann.client.put("/me/restrictions", no_lactose).status() == 204
-    reply = shop.ask()
+    reply = shop.ask_store("whole")
     expect offered(reply) == ["1 light"]
     expect reply.int_at("ruled_out.breaks_restriction") == 1
     expect reply.int_at("ruled_out.unchecked_restriction") == 1
 
-    bo = Shop { ..shop, ann: sign_up("bo") }
-    expect offered(bo.ask()).size == 3
+    for_bob = shop.pat.post("/stores/north/substitutes", question("whole", shop.bob.id))
+    expect offered(for_bob).size == 3
   })
 }
 
 test "only this store's current stock is offered" {
   with_server(() => {
-    shop = open_shop()
-    expect shop.pat.patch("/stores/south/stock", `{"packs":{"half":2}}`).status() == 204
-    expect offered(shop.ask(store: "south")) == ["2 half"]
-    expect shop.pat.patch("/stores/south/stock", `{"packs":{"half":1}}`).status() == 204
-    expect offered(shop.ask(store: "south")).is_empty()
+    shop = open_variety_shop()
+    shop.count(`{"half":2}`, "south")
+    expect offered(shop.ask_store("whole", store: "south")) == ["2 half"]
+    shop.count(`{"half":1}`, "south")
+    expect offered(shop.ask_store("whole", store: "south")).is_empty()
   })
 }
 
 test "nothing is offered without a picker, and a known store, product and customer" {
   with_server(() => {
-    shop = open_shop()
+    shop = open_variety_shop()
     path = "/stores/north/substitutes"
     expect shop.ann.client.post(path, question("whole", shop.ann.id)).status() == 403
-    expect shop.ask(store: "west").status() == 404
-    expect shop.ask(quantity: 0).status() == 400
+    expect shop.ask_store("whole", store: "west").status() == 404
+    expect shop.ask_store("whole", quantity: 0).status() == 400
     expect shop.pat.post(path, question("skim", shop.ann.id)).status() == 404
     expect shop.pat.post(path, `{"sku":"whole"}`).status() == 400
     for id in ["", "ann", "x".repeat(10_000)] {
@@ -150,27 +145,27 @@ test "nothing is offered without a picker, and a known store, product and custom
 
     expect shop.ann.client.delete("/me").status() == 204
     wait(1m)
-    expect shop.ask().status() == 404
+    expect shop.ask_store("whole").status() == 404
   })
 }
 
 test "the answer is the same after a crash, and on another day" {
   with_server(() => {
-    shop = open_shop()
-    first = shop.ask()
+    shop = open_variety_shop()
+    first = shop.ask_store("whole")
     kill()
     start([])
     wait(25h)
-    expect first.status() == 200 and shop.ask().body == first.body
+    expect first.status() == 200 and shop.ask_store("whole").body == first.body
   })
 }
 
 test "a ranking sees all of a new count, or none of it" {
   with_server(() => {
-    shop = open_shop()
+    shop = open_variety_shop()
     replies = simulate(only: [], () => tasks.map_index(2, i => {
-      if i == 0 { return shop.ask() }
-      shop.root.patch("/stores/north/stock", `{"packs":{"half":0,"unlabeled":0}}`)
+      if i == 0 { return shop.ask_store("whole") }
+      shop.mo.patch("/stores/north/stock", `{"packs":{"half":0,"unlabeled":0}}`)
     }))
 
     seen = offered(replies[0])

@@ -1,8 +1,8 @@
-// A small dairy aisle, which the server's tests share.
+// A catalog with each type of attribute and each kind of rule, for the tests that need no orders.
 import server/scenarios { TestClient }
 import ./bodies { ProductBody, profile }
+import ./shop { open_empty_shop, Shop }
 
-// It has each kind of rule.
 pub const strict_profile = profile(
   "Milk",
   `{"source":"must_match","organic":{"may_only_improve":"higher"},"fat":{"closeness":1}}`,
@@ -33,4 +33,12 @@ pub fn define_milk(manager: TestClient) {
   ] {
     expect manager.put(path, body).status() == 200
   }
+}
+
+// Its products `a` and `b` are both `whole_milk`, and nothing has been counted.
+pub fn open_twin_shop() -> Shop {
+  shop = open_empty_shop()
+  define_milk(shop.mo)
+  for sku in ["a", "b"] { shop.save(sku, whole_milk) }
+  shop
 }

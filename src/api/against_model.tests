@@ -7,9 +7,10 @@ import server/scenarios { TestClient, kill, start }
 import /src/answer { Answer, LineAnswer, Pick, Suggestion }
 import /src/model { Item, make_world, World }
 import /src/testing/bodies { bag, listing, placement, ProductBody, question, range }
-import /src/testing/dairy { name_backup, no_nuts, no_nuts_in }
+import /src/testing/dairy { no_nuts, no_nuts_in }
 import /src/testing/replies { offered }
 import /src/testing/scenes { hire, Person, sign_up, with_server }
+import /src/testing/shop { name_backup }
 
 with scenarios
 
@@ -18,7 +19,7 @@ const stores: List<Text> = ["north", "northeast"]
 type Scope = nowhere | everywhere | in_cream
 
 // `world` has the profile, and the products that are in the missing item's category.
-type Shop {
+type ModeledShop {
   manager: TestClient,
   picker: TestClient,
   customers: List<Person>,
@@ -29,7 +30,7 @@ type Shop {
   avoid_nuts: Map<Text, Scope> = Map(),    // by customer's id
 }
 
-fn Shop.save_profile(edit self, take next: World) {
+fn ModeledShop.save_profile(edit self, take next: World) {
   body = json.object()
     .put("name", "Milk")
     .object("attributes", json.object().object("fat", json.object().put("closeness", 1)))
@@ -54,7 +55,7 @@ fn name_of(item: Item) -> Text {
   }
 }
 
-fn Shop.save_product(edit self, item: Item, category: Str) {
+fn ModeledShop.save_product(edit self, item: Item, category: Str) {
   unlabeled = ProductBody {
     name: name_of(item),
     category,
@@ -72,13 +73,13 @@ fn Shop.save_product(edit self, item: Item, category: Str) {
   if category == "milk" and item.sku != "missing" { @world.items.push(item) }
 }
 
-fn Shop.count(edit self, store: Str, sku: Str, packs: Int) {
+fn ModeledShop.count(edit self, store: Str, sku: Str, packs: Int) {
   body = json.object().object("packs", json.object().put(sku, packs)).finish()
   expect @picker.patch("/stores/{store}/stock", body).status() == 204
   @counts[(store, sku)] = packs
 }
 
-fn Shop.change_something(edit self, edit rng: random.Rng) {
+fn ModeledShop.change_something(edit self, edit rng: random.Rng) {
   drawn = make_world(edit rng)
   (item, store) = (drawn.items[rng.below(drawn.items.size)], stores[rng.below(2)])
   match rng.below(21) {
@@ -121,7 +122,7 @@ fn Shop.change_something(edit self, edit rng: random.Rng) {
   }
 }
 
-fn Shop.is_restricted(self, customer: Str, sku: Str) -> Bool {
+fn ModeledShop.is_restricted(self, customer: Str, sku: Str) -> Bool {
   match @avoid_nuts.get(customer) else Scope.nowhere {
     :nowhere => false
     :everywhere => true
@@ -130,7 +131,7 @@ fn Shop.is_restricted(self, customer: Str, sku: Str) -> Bool {
 }
 
 // The model's customer always avoids nuts, so a product that isn't restricted has none.
-fn Shop.world_at(self, store: Str, customer: Str) -> World {
+fn ModeledShop.world_at(self, store: Str, customer: Str) -> World {
   World {
     ..@world,
     items: @world.items.map(item => Item {
@@ -141,7 +142,7 @@ fn Shop.world_at(self, store: Str, customer: Str) -> World {
   }
 }
 
-fn Shop.check_answer(self, store: Str, customer: Str) -> Answer {
+fn ModeledShop.check_answer(self, store: Str, customer: Str) -> Answer {
   asked = question("missing", customer, @world.quantity, @world.limit)
   response = @picker.post("/stores/{store}/substitutes", asked)
   reply = json.decode<Answer>(response.body)
@@ -170,7 +171,7 @@ data Recorded is Json { substitute: Suggestion }
 // Orders the missing item, and records the best suggestions in turn, with its picks in reverse.
 // Each is recorded just as it was suggested, and asking goes on giving the same answer. Cancelling
 // then has to restore the counts, or the answers that follow would be wrong.
-fn Shop.pick_each(self, store: Str, customer: Str, answer: Answer) {
+fn ModeledShop.pick_each(self, store: Str, customer: Str, answer: Answer) {
   lines = json.object().put("missing", @world.quantity).finish()
   expect @manager.put("/orders/a", placement(customer, lines, store)).status() == 200
   asked = json.object().put("limit", @world.limit).finish()
@@ -186,7 +187,13 @@ fn Shop.pick_each(self, store: Str, customer: Str, answer: Answer) {
 }
 
 // Orders the missing item, and names a backup for it. Returns the picker's list.
-fn Shop.check_backup(self, store: Str, customer: Person, backup: Str, usual: Answer) -> List<Text> {
+fn ModeledShop.check_backup(
+  self,
+  store: Str,
+  customer: Person,
+  backup: Str,
+  usual: Answer,
+) -> List<Text> {
   lines = json.object().put("missing", @world.quantity).finish()
   expect @manager.put("/orders/a", placement(customer.id, lines, store)).status() == 200
   expect name_backup(customer.client, "a", "missing", backup).status()
@@ -222,7 +229,7 @@ fn shares_name(suggestion: Suggestion, pick: Pick) -> Bool {
   suggestion.picks.any(other => other.sku != pick.sku and other.name == pick.name)
 }
 
-fn Shop.sentences(self, suggestion: Suggestion) -> List<Text> {
+fn ModeledShop.sentences(self, suggestion: Suggestion) -> List<Text> {
   var sentences = List<Text>(), amount = 0, price = 0
   for pick in suggestion.picks {
     item = @world.items.first_where(it => it.sku == pick.sku) else panic("the model listed it")
@@ -263,7 +270,7 @@ test "each store's answer for each customer agrees with the model, after every c
   with_server(() => {
     var rng = random.new(3), explained_mixes = 0, with_ruled_out = 0, after_moves = 0
     var partly_shared = 0, backup_rng = random.new(6), moved_up = 0, brought_in = 0
-    var shop = Shop {
+    var shop = ModeledShop {
       manager: hire("meg", "manager"),
       picker: hire("pat", "picker"),
       customers: [sign_up("ann"), sign_up("bo")],
