@@ -23,6 +23,17 @@ test "only an admin gives out roles, and they apply at once" {
   })
 }
 
+test "nobody can demote an admin, not even that admin" {
+  with_server(() => {
+    (root, bob) = (scenes.log_in("root"), open_busy_dairy().bob)
+    path = "/members/{bob.id}/role"
+    expect root.put(path, `{"role":"admin"}`).status() == 204
+    expect refusal(root.put(path, `{"role":"customer"}`)) == "403 outranked"
+    expect bob.client.put(path, `{"role":"customer"}`).status() == 403
+    expect bob.client.put("/stores/south", "").status() == 204
+  })
+}
+
 test "an old session needs the password to delete the account" {
   with_server(() => {
     ann = sign_up("ann").client

@@ -170,6 +170,34 @@ test "a backup is listed while there's enough of it, counting the line's own pac
   })
 }
 
+test "a backup that's short of packs is first, for as long as its amount is within range" {
+  with_server(() => {
+    shop = open_busy_dairy()
+    expect shop.place("c", shop.ann, `{"whole":10}`).status() == 200
+    expect name_backup(shop.ann.client, "c", "whole", "light").status() == 200
+    shop.count(`{"light":9,"small":20,"farm":0}`)
+    expect offered(shop.ask("c", "whole", `{"found":0}`)) == ["backup: 9 light", "20 small"]
+    shop.count(`{"light":8}`)
+    expect offered(shop.ask("c", "whole", `{"found":0}`)) == ["20 small"]
+  })
+}
+
+test "a backup is judged in the category that the ordered product is in now" {
+  with_server(() => {
+    shop = open_busy_dairy()
+    expect shop.ann_names("light").status() == 200
+    shop.save("whole", dairy.whole.in_category("plant"))
+    alone = shop.asking()
+    expect offered(alone).is_empty() and alone.json_at("ruled_out") == `{}`
+    expect refusal(shop.record("a", "whole", 1, `{"light":1}`)) == "409 not_allowed"
+
+    shop.save("light", dairy.light.in_category("plant"))
+    expect offered(shop.asking()) == ["backup: 1 light"]
+    expect shop.record("a", "whole", 1, `{"light":1}`).int_at("total_cents") == 400
+    expect shop.finish("a").status() == 200
+  })
+}
+
 test "a mix that contains the backup keeps its place" {
   with_server(() => {
     shop = open_busy_dairy()

@@ -1,7 +1,9 @@
 import tasks
 import server/scenarios { kill, start }
 import /src/testing/bodies { bag, ProductBody }
-import /src/testing/dairy { carton, fat_profile, idle_dairy_counts, open_idle_dairy, place_a_and_b }
+import /src/testing/dairy {
+  carton, fat_profile, idle_dairy_counts, open_busy_dairy, open_idle_dairy, place_a_and_b,
+}
 import /src/testing/replies { offered, refusal }
 import /src/testing/scenes { hire, with_server }
 
@@ -134,6 +136,21 @@ test "picks that break a rule all get the same refusal, ahead of any about stock
     for picks in [`{}`, "null"] {
       expect shop.record("b", "whole", 1, picks).int_at("total_cents") == 200
     }
+  })
+}
+
+test "a record that's wrong in two ways is refused for the first" {
+  with_server(() => {
+    shop = open_busy_dairy()
+    expect shop.record("a", "whole", 1, `{"small":2}`).int_at("total_cents") == 420
+    shop.count(`{"small":1000000}`)
+    expect refusal(shop.record("a", "whole", 0, `{"farm":2}`)) == "409 not_in_stock"
+    expect refusal(shop.record("a", "whole", 1, `{"farm":1}`)) == "409 count_too_high"
+    expect shop.record("a", "whole", 3, `{"nope":1}`).status() == 400
+
+    expect shop.finish("a").status() == 200
+    expect refusal(shop.record("a", "whole", 3)) == "409 finished"
+    expect shop.record("a", "farm", 1).status() == 404
   })
 }
 

@@ -87,6 +87,20 @@ test "a new SKU can't differ only in case from one in the catalog" {
   })
 }
 
+test "a save is refused for its body, then its tag, then the catalog, and then its SKU" {
+  with_server(() => {
+    (mo, path) = (open_busy_dairy().mo, "/products/SMALL")
+    (outdated, in_tea) = (mo.with_header("if-match", `"old"`), dairy.small.in_category("tea"))
+    unreadable = outdated.put(path, ProductBody { ..in_tea, amount: 0 }.json())
+    expect unreadable.status() == 400 and unreadable.text_at("field") == "amount"
+    expect outdated.put(path, in_tea.json()).status() == 412
+
+    unfit = mo.put(path, in_tea.json())
+    expect unfit.status() == 400 and unfit.text_at("field") == "category"
+    expect refusal(mo.put(path, dairy.small.json())) == "409 sku_taken"
+  })
+}
+
 test "older SKUs that differ only in case can be saved or deleted, but not joined by another" {
   with_old_data(old_busy_dairy, () => {
     (root, small) = (log_in("root"), ProductBody { ..dairy.small, price_cents: 115 }.json())

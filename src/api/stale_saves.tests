@@ -62,6 +62,19 @@ test "a stale save doesn't drop a restriction, unless it has no tag" {
   })
 }
 
+test "an outdated tag stops neither a repeat with its idempotency key, nor a deletion" {
+  with_server(() => {
+    (mo, path) = (open_busy_dairy().mo, "/products/small")
+    (tag, body) = (tag_of(mo, path), repriced(dairy.small, 115))
+    with_key = mo.with_header("idempotency-key", "reprice-small")
+    first = put_if(with_key, tag, path, body)
+    again = put_if(with_key, tag, path, body)
+    expect first.status() == 200 and again.status() == 200 and again.body == first.body
+    expect put_if(mo, tag, path, body).status() == 412
+    expect mo.with_header("if-match", tag).delete(path).status() == 204
+  })
+}
+
 test "of ten saves that arrive together with one tag, exactly one is kept" {
   with_server(() => {
     (mo, path) = (open_busy_dairy().mo, "/categories/milk")
