@@ -5,7 +5,7 @@ import json { Json }
 import ./category { Category }
 import ./dictionary { Dictionary, fits_product, fits_profile }
 import ./explain { Difference }
-import ./packs { Basket, Line }
+import ./packs { Basket, Portion }
 import ./product { Product, Unit }
 import ./promises
 import ./ranking { Missing, Ranking }
@@ -14,7 +14,7 @@ import ./search { Limit }
 // `ruled_out` counts the products in stock whose content won't do, by reason. It doesn't name them,
 // as that would spell out the customer's restrictions.
 pub data Answer {
-  ordered: Order,
+  ordered: OrderedPacks,
   suggestions: List<Suggestion>,
   complete: Bool,
   ruled_out: Map<Text, Int>,
@@ -24,7 +24,7 @@ pub Answer is Json
 
 // The answer for an order's line, whose list may begin with the customer's backup.
 pub data LineAnswer {
-  ordered: Order,
+  ordered: OrderedPacks,
   suggestions: List<Listed>,
   complete: Bool,
   ruled_out: Map<Text, Int>,
@@ -35,8 +35,16 @@ pub LineAnswer is Json
 // `is_backup` is true or left out. It's outside the Suggestion, so that no record can have it.
 pub data Listed { suggestion: Flat<Suggestion>, is_backup: Bool? = none }
 
-// Here and in a Suggestion, `amount` and `price_cents` are totals.
-pub data Order { sku: Text, name: Text, packs: Int, amount: Int, unit: Unit, price_cents: Int }
+// The packs of one product that are missing. Here and in a Suggestion, `amount` and `price_cents`
+// are totals.
+pub data OrderedPacks {
+  sku: Text,
+  name: Text,
+  packs: Int,
+  amount: Int,
+  unit: Unit,
+  price_cents: Int,
+}
 
 pub data Suggestion {
   picks: List<Pick>,
@@ -65,14 +73,14 @@ pub fn of(
   missing: Missing,
   ranking: Ranking,
 ) -> Answer {
-  claim promises.is_order_for(result.ordered, missing)
+  claim promises.describes_missing(result.ordered, missing)
   claim result.complete == ranking.is_complete and result.suggestions.size == ranking.baskets.size
   claim every i, suggestion in result.suggestions {
     reports(suggestion, ranking.baskets[i], category, missing.product)
       and promises.is_explained(suggestion, result.ordered, dictionary)
   }
 
-  (product, ordered) = (missing.product, order_for(missing))
+  (product, ordered) = (missing.product, ordered_packs(missing))
   var ruled_out = Map<Text, Int>()
   for objection in ranking.ruled_out { ruled_out.increment(objection.name) }
 
@@ -106,11 +114,11 @@ pub fn with_backup_first(take usual: Answer, take backup: Suggestion?, limit: Li
 
 fn Suggestion.is_only(self, sku: Str) -> Bool { @picks is [only] and only.sku == sku }
 
-pub fn order_for(missing: Missing) -> Order {
-  claim promises.is_order_for(result, missing)
+pub fn ordered_packs(missing: Missing) -> OrderedPacks {
+  claim promises.describes_missing(result, missing)
 
   Missing { sku, product, quantity } = missing
-  Order {
+  OrderedPacks {
     sku,
     name: product.name,
     packs: quantity,
@@ -124,13 +132,13 @@ pub fn suggest(
   basket: Basket,
   category: Category,
   product: Product,
-  ordered: Order,
+  ordered: OrderedPacks,
   dictionary: Dictionary,
 ) -> Suggestion {
   claim reports(result, basket, category, product)
   claim promises.is_explained(result, ordered, dictionary)
 
-  picks = basket.lines.map(line => pick(line, category, product))
+  picks = basket.portions.map(portion => pick(portion, category, product))
   var explanation = List<Text>()
   for i, each_pick in picks {
     invariant explanation.size == picks[..i].sum(it => it.differences.size)
@@ -184,12 +192,12 @@ fn sentence_for(name: Str, difference: Difference, dictionary: Dictionary) -> Te
     else panic("an attribute is never removed")
 }
 
-fn pick(line: Line, category: Category, ordered: Product) -> Pick {
-  product = line.candidate.product
+fn pick(portion: Portion, category: Category, ordered: Product) -> Pick {
+  product = portion.candidate.product
   Pick {
-    sku: line.candidate.sku,
+    sku: portion.candidate.sku,
     name: product.name,
-    packs: line.packs,
+    packs: portion.packs,
     pack_amount: product.amount,
     pack_price_cents: product.price_cents,
     differences: explain.differences(category, ordered, product),
@@ -206,10 +214,11 @@ pub spec fn reports(
 ) -> Bool {
   suggestion.amount == basket.amount
     and suggestion.price_cents == basket.price_cents
-    and suggestion.closeness_percent.units == basket.lines.map(it => it.candidate.closeness).min()
-    and suggestion.picks.size == basket.lines.size
+    and suggestion.closeness_percent.units
+      == basket.portions.map(it => it.candidate.closeness).min()
+    and suggestion.picks.size == basket.portions.size
     and every i, pick in suggestion.picks {
-      Line { candidate, packs } = basket.lines[i]
+      Portion { candidate, packs } = basket.portions[i]
       pick.sku == candidate.sku
         and pick.packs == packs
         and promises.describes(pick, category, ordered, candidate.product)
@@ -222,15 +231,15 @@ pub fn explains_without_panic(
   dictionary: Dictionary,
   category: Category,
   ordered: Product,
-  line: Line,
+  portion: Portion,
   picks: [Pick],
 ) {
   proved require fits_profile(dictionary, category)
   proved require fits_product(dictionary, ordered)
-    and fits_product(dictionary, line.candidate.product)
+    and fits_product(dictionary, portion.candidate.product)
   claim never panics
 
-  offered = pick(line, category, ordered)
+  offered = pick(portion, category, ordered)
   name = name_among(picks, offered, ordered.unit)
   for difference in offered.differences { _ = sentence_for(name, difference, dictionary) }
 }

@@ -2,7 +2,7 @@
 // model follows README.md's words, and calls none of the code that it checks.
 import random
 import ./category { Category, MixLimit, PackLimit, Percent, Tolerance }
-import ./choice { Chosen, Positive }
+import ./judging { Chosen, Positive }
 import ./testing/fixtures { category_with, product_with, written }
 import ./packs { Quantity }
 import ./product { Amount, Cents, Packs, Product }
@@ -52,48 +52,56 @@ pub fn make_world(edit rng: random.Rng) -> World {
   }
 }
 
-type Choice = List<(Item, Int)>
+type Selection = List<(Item, Int)>
 
 fn score(item: Item) -> Int { 250 * item.fat }
-fn amount(choice: Choice) -> Int { choice.sum(((item, packs)) => item.amount * packs) }
-fn price(choice: Choice) -> Int { choice.sum(((item, packs)) => item.price * packs) }
-fn pack_count(choice: Choice) -> Int { choice.sum(((_, packs)) => packs) }
-fn skus(choice: Choice) -> List<Text> { choice.map(((item, _)) => item.sku).sorted() }
+fn amount(selection: Selection) -> Int { selection.sum(((item, packs)) => item.amount * packs) }
+fn price(selection: Selection) -> Int { selection.sum(((item, packs)) => item.price * packs) }
+fn pack_count(selection: Selection) -> Int { selection.sum(((_, packs)) => packs) }
+fn skus(selection: Selection) -> List<Text> { selection.map(((item, _)) => item.sku).sorted() }
 
-fn World.gap(self, choice: Choice) -> Int { (amount(choice) - 12 * @quantity).abs() }
+fn World.gap(self, selection: Selection) -> Int { (amount(selection) - 12 * @quantity).abs() }
 
-fn World.allows(self, choice: Choice) -> Bool {
+fn World.allows(self, selection: Selection) -> Bool {
   whole = 12 * @quantity
-  1 <= choice.size <= @max_products
-    and pack_count(choice) <= @packs_per_item * @quantity
-    and whole * @amount_percent.0 <= 100 * amount(choice) <= whole * @amount_percent.1
-    and whole * @price_percent.0 <= 100 * price(choice) <= whole * @price_percent.1
+  1 <= selection.size <= @max_products
+    and pack_count(selection) <= @packs_per_item * @quantity
+    and whole * @amount_percent.0 <= 100 * amount(selection) <= whole * @amount_percent.1
+    and whole * @price_percent.0 <= 100 * price(selection) <= whole * @price_percent.1
 }
 
 // The whole ranking, before it's cut to the limit.
 fn World.unlimited(self) -> List<Text> {
-  var choices: List<Choice> = [[]]
+  var selections: List<Selection> = [[]]
   for item in @items.filter(it => it.nuts == false).sorted_by(it => (-score(it), it.sku[..])) {
-    for earlier in copy choices {
-      for packs in 1..=item.stock { choices.push(earlier + [(item, packs)]) }
+    for earlier in copy selections {
+      for packs in 1..=item.stock { selections.push(earlier + [(item, packs)]) }
     }
   }
 
-  allowed = choices.filter(choice => @allows(choice)).sorted_by(choice => {
-    lowest = choice.map(((item, _)) => score(item)).min() else panic("it isn't empty")
-    counts = choice.map(((_, packs)) => packs).reversed()
-    (-lowest, @gap(choice), choice.size, pack_count(choice), price(choice), skus(choice), counts)
+  allowed = selections.filter(selection => @allows(selection)).sorted_by(selection => {
+    lowest = selection.map(((item, _)) => score(item)).min() else panic("it isn't empty")
+    counts = selection.map(((_, packs)) => packs).reversed()
+    (
+      -lowest,
+      @gap(selection),
+      selection.size,
+      pack_count(selection),
+      price(selection),
+      skus(selection),
+      counts,
+    )
   })
 
-  // A choice is left out if a better one has only products that it has too, and is as near.
+  // A selection is left out if a better one has only products that it has too, and is as near.
   var listed = List<Text>()
-  for at, choice in allowed {
+  for at, selection in allowed {
     is_covered = allowed[..at].any(other => {
-      @gap(other) <= @gap(choice) and other.all(((item, _)) => choice.any(it => it.0 == item))
+      @gap(other) <= @gap(selection) and other.all(((item, _)) => selection.any(it => it.0 == item))
     })
 
     if not is_covered {
-      listed.push(choice.map(((item, n)) => "{n} {item.sku}").join(" + "))
+      listed.push(selection.map(((item, n)) => "{n} {item.sku}").join(" + "))
     }
   }
 
@@ -192,7 +200,7 @@ test "a picker's own choice is allowed just when the model would allow it" {
     world = make_world(edit rng)
     Question { category, missing, shelves, .. } = world.question()
     for _ in 0..10 {
-      var picked: Choice = [], chosen = List<Chosen>()
+      var picked: Selection = [], chosen = List<Chosen>()
       for at, item in world.items {
         if rng.below(2) == 0 { continue }
         packs = Positive(1 + rng.below(3))
@@ -202,7 +210,7 @@ test "a picker's own choice is allowed just when the model would allow it" {
 
       if picked.is_empty() { continue }
       is_allowed = world.allows(picked) and picked.all(((item, _)) => item.nuts == false)
-      basket = choice.basket_of(category, [no_nuts], missing, chosen)
+      basket = judging.basket_of(category, [no_nuts], missing, chosen)
       expect (world, picked, basket is not none) == (world, picked, is_allowed)
       if is_allowed and picked.size > 1 { allowed_mixes += 1 }
     }

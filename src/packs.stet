@@ -9,8 +9,15 @@ pub type Quantity = Int where 1 <= it <= 1_000
 // A product that may be offered. It's frozen because many baskets share it.
 pub data Candidate { sku: Text, product: Product, stock: Size, closeness: Score }
 
-pub data Line { candidate: Frozen<Candidate>, packs: Int }
-pub data Basket { lines: List<Line> = [], amount: Int = 0, price_cents: Int = 0, packs: Int = 0 }
+// The packs of one product in a basket.
+pub data Portion { candidate: Frozen<Candidate>, packs: Int }
+
+pub data Basket {
+  portions: List<Portion> = [],
+  amount: Int = 0,
+  price_cents: Int = 0,
+  packs: Int = 0,
+}
 
 // What a basket should hold, and its limits, which include their ends.
 pub data Need {
@@ -57,7 +64,7 @@ pub spec fn Need.allows(self, amount: Int, price_cents: Int, packs: Int) -> Bool
 pub spec fn Basket.fits(self, need: Need) -> Bool {
   promises.adds_up(self)
     and need.allows(@amount, @price_cents, @packs)
-    and every line in @lines { 1 <= line.packs <= line.candidate.stock }
+    and every portion in @portions { 1 <= portion.packs <= portion.candidate.stock }
 }
 
 pub fn Need.gap(self, amount: Int) -> Int { (amount - @amount).abs() }
@@ -106,8 +113,8 @@ pub fn best_basket(need: Need, set: [Frozen<Candidate>], edit steps_left: Int) -
   claim terminates
   claim if result is some(basket) {
     basket.fits(need)
-      and basket.lines.size == set.size
-      and every i, line in basket.lines { identical(line.candidate, set[i]) }
+      and basket.portions.size == set.size
+      and every i, portion in basket.portions { identical(portion.candidate, set[i]) }
   }
 
   // One product alone gets its best count, however few steps are left.
@@ -119,7 +126,9 @@ pub fn best_basket(need: Need, set: [Frozen<Candidate>], edit steps_left: Int) -
 
   steps_left -= 1
   (others, last) = (set[..set.size - 1], set[set.size - 1])
-  if others.is_empty() { return with_line(Basket {}, last, try need.best_count(last)) }
+  if others.is_empty() {
+    return with_portion(Basket {}, last, try need.best_count(last))
+  }
 
   // Fewer than this can't reach the amount, even with all that the others can give.
   supply = others.sum(other => max(need.room_for(other), 0) * other.product.amount)
@@ -129,15 +138,15 @@ pub fn best_basket(need: Need, set: [Frozen<Candidate>], edit steps_left: Int) -
   for packs in fewest..=need.room_for(last) {
     invariant if best is some(found) {
       found.fits(need)
-        and found.lines.size == set.size
-        and every i, line in found.lines { identical(line.candidate, set[i]) }
+        and found.portions.size == set.size
+        and every i, portion in found.portions { identical(portion.candidate, set[i]) }
     }
 
     if steps_left <= 0 { break }
 
     // allow(deep-input): a mix has at most five products
     rest = best_basket(need.after(last.product, packs), others, edit steps_left) else continue
-    basket = with_line(rest, last, packs)
+    basket = with_portion(rest, last, packs)
     if best is some(earlier) and cost(earlier, need) <= cost(basket, need) { continue }
     best = basket
   }
@@ -145,8 +154,8 @@ pub fn best_basket(need: Need, set: [Frozen<Candidate>], edit steps_left: Int) -
   best
 }
 
-pub fn with_line(take basket: Basket, candidate: Frozen<Candidate>, packs: Int) -> Basket {
-  basket.lines.push(Line { candidate, packs })
+pub fn with_portion(take basket: Basket, candidate: Frozen<Candidate>, packs: Int) -> Basket {
+  basket.portions.push(Portion { candidate, packs })
   basket.amount += candidate.product.amount * packs
   basket.price_cents += candidate.product.price_cents * packs
   basket.packs += packs
@@ -155,5 +164,5 @@ pub fn with_line(take basket: Basket, candidate: Frozen<Candidate>, packs: Int) 
 
 // Lower is better: the nearest amount, then the least to pick, and then the lowest price.
 pub fn cost(basket: Basket, need: Need) -> (Int, Int, Int, Int) {
-  (need.gap(basket.amount), basket.lines.size, basket.packs, basket.price_cents)
+  (need.gap(basket.amount), basket.portions.size, basket.packs, basket.price_cents)
 }

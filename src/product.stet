@@ -41,7 +41,7 @@ pub fn Product.categories(self) -> List<Name> {
 
 // Returns what to save when a manager sends this product, under a SKU that has `been_in` those
 // categories.
-pub fn Product.moved_from(self, been_in: [Name]) -> Product {
+pub fn Product.with_history(self, been_in: [Name]) -> Product {
   claim identical(result, Product { ..self, earlier_categories: result.earlier_categories })
   claim every name: Name {
     is_added = @earlier().has(name) or been_in.has(name)

@@ -1,12 +1,12 @@
 // The rules of NOTES.md, in the form that claims use. Nothing here runs, and none of it calls the
 // code that it judges, so that one slip can't change both. Only the wording of a sentence is
 // shared.
-import ./answer { Listed, Order, Pick, Suggestion }
+import ./answer { Listed, OrderedPacks, Pick, Suggestion }
 import ./attribute { Name, Value, Values }
 import ./category { Better, Category, Rule, Tolerance }
 import ./dictionary { Dictionary }
 import ./explain { Difference }
-import ./packs { Basket, Line }
+import ./packs { Basket, Portion }
 import ./product { Product, Unit }
 import ./ranking { Missing, Shelf }
 import ./restriction { Condition, Restriction }
@@ -102,21 +102,21 @@ pub spec fn score(was: Value?, now: Value?) -> Int {
   if a < b { 1_000 * a.units / b.units } else { 1_000 * b.units / a.units }
 }
 
-// The line takes at least one pack from one of the shelves, and no more than it holds.
-pub spec fn is_in_stock(line: Line, shelves: [Shelf]) -> Bool {
+// The portion takes at least one pack from one of the shelves, and no more than it holds.
+pub spec fn is_in_stock(portion: Portion, shelves: [Shelf]) -> Bool {
   any shelf in shelves {
-    shelf.sku == line.candidate.sku
-      and identical(shelf.product, line.candidate.product)
-      and 1 <= line.packs <= shelf.stock
+    shelf.sku == portion.candidate.sku
+      and identical(shelf.product, portion.candidate.product)
+      and 1 <= portion.packs <= shelf.stock
   }
 }
 
 // The basket's totals are those of its packs.
 pub spec fn adds_up(basket: Basket) -> Bool {
-  basket.amount == basket.lines.sum(line => line.packs * line.candidate.product.amount)
+  basket.amount == basket.portions.sum(portion => portion.packs * portion.candidate.product.amount)
     and basket.price_cents
-      == basket.lines.sum(line => line.packs * line.candidate.product.price_cents)
-    and basket.packs == basket.lines.sum(line => line.packs)
+      == basket.portions.sum(portion => portion.packs * portion.candidate.product.price_cents)
+    and basket.packs == basket.portions.sum(portion => portion.packs)
 }
 
 pub spec fn is_in_range(
@@ -141,10 +141,10 @@ spec fn is_within(offered: Int, percent: Tolerance, ordered: Int) -> Bool {
   percent.min * ordered <= 100 * offered <= percent.max * ordered
 }
 
-// Two lines of one product could each be in stock, and take too many packs between them.
+// Two portions of one product could each be in stock, and take too many packs between them.
 pub spec fn has_no_repeats(basket: Basket) -> Bool {
-  every i, a in basket.lines {
-    every j, b in basket.lines {
+  every i, a in basket.portions {
+    every j, b in basket.portions {
       if i != j { a.candidate.sku != b.candidate.sku }
     }
   }
@@ -165,12 +165,12 @@ pub type Standing = (Int, Int, Int, Int, Int, [Text])
 pub spec fn standing(basket: Basket, wanted: Int) -> Standing {
   opaque
   (
-    -(basket.lines.map(line => line.candidate.closeness).min() else 0),
+    -(basket.portions.map(portion => portion.candidate.closeness).min() else 0),
     (basket.amount - wanted).abs(),
-    basket.lines.size,
+    basket.portions.size,
     basket.packs,
     basket.price_cents,
-    basket.lines.map(line => line.candidate.sku).sorted(),
+    basket.portions.map(portion => portion.candidate.sku).sorted(),
   )
 }
 
@@ -321,20 +321,24 @@ pub spec fn is_true_of(
 
 // It has a sentence for each difference in each product's content, then one for its amount and one
 // for its price, and no others. How they're worded is left to explain.stet's tests.
-pub spec fn is_explained(suggestion: Suggestion, order: Order, dictionary: Dictionary) -> Bool {
+pub spec fn is_explained(
+  suggestion: Suggestion,
+  ordered: OrderedPacks,
+  dictionary: Dictionary,
+) -> Bool {
   opaque
   Suggestion { picks, explanation, amount, price_cents, .. } = suggestion
   count = picks.sum(pick => pick.differences.size)
-  suggestion.amount_difference == amount - order.amount
-    and suggestion.price_difference_cents == price_cents - order.price_cents
+  suggestion.amount_difference == amount - ordered.amount
+    and suggestion.price_difference_cents == price_cents - ordered.price_cents
     and explanation.size == count + 2
     and every i, pick in picks {
       start = picks[..i].sum(earlier => earlier.differences.size)
-      name = name_among(picks, pick, order.unit)
+      name = name_among(picks, pick, ordered.unit)
       has_sentences(explanation, start, name, pick.differences, dictionary)
     }
-    and explanation.get(count) == explain.amount(order.amount, amount, order.unit)
-    and explanation.get(count + 1) == explain.price(order.price_cents, price_cents)
+    and explanation.get(count) == explain.amount(ordered.amount, amount, ordered.unit)
+    and explanation.get(count + 1) == explain.price(ordered.price_cents, price_cents)
 }
 
 // A pick goes by its name alone, unless another in the suggestion has exactly that name.
@@ -372,12 +376,13 @@ pub spec fn picks_add_up(suggestion: Suggestion, packs: Int) -> Bool {
     and packs == suggestion.picks.sum(pick => pick.packs)
 }
 
-// The order is the missing item's, with its totals.
-pub spec fn is_order_for(order: Order, missing: Missing) -> Bool {
+// They're the missing item's packs, with their totals.
+pub spec fn describes_missing(ordered: OrderedPacks, missing: Missing) -> Bool {
   Missing { sku, product, quantity } = missing
-  (order.sku, order.name, order.unit, order.packs) == (sku, product.name, product.unit, quantity)
-    and order.amount == product.amount * quantity
-    and order.price_cents == product.price_cents * quantity
+  (ordered.sku, ordered.name, ordered.unit, ordered.packs)
+      == (sku, product.name, product.unit, quantity)
+    and ordered.amount == product.amount * quantity
+    and ordered.price_cents == product.price_cents * quantity
 }
 
 pub spec fn is_alone(suggestion: Suggestion, sku: Text) -> Bool {

@@ -32,13 +32,13 @@ pub fn rank(
   }
 
   claim every basket in result.baskets {
-    every line in basket.lines {
-      promises.respects(restrictions, line.candidate.product)
-        and promises.is_fair(category, missing.product, line.candidate.product)
-        and promises.is_in_stock(line, shelves)
-        and line.candidate.sku != missing.sku
-        and line.candidate.closeness
-          == promises.closeness(category, missing.product, line.candidate.product)
+    every portion in basket.portions {
+      promises.respects(restrictions, portion.candidate.product)
+        and promises.is_fair(category, missing.product, portion.candidate.product)
+        and promises.is_in_stock(portion, shelves)
+        and portion.candidate.sku != missing.sku
+        and portion.candidate.closeness
+          == promises.closeness(category, missing.product, portion.candidate.product)
     }
   }
 
@@ -46,7 +46,7 @@ pub fn rank(
     every basket in result.baskets { promises.has_no_repeats(basket) }
   }
 
-  claim every basket in result.baskets { 1 <= basket.lines.size <= category.max_products }
+  claim every basket in result.baskets { 1 <= basket.portions.size <= category.max_products }
   claim result.baskets.size <= limit
   claim promises.is_in_order(result.baskets, promises.amount_of(missing))
 

@@ -125,7 +125,7 @@ test "a mix is found among hundreds of products that are no use, wherever it ran
 
       missing = Missing { ..liter(), quantity: Quantity(liters) }
       ranking = rank(same_source(), [], missing, others + planted, 5)
-      listed = ranking.baskets.map(it => it.lines.map(line => line.candidate.sku).sorted())
+      listed = ranking.baskets.map(it => it.portions.map(portion => portion.candidate.sku).sorted())
       expect (ways, liters, others.size, listed, ranking.is_complete)
         == (ways, liters, others.size, [planted.map(it => it.sku).sorted()], true)
     }

@@ -26,7 +26,7 @@ type Search {
   tried_alone: ProofOnly<List<Frozen<Candidate>>> = proof_only([]),
 }
   claim every basket in @best { is_sound(basket, @need, @candidates) }
-  claim every basket in @best { 1 <= basket.lines.size <= @max_products }
+  claim every basket in @best { 1 <= basket.portions.size <= @max_products }
   claim @best.size <= @limit and is_in_order(@best, @need.amount)
   claim every candidate in @tried_alone { is_ranked_alone(candidate, @best, @need, @limit) }
 
@@ -44,7 +44,7 @@ spec fn alone(candidate: Candidate, count: Int, need: Need) -> Standing {
 
 pub spec fn is_sound(basket: Basket, need: Need, candidates: [Frozen<Candidate>]) -> Bool {
   basket.fits(need)
-    and every line in basket.lines { is_among(line.candidate, candidates) }
+    and every portion in basket.portions { is_among(portion.candidate, candidates) }
     and if are_distinct(candidates) { promises.has_no_repeats(basket) }
 }
 
@@ -69,7 +69,7 @@ pub fn best_baskets(
   steps: Int = usual_steps,
 ) -> (List<Basket>, Bool) {
   claim every basket in result.0 { is_sound(basket, need, candidates) }
-  claim every basket in result.0 { 1 <= basket.lines.size <= max_products }
+  claim every basket in result.0 { 1 <= basket.portions.size <= max_products }
   claim result.0.size <= limit and is_in_order(result.0, need.amount)
   claim every candidate in candidates { is_ranked_alone(candidate, result.0, need, limit) }
 
@@ -120,7 +120,7 @@ fn Search.try_alone(edit self, candidate: Frozen<Candidate>) -> Int? {
 // Returns whether a basket of `size` products could still make the list, if its amount were exact.
 fn Search.could_place(self, closeness: Score, size: Int) -> Bool {
   last = @best.get(@limit - 1) else return true
-  (-closeness, 0, size) <= (-closeness_of(last), @need.gap(last.amount), last.lines.size)
+  (-closeness, 0, size) <= (-closeness_of(last), @need.gap(last.amount), last.portions.size)
 }
 
 // Tries each way of filling `chosen` up to `size` products from `others`. `room` is what one pack
@@ -195,7 +195,7 @@ fn has_part_as_near(need: Need, set: [Frozen<Candidate>], gap: Int, edit steps_l
 }
 
 fn Search.keep(edit self, take basket: Basket) {
-  proved require is_sound(basket, @need, @candidates) and 1 <= basket.lines.size <= @max_products
+  proved require is_sound(basket, @need, @candidates) and 1 <= basket.portions.size <= @max_products
   claim accounts_for(@best, @limit, standing(basket, @need.amount), @need.amount)
 
   spec before = @best
@@ -226,8 +226,11 @@ fn outranks(a: Basket, b: Basket, need: Need) -> Bool {
 
 // A basket is only as close as its least close product.
 pub fn closeness_of(basket: Basket) -> Score {
-  line = basket.lines.min_by(line => line.candidate.closeness) else panic("a basket is never empty")
-  line.candidate.closeness
+  portion = basket.portions.min_by(portion => portion.candidate.closeness)
+    else panic("a basket is never empty")
+  portion.candidate.closeness
 }
 
-fn skus(basket: Basket) -> List<Text> { basket.lines.map(line => line.candidate.sku).sorted() }
+fn skus(basket: Basket) -> List<Text> {
+  basket.portions.map(portion => portion.candidate.sku).sorted()
+}

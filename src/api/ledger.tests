@@ -11,14 +11,14 @@ with scenarios
 
 data Picked is Json { sku: Text, packs: Int }
 data Substitute { picks: List<Picked> }
-data Bagged { sku: Text, found: Int = 0, substitute: Substitute? }
-data Listed is Json { lines: List<Bagged> }
+data ShownLine { sku: Text, found: Int = 0, substitute: Substitute? }
+data ShownOrder is Json { lines: List<ShownLine> }
 
 // Adds the packs in Bob's orders to those on the shelves. It's written as `idle_dairy_counts` is.
 fn all_packs(shop: Shop) -> Text {
   shelves = json.decode<List<Picked>>(shop.pat.get("/stores/north/stock").json_at("items"))
   var packs = Map.of(shelves, it => (it.sku, it.packs))
-  for order in json.decode<List<Listed>>(
+  for order in json.decode<List<ShownOrder>>(
     shop.bob.client.get("/me/orders?limit=200").json_at("items")
   ) {
     for line in order.lines {

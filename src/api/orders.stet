@@ -23,7 +23,7 @@ pub fn add_routes(edit router: http.Router<Text>) {
   router.write("DELETE /orders/:id", cancel)
 }
 
-fn check_open(order: Order) {
+fn check_not_finished(order: Order) {
   if order.status is :finished {
     fail error.conflict("the order is finished", code: "finished")
   }
@@ -32,7 +32,7 @@ fn check_open(order: Order) {
 // Returns where the line is in the order, which has to be open.
 pub fn find_open_line(order: Order, sku: Str) -> Int {
   at = order.lines.find_where(it => it.sku == sku) else fail error.not_found("there's no such line")
-  check_open(order)
+  check_not_finished(order)
   at
 }
 
@@ -103,7 +103,7 @@ fn list_own(caller: SignedIn<Text>, request: Request, wanted: Wanted) -> Page<En
 
 fn list_open(_: Picker, request: Request, store: Name, wanted: Wanted) -> Page<Entry> {
   database.read(request, state => {
-    stores.check_open(state, store)
+    stores.check_store_open(state, store)
     rows = state.orders.all_with_key(it => it.open_at, store)
     paging.of(rows.page(wanted.from, wanted.limit, (id, order) => entry(id, order)))
   })
@@ -141,7 +141,7 @@ fn new_order(state: State, sent: Placement) -> Order {
     every line in result.lines { line.record is none and line.backup is none }
   }
 
-  stores.check_open(state, sent.store)
+  stores.check_store_open(state, sent.store)
   if not state.customers.has(sent.customer) { fail error.not_found("there's no such customer") }
 
   var lines = List<Line>()
@@ -178,7 +178,7 @@ fn cancel_order(edit state: State, id: Name) {
   claim if succeeds { order_promises.moves_packs_exactly(old state, state, id) }
 
   order = error.found(state.orders.get(id))
-  check_open(order)
+  check_not_finished(order)
   for at, line in order.lines {
     invariant every key: StoreAndSku {
       returned = if key.0 == order.store {

@@ -6,7 +6,7 @@ import server/verbs { Verbs }
 import /src/access { Picker }
 import /src/answer { LineAnswer, Suggestion }
 import /src/attribute { Name }
-import /src/choice { Chosen, Positive }
+import /src/judging { Chosen, Positive }
 import /src/order { Line, Order, PlacedValues, Record }
 import /src/order_promises
 import /src/packs { Quantity }
@@ -57,7 +57,7 @@ pub fn answer_for_line(
   // Whatever the customer has named, the picker is only offered what keeps every rule.
   claim if succeeds {
     line_case is some(case)
-      and promises.is_order_for(result.ordered, case.missing)
+      and promises.describes_missing(result.ordered, case.missing)
       and every it in result.suggestions { case.allows_offer(it.suggestion.value, result.ordered) }
   }
 
@@ -166,7 +166,7 @@ pub fn substitute_for(
   }
 
   claim if succeeds {
-    promises.is_explained(result, answer.order_for(missing), state.attributes)
+    promises.is_explained(result, answer.ordered_packs(missing), state.attributes)
   }
 
   // It has just the packs that the picker sent.
@@ -177,7 +177,7 @@ pub fn substitute_for(
 
   var chosen = List<Chosen>()
   for sku, packs in picks {
-    invariant choice.are_distinct(chosen) and chosen.size + _rest.size() == picks.size
+    invariant judging.are_distinct(chosen) and chosen.size + _rest.size() == picks.size
     invariant every it in chosen {
       not _rest.has(it.sku)
         and picks.get(it.sku) == it.packs
@@ -195,10 +195,15 @@ pub fn substitute_for(
   restrictions = access.restrictions_to_apply(picker, stored)
 
   // Every rule has the same refusal, so that it doesn't show a restriction.
-  basket = choice.basket_of(category, restrictions, missing, chosen)
+  basket = judging.basket_of(category, restrictions, missing, chosen)
     else fail error.conflict("those picks can't stand in for what's missing", code: "not_allowed")
-  substitute =
-    answer.suggest(basket, category, missing.product, answer.order_for(missing), state.attributes)
+  substitute = answer.suggest(
+    basket,
+    category,
+    missing.product,
+    answer.ordered_packs(missing),
+    state.attributes,
+  )
   spec case = Case { state, store: order.store, missing, category, restrictions, put_back: [] }
   proof substitutes.basket_carries_over(case, substitute, basket)
 

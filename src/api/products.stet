@@ -44,7 +44,7 @@ fn save(manager: Manager, request: Request, sku: Sku, sent: Product) -> Response
     current = state.products.get(sku)
     tags.check(request, current)
     been_in = current?.categories() else state.deleted_products.get(sku)?.categories else []
-    product = sent.moved_from(been_in)
+    product = sent.with_history(been_in)
     categories.check_exists(state, product.category, "category")
     check_values(state, product)
     if product.earlier().size > max_earlier_categories {

@@ -1,7 +1,7 @@
 // What a picker's reply promises, in terms of the saved rows alone. Nothing here runs, and it finds
 // each row by its key, without the route's code.
 import /src/access
-import /src/answer { Order, Pick, Suggestion }
+import /src/answer { OrderedPacks, Pick, Suggestion }
 import /src/attribute { Name }
 import /src/category { Category }
 import /src/order { Line }
@@ -152,7 +152,7 @@ pub spec fn Case.has_every_single(self, listed: [Suggestion], limit: Int) -> Boo
 }
 
 // It keeps every rule of a suggestion, and is explained.
-pub spec fn Case.allows_offer(self, suggestion: Suggestion, ordered: Order) -> Bool {
+pub spec fn Case.allows_offer(self, suggestion: Suggestion, ordered: OrderedPacks) -> Bool {
   every pick in suggestion.picks { @allows_pick(pick) }
     and @allows_totals(suggestion)
     and @shows_closeness(suggestion)

@@ -25,7 +25,7 @@ data Entry is Json { sku: Text, packs: Int }
 
 fn list(_: Picker, request: Request, store: Name, wanted: Wanted) -> Page<Entry> {
   database.read(request, state => {
-    stores.check_open(state, store)
+    stores.check_store_open(state, store)
     rows = state.stock.all().under(store)
     paging.of(rows.page(wanted.from, wanted.limit, ((_, sku), packs) => Entry { sku, packs }))
   })
@@ -37,7 +37,7 @@ data Counts is Json { packs: PacksBySku }
 // Saves all of the counts or none, and leaves the store's other products as they were.
 fn count(picker: Picker, request: Request, store: Name, counts: Counts) -> Response {
   database.write(request, picker.caller, (state, _) => {
-    stores.check_open(state, store)
+    stores.check_store_open(state, store)
     for sku, packs in counts.packs {
       if not state.products.has(sku) {
         fail error.with_field(error.bad_request("isn't a product"), "packs.{sku}")

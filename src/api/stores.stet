@@ -18,7 +18,7 @@ pub fn add_routes(edit router: http.Router<Text>) {
 }
 
 // A mistyped store gets 404, so that it isn't mistaken for one with empty shelves.
-pub fn check_open(state: State, store: Str) {
+pub fn check_store_open(state: State, store: Str) {
   if not state.stores.has(store) { fail error.not_found("there's no such store") }
 }
 
@@ -39,7 +39,7 @@ fn open(manager: Manager, request: Request, store: Name) -> Response {
 
 fn close(manager: Manager, request: Request, store: Name) -> Response {
   database.write(request, manager.caller, (state, _) => {
-    check_open(state, store)
+    check_store_open(state, store)
     if state.orders.count_by(it => it.open_at, store) > 0 {
       fail error.conflict("the store has an open order", code: "in_use")
     }

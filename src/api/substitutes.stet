@@ -79,7 +79,7 @@ pub fn answer_from(
 
   claim if succeeds {
     asked is some(case)
-      and promises.is_order_for(result.ordered, case.missing)
+      and promises.describes_missing(result.ordered, case.missing)
       and every suggestion in result.suggestions {
         promises.is_explained(suggestion, result.ordered, state.attributes)
       }
@@ -96,7 +96,7 @@ pub fn answer_from(
   // It's only refused for a store that isn't open, or a product or a customer that doesn't exist.
   claim succeeds == (asked is not none and state.is_open(store))
 
-  stores.check_open(state, store)
+  stores.check_store_open(state, store)
   product = state.products.get(question.sku) else fail error.not_found("there's no such product")
   customer =
     state.customers.get(question.customer) else fail error.not_found("there's no such customer")
@@ -138,7 +138,7 @@ pub fn suggest_alone(
   claim if result is some(it) {
     asked is some(case)
       and promises.is_alone(it, sku)
-      and case.allows_offer(it, answer.order_for(case.missing))
+      and case.allows_offer(it, answer.ordered_packs(case.missing))
   }
 
   claim if asked is some(case) { case.has_best_count(result, sku) }
@@ -154,11 +154,11 @@ pub fn suggest_alone(
   shelf = Shelf { sku, product: offered, stock: try Size.of(packs_at(state, store, sku, put_back)) }
   ranked = ranking.rank(category, restrictions, missing, [shelf], 1)
   basket = try ranked.baskets.first()
-  alone = answer.suggest(basket, category, product, answer.order_for(missing), state.attributes)
+  alone = answer.suggest(basket, category, product, answer.ordered_packs(missing), state.attributes)
   spec case = Case { state, store, missing, category, restrictions, put_back }
-  prove basket.lines[0].candidate.sku == sku
-  prove basket.lines.size == 1 by {
-    prove if basket.lines.size > 1 { basket.lines[1].candidate.sku == sku }
+  prove basket.portions[0].candidate.sku == sku
+  prove basket.portions.size == 1 by {
+    prove if basket.portions.size > 1 { basket.portions[1].candidate.sku == sku }
   }
 
   proof basket_carries_over(case, alone, basket)

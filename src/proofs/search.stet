@@ -63,7 +63,7 @@ proof fn best_count_stands_for_all(
   need: Need,
   limit: Int,
 ) {
-  require basket.lines.size == 1 and identical(basket.lines[0].candidate, candidate)
+  require basket.portions.size == 1 and identical(basket.portions[0].candidate, candidate)
   require promises.adds_up(basket)
   require every other: Int {
     if need.allows_count(candidate, other) { need.is_as_good(candidate, basket.packs, other) }

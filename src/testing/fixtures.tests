@@ -25,6 +25,6 @@ pub fn product_with(values: Str, amount: Amount = 1_000, price_cents: Cents = 20
 // Writes each basket as in "2 a + 1 b".
 pub fn written(ranking: Ranking) -> List<Text> {
   ranking.baskets.map(basket => {
-    basket.lines.map(line => "{line.packs} {line.candidate.sku}").join(" + ")
+    basket.portions.map(portion => "{portion.packs} {portion.candidate.sku}").join(" + ")
   })
 }

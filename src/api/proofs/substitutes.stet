@@ -4,18 +4,18 @@ part of substitutes
 
 pub proof fn basket_carries_over(case: Case, suggestion: Suggestion, basket: Basket) {
   require answer.reports(suggestion, basket, case.category, case.missing.product)
-  require promises.adds_up(basket) and basket.lines.size > 0
-  require every line in basket.lines {
-    line.candidate.closeness == case.closeness(line.candidate.sku)
+  require promises.adds_up(basket) and basket.portions.size > 0
+  require every portion in basket.portions {
+    portion.candidate.closeness == case.closeness(portion.candidate.sku)
   }
 
   claim promises.picks_add_up(suggestion, basket.packs)
   claim case.standing(suggestion) == promises.standing(basket, promises.amount_of(case.missing))
   claim case.shows_closeness(suggestion)
 
-  prove identical(suggestion.picks.map(it => it.sku), basket.lines.map(it => it.candidate.sku))
+  prove identical(suggestion.picks.map(it => it.sku), basket.portions.map(it => it.candidate.sku))
   prove suggestion.picks.map(it => case.closeness(it.sku))
-    == basket.lines.map(it => it.candidate.closeness)
+    == basket.portions.map(it => it.candidate.closeness)
 }
 
 proof fn singles_carry_over(

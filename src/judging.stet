@@ -1,7 +1,7 @@
 // Judges a substitute that a picker has chosen, which needn't have been suggested.
 import ./category { Category }
 import ./closeness
-import ./packs { Basket, Candidate, Line, Need }
+import ./packs { Basket, Candidate, Portion, Need }
 import ./product { Packs, Product }
 import ./promises
 import ./ranking { Missing }
@@ -22,11 +22,11 @@ pub fn basket_of(
   claim if result is some(basket) {
     promises.adds_up(basket)
       and promises.is_in_range(basket.amount, basket.price_cents, basket.packs, category, missing)
-      and basket.lines.size == chosen.size <= category.max_products
-      and every line in basket.lines {
-        any it in chosen { is_line_for(line, it, category, missing) }
+      and basket.portions.size == chosen.size <= category.max_products
+      and every portion in basket.portions {
+        any it in chosen { is_portion_for(portion, it, category, missing) }
           and promises.may_replace(
-            line.candidate.sku, line.candidate.product, category, restrictions, missing,
+            portion.candidate.sku, portion.candidate.product, category, restrictions, missing,
           )
       }
   }
@@ -37,11 +37,11 @@ pub fn basket_of(
 
   var basket = Basket {}
   for at, it in chosen {
-    invariant promises.adds_up(basket) and basket.lines.size == at
-    invariant every i, line in basket.lines {
-      is_line_for(line, chosen[i], category, missing)
+    invariant promises.adds_up(basket) and basket.portions.size == at
+    invariant every i, portion in basket.portions {
+      is_portion_for(portion, chosen[i], category, missing)
         and promises.may_replace(
-          line.candidate.sku, line.candidate.product, category, restrictions, missing,
+          portion.candidate.sku, portion.candidate.product, category, restrictions, missing,
         )
     }
 
@@ -54,7 +54,7 @@ pub fn basket_of(
 
     score = closeness.between(category, missing.product, product)
     candidate = Candidate { sku, product, stock: count, closeness: score }
-    basket = packs.with_line(basket, Frozen.of(candidate), count)
+    basket = packs.with_portion(basket, Frozen.of(candidate), count)
   }
 
   need = Need(category, missing.product, missing.quantity)
@@ -63,15 +63,20 @@ pub fn basket_of(
     and basket.packs <= need.max_packs
   if not is_in_range { return none }
 
-  basket.lines.sort_by(line => (-line.candidate.closeness, line.candidate.sku[..]))
+  basket.portions.sort_by(portion => (-portion.candidate.closeness, portion.candidate.sku[..]))
   basket
 }
 
-pub spec fn is_line_for(line: Line, chosen: Chosen, category: Category, missing: Missing) -> Bool {
-  line.candidate.sku == chosen.sku
-    and identical(line.candidate.product, chosen.product)
-    and line.packs == chosen.packs
-    and line.candidate.closeness == promises.closeness(category, missing.product, chosen.product)
+pub spec fn is_portion_for(
+  portion: Portion,
+  chosen: Chosen,
+  category: Category,
+  missing: Missing,
+) -> Bool {
+  portion.candidate.sku == chosen.sku
+    and identical(portion.candidate.product, chosen.product)
+    and portion.packs == chosen.packs
+    and portion.candidate.closeness == promises.closeness(category, missing.product, chosen.product)
 }
 
 pub spec fn are_distinct(chosen: [Chosen]) -> Bool {
