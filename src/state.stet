@@ -1,16 +1,21 @@
-// The stored data, and the rules that every change to it has to pass.
+// The stored data. Every change to it has to pass `State.rules`, which is at the end.
 import server/private_rows { Private }
 import server/saved_state { Tx }
 import server/store
-import ./access { Role }
+import ./access
 import ./attribute { Attribute }
+import ./catalog_promises
 import ./category { Category }
 import ./dictionary
 import ./order { Order, PlacedValues }
 import ./order_promises
 import ./product { DeletedProduct, Packs, Product }
-import ./promises
-import ./restriction { Restriction, Restrictions }
+import ./restriction { Restrictions }
+import ./rules/catalog_rules
+import ./rules/customer_rules
+import ./rules/order_rules
+import ./rules/stock_rules
+import ./stock_promises
 
 pub type State {
   pub attributes: store.Table<Text, Attribute> = store.Table(),
@@ -66,9 +71,6 @@ pub OrderIndexes is store.Indexes<Text, Order> {
     }
   }
 }
-
-// Each ranking reads a whole category, so this keeps a picker's wait short.
-const max_category_size = 5_000
 
 pub const database = saved_state.Database<State>.new()
 
@@ -151,244 +153,33 @@ pub spec fn State.is_valid(self) -> Bool {
 
 pub proof fn new_state_is_valid() { claim State {}.is_valid() }
 
-// The restriction covers the product with this SKU, or did when that was deleted.
-spec fn covers_sku(state: State, restriction: Restriction, sku: Text) -> Bool {
-  if state.products.row(sku) is some(product) { return promises.covers(restriction, product) }
-  state.deleted_products.row(sku) is some(deleted)
-    and (restriction.category is not some(id) or deleted.categories.has(id))
-}
-
-// Any restriction that covered a SKU still does, whether it's moved, deleted or saved again.
-spec fn keeps_cover(before: State, after: State) -> Bool {
-  every sku: Text {
-    every restriction: Restriction {
-      if covers_sku(before, restriction, sku) { covers_sku(after, restriction, sku) }
-    }
-  }
-}
-
-// No new product's SKU differs only in case from another's. Older data may have such pairs.
-spec fn adds_no_lookalike(before: State, after: State) -> Bool {
-  every sku: Text {
-    if before.products.row(sku) is none and after.products.row(sku) is not none {
-      every other: Text {
-        if after.products.row(other) is not none and other.lower_ascii() == sku.lower_ascii() {
-          other == sku
-        }
-      }
-    }
-  }
-}
-
-pub spec fn State.is_open(self, store: Text) -> Bool { @stores.row(store) is not none }
-
-// Each count is as it was, or is gone, or is at a store that was already open.
-spec fn counts_at_open_stores(before: State, after: State) -> Bool {
-  every key: StoreAndSku {
-    count = after.stock.row(key)
-    count == before.stock.row(key) or count is none or before.is_open(key.0)
-  }
-}
-
 pub State is saved_state.Stored {
   keeps_members = true
 
   fn rules(before: State, after: State, edit tx: Tx) {
-    // A new table won't compile until it's listed here.
+    // A new table won't compile until it's listed here, and it needs rules too.
     State {
-      attributes,
-      categories,
-      products,
-      stock,
-      stores,
-      customers,
-      orders,
-      placed_values,
-      deleted_products,
+      attributes: _,
+      categories: _,
+      products: _,
+      deleted_products: _,
+      stock: _,
+      stores: _,
+      customers: _,
+      orders: _,
+      placed_values: _,
     } = after
 
-    is_manager = tx.role >= Role.manager.level
-    by_manager = attributes.all_changes(before.attributes, (_, _, _) => is_manager)
-      and categories.all_changes(before.categories, (_, _, _) => is_manager)
-      and products.all_changes(before.products, (_, _, _) => is_manager)
-      and deleted_products.all_changes(before.deleted_products, (_, _, _) => is_manager)
-    tx.guard_rule("only managers change the catalog", by_manager)
-
-    keeps_meaning = attributes.all_changes(before.attributes, (_, was, now) => match (was, now) {
-      (some(earlier), some(later)) => earlier.can_become(later)
-      (some(_), none) => false
-      (none, _) => true
-    })
-
-    kept_meaning = tx.keeps_rule("an attribute keeps its meaning", keeps_meaning)
-    proved require kept_meaning
-
-    // With the rule above, a row that fits when it's saved fits for good.
-    values_fit = products.all_changes(before.products, (_, _, now) => {
-      now is not some(product) or dictionary.allows_product(attributes, product)
-    })
-
-    kept_values_fit = tx.keeps_rule("a product's values fit the dictionary", values_fit)
-    proved require kept_values_fit
-
-    profiles_fit = categories.all_changes(before.categories, (_, _, now) => {
-      now is not some(category) or dictionary.allows_profile(attributes, category)
-    })
-
-    kept_profiles_fit = tx.keeps_rule("a profile's rules fit the dictionary", profiles_fit)
-    proved require kept_profiles_fit
-
-    restrictions_fit = customers.all_changes(before.customers, (_, _, now) => {
-      stored = now else return true
-      Customer { restrictions } = access.record_being_saved(tx, stored) else return false
-      saved = before.saved_restrictions(tx)
-      restrictions.all(it => {
-        dictionary.allows_restriction(attributes, it)
-          and (it.category is not some(id) or categories.has(id) or saved.has(it))
-      })
-    })
-
-    kept_restrictions_fit = tx.keeps_rule("restrictions fit the catalog", restrictions_fit)
-    proved require kept_restrictions_fit
-
-    has_category = products.all_new_values(
-      before.products,
-      row => row.category,
-      id => categories.has(id),
-    )
-      and categories.all_changes(before.categories, (id, _, _) => {
-        categories.has(id) or products.count_by(it => it.category, id) == 0
-      })
-
-    kept_has_category = tx.keeps_rule("a product's category exists", has_category)
-    proved require kept_has_category
-
-    remembers = products.all_changes(before.products, (_, was, now) => {
-      (some(previous), some(next)) = (was, now) else return true
-      next.has_been_in(previous.category) and previous.earlier().all(id => next.has_been_in(id))
-    })
-
-    kept_remembers = tx.keeps_rule("a product remembers its categories", remembers)
-    proved require kept_remembers
-
-    has_room = products.all_new_values(
-      before.products,
-      row => row.category,
-      id => {
-        products.count_by(it => it.category, id) <= max_category_size
-      },
-    )
-
-    tx.guard_rule("a category's size is limited", has_room, message: "That category is full.")
-
-    by_picker = stock.all_changes(before.stock, (_, _, _) => tx.role >= Role.picker.level)
-    tx.guard_rule("only staff change the stock", by_picker)
-
-    has_product = stock.all_changes(
-      before.stock,
-      ((_, sku), _, now) => now is none or products.has(sku),
-    )
-      and products.all_changes(before.products, (sku, _, _) => {
-        products.has(sku) or stock.count_by(it => it.sku, sku) == 0
-      })
-
-    kept_has_product = tx.keeps_rule("stock is of products in the catalog", has_product)
-    proved require kept_has_product
-
-    // A store that already has counts is from older data, and main lists it for no caller.
-    by_store_manager = stores.all_changes(before.stores, (id, _, now) => {
-      is_manager or (now is not none and before.stock.count_under(id) > 0)
-    })
-
-    tx.guard_rule("only managers open or close a store", by_store_manager)
-
-    has_store = stock.all_changes(before.stock, ((id, _), _, now) => now is none or stores.has(id))
-      and stores.all_changes(
-        before.stores,
-        (id, _, _) => stores.has(id) or stock.count_under(id) == 0,
-      )
-
-    kept_has_store = tx.keeps_rule("stock is at open stores", has_store)
-    proved require kept_has_store
-
-    by_owner = customers.all_changes(before.customers, (id, _, _) => id == tx.user_id)
-      and customers.all_new_values(before.customers, row => row.owner, id => id == tx.user_id)
-
-    kept_by_owner = tx.keeps_rule("only a customer changes their restrictions", by_owner)
-    proved require kept_by_owner
-
-    by_staff = orders.all_changes(before.orders, (_, was, now) => match (was, now) {
-      (none, _) => is_manager
-      (some(previous), some(next)) =>
-        tx.role >= Role.picker.level or previous.without_backups() == next.without_backups()
-      (some(removed), none) => is_manager or not customers.has(removed.customer)
-    })
-
-    tx.guard_rule("only managers place or cancel orders, and only staff pick them", by_staff)
-
-    by_customer = orders.all_changes(before.orders, (_, was, now) => match (was, now) {
-      (none, some(placed)) => placed.backups().is_empty()
-      (some(previous), some(next)) =>
-        previous.customer == tx.user_id or previous.backups() == next.backups()
-      (_, none) => true
-    })
-
-    tx.guard_rule("only an order's customer sets or removes its backups", by_customer)
-
-    as_placed = orders.all_changes(before.orders, (_, was, now) => {
-      (some(previous), some(next)) = (was, now) else return true
-      previous.as_placed() == next.as_placed()
-    })
-
-    tx.guard_rule("what was ordered never changes", as_placed)
-
-    stays_finished = orders.all_changes(before.orders, (_, was, now) => {
-      previous = was else return true
-      previous.status is :open or (now is none and not customers.has(previous.customer))
-    })
-
-    kept_stays_finished = tx.keeps_rule("a finished order never changes", stays_finished)
-    proved require kept_stays_finished
-
-    has_customer = orders.all_new_values(
-      before.orders,
-      row => row.customer,
-      id => customers.has(id),
-    )
-      and customers.all_changes(before.customers, (id, _, _) => {
-        customers.has(id) or orders.count_by(it => it.customer, id) == 0
-      })
-
-    tx.guard_rule("an order's customer exists", has_customer)
-
-    can_be_picked = orders.all_changes(before.orders, (_, _, now) => {
-      order = now else return true
-      order.status is :finished
-        or (stores.has(order.store) and order.skus().all(sku => products.has(sku)))
-    })
-      and stores.all_changes(before.stores, (id, _, _) => {
-        stores.has(id) or orders.count_by(it => it.open_at, id) == 0
-      })
-      and products.all_changes(before.products, (sku, _, _) => {
-        products.has(sku) or orders.count_by(it => it.open_with, sku) == 0
-      })
-
-    tx.guard_rule("an open order keeps its store and its products", can_be_picked)
-
-    while_open = placed_values.all_changes(before.placed_values, (id, _, now) => {
-      now is none or orders.read(id, it => it.status) == :open
-    })
-      and orders.all_changes(before.orders, (id, _, now) => {
-        now?.status == :open or not placed_values.has(id)
-      })
-
-    tx.guard_rule("placed values are only kept while their order is open", while_open)
+    catalog_rules.check(before, after, edit tx)
+    stock_rules.check(before, after, edit tx)
+    customer_rules.check(before, after, edit tx)
+    order_rules.check(before, after, edit tx)
 
     if not tx.skips_proof {
-      proved require dictionary.keeps_meanings(before.attributes, attributes)
-      proved require keeps_cover(before, after)
-      proved require adds_no_lookalike(before, after)
-      proved require counts_at_open_stores(before, after)
+      proved require dictionary.keeps_meanings(before.attributes, after.attributes)
+      proved require catalog_promises.keeps_cover(before, after)
+      proved require catalog_promises.adds_no_lookalike(before, after)
+      proved require stock_promises.counts_at_open_stores(before, after)
       proved require order_promises.loses_no_pack(before, after)
       proved require order_promises.records_only_what_is_allowed(before, after)
       proved require order_promises.finishes_only_when_ready(before, after)

@@ -1,6 +1,7 @@
 // These tests break each rule in `State.rules` on purpose. The routes never do, so nothing else
 // would notice if a rule were weakened or removed.
 import json
+import ./access { Role }
 
 fn any_category() -> Category {
   exact = category.Tolerance { min: 100, max: 100 }
@@ -46,6 +47,8 @@ fn is_allowed_from(before: State, role: Role, make_edit: fn(edit State)) -> Bool
   tx.broken_rule is none
 }
 
+// The rules in rules/catalog_rules.stet.
+
 test "only managers change the catalog" {
   role = each(Role.all)
   is_manager = role is :manager | :admin
@@ -90,37 +93,6 @@ test "a profile's rules fit the dictionary" {
   expect is_allowed(:manager, state => state.categories.put(id, profile)) == fits
 }
 
-test "restrictions fit the catalog" {
-  (second, fits) = each(
-    (`{"attribute":"source","must":{"avoid":["cow"]},"category":"milk"}`, true),
-    (`{"attribute":"source","must":{"avoid":["cow"]},"category":"tea"}`, false),
-    (`{"attribute":"source","must":{"avoid":["cow","yak"]}}`, false),
-    (`{"attribute":"organic","must":{"be_at_most":0}}`, false),
-    (`{"attribute":"vegan","must":{"be":true}}`, false),
-  )
-
-  first = `{"attribute":"organic","must":{"be":true}}`
-  record =
-    Private("ann", Customer { restrictions: json.decode<Restrictions>("[{first},{second}]") })
-  expect is_allowed(:customer, state => state.customers.put("ann", record)) == fits
-}
-
-test "a restriction whose category is gone can be kept, but only by the customer who saved it" {
-  in_tea =
-    json.decode<Restrictions>(`[{"attribute":"organic","must":{"be":true},"category":"tea"}]`)
-  more = Restrictions(
-    in_tea + json.decode<Restrictions>(`[{"attribute":"organic","must":{"be":false}}]`)
-  )
-  var before = sample_state()
-  before.customers.put("ann", Private("ann", Customer { restrictions: in_tea }))
-
-  id = each("ann", "bo")
-  var after = copy before, tx = saved_state.fake_tx(id, Moment.epoch())
-  after.customers.put(id, Private(id, Customer { restrictions: more }))
-  saved_state.run_rules(before, after, edit tx)
-  expect (tx.broken_rule is none) == (id == "ann")
-}
-
 test "a product's category exists" {
   expect not is_allowed(:manager, state => state.products.put("green", product_in("tea")))
   expect not is_allowed(:manager, state => state.categories.remove("milk"))
@@ -151,6 +123,8 @@ test "a category has at most 5,000 products" {
 
   expect fits == (size == 5_000)
 }
+
+// The rules in rules/stock_rules.stet.
 
 test "only staff change the stock" {
   role = each(Role.all)
@@ -183,6 +157,39 @@ test "stock is at open stores" {
   expect not is_allowed(:manager, state => state.stores.remove("north"))
 }
 
+// The rules in rules/customer_rules.stet.
+
+test "restrictions fit the catalog" {
+  (second, fits) = each(
+    (`{"attribute":"source","must":{"avoid":["cow"]},"category":"milk"}`, true),
+    (`{"attribute":"source","must":{"avoid":["cow"]},"category":"tea"}`, false),
+    (`{"attribute":"source","must":{"avoid":["cow","yak"]}}`, false),
+    (`{"attribute":"organic","must":{"be_at_most":0}}`, false),
+    (`{"attribute":"vegan","must":{"be":true}}`, false),
+  )
+
+  first = `{"attribute":"organic","must":{"be":true}}`
+  record =
+    Private("ann", Customer { restrictions: json.decode<Restrictions>("[{first},{second}]") })
+  expect is_allowed(:customer, state => state.customers.put("ann", record)) == fits
+}
+
+test "a restriction whose category is gone can be kept, but only by the customer who saved it" {
+  in_tea =
+    json.decode<Restrictions>(`[{"attribute":"organic","must":{"be":true},"category":"tea"}]`)
+  more = Restrictions(
+    in_tea + json.decode<Restrictions>(`[{"attribute":"organic","must":{"be":false}}]`)
+  )
+  var before = sample_state()
+  before.customers.put("ann", Private("ann", Customer { restrictions: in_tea }))
+
+  id = each("ann", "bo")
+  var after = copy before, tx = saved_state.fake_tx(id, Moment.epoch())
+  after.customers.put(id, Private(id, Customer { restrictions: more }))
+  saved_state.run_rules(before, after, edit tx)
+  expect (tx.broken_rule is none) == (id == "ann")
+}
+
 test "only a customer changes their restrictions" {
   expect is_allowed(:customer, state => state.customers.remove("ann"))
   expect not is_allowed(:admin, state => state.customers.remove("bo"))
@@ -196,6 +203,8 @@ test "a removed member's restrictions are deleted, and nobody else's are" {
   state.remove_member(edit tx, "ann")
   expect state.customers.all().keys() == ["bo"]
 }
+
+// The rules in rules/order_rules.stet.
 
 // Ann's order of two `whole`.
 fn sample_order() -> Order {

@@ -17,6 +17,7 @@ import /src/promises
 import /src/ranking { Missing, Shelf }
 import /src/search { Limit }
 import /src/state { Customer, database, State }
+import /src/stock_promises
 import ./reply_promises { Case }
 import ./stores
 
@@ -94,7 +95,7 @@ pub fn answer_from(
   }
 
   // It's only refused for a store that isn't open, or a product or a customer that doesn't exist.
-  claim succeeds == (asked is not none and state.is_open(store))
+  claim succeeds == (asked is not none and stock_promises.is_store_open(state, store))
 
   stores.check_store_open(state, store)
   product = state.products.get(question.sku) else fail error.not_found("there's no such product")
