@@ -12,15 +12,15 @@ import /src/order_promises
 import /src/packs { Quantity }
 import /src/product { Packs, Sku }
 import /src/promises
-import /src/ranking { Missing }
 import /src/restriction { Restriction }
 import /src/screening
 import /src/search { Limit }
 import /src/state { database, State }
 import ./orders
-import ./reply_promises { Case }
+import ./reply_promises
+import ./situation { Situation }
 import ./stock
-import ./substitutes { Question }
+import ./substitutes
 
 pub fn add_routes(edit router: http.Router<Text>) {
   router.read("POST /orders/:id/lines/:sku/substitutes", ask)
@@ -69,14 +69,9 @@ pub fn answer_for_line(
 
   // Apart from that, it's the usual answer to the line's question.
   claim if succeeds {
-    any substitutes.answer_from(rows, _, store, its_question, put_back) returned ranked {
-      identical(
-        line_case,
-        reply_promises.case_of(
-          rows, store, its_question.sku, its_question.customer, its_question.quantity, put_back,
-        ),
-      )
-        and its_question.limit == asked.limit
+    any substitutes.usual_answer(rows, its_situation, limit) returned ranked {
+      identical(line_case, some(its_situation.as_case(rows)))
+        and limit == asked.limit
         and (promises.lists_unmarked(result.suggestions, ranked.suggestions)
           or (named_backup is some(its_sku)
             and promises.puts_first(result.suggestions, its_sku, ranked.suggestions, asked.limit)))
@@ -87,12 +82,13 @@ pub fn answer_for_line(
   line = order.lines[orders.find_open_line(order, sku)]
   quantity = Quantity.of(line.quantity - asked.found)
     else fail error.with_field(error.bad_request("must be below the quantity"), "found")
-  question = Question { sku, customer: order.customer, quantity, limit: asked.limit }
 
   // The ordered product is never offered, so the packs that were found make no difference.
-  usual = substitutes.answer_from(state, picker, order.store, question, line.picks())
+  at_line =
+    situation.look_up(state, picker, order.store, sku, order.customer, quantity, line.picks())
+  usual = substitutes.usual_answer(state, at_line, asked.limit)
   backup = if line.backup is some(named) {
-    substitutes.suggest_alone(state, picker, order.store, question, line.picks(), named)
+    substitutes.suggest_alone(state, at_line, named)
   } else {
     none
   }
@@ -141,8 +137,7 @@ fn record_of(state: State, picker: Picker, order: Order, line: Line, bag: Bag) -
 
   shortfall = Quantity.of(line.quantity - bag.found)
     else fail error.with_field(error.bad_request("need a shortfall"), "picks")
-  missing = Missing { sku: line.sku, product, quantity: shortfall }
-  substitute = substitute_for(state, picker, order, missing, bag.picks)
+  substitute = substitute_for(state, picker, order, line.sku, shortfall, bag.picks)
   Record {
     found: bag.found,
     price_cents: found_cents + substitute.price_cents,
@@ -154,19 +149,16 @@ pub fn substitute_for(
   state: State,
   picker: Picker,
   order: Order,
-  missing: Missing,
+  ordered_sku: Str,
+  shortfall: Quantity,
   picks: Picks,
 ) -> Suggestion {
-  proved require identical(state.products.row(missing.sku), some(missing.product))
   proved require not picks.is_empty()
   claim if succeeds {
-    reply_promises.case_of(state, order.store, missing.sku, order.customer, missing.quantity, [])
+    reply_promises.case_of(state, order.store, ordered_sku, order.customer, shortfall, [])
         is some(case)
       and case.allows_substitute(result)
-  }
-
-  claim if succeeds {
-    promises.is_explained(result, answer.ordered_packs(missing), state.attributes)
+      and promises.is_explained(result, answer.ordered_packs(case.missing), state.attributes)
   }
 
   // It has just the packs that the picker sent.
@@ -189,23 +181,20 @@ pub fn substitute_for(
     chosen.push(Chosen { sku, product, packs })
   }
 
-  category =
-    state.categories.get(missing.product.category) else panic("a product's category exists")
-  stored = state.customers.get(order.customer) else panic("an order's customer exists")
-  restrictions = access.restrictions_to_apply(picker, stored)
+  at_line = situation.look_up(
+    state, picker, order.store, ordered_sku, order.customer, shortfall,
+  ) catch _ {
+    panic("an open order keeps its store, its products and its customer")
+  }
+
+  Situation { missing, category, restrictions, .. } = at_line
 
   // Every rule has the same refusal, so that it doesn't show a restriction.
   basket = judging.basket_of(category, restrictions, missing, chosen)
     else fail error.conflict("those picks can't stand in for what's missing", code: "not_allowed")
-  substitute = answer.suggest(
-    basket,
-    category,
-    missing.product,
-    answer.ordered_packs(missing),
-    state.attributes,
-  )
-  spec case = Case { state, store: order.store, missing, category, restrictions, put_back: [] }
-  proof substitutes.basket_carries_over(case, substitute, basket)
+  ordered = answer.ordered_packs(missing)
+  substitute = answer.suggest(basket, category, missing.product, ordered, state.attributes)
+  proof substitutes.basket_carries_over(at_line.as_case(state), substitute, basket)
 
   substitute
 }

@@ -1,7 +1,7 @@
 // What a picker's reply promises, in terms of the saved rows alone. Nothing here runs, and it finds
 // each row by its key, without the route's code.
 import /src/access
-import /src/answer { OrderedPacks, Pick, Suggestion }
+import /src/answer { Answer, OrderedPacks, Pick, Suggestion }
 import /src/attribute { Name }
 import /src/category { Category }
 import /src/order { Line }
@@ -149,6 +149,16 @@ pub spec fn Case.has_every_single(self, listed: [Suggestion], limit: Int) -> Boo
       }
     }
   }
+}
+
+// The usual answer, with no backup. Each suggestion keeps every rule and is explained, the list is
+// in order, and a product that would do alone is only left out for better ones.
+pub spec fn Case.allows_answer(self, answer: Answer, limit: Int) -> Bool {
+  Answer { ordered, suggestions, .. } = answer
+  promises.describes_missing(ordered, @missing)
+    and every it in suggestions { @allows_offer(it, ordered) }
+    and @is_ranking(suggestions, limit)
+    and @has_every_single(suggestions, limit)
 }
 
 // It keeps every rule of a suggestion, and is explained.

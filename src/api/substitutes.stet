@@ -14,12 +14,12 @@ import /src/order
 import /src/packs { Basket, Quantity }
 import /src/product { Sku }
 import /src/promises
-import /src/ranking { Missing, Shelf }
+import /src/ranking { Shelf }
 import /src/search { Limit }
 import /src/state { Customer, database, State }
 import /src/stock_promises
 import ./reply_promises { Case }
-import ./stores
+import ./situation { Situation }
 
 pub fn add_routes(edit router: http.Router<Text>) {
   // It saves nothing, but it's a POST, which keeps the customer's id out of URLs and their logs.
@@ -27,22 +27,19 @@ pub fn add_routes(edit router: http.Router<Text>) {
 }
 
 // `customer` has no default, so that leaving it out can't skip someone's restrictions.
-pub data Question { sku: Sku, customer: Text, quantity: Quantity = 1, limit: Limit = 5 }
+data Question { sku: Sku, customer: Text, quantity: Quantity = 1, limit: Limit = 5 }
 Question is Json
 
 fn suggest(picker: Picker, request: Request, store: Name, question: Question) -> Answer {
   // The reply is the proved answer, to this question about this store.
   claim if succeeds {
-    any answer_from(_, _, its_store, its_question, put_back) returned reply {
-      its_store == store
-        and its_question == question
-        and put_back.is_empty()
-        and identical(reply, result)
+    any answer_from(_, _, its_store, its_question) returned reply {
+      its_store == store and its_question == question and identical(reply, result)
     }
   }
 
   // It's worked out from the saved rows.
-  claim before answer_from(rows, _, _, _, _) {
+  claim before answer_from(rows, _, _, _) {
     any saved_state.Store<State>.state returned saved { identical(saved.value, rows) }
   }
 
@@ -52,63 +49,33 @@ fn suggest(picker: Picker, request: Request, store: Name, question: Question) ->
   database.read(request, state => {
     claim if fails { answer_from failed }
 
-    answer_from(state, picker, store, question, [])
+    answer_from(state, picker, store, question)
   })
 }
 
-// The packs in `put_back` are treated as being on the store's shelves.
-pub fn answer_from(
-  state: State,
-  picker: Picker,
-  store: Name,
-  question: Question,
-  put_back: [Pick],
-) -> Answer {
-  spec asked = reply_promises.case_of(
-    state, store, question.sku, question.customer, question.quantity, put_back,
-  )
+fn answer_from(state: State, picker: Picker, store: Name, question: Question) -> Answer {
+  spec asked =
+    reply_promises.case_of(state, store, question.sku, question.customer, question.quantity, [])
   claim if succeeds {
-    asked is some(case) and every suggestion in result.suggestions {
-      every pick in suggestion.picks { case.allows_pick(pick) }
-    }
-  }
-
-  claim if succeeds {
-    asked is some(case)
-      and every suggestion in result.suggestions { case.allows_totals(suggestion) }
-  }
-
-  claim if succeeds {
-    asked is some(case)
-      and promises.describes_missing(result.ordered, case.missing)
-      and every suggestion in result.suggestions {
-        promises.is_explained(suggestion, result.ordered, state.attributes)
-      }
-  }
-
-  claim if succeeds {
-    asked is some(case) and case.is_ranking(result.suggestions, question.limit)
-  }
-
-  claim if succeeds {
-    asked is some(case) and case.has_every_single(result.suggestions, question.limit)
+    asked is some(case) and case.allows_answer(result, question.limit)
   }
 
   // It's only refused for a store that isn't open, or a product or a customer that doesn't exist.
   claim succeeds == (asked is not none and stock_promises.is_store_open(state, store))
 
-  stores.check_store_open(state, store)
-  product = state.products.get(question.sku) else fail error.not_found("there's no such product")
-  customer =
-    state.customers.get(question.customer) else fail error.not_found("there's no such customer")
-  category = state.categories.get(product.category) else panic("a product's category exists")
+  Question { sku, customer, quantity, limit } = question
+  usual_answer(state, situation.look_up(state, picker, store, sku, customer, quantity), limit)
+}
 
-  restrictions = access.restrictions_to_apply(picker, customer)
-  missing = Missing { sku: question.sku, product, quantity: question.quantity }
-  shelves = stocked_shelves(state, store, product.category, put_back)
-  ranked = ranking.rank(category, restrictions, missing, shelves, question.limit)
+// Ranks all that the store has in the missing product's category.
+pub fn usual_answer(state: State, situation: Situation, limit: Limit) -> Answer {
+  spec case = situation.as_case(state)
+  claim case.allows_answer(result, limit)
+
+  Situation { store, missing, category, restrictions, put_back } = situation
+  shelves = stocked_shelves(state, store, missing.product.category, put_back)
+  ranked = ranking.rank(category, restrictions, missing, shelves, limit)
   reply = answer.of(state.attributes, category, missing, ranked)
-  spec case = Case { state, store, missing, category, restrictions, put_back }
   prove every i, suggestion in reply.suggestions {
     promises.picks_add_up(suggestion, ranked.baskets[i].packs)
       and case.standing(suggestion)
@@ -118,45 +85,30 @@ pub fn answer_from(
     basket_carries_over(case, suggestion, ranked.baskets[i])
   }
 
-  proof singles_carry_over(case, reply.suggestions, ranked.baskets, shelves, question.limit)
+  proof singles_carry_over(case, reply.suggestions, ranked.baskets, shelves, limit)
 
   reply
 }
 
 // Returns the suggestion of this product alone, however low it ranks, or none if it wouldn't be
-// offered. The question is one that `answer_from` has answered.
-pub fn suggest_alone(
-  state: State,
-  picker: Picker,
-  store: Name,
-  question: Question,
-  put_back: [Pick],
-  sku: Str,
-) -> Suggestion? {
-  spec asked = reply_promises.case_of(
-    state, store, question.sku, question.customer, question.quantity, put_back,
-  )
+// offered.
+pub fn suggest_alone(state: State, situation: Situation, sku: Str) -> Suggestion? {
+  spec case = situation.as_case(state)
   claim if result is some(it) {
-    asked is some(case)
-      and promises.is_alone(it, sku)
-      and case.allows_offer(it, answer.ordered_packs(case.missing))
+    promises.is_alone(it, sku) and case.allows_offer(it, answer.ordered_packs(case.missing))
   }
 
-  claim if asked is some(case) { case.has_best_count(result, sku) }
+  claim case.has_best_count(result, sku)
 
+  Situation { store, missing, category, restrictions, put_back } = situation
   offered = try state.products.get(sku)
-  product = state.products.get(question.sku) else panic("the question wasn't refused")
-  customer = state.customers.get(question.customer) else panic("the question wasn't refused")
-  if offered.category != product.category { return none }
-  category = state.categories.get(product.category) else panic("a product's category exists")
+  if offered.category != missing.product.category { return none }
 
-  restrictions = access.restrictions_to_apply(picker, customer)
-  missing = Missing { sku: question.sku, product, quantity: question.quantity }
   shelf = Shelf { sku, product: offered, stock: try Size.of(packs_at(state, store, sku, put_back)) }
   ranked = ranking.rank(category, restrictions, missing, [shelf], 1)
   basket = try ranked.baskets.first()
-  alone = answer.suggest(basket, category, product, answer.ordered_packs(missing), state.attributes)
-  spec case = Case { state, store, missing, category, restrictions, put_back }
+  ordered = answer.ordered_packs(missing)
+  alone = answer.suggest(basket, category, missing.product, ordered, state.attributes)
   prove basket.portions[0].candidate.sku == sku
   prove basket.portions.size == 1 by {
     prove if basket.portions.size > 1 { basket.portions[1].candidate.sku == sku }

@@ -41,7 +41,8 @@ proof fn singles_carry_over(
   claim case.has_every_single(listed, limit)
 }
 
-type Outcome = replied(Answer, Suggestion?) | refused(error.Error)
+// The store's answer, and the usual answer and the backup for a line.
+type Outcome = replied(Answer, Answer, Suggestion?) | refused(error.Error)
 
 fn outcome_of(
   state: State,
@@ -51,11 +52,17 @@ fn outcome_of(
   put_back: [Pick],
   backup: Str,
 ) -> Outcome {
-  usual = answer_from(state, picker, store, question, put_back) catch refusal {
-    return :refused(refusal)
+  Question { sku, customer, quantity, limit } = question
+  {
+    at_line = situation.look_up(state, picker, store, sku, customer, quantity, put_back)
+    Outcome.replied(
+      answer_from(state, picker, store, question),
+      usual_answer(state, at_line, limit),
+      suggest_alone(state, at_line, backup),
+    )
+  } catch refusal {
+    :refused(refusal)
   }
-
-  :replied(usual, suggest_alone(state, picker, store, question, put_back, backup))
 }
 
 // Saving, changing or deleting one customer's restrictions makes no difference to the reply about
