@@ -21,7 +21,9 @@ import ./api/restrictions
 import ./api/substitutes
 import ./api/orders
 import ./api/backups
-import ./api/picking
+import ./api/asking
+import ./api/recording
+import ./api/finishing
 import ./state { database }
 
 // A customer's restrictions can be opened only for that customer, to check them as they're saved,
@@ -41,9 +43,9 @@ claim never uses access.record_being_saved except [
 
 claim never uses access.restrictions_to_apply except [
   substitutes.suggest,
-  picking.answer_for_line,
-  picking.substitute_for,
-  picking.check_ready,
+  asking.answer_for_line,
+  recording.substitute_for,
+  finishing.check_ready,
 ]
 
 fn add_routes(edit router: http.Router<Text>) {
@@ -57,7 +59,9 @@ fn add_routes(edit router: http.Router<Text>) {
   substitutes.add_routes(edit router)
   orders.add_routes(edit router)
   backups.add_routes(edit router)
-  picking.add_routes(edit router)
+  asking.add_routes(edit router)
+  recording.add_routes(edit router)
+  finishing.add_routes(edit router)
   router.health("/healthz", () => true)
 }
 
