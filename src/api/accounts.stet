@@ -62,16 +62,8 @@ fn set_password(caller: SignedIn<Text>, request: Request) -> Response {
   members.new_password(request, caller, current, new, database, (_, member) => member.to_response())
 }
 
-// A member may leave out their password for ten minutes after logging in. One that they send always
-// has to be right.
 fn leave(caller: SignedIn<Text>, request: Request, body: http.Body) -> Response {
-  match account.password_if_sent(request) {
-    some(password) => members.confirm_password(request, caller, password, database)
-    none => {
-      grace = if has_password(body) { 0s } else { 600s }
-      members.confirm_caller(request, caller, none, database, grace)
-    }
-  }
+  confirm_leaving(caller, request, body)
 
   // Their rows go in the same change, so that their orders are gone by the time of the reply.
   database.write(request, caller, (state, tx) => {
@@ -79,6 +71,24 @@ fn leave(caller: SignedIn<Text>, request: Request, body: http.Body) -> Response 
     members.remove_account(edit tx, caller.id, members.as_self(), database)
     http.empty(204)
   })
+}
+
+// For this long after logging in, a member may leave without sending their password.
+const password_grace = 10m
+
+// A password that's sent always has to be right, however new the session is.
+fn confirm_leaving(caller: SignedIn<Text>, request: Request, body: http.Body) {
+  match account.password_if_sent(request) {
+    some(password) => members.confirm_password(request, caller, password, database)
+    none if has_password(body) => refuse_as_wrong_password(caller, request)
+    none => members.confirm_caller(request, caller, none, database, password_grace)
+  }
+}
+
+// This is for a password that isn't text. With no password and no grace the library always refuses,
+// and does so just as it would a wrong one.
+fn refuse_as_wrong_password(caller: SignedIn<Text>, request: Request) {
+  members.confirm_caller(request, caller, none, database, grace: 0s)
 }
 
 // `password_if_sent` takes a password that isn't text, such as 12345678, for none at all.

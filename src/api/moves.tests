@@ -143,6 +143,7 @@ test "the limit is on the list that a save would leave" {
 
     refused = shop.send_snack("nut", "snacks")
     expect refused.status() == 400 and refused.text_at("field") == "earlier_categories"
+    expect refused.text_at("message").contains("can have at most 100 names")
     expect shop.pat.get("/products/nut").text_at("category") == "bars"
     expect shop.send_snack("nut", "treats").text_at("earlier_categories.0") == "bars"
   })

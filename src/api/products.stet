@@ -41,20 +41,12 @@ fn show(_: SignedIn<Text>, sku: Sku) -> Response {
 
 fn save(manager: Manager, request: Request, sku: Sku, sent: Product) -> Response {
   database.write(request, manager.caller, (state, _) => {
-    current = state.products.get(sku)
-    tags.check(request, current)
-    been_in = current?.categories() else state.deleted_products.get(sku)?.categories else []
-    product = sent.with_history(been_in)
+    tags.check(request, state.products.get(sku))
+    product = sent.with_history(history_of(state, sku))
     categories.check_exists(state, product.category, "category")
     check_values(state, product)
-    if product.earlier().size > max_earlier_categories {
-      fail error.with_field(error.bad_request("can have at most 100 names"), "earlier_categories")
-    }
-
-    if current is none {
-      taken = state.products.all_with_key(it => it.lower_sku, sku.lower_ascii()).keys()
-      if not taken.is_empty() { return sku_taken(taken) }
-    }
+    check_history_size(product)
+    if refusal_for_lookalike(state, sku) is some(refusal) { return refusal }
 
     state.products.put(sku, product)
     state.deleted_products.remove(sku)
@@ -62,11 +54,11 @@ fn save(manager: Manager, request: Request, sku: Sku, sent: Product) -> Response
   })
 }
 
-// This is written as other errors are. It can't be an `error.Error`, whose message can't hold a
-// SKU.
-fn sku_taken(skus: [Text]) -> Response {
-  message = "the SKU differs only in case from {skus.join(" and ")}"
-  http.json(409, json.object().put("error", "sku_taken").put("message", message).finish())
+// Returns each category that the product with this SKU has been in, even if it has been deleted.
+fn history_of(state: State, sku: Str) -> List<Name> {
+  state.products.read(sku, it => it.categories())
+    else state.deleted_products.get(sku)?.categories
+    else []
 }
 
 fn check_values(state: State, product: Product) {
@@ -75,6 +67,24 @@ fn check_values(state: State, product: Product) {
   for name, value in product.attributes {
     attributes.check_use(state, name, "attributes.{name}", definition => definition.accepts(value))
   }
+}
+
+fn check_history_size(product: Product) {
+  if product.earlier().size > max_earlier_categories {
+    too_long = error.bad_request("can have at most {max_earlier_categories} names")
+    fail error.with_field(too_long, "earlier_categories")
+  }
+}
+
+// Refuses a new SKU that differs only in case from one in the catalog. The refusal is written as
+// other errors are, but it can't be an `error.Error`, whose message can't hold a SKU.
+fn refusal_for_lookalike(state: State, sku: Str) -> Response? {
+  if state.products.has(sku) { return none }
+  taken = state.products.all_with_key(it => it.lower_sku, sku.lower_ascii()).keys()
+  if taken.is_empty() { return none }
+
+  message = "the SKU differs only in case from {taken.join(" and ")}"
+  http.json(409, json.object().put("error", "sku_taken").put("message", message).finish())
 }
 
 fn delete(manager: Manager, request: Request, sku: Sku) -> Response {
