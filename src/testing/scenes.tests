@@ -14,10 +14,12 @@ pub fn sign_up(name: Str) -> Person {
   Person { client: as_user(name).with_login(joined), id: joined.text_at("id") }
 }
 
-pub fn hire(name: Str, role: Str) -> TestClient {
+pub fn hire(name: Str, role: Str) -> TestClient { hire_by(log_in("root"), name, role) }
+
+pub fn hire_by(admin: TestClient, name: Str, role: Str) -> TestClient {
   person = sign_up(name)
   body = json.object().put("role", role).finish()
-  expect log_in("root").put("/members/{person.id}/role", body).status() == 204
+  expect admin.put("/members/{person.id}/role", body).status() == 204
   person.client
 }
 

@@ -3,16 +3,18 @@
 import json { Json }
 import server/scenarios { Reply, TestClient }
 import ./bodies { bag, listing, placement, ProductBody, question }
-import ./scenes { hire, Person, sign_up }
+import ./scenes { hire_by, log_in, Person, sign_up }
 
 // Mo is a manager, Pat is a picker, and Ann and Bob are customers.
 pub data Shop { mo: TestClient, pat: TestClient, ann: Person, bob: Person }
 
-// `north` is open, and the catalog is empty.
+// `north` is open, and the catalog is empty. Keep it short, since a simulation tries fewer orders
+// of its tasks after a longer set-up.
 pub fn open_empty_shop() -> Shop {
+  root = log_in("root")
   shop = Shop {
-    mo: hire("mo", "manager"),
-    pat: hire("pat", "picker"),
+    mo: hire_by(root, "mo", "manager"),
+    pat: hire_by(root, "pat", "picker"),
     ann: sign_up("ann"),
     bob: sign_up("bob"),
   }
